@@ -1,0 +1,16 @@
+// How fast a viewer can read.
+
+const max_seconds = 600
+const max_lines_per_second = 100
+
+// At most `lines` lines in any `seconds` seconds.
+pub type Pace { pub readonly lines: Int, pub readonly seconds: Int }
+  where 1 <= seconds <= max_seconds and 1 <= lines <= max_lines_per_second * seconds
+
+pub fn Pace.new(lines: Int, seconds: Int) -> Pace? {
+  if not (1 <= seconds <= max_seconds and 1 <= lines <= max_lines_per_second * seconds) {
+    return none
+  }
+
+  Pace { lines, seconds }
+}

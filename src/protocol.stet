@@ -1,0 +1,44 @@
+// The text of the protocol: what a client's lines mean, and how the server words its own.
+import ./name { Name }
+import ./pace { Pace }
+
+// A connection's first line.
+pub type Greeting = join(name: Name, pace: Pace)
+
+pub type Command = quit
+
+pub table Refusal | advice: Str {
+  bad_greeting    | "begin with: join NAME LINES SECONDS"
+  bad_command     | "the only command is quit"
+  bad_name        | "a name is 1 to 32 of a-z, 0-9 and _"
+  bad_pace        | "a pace is LINES SECONDS, with 1 to 600 seconds and at most 100 lines a second"
+  name_taken      | "someone else has that name"
+}
+
+pub fn refusal_line(refusal: Refusal) -> Text { "error {refusal.name}: {refusal.advice}\n" }
+
+pub fn parse_greeting(line: [u8]) -> Greeting fails Refusal {
+  text = line.utf8() else fail Refusal.bad_greeting
+  match text.words().list() {
+    ["join", name, lines, seconds] => :join(parse_name(name), parse_pace(lines, seconds))
+    else => fail Refusal.bad_greeting
+  }
+}
+
+pub fn parse_command(line: [u8]) -> Command fails Refusal {
+  text = line.utf8() else fail Refusal.bad_command
+  match text.words().list() {
+    ["quit"] => :quit
+    else => fail Refusal.bad_command
+  }
+}
+
+fn parse_name(word: Str) -> Name fails Refusal {
+  Name.of(word.lower_ascii()) else fail Refusal.bad_name
+}
+
+fn parse_pace(lines: Str, seconds: Str) -> Pace fails Refusal {
+  line_count = lines.to_int() else fail Refusal.bad_pace
+  second_count = seconds.to_int() else fail Refusal.bad_pace
+  Pace.new(line_count, second_count) else fail Refusal.bad_pace
+}
