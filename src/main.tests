@@ -1,6 +1,6 @@
 // These tests run the real main on a simulated network and clock.
 import tasks
-import server/scenarios { checkpoint, close, send_sigterm, wait, write_bytes }
+import server/scenarios { checkpoint, close, send_sigterm, wait, write_bytes, write_bytes_until }
 
 with scenarios
 
@@ -79,5 +79,63 @@ test "a viewer may stay silent for hours, and is told of a shutdown" {
     expect since.exit_codes() == [0]
     expect checkpoint().at - since.at < 1000
     expect receive("ann") == "bye shutdown\n"
+  })
+}
+
+// Returns all that arrives in the given time.
+fn listen(connection: Str, time: Duration) -> Text {
+  write_bytes_until(connection, [], time, _ => false).bytes().utf8_lossy()
+}
+
+test "a viewer sees their own comments at once, and other people's at their pace" {
+  with_server(() => {
+    join("ann", "1 60")
+    join("bob", "6 60")
+    expect send("ann", "say one\nsay  two  2 \n")
+      == "ok #1\nyou #1 ann: one\nok #2\nyou #2 ann: two  2\n"
+    expect listen("bob", 9s) == "crowd #1 ann: one\n"
+    expect send("bob", "say mine\n") == "ok #3\nyou #3 bob: mine\n"
+    expect listen("bob", 2s) == "crowd #2 ann: two  2\n"
+    expect listen("bob", 5m) == ""
+  })
+}
+
+test "comments that a viewer has no time for are dropped" {
+  with_server(() => {
+    join("ann")
+    join("bob", "1 4")
+    _ = send("ann", "say hi\n".repeat(10))
+    expect listen("bob", 5m) == "crowd #1 ann: hi\ncrowd #2 ann: hi\ncrowd #3 ann: hi\n"
+  })
+}
+
+test "a new pace counts from the last line, so setting it again earns nothing" {
+  with_server(() => {
+    join("ann")
+    join("bob", "1 60")
+    _ = send("ann", "say one\nsay two\n")
+    expect receive("bob") == "crowd #1 ann: one\n"
+    expect send("bob", "pace 1 60\n") == "ok\n"
+    expect send("bob", "pace 1 2\n") == "ok\n"
+    expect listen("bob", 2s) == "crowd #2 ann: two\n"
+  })
+}
+
+test "lines keep coming while a viewer is halfway through a command" {
+  with_server(() => {
+    join("ann")
+    join("bob")
+    expect send("bob", "say hel") == ""
+    _ = send("ann", "say hi\n")
+    expect receive("bob") == "crowd #1 ann: hi\n"
+    expect send("bob", "lo\r\n") == "ok #2\nyou #2 bob: hello\n"
+  })
+}
+
+test "a comment can't be empty, huge, or pass for another line" {
+  text = each("", " ", "x".repeat(501), "a\rhost #1 h: b", "a\x1b[2Kb", "a\u{2028}b")
+  with_server(() => {
+    join("ann")
+    expect send("ann", "say {text}\n").starts_with("error bad_text:")
   })
 }

@@ -14,3 +14,9 @@ pub fn Pace.new(lines: Int, seconds: Int) -> Pace? {
 
   Pace { lines, seconds }
 }
+
+pub fn Pace.period(self) -> Duration { @seconds * 1s }
+
+// The time from one line to the next. Spreading lines evenly is easier to read than a burst and a
+// silence, and doesn't spend a whole period on whoever spoke first.
+pub fn Pace.gap(self) -> Duration { (@seconds * 1_000_000).ceil_div(@lines) * 1us }

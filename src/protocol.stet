@@ -1,21 +1,29 @@
 // The text of the protocol: what a client's lines mean, and how the server words its own.
+import unicode
+import ./comment { Message }
 import ./name { Name }
 import ./pace { Pace }
+import ./screen { Line }
 
 // A connection's first line.
 pub type Greeting = join(name: Name, pace: Pace)
 
-pub type Command = quit
+pub type Command = say(Message) | pace(Pace) | quit
 
 pub table Refusal | advice: Str {
   bad_greeting    | "begin with: join NAME LINES SECONDS"
-  bad_command     | "the only command is quit"
+  bad_command     | "the commands are say, pace and quit"
   bad_name        | "a name is 1 to 32 of a-z, 0-9 and _"
   bad_pace        | "a pace is LINES SECONDS, with 1 to 600 seconds and at most 100 lines a second"
+  bad_text        | "a comment is 1 to 500 bytes of UTF-8, with no control characters"
   name_taken      | "someone else has that name"
 }
 
 pub fn refusal_line(refusal: Refusal) -> Text { "error {refusal.name}: {refusal.advice}\n" }
+
+pub fn line_text(line: Line) -> Text {
+  "{line.reason.name} #{line.comment.id} {line.comment.author}: {line.comment.text}\n"
+}
 
 pub fn parse_greeting(line: [u8]) -> Greeting fails Refusal {
   text = line.utf8() else fail Refusal.bad_greeting
@@ -26,11 +34,23 @@ pub fn parse_greeting(line: [u8]) -> Greeting fails Refusal {
 }
 
 pub fn parse_command(line: [u8]) -> Command fails Refusal {
-  text = line.utf8() else fail Refusal.bad_command
+  text = line.utf8() else fail Refusal.bad_text
   match text.words().list() {
+    ["say", ..] => :say(parse_message(after_word(text)))
+    ["pace", lines, seconds] => :pace(parse_pace(lines, seconds))
     ["quit"] => :quit
     else => fail Refusal.bad_command
   }
+}
+
+// Returns what follows the first word, with its spacing as it was typed.
+fn after_word(text: Str) -> Str {
+  words = text.trim_start()
+  words[words.bytes.find_where(byte => byte.is_space()) else words.size..]
+}
+
+fn parse_message(text: Str) -> Message fails Refusal {
+  Message.of(unicode.trim(text)) else fail Refusal.bad_text
 }
 
 fn parse_name(word: Str) -> Name fails Refusal {

@@ -1,0 +1,18 @@
+// A comment. It never changes, so the room and every viewer share one copy.
+import ./name { Name }
+
+const max_message_size = 500
+
+// What someone wrote. It has no character that could start a line or move a terminal's cursor.
+pub type Message = Text where is_message(it)
+
+pub fn is_message(text: Str) -> Bool {
+  1 <= text.size <= max_message_size and not text.chars.any(char => char.is_unsafe_to_print())
+}
+
+pub data Comment {
+  id: Int,  // Ids count up from 1, in the order that comments arrive.
+  author: Name,
+  text: Message,
+  at: MonotonicTime,
+}
