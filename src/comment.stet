@@ -13,6 +13,7 @@ pub fn is_message(text: Str) -> Bool {
 pub data Comment {
   id: Int,  // Ids count up from 1, in the order that comments arrive.
   author: Name,
+  is_by_host: Bool,
   text: Message,
   at: MonotonicTime,
 }

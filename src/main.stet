@@ -1,11 +1,13 @@
-// webcast-chat --listen HOST:PORT
+// HOST_TOKENS=NAME:TOKEN webcast-chat --listen HOST:PORT
 //
 // A chat server that gives each viewer a readable selection of a crowd's comments.
 
 import cli
 import net
 import tasks
+import server/config
 import server/listener
+import ./name { Name }
 import ./room { Webcast }
 import ./talk
 
@@ -15,15 +17,20 @@ data Options is cli.Cli {
 
 fn main() {
   Options { listen: address } = cli.read<Options>("webcast-chat")
-  with Webcast = room.new() {
+  host_tokens = config.tokens_from_env("HOST_TOKENS")
+  with Webcast = room.new(host_tokens.names().map(name => host_name(name))) {
     has_listened = listener.serve(
       address.host,
       address.port,
       talk.options,
       port => Console.line("listening on {address.line_with_port(port)}"),
-      connection => talk.handle_connection(edit connection),
+      connection => talk.handle_connection(edit connection, host_tokens),
       talk.send_goodbye,
     )
     if not has_listened { tasks.quit(1) }
   }
+}
+
+fn host_name(name: Str) -> Name {
+  Name.of(name) else fail config.exit_error(2, "a name in HOST_TOKENS is 1 to 32 of a-z, 0-9 and _")
 }

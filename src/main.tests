@@ -4,8 +4,10 @@ import server/scenarios { checkpoint, close, send_sigterm, wait, write_bytes, wr
 
 with scenarios
 
+const token = "0123456789abcdef0123"
+
 fn with_server(scenario: fn()) {
-  scenarios.run(main, settings: ["--listen", "127.0.0.1:8090"], scenario)
+  scenarios.run(main, settings: ["HOST_TOKENS=hal:{token}", "--listen", "127.0.0.1:8090"], scenario)
 }
 
 // Sends text on the named connection, which stays open, and returns what arrives straight away.
@@ -18,6 +20,10 @@ fn receive(connection: Str) -> Text { send(connection, "") }
 // Joins on a connection that has the viewer's name.
 fn join(name: Str, pace: Str = "100 1") {
   expect send(name, "join {name} {pace}\n") == "ok joined as {name}\n"
+}
+
+fn join_as_host() {
+  expect send("hal", "host {token} 100 1\n") == "ok joined as hal\n"
 }
 
 test "a name belongs to one connection, until that ends" {
@@ -47,6 +53,10 @@ test "only one of several who ask for a name at once gets it" {
 test "a bad first line closes the connection" {
   (line, code) = each(
     ("hello", "bad_greeting"),
+    ("join hal 1 1", "name_taken"),
+    ("join HAL 1 1", "name_taken"),
+    ("host hal 1 1", "bad_token"),
+    ("host {token}0 1 1", "bad_token"),
     ("join a:b 1 1", "bad_name"),
     ("join {"a".repeat(33)} 1 1", "bad_name"),
     ("join ann 0 1", "bad_pace"),
@@ -137,5 +147,39 @@ test "a comment can't be empty, huge, or pass for another line" {
   with_server(() => {
     join("ann")
     expect send("ann", "say {text}\n").starts_with("error bad_text:")
+  })
+}
+
+test "the host's comments arrive at once, and use none of a viewer's pace" {
+  with_server(() => {
+    join_as_host()
+    expect send("hal", "say early\n") == "ok #1\nhost #1 hal: early\n"
+    join("ann")
+    join("bob", "1 60")
+    _ = send("hal", "say welcome\n")
+    _ = send("ann", "say hi\n")
+    expect receive("bob") == "host #2 hal: welcome\ncrowd #3 ann: hi\n"
+    _ = send("hal", "say one\nsay two\n")
+    expect receive("bob") == "host #4 hal: one\nhost #5 hal: two\n"
+  })
+}
+
+test "a viewer who stops reading holds up nobody, and catches up with the host later" {
+  with_server(() => {
+    join_as_host()
+    join("stalled")
+    text = "x".repeat(500)
+    for _ in 0..4 {
+      expect send("hal", "say {text}\n".repeat(50)).lines().size == 100
+    }
+
+    expected = List.filled_by(200, i => "host #{i + 1} hal: {text}\n")
+    expect listen("stalled", 5s) == expected.join("")
+  })
+}
+
+test "the server doesn't start with a host's name that a line couldn't carry" {
+  scenarios.run(main, autostart: false, settings: ["HOST_TOKENS=Hal Jr:{token}"], () => {
+    expect scenarios.run_command("--listen 127.0.0.1:8090").exit_code == 2
   })
 }

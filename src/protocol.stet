@@ -6,7 +6,7 @@ import ./pace { Pace }
 import ./screen { Line }
 
 // A connection's first line.
-pub type Greeting = join(name: Name, pace: Pace)
+pub type Greeting = join(name: Name, pace: Pace) | host(token: Text, pace: Pace)
 
 pub type Command = say(Message) | pace(Pace) | quit
 
@@ -16,6 +16,8 @@ pub table Refusal | advice: Str {
   bad_name        | "a name is 1 to 32 of a-z, 0-9 and _"
   bad_pace        | "a pace is LINES SECONDS, with 1 to 600 seconds and at most 100 lines a second"
   bad_text        | "a comment is 1 to 500 bytes of UTF-8, with no control characters"
+  bad_token       | "that isn't a host's token"
+  try_later       | "the server can't do that now"
   name_taken      | "someone else has that name"
 }
 
@@ -29,6 +31,7 @@ pub fn parse_greeting(line: [u8]) -> Greeting fails Refusal {
   text = line.utf8() else fail Refusal.bad_greeting
   match text.words().list() {
     ["join", name, lines, seconds] => :join(parse_name(name), parse_pace(lines, seconds))
+    ["host", token, lines, seconds] => :host(token, parse_pace(lines, seconds))
     else => fail Refusal.bad_greeting
   }
 }

@@ -1,22 +1,33 @@
 // What all connections share.
-import shared_state { SharedState, Table, Visitor }
+import shared_state { Queue, SharedState, Table, Visitor }
 import ./comment { Comment, Message }
 import ./name { Name }
 
 const shortlist_size = 256
+pub const kept_host_comments = 10_000
 
 pub shared port Webcast = SharedState<Room>
 
 pub type Room {
+  hosts: Frozen<List<Name>>,
   present: Table<Name, Bool> = Table(),
   pub readonly latest_id: Int = 0,
   // The comments that viewers select from, oldest first.
   pub readonly shortlist: List<Frozen<Comment>> = [],
+  pub readonly host_comment_count: Int = 0,
+  host_comments: Queue<Frozen<Comment>> = Queue(),
 }
 
-fn Room.visit_tables(edit self, edit visitor: Visitor) { @present.visit(edit visitor) }
+pub fn Room.new(hosts: [Name]) -> Room { Room { hosts: Frozen.of(copy hosts) } }
 
-pub fn new() -> SharedState<Room> { shared_state.new(Room {}, Room.visit_tables) }
+fn Room.visit_tables(edit self, edit visitor: Visitor) {
+  @present.visit(edit visitor)
+  @host_comments.visit(edit visitor)
+}
+
+pub fn new(hosts: [Name]) -> SharedState<Room> { shared_state.new(Room(hosts), Room.visit_tables) }
+
+pub fn Room.is_host(self, name: Name) -> Bool { @hosts.value.has(name) }
 
 // Returns false if someone who is here has that name.
 pub fn Room.join(edit self, name: Name) -> Bool {
@@ -29,8 +40,27 @@ pub fn Room.leave(edit self, name: Name) { @present.remove(name) }
 
 pub fn Room.post(edit self, author: Name, text: Message, now: MonotonicTime) -> Frozen<Comment> {
   @latest_id += 1
-  comment = Frozen.of(Comment { id: @latest_id, author, text, at: now })
-  @shortlist.push(comment)
-  if @shortlist.size > shortlist_size { _ = @shortlist.remove(0) }
+  is_by_host = @is_host(author)
+  comment = Frozen.of(Comment { id: @latest_id, author, is_by_host, text, at: now })
+  if is_by_host {
+    @host_comment_count += 1
+    @host_comments.push_back(comment)
+    if @host_comments.size() > kept_host_comments { @host_comments.pop_front() }
+  } else {
+    @shortlist.push(comment)
+    if @shortlist.size > shortlist_size { _ = @shortlist.remove(0) }
+  }
+
   comment
+}
+
+// Returns the host's comments after the first `count`, or none if some of those are gone.
+pub fn Room.host_comments_after(self, count: Int) -> List<Frozen<Comment>>? {
+  first_kept = @host_comment_count - @host_comments.size()
+  var comments = List<Frozen<Comment>>()
+  for number in count..@host_comment_count {
+    comments.push(try @host_comments.get(number - first_kept))
+  }
+
+  comments
 }

@@ -7,7 +7,7 @@ import ./pace { Pace }
 pub const remembered_comments = 500
 
 // Why a viewer gets a comment.
-pub type Reason = you | crowd
+pub type Reason = you | host | crowd
 
 pub type Line { pub readonly comment: Frozen<Comment>, pub readonly reason: Reason }
 
@@ -40,6 +40,11 @@ pub fn Screen.is_news(self, comment: Comment) -> Bool {
   comment.id > @horizon and not @seen.has(comment.id)
 }
 
+// The viewer's own comments and the host's don't count against the pace.
+pub fn Screen.is_unpaced(self, comment: Comment) -> Bool {
+  comment.is_by_host or comment.author == @viewer
+}
+
 // Returns none if the comment has to wait for the viewer's pace.
 pub fn Screen.show(
   edit self,
@@ -47,7 +52,7 @@ pub fn Screen.show(
   reason: Reason,
   now: MonotonicTime,
 ) -> Line? {
-  if comment.author != @viewer {
+  if not @is_unpaced(comment.value) {
     if not @has_turn(now) { return none }
     @last_paced_at = now
   }

@@ -2,16 +2,19 @@
 import net
 import shared_state
 import tasks
+import server/auth_throttle
+import server/config { Tokens }
 import server/listener { Connection }
 import ./comment { Message }
-import ./feed { Feed }
+import ./feed { Feed, TooFarBehind }
 import ./name { Name }
-import ./protocol { Command, Refusal }
+import ./pace { Pace }
+import ./protocol { Command, Greeting, Refusal }
 import ./room { Webcast }
 
 const max_line_size = 1024
 const anyone_spoke = tasks.Notify.new()
-const nothing = tasks.Notify.new()
+const host_spoke = tasks.Notify.new()
 
 pub const options: listener.Options = listener.Options {
   shutdown_timeout: 4s,
@@ -27,9 +30,10 @@ fn leave(name: Name) { shared_state.change(Webcast, (room, _) => room.leave(name
 
 type Session { seat: Seat, feed: Feed }
 
-pub fn handle_connection(edit connection: Connection) {
+pub fn handle_connection(edit connection: Connection, host_tokens: Tokens) {
   connection.mark_idle()
-  var session = admit(connection.read_line(max_line_size)) catch Refusal(refusal) {
+  first_line = connection.read_line(max_line_size)
+  var session = admit(connection, protocol.parse_greeting(first_line), host_tokens) catch refusal {
     // This closes the connection, since the client may be speaking some other protocol.
     return connection.send(protocol.refusal_line(refusal))
   }
@@ -37,12 +41,17 @@ pub fn handle_connection(edit connection: Connection) {
   connection.send("ok joined as {session.seat.name}\n")
   loop {
     now = Clock.monotonic()
-    (news, latest_id) =
-      shared_state.read(Webcast, room => { (session.feed.read_news(room, now), room.latest_id) })
+    news = shared_state.read(
+      Webcast,
+      room => session.feed.read_news(room, now),
+    ) catch TooFarBehind(_) {
+      return connection.send("bye too_far_behind\n")
+    }
+
     lines = session.feed.advance(news, now)
     if not lines.is_empty() { connection.send(lines.map(protocol.line_text).join("")) }
 
-    line = wait_for_line(edit connection, session.feed.time_to_turn(now), latest_id) else continue
+    line = wait_for_line(edit connection, session.feed, now) else continue
     response = session.run(protocol.parse_command(line)) catch Refusal(refusal) {
       protocol.refusal_line(refusal)
     }
@@ -51,8 +60,23 @@ pub fn handle_connection(edit connection: Connection) {
   }
 }
 
-fn admit(greeting: [u8]) -> Session {
-  :join(name, pace) = protocol.parse_greeting(greeting)
+fn admit(connection: Connection, greeting: Greeting, host_tokens: Tokens) -> Session fails Refusal {
+  match greeting {
+    :join(name, pace) => {
+      if host_tokens.has(name) { fail :name_taken }
+      take_seat(name, pace)
+    }
+    :host(token, pace) => match auth_throttle.verify_token_text(
+      connection.socket, token, host_tokens,
+    ) {
+      :valid(name) => take_seat(Name.of(name) else panic("main checked the hosts' names"), pace)
+      :invalid => fail :bad_token
+      :try_later => fail :try_later
+    }
+  }
+}
+
+fn take_seat(name: Name, pace: Pace) -> Session fails Refusal {
   feed = shared_state.change(Webcast, (room, _) => {
     if not room.join(name) { fail Refusal.name_taken }
     Feed.new(name, pace, room)
@@ -63,15 +87,17 @@ fn admit(greeting: [u8]) -> Session {
 
 // Returns the client's next line, or none once the feed may have more to show. Between a viewer's
 // turns, the crowd doesn't wake their task.
-fn wait_for_line(edit connection: Connection, time_to_turn: Duration, latest_id: Int) -> List<u8>? {
+fn wait_for_line(edit connection: Connection, feed: Feed, now: MonotonicTime) -> List<u8>? {
   connection.mark_idle()
   _ = tasks.yield_now()  // A client that keeps sending mustn't hold up the others.
   if listener.is_draining() { fail listener.EndReason.draining }
-  event = if time_to_turn > 0s {
-    connection.wait_for_more_input_or(nothing, time_to_turn, () => false)
+  event = if feed.time_to_turn(now) > 0s {
+    connection.wait_for_more_input_or(host_spoke, feed.time_to_turn(now), () => {
+      shared_state.read(Webcast, room => not feed.has_read_host(room))
+    })
   } else {
     connection.wait_for_more_input_or(anyone_spoke, forever, () => {
-      shared_state.read(Webcast, room => room.latest_id != latest_id)
+      shared_state.read(Webcast, room => not feed.has_read_all(room))
     })
   }
 
@@ -97,6 +123,7 @@ fn Session.run(edit self, command: Command) -> Text? {
 fn Session.post(edit self, text: Message) -> Text {
   comment = shared_state.change(Webcast, (room, tx) => {
     tx.wake_all(anyone_spoke)
+    if room.is_host(@seat.name) { tx.wake_all(host_spoke) }
     room.post(@seat.name, text, Clock.monotonic())
   })
 
