@@ -16,4 +16,6 @@ pub data Comment {
   is_by_host: Bool,
   text: Message,
   at: MonotonicTime,
+  // The comment that this one answers. Holding it keeps a thread whole after the room forgets it.
+  parent: Frozen<Comment>?,
 }

@@ -9,10 +9,18 @@ import ./screen { Line, Reason, Screen }
 // A comment can be selected for one period of the viewer's pace, and this much longer.
 const grace = 5s
 
+// A selected reply reserves the viewer's next turns, if it needs no more earlier comments than
+// this.
+const max_context = 5
+
+pub const max_owed = 10_000
+
 pub type Feed {
   screen: Screen,
   // The viewer's own comments and the host's, until they're shown.
   owed: List<Frozen<Comment>> = [],
+  // A selected reply that is waiting for its thread to be shown.
+  promised: Frozen<Comment>? = none,
   // How far the feed has read in the room.
   latest_id: Int,
   host_comment_count: Int,
@@ -62,22 +70,53 @@ fn Feed.select(self, room: Room, now: MonotonicTime) -> Frozen<Comment>? {
   })
 }
 
-// Returns the lines to send now.
-pub fn Feed.advance(edit self, take news: News, now: MonotonicTime) -> List<Line> {
+// Returns the lines to send now. A reply that is owed has the first call on the viewer's turn.
+pub fn Feed.advance(edit self, take news: News, now: MonotonicTime) -> List<Line>
+    fails TooFarBehind {
   @latest_id = news.latest_id
   @host_comment_count += news.from_host.size
   @owed.extend(news.from_host)
+  @owed.sort_by(comment => comment.id)  // The viewer may have posted since the host did.
 
   var lines = List<Line>()
   for comment in replace(edit @owed, []) {
-    reason: Reason = if comment.is_by_host { :host } else { :you }
-    if @screen.show(comment, reason, now) is some(line) { lines.push(line) }
+    if not @show_thread(comment, now, edit lines) { @owed.push(comment) }
   }
 
-  if news.selected is some(comment) and @screen.show(comment, :crowd, now) is some(line) {
-    lines.push(line)
+  if @owed.size > max_owed { fail TooFarBehind {} }
+  if @promised is some(reply) and @show_thread(reply, now, edit lines) { @promised = none }
+  if @screen.has_turn(now) and news.selected is some(comment) {
+    is_short = @has_short_context(comment)
+    if not @show_thread(comment, now, edit lines) and is_short { @promised = comment }
   }
 
   @screen.forget_old()
   lines
+}
+
+fn Feed.has_short_context(self, comment: Frozen<Comment>) -> Bool {
+  @screen.first_missing(comment).1 <= max_context
+}
+
+// Shows what the viewer missed of a comment's thread, and then the comment, as far as their pace
+// allows. Returns whether they have now seen it.
+fn Feed.show_thread(
+  edit self,
+  wanted: Frozen<Comment>,
+  now: MonotonicTime,
+  edit lines: List<Line>,
+) -> Bool {
+  while not @screen.has_seen(wanted.value) {
+    (next, _) = @screen.first_missing(wanted)
+    reason = @reason(next.value, is_context: next.id != wanted.id)
+    lines.push(@screen.show(next, reason, now) else return false)
+  }
+
+  true
+}
+
+fn Feed.reason(self, comment: Comment, is_context: Bool) -> Reason {
+  if comment.is_by_host { return :host }
+  if comment.author == @screen.viewer { return :you }
+  if is_context { :earlier } else { :crowd }
 }

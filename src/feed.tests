@@ -1,4 +1,3 @@
-import ./comment { Message }
 import ./protocol
 import ./room { kept_host_comments }
 
@@ -11,8 +10,8 @@ fn Scene.new(lines: Int, seconds: Int) -> Scene {
   Scene { room, feed, now: Clock.monotonic() }
 }
 
-fn Scene.say(edit self, author: Str, text: Str = "hi") -> ignorable Int {
-  comment = @room.post(Name(author), Message(text), @now)
+fn Scene.say(edit self, author: Str, re: Int? = none) -> ignorable Int {
+  comment = @room.post(Name(author), "hi", re, @now)
   if author == "me" { @feed.add_own(comment) }
   comment.id
 }
@@ -22,6 +21,24 @@ fn Scene.after(edit self, time: Duration) -> List<Text> {
   @now += time
   news = @feed.read_news(@room, @now)
   @feed.advance(news, @now).map(line => copy protocol.line_text(line).trim())
+}
+
+// Returns each line without its text, for a number of turns that are a second apart.
+fn Scene.turns(edit self, count: Int) -> List<Text> {
+  var lines = List<Text>()
+  for _ in 0..count {
+    lines.extend(@after(1s).map(line => copy line.trim_suffix(": hi")))
+  }
+
+  lines
+}
+
+// Posts a thread, long enough ago that none of it can be selected. Returns the last comment's id.
+fn Scene.miss_thread(edit self, size: Int) -> Int {
+  var id = @say("old")
+  for _ in 1..size { id = @say("old", re: id) }
+  @now += 1h
+  id
 }
 
 test "a viewer gets all of the host's comments, or is told that some are gone" {
@@ -40,4 +57,61 @@ test "a comment that has scrolled out of memory isn't selected again" {
   for _ in 0..screen.remembered_comments { scene.say("hal") }
   expect scene.after(0s).size == screen.remembered_comments
   expect scene.after(60s).is_empty()
+}
+
+test "a reply brings along what the viewer missed, a turn at a time, and nothing that they saw" {
+  var scene = Scene(1, 1)
+  scene.say("ann", re: scene.miss_thread(2))
+  expect scene.turns(1) == ["earlier #1 old"]
+  expect scene.after(999ms).is_empty()
+  expect scene.turns(3) == ["earlier #2 old re #1", "crowd #3 ann re #2"]
+  scene.say("bob", re: 2)
+  expect scene.turns(3) == ["crowd #4 bob re #2"]
+}
+
+test "a selected reply is still shown if it goes stale while its thread is" {
+  var scene = Scene(1, 60)
+  scene.say("ann", re: scene.miss_thread(max_context))
+  lines = scene.turns(600)
+  expect lines.size == max_context + 1 and lines.last() == "crowd #6 ann re #5"
+}
+
+test "the host's reply waits for its parent's turn, and their other comments don't" {
+  var scene = Scene(1, 2)
+  missed = scene.miss_thread(1)
+  scene.say("ann")
+  expect scene.turns(1) == ["crowd #2 ann"]
+  scene.say("bob")
+  scene.say("hal", re: missed)
+  scene.say("hal")
+  scene.say("me", re: 2)
+  expect scene.turns(1) == ["host #5 hal", "you #6 me re #2"]
+  expect scene.turns(1) == ["earlier #1 old", "host #4 hal re #1"]
+  expect scene.turns(2) == ["crowd #3 bob"]
+}
+
+test "the host's reply arrives however long its thread is" {
+  var scene = Scene(1, 1)
+  scene.say("hal", re: scene.miss_thread(room.max_thread_size - 1))
+  lines = scene.turns(room.max_thread_size - 1)
+  expect lines.size == room.max_thread_size and lines.last() == "host #100 hal re #99"
+}
+
+test "a parent that has scrolled out of memory is shown again" {
+  var scene = Scene(1, 1)
+  scene.say("ann")
+  expect scene.turns(1) == ["crowd #1 ann"]
+  for _ in 0..screen.remembered_comments { scene.say("hal") }
+  _ = scene.turns(1)
+  scene.say("me", re: 1)
+  expect scene.turns(1) == ["earlier #1 ann", "you #502 me re #1"]
+}
+
+test "a viewer who is owed too many replies is told so" {
+  var scene = Scene(1, 600)
+  missed = scene.miss_thread(2)
+  for _ in 0..max_owed { scene.say("hal", re: missed) }
+  expect scene.turns(1) == ["earlier #1 old"]
+  scene.say("hal", re: missed)
+  expect scene.turns(1) fails TooFarBehind {}
 }

@@ -183,3 +183,16 @@ test "the server doesn't start with a host's name that a line couldn't carry" {
     expect scenarios.run_command("--listen 127.0.0.1:8090").exit_code == 2
   })
 }
+
+test "a reply brings its parent to someone who came later" {
+  with_server(() => {
+    join("ann")
+    _ = send("ann", "say who's there?\n")
+    join("bob", "1 2")
+    expect send("ann", "reply #1 just me\n") == "ok #2\nyou #2 ann re #1: just me\n"
+    expect listen("bob", 1s) == "earlier #1 ann: who's there?\n"
+    expect listen("bob", 2s) == "crowd #2 ann re #1: just me\n"
+    expect send("bob", "reply 3 hm\n").starts_with("error unknown_comment:")
+    expect send("bob", "reply 1\n").starts_with("error bad_text:")
+  })
+}

@@ -8,23 +8,27 @@ import ./screen { Line }
 // A connection's first line.
 pub type Greeting = join(name: Name, pace: Pace) | host(token: Text, pace: Pace)
 
-pub type Command = say(Message) | pace(Pace) | quit
+pub type Command = post(text: Message, parent_id: Int?) | pace(Pace) | quit
 
 pub table Refusal | advice: Str {
   bad_greeting    | "begin with: join NAME LINES SECONDS"
-  bad_command     | "the commands are say, pace and quit"
+  bad_command     | "the commands are say, reply, pace and quit"
   bad_name        | "a name is 1 to 32 of a-z, 0-9 and _"
   bad_pace        | "a pace is LINES SECONDS, with 1 to 600 seconds and at most 100 lines a second"
   bad_text        | "a comment is 1 to 500 bytes of UTF-8, with no control characters"
   bad_token       | "that isn't a host's token"
   try_later       | "the server can't do that now"
+  unknown_comment | "no recent comment has that number"
+  thread_closed   | "that thread is too long or too old to add to"
   name_taken      | "someone else has that name"
 }
 
 pub fn refusal_line(refusal: Refusal) -> Text { "error {refusal.name}: {refusal.advice}\n" }
 
 pub fn line_text(line: Line) -> Text {
-  "{line.reason.name} #{line.comment.id} {line.comment.author}: {line.comment.text}\n"
+  comment = line.comment
+  answers = if comment.parent is some(parent) { " re #{parent.id}" } else { "" }
+  "{line.reason.name} #{comment.id} {comment.author}{answers}: {comment.text}\n"
 }
 
 pub fn parse_greeting(line: [u8]) -> Greeting fails Refusal {
@@ -39,7 +43,8 @@ pub fn parse_greeting(line: [u8]) -> Greeting fails Refusal {
 pub fn parse_command(line: [u8]) -> Command fails Refusal {
   text = line.utf8() else fail Refusal.bad_text
   match text.words().list() {
-    ["say", ..] => :say(parse_message(after_word(text)))
+    ["say", ..] => :post(parse_message(after_word(text)), none)
+    ["reply", id, ..] => :post(parse_message(after_word(after_word(text))), parse_id(id))
     ["pace", lines, seconds] => :pace(parse_pace(lines, seconds))
     ["quit"] => :quit
     else => fail Refusal.bad_command
@@ -54,6 +59,10 @@ fn after_word(text: Str) -> Str {
 
 fn parse_message(text: Str) -> Message fails Refusal {
   Message.of(unicode.trim(text)) else fail Refusal.bad_text
+}
+
+fn parse_id(word: Str) -> Int fails Refusal {
+  word.trim_prefix("#").to_int() else fail Refusal.unknown_comment
 }
 
 fn parse_name(word: Str) -> Name fails Refusal {

@@ -4,24 +4,31 @@ import ./comment { Comment, Message }
 import ./name { Name }
 
 const shortlist_size = 256
+pub const max_thread_size = 100
 pub const kept_host_comments = 10_000
 
 pub shared port Webcast = SharedState<Room>
 
 pub type Room {
   hosts: Frozen<List<Name>>,
+  history_size: Int,
   present: Table<Name, Bool> = Table(),
   pub readonly latest_id: Int = 0,
+  // The latest `history_size` comments, which are the ones that can be answered.
+  history: Queue<Frozen<Comment>> = Queue(),
   // The comments that viewers select from, oldest first.
   pub readonly shortlist: List<Frozen<Comment>> = [],
   pub readonly host_comment_count: Int = 0,
   host_comments: Queue<Frozen<Comment>> = Queue(),
 }
 
-pub fn Room.new(hosts: [Name]) -> Room { Room { hosts: Frozen.of(copy hosts) } }
+pub fn Room.new(hosts: [Name], history_size: Int = 250_000) -> Room {
+  Room { hosts: Frozen.of(copy hosts), history_size }
+}
 
 fn Room.visit_tables(edit self, edit visitor: Visitor) {
   @present.visit(edit visitor)
+  @history.visit(edit visitor)
   @host_comments.visit(edit visitor)
 }
 
@@ -38,10 +45,37 @@ pub fn Room.join(edit self, name: Name) -> Bool {
 
 pub fn Room.leave(edit self, name: Name) { @present.remove(name) }
 
-pub fn Room.post(edit self, author: Name, text: Message, now: MonotonicTime) -> Frozen<Comment> {
+pub type Unanswerable = unknown_comment | thread_closed
+
+fn Room.find_parent(self, id: Int) -> Frozen<Comment> fails Unanswerable {
+  first_kept = @latest_id - @history.size() + 1
+  if not (first_kept <= id <= @latest_id) { fail :unknown_comment }
+  parent = @history.get(id - first_kept) else panic("the history has every id in its range")
+
+  // A reply keeps its whole thread in memory, and can make a viewer read all of it.
+  var first = parent, size = 1
+  while first.parent is some(earlier) {
+    first = earlier
+    size += 1
+  }
+
+  if size >= max_thread_size or @latest_id - first.id >= 4 * @history_size { fail :thread_closed }
+  parent
+}
+
+pub fn Room.post(
+  edit self,
+  author: Name,
+  text: Message,
+  parent_id: Int?,
+  now: MonotonicTime,
+) -> Frozen<Comment> fails Unanswerable {
+  parent = if parent_id is some(id) { some(@find_parent(id)) } else { none }
   @latest_id += 1
   is_by_host = @is_host(author)
-  comment = Frozen.of(Comment { id: @latest_id, author, is_by_host, text, at: now })
+  comment = Frozen.of(Comment { id: @latest_id, author, is_by_host, text, at: now, parent })
+  @history.push_back(comment)
+  if @history.size() > @history_size { @history.pop_front() }
   if is_by_host {
     @host_comment_count += 1
     @host_comments.push_back(comment)

@@ -1,5 +1,5 @@
 // What one viewer has been shown. Only this module can make a Line, so whatever the rest of the
-// program selects, it can't go faster than the viewer's pace.
+// program selects, it can't go faster than the viewer's pace, or show a reply without its parent.
 import ./comment { Comment }
 import ./name { Name }
 import ./pace { Pace }
@@ -7,7 +7,7 @@ import ./pace { Pace }
 pub const remembered_comments = 500
 
 // Why a viewer gets a comment.
-pub type Reason = you | host | crowd
+pub type Reason = you | host | crowd | earlier
 
 pub type Line { pub readonly comment: Frozen<Comment>, pub readonly reason: Reason }
 
@@ -36,13 +36,27 @@ pub fn Screen.time_to_turn(self, now: MonotonicTime) -> Duration {
 
 pub fn Screen.has_turn(self, now: MonotonicTime) -> Bool { @time_to_turn(now) == 0s }
 
+pub fn Screen.has_seen(self, comment: Comment) -> Bool { @seen.has(comment.id) }
+
 pub fn Screen.is_news(self, comment: Comment) -> Bool {
-  comment.id > @horizon and not @seen.has(comment.id)
+  comment.id > @horizon and not @has_seen(comment)
 }
 
 // The viewer's own comments and the host's don't count against the pace.
 pub fn Screen.is_unpaced(self, comment: Comment) -> Bool {
   comment.is_by_host or comment.author == @viewer
+}
+
+// Returns the first comment that the viewer needs in order to follow this one, which may be itself,
+// and how many come before this one.
+pub fn Screen.first_missing(self, comment: Frozen<Comment>) -> (Frozen<Comment>, Int) {
+  var first = comment, count = 0
+  while first.parent is some(parent) and not @has_seen(parent.value) {
+    first = parent
+    count += 1
+  }
+
+  (first, count)
 }
 
 // Returns none if the comment has to wait for the viewer's pace.
@@ -52,6 +66,8 @@ pub fn Screen.show(
   reason: Reason,
   now: MonotonicTime,
 ) -> Line? {
+  require if comment.parent is some(parent) { @has_seen(parent.value) } else { true }
+
   if not @is_unpaced(comment.value) {
     if not @has_turn(now) { return none }
     @last_paced_at = now

@@ -10,7 +10,8 @@ import ./feed { Feed, TooFarBehind }
 import ./name { Name }
 import ./pace { Pace }
 import ./protocol { Command, Greeting, Refusal }
-import ./room { Webcast }
+import ./room { Unanswerable, Webcast }
+import ./screen { Line }
 
 const max_line_size = 1024
 const anyone_spoke = tasks.Notify.new()
@@ -41,14 +42,10 @@ pub fn handle_connection(edit connection: Connection, host_tokens: Tokens) {
   connection.send("ok joined as {session.seat.name}\n")
   loop {
     now = Clock.monotonic()
-    news = shared_state.read(
-      Webcast,
-      room => session.feed.read_news(room, now),
-    ) catch TooFarBehind(_) {
+    lines = session.next_lines(now) catch TooFarBehind(_) {
       return connection.send("bye too_far_behind\n")
     }
 
-    lines = session.feed.advance(news, now)
     if not lines.is_empty() { connection.send(lines.map(protocol.line_text).join("")) }
 
     line = wait_for_line(edit connection, session.feed, now) else continue
@@ -109,10 +106,15 @@ fn wait_for_line(edit connection: Connection, feed: Feed, now: MonotonicTime) ->
   connection.read_line(max_line_size)
 }
 
+fn Session.next_lines(edit self, now: MonotonicTime) -> List<Line> {
+  news = shared_state.read(Webcast, room => @feed.read_news(room, now))
+  @feed.advance(news, now)
+}
+
 // Returns the response, or none if the viewer is leaving.
 fn Session.run(edit self, command: Command) -> Text? {
   match command {
-    :say(text) => return @post(text)
+    :post(text, parent_id) => return @post(text, parent_id)
     :pace(pace) => @feed.set_pace(pace)
     :quit => return none
   }
@@ -120,12 +122,17 @@ fn Session.run(edit self, command: Command) -> Text? {
   "ok\n"
 }
 
-fn Session.post(edit self, text: Message) -> Text {
+fn Session.post(edit self, text: Message, parent_id: Int?) -> Text {
   comment = shared_state.change(Webcast, (room, tx) => {
     tx.wake_all(anyone_spoke)
     if room.is_host(@seat.name) { tx.wake_all(host_spoke) }
-    room.post(@seat.name, text, Clock.monotonic())
-  })
+    room.post(@seat.name, text, parent_id, Clock.monotonic())
+  }) catch Unanswerable(reason) {
+    match reason {
+      :unknown_comment => fail Refusal.unknown_comment
+      :thread_closed => fail Refusal.thread_closed
+    }
+  }
 
   @feed.add_own(comment)
   "ok #{comment.id}\n"

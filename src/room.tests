@@ -1,0 +1,25 @@
+fn Room.say(edit self, re: Int? = none) -> ignorable Int {
+  @post("ann", "hi", re, Clock.monotonic()).id
+}
+
+test "only a recent comment can be answered" {
+  var room = Room([], history_size: 2)
+  for _ in 0..3 { room.say() }
+  expect room.say(re: each(Int.min_value(), 0, 1, 4, Int.max_value())) fails :unknown_comment
+  expect room.say(re: 2) == 4
+}
+
+test "a thread closes when it's too long" {
+  var room = Room([])
+  room.say()
+  for id in 1..max_thread_size { room.say(re: id) }
+  expect room.say(re: max_thread_size) fails :thread_closed
+  expect room.say(re: max_thread_size - 1) == max_thread_size + 1
+}
+
+test "a thread outlives the history, but not for ever" {
+  var room = Room([], history_size: 2)
+  room.say()
+  for id in 1..=8 { room.say(re: id) }
+  expect room.say(re: 9) fails :thread_closed
+}
