@@ -59,15 +59,24 @@ pub fn Feed.read_news(self, room: Room, now: MonotonicTime) -> News fails TooFar
   News {
     latest_id: room.latest_id,
     from_host: room.host_comments_after(@host_comment_count) else fail TooFarBehind {},
-    selected: if @screen.has_turn(now) { @select(room, now) } else { none },
+    selected: if @screen.has_turn(now) { @best_of(room.shortlist.comments, now) } else { none },
   }
 }
 
-fn Feed.select(self, room: Room, now: MonotonicTime) -> Frozen<Comment>? {
+// Returns the fresh comment whose author this viewer has been shown least, or the first in a tie.
+// A reply with a long thread behind it only gets a turn that nothing else wants.
+fn Feed.best_of(self, comments: [Frozen<Comment>], now: MonotonicTime) -> Frozen<Comment>? {
   since = now - @screen.pace.period() - grace
-  room.shortlist.first_where(comment => {
-    comment.at >= since and comment.author != @screen.viewer and @screen.is_news(comment.value)
-  })
+  var best: Frozen<Comment>? = none, best_rank = (true, Int.max_value())
+  for comment in comments {
+    if comment.at < since or @screen.is_unpaced(comment.value) { continue }
+    if not @screen.is_news(comment.value) { continue }
+    rank = (not @has_short_context(comment), @screen.times_shown(comment.author))
+    if rank == (false, 0) { return comment }  // In a large crowd, this ends the search early.
+    if rank < best_rank { (best, best_rank) = (some(comment), rank) }
+  }
+
+  best
 }
 
 // Returns the lines to send now. A reply that is owed has the first call on the viewer's turn.

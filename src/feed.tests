@@ -1,5 +1,6 @@
 import ./protocol
 import ./room { kept_host_comments }
+import ./shortlist
 
 // A room whose host is hal, with one viewer in it, called me.
 type Scene { room: Room, feed: Feed, now: MonotonicTime }
@@ -114,4 +115,46 @@ test "a viewer who is owed too many replies is told so" {
   expect scene.turns(1) == ["earlier #1 old"]
   scene.say("hal", re: missed)
   expect scene.turns(1) fails TooFarBehind {}
+}
+
+test "someone who has been shown less goes first" {
+  var scene = Scene(1, 1)
+  for author in ["ann", "ann", "ann", "bob", "bob", "cy"] { scene.say(author) }
+  expect scene.turns(5)
+    == ["crowd #1 ann", "crowd #4 bob", "crowd #6 cy", "crowd #2 ann", "crowd #5 bob"]
+}
+
+test "a flood doesn't bury a quiet person" {
+  var scene = Scene(1, 1)
+  scene.say("quiet")
+  for i in 0..2000 { scene.say("loud{i % 100}") }
+  expect scene.turns(1) == ["crowd #1 quiet"]
+}
+
+test "people who spoke long ago don't crowd out someone who speaks twice" {
+  var scene = Scene(1, 1)
+  for i in 0..shortlist.capacity { scene.say("gone{i}") }
+  scene.now += 1m
+  scene.say("ann")
+  scene.say("ann")
+  expect scene.turns(3) == ["crowd #257 ann", "crowd #258 ann"]
+}
+
+test "a long thread only gets the turns that nothing else wants" {
+  var scene = Scene(10, 10)
+  scene.say("ann", re: scene.miss_thread(max_context + 2))
+  expect scene.turns(1) == ["earlier #1 old"]
+  scene.say("bob")
+  expect scene.turns(2) == ["crowd #9 bob", "earlier #2 old re #1"]
+  expect scene.turns(9).last() == "crowd #8 ann re #7"
+}
+
+test "a viewer whose pace has room for every comment gets them all" (pauses: List<u8>) {
+  // Up to ten people speak at a time, and then nobody does for at least the viewer's period.
+  var scene = Scene(10, 10)
+  for pause in pauses {
+    speakers = pause % 11
+    for i in 0..speakers { scene.say("p{i % 3}") }
+    expect scene.turns(10 + pause % 3).size == speakers
+  }
 }

@@ -2,8 +2,8 @@
 import shared_state { Queue, SharedState, Table, Visitor }
 import ./comment { Comment, Message }
 import ./name { Name }
+import ./shortlist { Shortlist }
 
-const shortlist_size = 256
 pub const max_thread_size = 100
 pub const kept_host_comments = 10_000
 
@@ -16,8 +16,7 @@ pub type Room {
   pub readonly latest_id: Int = 0,
   // The latest `history_size` comments, which are the ones that can be answered.
   history: Queue<Frozen<Comment>> = Queue(),
-  // The comments that viewers select from, oldest first.
-  pub readonly shortlist: List<Frozen<Comment>> = [],
+  pub readonly shortlist: Frozen<Shortlist> = Frozen.of(Shortlist()),
   pub readonly host_comment_count: Int = 0,
   host_comments: Queue<Frozen<Comment>> = Queue(),
 }
@@ -81,8 +80,7 @@ pub fn Room.post(
     @host_comments.push_back(comment)
     if @host_comments.size() > kept_host_comments { @host_comments.pop_front() }
   } else {
-    @shortlist.push(comment)
-    if @shortlist.size > shortlist_size { _ = @shortlist.remove(0) }
+    @shortlist.edit_value(shortlist => shortlist.add(comment))
   }
 
   comment

@@ -18,6 +18,8 @@ pub type Screen {
   seen: Set<Int> = Set(),
   // The comments in `seen`, in the order that they were shown.
   scrollback: Deque<Frozen<Comment>> = Deque(),
+  // How many of those each author wrote.
+  shown_by_author: Map<Name, Int> = Map(),
   // No comment up to this id is news. It's from before the viewer came, or may have been forgotten.
   horizon: Int,
 }
@@ -37,6 +39,8 @@ pub fn Screen.time_to_turn(self, now: MonotonicTime) -> Duration {
 pub fn Screen.has_turn(self, now: MonotonicTime) -> Bool { @time_to_turn(now) == 0s }
 
 pub fn Screen.has_seen(self, comment: Comment) -> Bool { @seen.has(comment.id) }
+
+pub fn Screen.times_shown(self, author: Name) -> Int { @shown_by_author.get(author) else 0 }
 
 pub fn Screen.is_news(self, comment: Comment) -> Bool {
   comment.id > @horizon and not @has_seen(comment)
@@ -75,6 +79,7 @@ pub fn Screen.show(
 
   @seen.add(comment.id)
   @scrollback.push_back(comment)
+  @shown_by_author.increment(comment.author)
   Line { comment, reason }
 }
 
@@ -83,6 +88,8 @@ pub fn Screen.show(
 pub fn Screen.forget_old(edit self) {
   while @scrollback.size > remembered_comments and @scrollback.pop_front() is some(comment) {
     @seen.swap_remove(comment.id)
+    @shown_by_author[comment.author] -= 1
+    if @shown_by_author[comment.author] == 0 { @shown_by_author.swap_remove(comment.author) }
     @horizon = max(@horizon, comment.id)
   }
 }
