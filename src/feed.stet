@@ -14,9 +14,17 @@ const grace = 5s
 const max_context = 5
 
 pub const max_owed = 10_000
+pub const max_friends = 500
+
+// The lanes take turns in this order, and an empty one is skipped. So friends and people who answer
+// the viewer get every other line, and can't shut out the crowd.
+type Lane = personal | crowd
+const rota: List<Lane> = [:personal, :crowd]
 
 pub type Feed {
   screen: Screen,
+  friends: Set<Name> = Set(),
+  next_in_rota: Size = 0,
   // The viewer's own comments and the host's, until they're shown.
   owed: List<Frozen<Comment>> = [],
   // A selected reply that is waiting for its thread to be shown.
@@ -39,6 +47,15 @@ pub fn Feed.new(viewer: Name, pace: Pace, room: Room) -> Feed {
 
 pub fn Feed.set_pace(edit self, pace: Pace) { @screen.set_pace(pace) }
 
+// Returns false if the viewer has too many friends.
+pub fn Feed.add_friend(edit self, name: Name) -> Bool {
+  if @friends.size >= max_friends { return @friends.has(name) }
+  @friends.add(name)
+  true
+}
+
+pub fn Feed.remove_friend(edit self, name: Name) { @friends.swap_remove(name) }
+
 pub fn Feed.time_to_turn(self, now: MonotonicTime) -> Duration { @screen.time_to_turn(now) }
 
 pub fn Feed.add_own(edit self, comment: Frozen<Comment>) {
@@ -53,18 +70,41 @@ pub fn Feed.has_read_host(self, room: Room) -> Bool {
 pub fn Feed.has_read_all(self, room: Room) -> Bool { @latest_id == room.latest_id }
 
 // What a feed takes from the room at one moment.
-pub type News { latest_id: Int, from_host: List<Frozen<Comment>>, selected: Frozen<Comment>? }
+pub type News { latest_id: Int, from_host: List<Frozen<Comment>>, selected: Selection? }
+
+type Selection { comment: Frozen<Comment>, place_in_rota: Size }
 
 pub fn Feed.read_news(self, room: Room, now: MonotonicTime) -> News fails TooFarBehind {
   News {
     latest_id: room.latest_id,
     from_host: room.host_comments_after(@host_comment_count) else fail TooFarBehind {},
-    selected: if @screen.has_turn(now) { @best_of(room.shortlist.comments, now) } else { none },
+    selected: if @screen.has_turn(now) { @select(room, now) } else { none },
   }
 }
 
+fn Feed.select(self, room: Room, now: MonotonicTime) -> Selection? {
+  for step in 0..rota.size {
+    place_in_rota = (@next_in_rota + step) % rota.size
+    best = match rota[place_in_rota] {
+      :personal => @best_personal(room, now)
+      :crowd => @best_of(room.shortlist.comments, now)
+    }
+
+    if best is some(comment) { return Selection { comment, place_in_rota } }
+  }
+
+  none
+}
+
+fn Feed.best_personal(self, room: Room, now: MonotonicTime) -> Frozen<Comment>? {
+  var finalists = @friends.filter_map(name => @best_of(room.by_author.get(name), now))
+  if @best_of(room.answers_to.get(@screen.viewer), now) is some(answer) { finalists.push(answer) }
+  finalists.sort_by(comment => comment.id)
+  @best_of(finalists, now)
+}
+
 // Returns the fresh comment whose author this viewer has been shown least, or the first in a tie.
-// A reply with a long thread behind it only gets a turn that nothing else wants.
+// A reply with a long thread behind it comes after all the others.
 fn Feed.best_of(self, comments: [Frozen<Comment>], now: MonotonicTime) -> Frozen<Comment>? {
   since = now - @screen.pace.period() - grace
   var best: Frozen<Comment>? = none, best_rank = (true, Int.max_value())
@@ -94,7 +134,8 @@ pub fn Feed.advance(edit self, take news: News, now: MonotonicTime) -> List<Line
 
   if @owed.size > max_owed { fail TooFarBehind {} }
   if @promised is some(reply) and @show_thread(reply, now, edit lines) { @promised = none }
-  if @screen.has_turn(now) and news.selected is some(comment) {
+  if @screen.has_turn(now) and news.selected is some(Selection { comment, place_in_rota }) {
+    @next_in_rota = place_in_rota + 1
     is_short = @has_short_context(comment)
     if not @show_thread(comment, now, edit lines) and is_short { @promised = comment }
   }
@@ -127,5 +168,7 @@ fn Feed.show_thread(
 fn Feed.reason(self, comment: Comment, is_context: Bool) -> Reason {
   if comment.is_by_host { return :host }
   if comment.author == @screen.viewer { return :you }
-  if is_context { :earlier } else { :crowd }
+  if is_context { return :earlier }
+  if @friends.has(comment.author) { return :friend }
+  if comment.parent is some(parent) and parent.author == @screen.viewer { :answer } else { :crowd }
 }

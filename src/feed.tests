@@ -158,3 +158,28 @@ test "a viewer whose pace has room for every comment gets them all" (pauses: Lis
     expect scene.turns(10 + pause % 3).size == speakers
   }
 }
+
+test "friends go first, and then share the lines with the crowd" {
+  var scene = Scene(10, 10)
+  expect scene.feed.add_friend("fay") and scene.feed.add_friend("flo")
+  for author in ["ann", "bob", "fay", "fay", "flo"] { scene.say(author) }
+  expect scene.turns(6)
+    == ["friend #3 fay", "crowd #1 ann", "friend #5 flo", "crowd #2 bob", "friend #4 fay"]
+}
+
+test "friends and answers to the viewer get through a crowd of any size" {
+  var scene = Scene(1, 1)
+  expect scene.feed.add_friend("fay")
+  scene.say("ann", re: scene.say("me"))
+  scene.say("fay")
+  for i in 0..1000 { scene.say("p{i}") }
+  expect scene.turns(3) == ["you #1 me", "answer #2 ann re #1", "crowd #748 p744", "friend #3 fay"]
+}
+
+test "the number of friends is limited" {
+  var scene = Scene(1, 1)
+  for i in 0..max_friends { expect scene.feed.add_friend(Name("f{i}")) }
+  expect scene.feed.add_friend("f0") and not scene.feed.add_friend("fay")
+  scene.feed.remove_friend("f0")
+  expect scene.feed.add_friend("fay")
+}

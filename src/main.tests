@@ -196,3 +196,17 @@ test "a reply brings its parent to someone who came later" {
     expect send("bob", "reply 1\n").starts_with("error bad_text:")
   })
 }
+
+test "a viewer chooses their own friends" {
+  with_server(() => {
+    join("ann")
+    join("bob")
+    expect send("bob", "friend Ann\n") == "ok\n"
+    _ = send("ann", "say one\n")
+    expect send("bob", "say hi\n") == "friend #1 ann: one\nok #2\nyou #2 bob: hi\n"
+    expect receive("ann") == "crowd #2 bob: hi\n"
+    expect send("bob", "unfriend ann\n") == "ok\n"
+    _ = send("ann", "say two\n")
+    expect receive("bob") == "crowd #3 ann: two\n"
+  })
+}

@@ -8,19 +8,25 @@ import ./screen { Line }
 // A connection's first line.
 pub type Greeting = join(name: Name, pace: Pace) | host(token: Text, pace: Pace)
 
-pub type Command = post(text: Message, parent_id: Int?) | pace(Pace) | quit
+pub type Command =
+  | post(text: Message, parent_id: Int?)
+  | friend(Name)
+  | unfriend(Name)
+  | pace(Pace)
+  | quit
 
-pub table Refusal | advice: Str {
-  bad_greeting    | "begin with: join NAME LINES SECONDS"
-  bad_command     | "the commands are say, reply, pace and quit"
-  bad_name        | "a name is 1 to 32 of a-z, 0-9 and _"
-  bad_pace        | "a pace is LINES SECONDS, with 1 to 600 seconds and at most 100 lines a second"
-  bad_text        | "a comment is 1 to 500 bytes of UTF-8, with no control characters"
-  bad_token       | "that isn't a host's token"
-  try_later       | "the server can't do that now"
-  unknown_comment | "no recent comment has that number"
-  thread_closed   | "that thread is too long or too old to add to"
-  name_taken      | "someone else has that name"
+pub table Refusal  | advice: Str {
+  bad_greeting     | "begin with: join NAME LINES SECONDS"
+  bad_command      | "the commands are say, reply, friend, unfriend, pace and quit"
+  bad_name         | "a name is 1 to 32 of a-z, 0-9 and _"
+  bad_pace         | "a pace is LINES SECONDS, with 1 to 600 seconds and at most 100 lines a second"
+  bad_text         | "a comment is 1 to 500 bytes of UTF-8, with no control characters"
+  bad_token        | "that isn't a host's token"
+  try_later        | "the server can't do that now"
+  unknown_comment  | "no recent comment has that number"
+  thread_closed    | "that thread is too long or too old to add to"
+  too_many_friends | "unfriend someone first"
+  name_taken       | "someone else has that name"
 }
 
 pub fn refusal_line(refusal: Refusal) -> Text { "error {refusal.name}: {refusal.advice}\n" }
@@ -45,6 +51,8 @@ pub fn parse_command(line: [u8]) -> Command fails Refusal {
   match text.words().list() {
     ["say", ..] => :post(parse_message(after_word(text)), none)
     ["reply", id, ..] => :post(parse_message(after_word(after_word(text))), parse_id(id))
+    ["friend", name] => :friend(parse_name(name))
+    ["unfriend", name] => :unfriend(parse_name(name))
     ["pace", lines, seconds] => :pace(parse_pace(lines, seconds))
     ["quit"] => :quit
     else => fail Refusal.bad_command

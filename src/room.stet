@@ -1,6 +1,7 @@
 // What all connections share.
 import shared_state { Queue, SharedState, Table, Visitor }
 import ./comment { Comment, Message }
+import ./index { Index }
 import ./name { Name }
 import ./shortlist { Shortlist }
 
@@ -16,6 +17,9 @@ pub type Room {
   pub readonly latest_id: Int = 0,
   // The latest `history_size` comments, which are the ones that can be answered.
   history: Queue<Frozen<Comment>> = Queue(),
+  pub readonly by_author: Index = Index(),
+  // Replies, under the name of the person who was answered.
+  pub readonly answers_to: Index = Index(),
   pub readonly shortlist: Frozen<Shortlist> = Frozen.of(Shortlist()),
   pub readonly host_comment_count: Int = 0,
   host_comments: Queue<Frozen<Comment>> = Queue(),
@@ -28,6 +32,8 @@ pub fn Room.new(hosts: [Name], history_size: Int = 250_000) -> Room {
 fn Room.visit_tables(edit self, edit visitor: Visitor) {
   @present.visit(edit visitor)
   @history.visit(edit visitor)
+  @by_author.visit_tables(edit visitor)
+  @answers_to.visit_tables(edit visitor)
   @host_comments.visit(edit visitor)
 }
 
@@ -74,16 +80,24 @@ pub fn Room.post(
   is_by_host = @is_host(author)
   comment = Frozen.of(Comment { id: @latest_id, author, is_by_host, text, at: now, parent })
   @history.push_back(comment)
-  if @history.size() > @history_size { @history.pop_front() }
+  if @history.size() > @history_size { @forget_oldest() }
   if is_by_host {
     @host_comment_count += 1
     @host_comments.push_back(comment)
     if @host_comments.size() > kept_host_comments { @host_comments.pop_front() }
   } else {
     @shortlist.edit_value(shortlist => shortlist.add(comment))
+    @by_author.add(author, comment)
+    if comment.parent is some(answered) { @answers_to.add(answered.author, comment) }
   }
 
   comment
+}
+
+fn Room.forget_oldest(edit self) {
+  oldest = @history.pop_front() else return
+  @by_author.remove(oldest.author, oldest.id)
+  if oldest.parent is some(answered) { @answers_to.remove(answered.author, oldest.id) }
 }
 
 // Returns the host's comments after the first `count`, or none if some of those are gone.

@@ -23,3 +23,11 @@ test "a thread outlives the history, but not for ever" {
   for id in 1..=8 { room.say(re: id) }
   expect room.say(re: 9) fails :thread_closed
 }
+
+test "a comment that leaves the history leaves the indexes too" {
+  var room = Room([], history_size: 2)
+  room.say(re: room.say())
+  expect room.by_author.get("ann").size == 2 and room.answers_to.get("ann").size == 1
+  for _ in 0..2 { _ = room.post("bob", "hi", none, Clock.monotonic()) }
+  expect room.by_author.get("ann").is_empty() and room.answers_to.get("ann").is_empty()
+}

@@ -7,7 +7,7 @@ import ./pace { Pace }
 pub const remembered_comments = 500
 
 // Why a viewer gets a comment.
-pub type Reason = you | host | crowd | earlier
+pub type Reason = you | host | friend | answer | crowd | earlier
 
 pub type Line { pub readonly comment: Frozen<Comment>, pub readonly reason: Reason }
 

@@ -115,6 +115,8 @@ fn Session.next_lines(edit self, now: MonotonicTime) -> List<Line> {
 fn Session.run(edit self, command: Command) -> Text? {
   match command {
     :post(text, parent_id) => return @post(text, parent_id)
+    :friend(name) => if not @feed.add_friend(name) { fail Refusal.too_many_friends }
+    :unfriend(name) => @feed.remove_friend(name)
     :pace(pace) => @feed.set_pace(pace)
     :quit => return none
   }
