@@ -1,5 +1,6 @@
 // Selects one viewer's lines. Each viewer pulls from the room at their own pace, so posting a
 // comment costs the same however large the audience is.
+import ./cheers { Tally, board_size }
 import ./comment { Comment }
 import ./name { Name }
 import ./pace { Pace }
@@ -16,21 +17,31 @@ const max_context = 5
 pub const max_owed = 10_000
 pub const max_friends = 500
 
-// The lanes take turns in this order, and an empty one is skipped. So friends and people who answer
-// the viewer get every other line, and can't shut out the crowd.
-type Lane = personal | crowd
-const rota: List<Lane> = [:personal, :crowd]
+// Where a line can come from. The personal lane has friends, and people who answer the viewer.
+type Lane = personal | crowd | cheers
+
+// A viewer's turns go through these rows, and each takes from its first lane that has something.
+// So the personal lane can have every other line, and no lane can shut out another.
+const rota: [[Lane; 3]; 4] = [
+  [:personal, :crowd, :cheers],
+  [:crowd, :cheers, :personal],
+  [:personal, :crowd, :cheers],
+  [:cheers, :crowd, :personal],
+]
 
 pub type Feed {
   screen: Screen,
   friends: Set<Name> = Set(),
-  next_in_rota: Size = 0,
+  place_in_rota: Size = 0,
   // The viewer's own comments and the host's, until they're shown.
   owed: List<Frozen<Comment>> = [],
   // A selected reply that is waiting for its thread to be shown.
   promised: Frozen<Comment>? = none,
+  own_cheers: List<Tally> = [],
+  // The last count that the viewer was shown of each fold, or its count when they came.
+  cheer_counts: Map<Int, Int>,
   // How far the feed has read in the room.
-  latest_id: Int,
+  room_version: Int,
   host_comment_count: Int,
 }
 
@@ -40,7 +51,8 @@ pub data TooFarBehind {}
 pub fn Feed.new(viewer: Name, pace: Pace, room: Room) -> Feed {
   Feed {
     screen: Screen.new(viewer, pace, room.latest_id),
-    latest_id: room.latest_id,
+    cheer_counts: Map.of(room.cheers.board.value, tally => (tally.id, Int(tally.count))),
+    room_version: room.version(),
     host_comment_count: room.host_comment_count,
   }
 }
@@ -63,37 +75,65 @@ pub fn Feed.add_own(edit self, comment: Frozen<Comment>) {
   if not comment.is_by_host { @owed.push(comment) }
 }
 
+pub fn Feed.add_own_cheer(edit self, tally: Tally) {
+  @own_cheers.push(tally)
+  @cheer_counts[tally.id] = tally.count
+}
+
 pub fn Feed.has_read_host(self, room: Room) -> Bool {
   @host_comment_count == room.host_comment_count
 }
 
-pub fn Feed.has_read_all(self, room: Room) -> Bool { @latest_id == room.latest_id }
+pub fn Feed.has_read_all(self, room: Room) -> Bool { @room_version == room.version() }
 
 // What a feed takes from the room at one moment.
-pub type News { latest_id: Int, from_host: List<Frozen<Comment>>, selected: Selection? }
+pub type News {
+  room_version: Int,
+  board: Frozen<List<Tally>>,
+  from_host: List<Frozen<Comment>>,
+  selected: Selection?,
+}
 
-type Selection { comment: Frozen<Comment>, place_in_rota: Size }
+type Selection = comment(Frozen<Comment>) | cheer(Tally)
 
 pub fn Feed.read_news(self, room: Room, now: MonotonicTime) -> News fails TooFarBehind {
   News {
-    latest_id: room.latest_id,
+    room_version: room.version(),
+    board: room.cheers.board,
     from_host: room.host_comments_after(@host_comment_count) else fail TooFarBehind {},
     selected: if @screen.has_turn(now) { @select(room, now) } else { none },
   }
 }
 
 fn Feed.select(self, room: Room, now: MonotonicTime) -> Selection? {
-  for step in 0..rota.size {
-    place_in_rota = (@next_in_rota + step) % rota.size
-    best = match rota[place_in_rota] {
-      :personal => @best_personal(room, now)
-      :crowd => @best_of(room.shortlist.comments, now)
+  for lane in rota[@place_in_rota] {
+    best = match lane {
+      :personal => @best_personal(room, now).map(comment => Selection.comment(comment))
+      :crowd => @best_of(room.shortlist.comments, now).map(comment => Selection.comment(comment))
+      :cheers => @best_cheer(room.cheers.board.value, now).map(tally => Selection.cheer(tally))
     }
 
-    if best is some(comment) { return Selection { comment, place_in_rota } }
+    if best is not none { return best }
   }
 
   none
+}
+
+fn Feed.fresh_since(self, now: MonotonicTime) -> MonotonicTime {
+  now - @screen.pace.period() - grace
+}
+
+// Returns the fresh tally that has grown most since the viewer saw it.
+fn Feed.best_cheer(self, board: [Tally], now: MonotonicTime) -> Tally? {
+  var best: Tally? = none, most_growth = 0
+  for tally in board {
+    growth = tally.count - (@cheer_counts.get(tally.id) else 0)
+    if tally.at >= @fresh_since(now) and growth > most_growth {
+      (best, most_growth) = (some(tally), growth)
+    }
+  }
+
+  best
 }
 
 fn Feed.best_personal(self, room: Room, now: MonotonicTime) -> Frozen<Comment>? {
@@ -106,7 +146,7 @@ fn Feed.best_personal(self, room: Room, now: MonotonicTime) -> Frozen<Comment>? 
 // Returns the fresh comment whose author this viewer has been shown least, or the first in a tie.
 // A reply with a long thread behind it comes after all the others.
 fn Feed.best_of(self, comments: [Frozen<Comment>], now: MonotonicTime) -> Frozen<Comment>? {
-  since = now - @screen.pace.period() - grace
+  since = @fresh_since(now)
   var best: Frozen<Comment>? = none, best_rank = (true, Int.max_value())
   for comment in comments {
     if comment.at < since or @screen.is_unpaced(comment.value) { continue }
@@ -122,26 +162,50 @@ fn Feed.best_of(self, comments: [Frozen<Comment>], now: MonotonicTime) -> Frozen
 // Returns the lines to send now. A reply that is owed has the first call on the viewer's turn.
 pub fn Feed.advance(edit self, take news: News, now: MonotonicTime) -> List<Line>
     fails TooFarBehind {
-  @latest_id = news.latest_id
+  @room_version = news.room_version
   @host_comment_count += news.from_host.size
   @owed.extend(news.from_host)
   @owed.sort_by(comment => comment.id)  // The viewer may have posted since the host did.
 
   var lines = List<Line>()
+  for tally in replace(edit @own_cheers, []) { @show_cheer(tally, now, edit lines) }
   for comment in replace(edit @owed, []) {
     if not @show_thread(comment, now, edit lines) { @owed.push(comment) }
   }
 
   if @owed.size > max_owed { fail TooFarBehind {} }
   if @promised is some(reply) and @show_thread(reply, now, edit lines) { @promised = none }
-  if @screen.has_turn(now) and news.selected is some(Selection { comment, place_in_rota }) {
-    @next_in_rota = place_in_rota + 1
-    is_short = @has_short_context(comment)
-    if not @show_thread(comment, now, edit lines) and is_short { @promised = comment }
+  if @screen.has_turn(now) and news.selected is some(selection) {
+    @show_selected(selection, now, edit lines)
   }
 
-  @screen.forget_old()
+  @forget_old(news.board.value)
   lines
+}
+
+fn Feed.forget_old(edit self, board: [Tally]) {
+  @screen.forget_old()
+
+  // A fold only returns to the board with a higher count, so no count is selected twice.
+  if @cheer_counts.size > 2 * board_size {
+    @cheer_counts.retain((id, _) => board.any(tally => tally.id == id))
+  }
+}
+
+fn Feed.show_selected(edit self, selection: Selection, now: MonotonicTime, edit lines: List<Line>) {
+  @place_in_rota = (@place_in_rota + 1) % rota.size
+  match selection {
+    :cheer(tally) => @show_cheer(tally, now, edit lines)
+    :comment(comment) => {
+      is_short = @has_short_context(comment)
+      if not @show_thread(comment, now, edit lines) and is_short { @promised = comment }
+    }
+  }
+}
+
+fn Feed.show_cheer(edit self, tally: Tally, now: MonotonicTime, edit lines: List<Line>) {
+  lines.push(@screen.show_cheer(tally, now) else return)
+  @cheer_counts[tally.id] = tally.count
 }
 
 fn Feed.has_short_context(self, comment: Frozen<Comment>) -> Bool {

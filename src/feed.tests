@@ -1,3 +1,4 @@
+import ./comment { Message }
 import ./protocol
 import ./room { kept_host_comments }
 import ./shortlist
@@ -15,6 +16,11 @@ fn Scene.say(edit self, author: Str, re: Int? = none) -> ignorable Int {
   comment = @room.post(Name(author), "hi", re, @now)
   if author == "me" { @feed.add_own(comment) }
   comment.id
+}
+
+fn Scene.cheer(edit self, person: Str, text: Str) {
+  tally = @room.cheer(Name(person), Message(text), @now)
+  if person == "me" { @feed.add_own_cheer(tally) }
 }
 
 // Lets time pass, and returns the lines that the viewer gets then.
@@ -182,4 +188,26 @@ test "the number of friends is limited" {
   expect scene.feed.add_friend("f0") and not scene.feed.add_friend("fay")
   scene.feed.remove_friend("f0")
   expect scene.feed.add_friend("fay")
+}
+
+test "a cheer takes one line, and comes again only when it has grown" {
+  var scene = Scene(1, 1)
+  scene.cheer("ann", "wow")
+  for i in 0..1000 { scene.cheer("p{i % 400}", "goal") }
+  expect scene.turns(3) == ["cheer 2 x400: goal", "cheer 1 x1: wow"]
+  scene.cheer("p7", "goal")
+  expect scene.turns(1).is_empty()
+  scene.cheer("ann", "Goal")
+  expect scene.turns(2) == ["cheer 2 x401: goal"]
+}
+
+test "cheers that never stop leave most lines for comments" {
+  var scene = Scene(1, 1), lines = List<Text>()
+  for i in 0..40 {
+    scene.say("p{i}")
+    scene.cheer("p{i}", "goal")
+    lines.extend(scene.turns(1))
+  }
+
+  expect lines.size == 40 and lines.count(line => line.starts_with("cheer")) == 10
 }

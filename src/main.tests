@@ -210,3 +210,28 @@ test "a viewer chooses their own friends" {
     expect receive("bob") == "crowd #3 ann: two\n"
   })
 }
+
+test "a viewer sees their own cheer at once, and the count at their pace" {
+  with_server(() => {
+    join_as_host()
+    join("ann")
+    join("bob", "1 5")
+    expect send("ann", "cheer Goal!\n") == "ok\ncheered 1 x1: Goal!\n"
+    expect send("bob", "cheer goal!\n") == "cheer 1 x1: Goal!\nok\ncheered 1 x2: Goal!\n"
+    expect send("bob", "quit\n") == "bye quit\n"
+    expect send("again", "join bob 1 5\ncheer goal!\n")
+      == "ok joined as bob\nok\ncheered 1 x2: Goal!\n"
+
+    _ = send("hal", "cheer goal!\n")
+    expect receive("ann") == "cheer 1 x2: Goal!\nhost #1 hal: goal!\n"
+  })
+}
+
+test "people who cheer at the same time are each counted once" {
+  with_server(() => {
+    join("watcher", "1 1")
+    for i in 0..3 { join("p{i}") }
+    _ = simulate(only: [], () => tasks.map_index(3, i => send("p{i}", "cheer goal\n".repeat(2))))
+    expect listen("watcher", 10s).ends_with("cheer 1 x3: goal\n")
+  })
+}

@@ -10,6 +10,7 @@ pub type Greeting = join(name: Name, pace: Pace) | host(token: Text, pace: Pace)
 
 pub type Command =
   | post(text: Message, parent_id: Int?)
+  | cheer(Message)
   | friend(Name)
   | unfriend(Name)
   | pace(Pace)
@@ -17,7 +18,7 @@ pub type Command =
 
 pub table Refusal  | advice: Str {
   bad_greeting     | "begin with: join NAME LINES SECONDS"
-  bad_command      | "the commands are say, reply, friend, unfriend, pace and quit"
+  bad_command      | "the commands are say, reply, cheer, friend, unfriend, pace and quit"
   bad_name         | "a name is 1 to 32 of a-z, 0-9 and _"
   bad_pace         | "a pace is LINES SECONDS, with 1 to 600 seconds and at most 100 lines a second"
   bad_text         | "a comment is 1 to 500 bytes of UTF-8, with no control characters"
@@ -32,9 +33,14 @@ pub table Refusal  | advice: Str {
 pub fn refusal_line(refusal: Refusal) -> Text { "error {refusal.name}: {refusal.advice}\n" }
 
 pub fn line_text(line: Line) -> Text {
-  comment = line.comment
-  answers = if comment.parent is some(parent) { " re #{parent.id}" } else { "" }
-  "{line.reason.name} #{comment.id} {comment.author}{answers}: {comment.text}\n"
+  match line.content {
+    :comment(comment, reason) => {
+      answers = if comment.parent is some(parent) { " re #{parent.id}" } else { "" }
+      "{reason.name} #{comment.id} {comment.author}{answers}: {comment.text}\n"
+    }
+    :cheer(tally) => "cheer {tally.id} x{tally.count}: {tally.text}\n"
+    :own_cheer(tally) => "cheered {tally.id} x{tally.count}: {tally.text}\n"
+  }
 }
 
 pub fn parse_greeting(line: [u8]) -> Greeting fails Refusal {
@@ -51,6 +57,7 @@ pub fn parse_command(line: [u8]) -> Command fails Refusal {
   match text.words().list() {
     ["say", ..] => :post(parse_message(after_word(text)), none)
     ["reply", id, ..] => :post(parse_message(after_word(after_word(text))), parse_id(id))
+    ["cheer", ..] => :cheer(parse_message(after_word(text)))
     ["friend", name] => :friend(parse_name(name))
     ["unfriend", name] => :unfriend(parse_name(name))
     ["pace", lines, seconds] => :pace(parse_pace(lines, seconds))

@@ -1,5 +1,6 @@
 // What all connections share.
 import shared_state { Queue, SharedState, Table, Visitor }
+import ./cheers { Cheers, Tally }
 import ./comment { Comment, Message }
 import ./index { Index }
 import ./name { Name }
@@ -21,6 +22,7 @@ pub type Room {
   // Replies, under the name of the person who was answered.
   pub readonly answers_to: Index = Index(),
   pub readonly shortlist: Frozen<Shortlist> = Frozen.of(Shortlist()),
+  pub readonly cheers: Cheers = Cheers(),
   pub readonly host_comment_count: Int = 0,
   host_comments: Queue<Frozen<Comment>> = Queue(),
 }
@@ -34,6 +36,7 @@ fn Room.visit_tables(edit self, edit visitor: Visitor) {
   @history.visit(edit visitor)
   @by_author.visit_tables(edit visitor)
   @answers_to.visit_tables(edit visitor)
+  @cheers.visit_tables(edit visitor)
   @host_comments.visit(edit visitor)
 }
 
@@ -93,6 +96,13 @@ pub fn Room.post(
 
   comment
 }
+
+pub fn Room.cheer(edit self, person: Name, text: Message, now: MonotonicTime) -> Tally {
+  @cheers.add(person, text, now)
+}
+
+// This goes up whenever there is something new to select.
+pub fn Room.version(self) -> Int { @latest_id + @cheers.counted }
 
 fn Room.forget_oldest(edit self) {
   oldest = @history.pop_front() else return

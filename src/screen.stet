@@ -1,5 +1,6 @@
 // What one viewer has been shown. Only this module can make a Line, so whatever the rest of the
 // program selects, it can't go faster than the viewer's pace, or show a reply without its parent.
+import ./cheers { Tally }
 import ./comment { Comment }
 import ./name { Name }
 import ./pace { Pace }
@@ -9,7 +10,9 @@ pub const remembered_comments = 500
 // Why a viewer gets a comment.
 pub type Reason = you | host | friend | answer | crowd | earlier
 
-pub type Line { pub readonly comment: Frozen<Comment>, pub readonly reason: Reason }
+pub type Content = comment(Frozen<Comment>, Reason) | cheer(Tally) | own_cheer(Tally)
+
+pub type Line { pub readonly content: Content }
 
 pub type Screen {
   pub readonly viewer: Name,
@@ -37,6 +40,12 @@ pub fn Screen.time_to_turn(self, now: MonotonicTime) -> Duration {
 }
 
 pub fn Screen.has_turn(self, now: MonotonicTime) -> Bool { @time_to_turn(now) == 0s }
+
+fn Screen.take_turn(edit self, now: MonotonicTime) -> Bool {
+  if not @has_turn(now) { return false }
+  @last_paced_at = now
+  true
+}
 
 pub fn Screen.has_seen(self, comment: Comment) -> Bool { @seen.has(comment.id) }
 
@@ -72,15 +81,17 @@ pub fn Screen.show(
 ) -> Line? {
   require if comment.parent is some(parent) { @has_seen(parent.value) } else { true }
 
-  if not @is_unpaced(comment.value) {
-    if not @has_turn(now) { return none }
-    @last_paced_at = now
-  }
-
+  if not @is_unpaced(comment.value) and not @take_turn(now) { return none }
   @seen.add(comment.id)
   @scrollback.push_back(comment)
   @shown_by_author.increment(comment.author)
-  Line { comment, reason }
+  Line { content: :comment(comment, reason) }
+}
+
+// Returns none if the tally has to wait for the viewer's pace.
+pub fn Screen.show_cheer(edit self, tally: Tally, now: MonotonicTime) -> Line? {
+  if tally.by == @viewer { return Line { content: :own_cheer(tally) } }
+  if @take_turn(now) { Line { content: :cheer(tally) } } else { none }
 }
 
 // Forgets all but the latest comments, so that a long webcast takes no more memory than a short

@@ -115,6 +115,7 @@ fn Session.next_lines(edit self, now: MonotonicTime) -> List<Line> {
 fn Session.run(edit self, command: Command) -> Text? {
   match command {
     :post(text, parent_id) => return @post(text, parent_id)
+    :cheer(text) => return @cheer(text)
     :friend(name) => if not @feed.add_friend(name) { fail Refusal.too_many_friends }
     :unfriend(name) => @feed.remove_friend(name)
     :pace(pace) => @feed.set_pace(pace)
@@ -138,6 +139,20 @@ fn Session.post(edit self, text: Message, parent_id: Int?) -> Text {
 
   @feed.add_own(comment)
   "ok #{comment.id}\n"
+}
+
+fn Session.cheer(edit self, text: Message) -> Text {
+  // Everyone has to see what the host says, so it isn't folded away.
+  if shared_state.read(Webcast, room => room.is_host(@seat.name)) { return @post(text, none) }
+  tally = shared_state.change(Webcast, (room, tx) => {
+    version = room.version()
+    counted = room.cheer(@seat.name, text, Clock.monotonic())
+    if room.version() != version { tx.wake_all(anyone_spoke) }
+    counted
+  })
+
+  @feed.add_own_cheer(tally)
+  "ok\n"
 }
 
 // The listener calls this whenever a connection ends, unless handle_connection returned normally.

@@ -1,0 +1,90 @@
+// Folds identical cheers into counts.
+import shared_state { KeyQueue, Table, Visitor }
+import unicode
+import ./comment { Message }
+import ./name { Name }
+
+pub const board_size = 32
+
+// A fold ends once nobody new has joined it for this long. The same words then start a new count.
+const lull = 15s
+
+// A fold as it stood when someone cheered.
+pub type Tally {
+  pub readonly id: Int,
+  pub readonly text: Message,
+  pub readonly count: Size,
+  pub readonly by: Name,
+  pub readonly at: MonotonicTime,
+}
+
+// The people who have cheered the same words.
+type Fold { id: Int, text: Message, people: Table<Name, Bool> = Table(), grew_at: MonotonicTime }
+
+fn Fold.visit_tables(edit self, edit visitor: Visitor) { @people.visit(edit visitor) }
+
+fn Fold.add(edit self, person: Name, now: MonotonicTime) -> Tally {
+  if not @people.has(person) {
+    @people.put(person, true)
+    @grew_at = now
+  }
+
+  Tally { id: @id, text: @text, count: @people.size(), by: person, at: now }
+}
+
+pub type Cheers {
+  folds: Table<Text, Fold> = Table(),
+  // The keys of `folds`, from the one that grew longest ago.
+  by_age: KeyQueue<Text> = KeyQueue(),
+  latest_id: Int = 0,
+  // How many cheers have added to a count.
+  pub readonly counted: Int = 0,
+  // The tallies that viewers select from, oldest first.
+  pub readonly board: Frozen<List<Tally>> = Frozen.of([]),
+}
+
+pub fn Cheers.new() -> Cheers { Cheers {} }
+
+pub fn Cheers.visit_tables(edit self, edit visitor: Visitor) {
+  @folds.visit_with_rows(edit visitor, Fold.visit_tables)
+  @by_age.visit(edit visitor)
+}
+
+pub fn Cheers.add(edit self, person: Name, text: Message, now: MonotonicTime) -> Tally {
+  @end_quiet_folds(now)
+  key = unicode.name_key(text)
+  if not @folds.has(key) {
+    @latest_id += 1
+    @folds.put(key, Fold { id: @latest_id, text, grew_at: now })
+  }
+
+  edit fold = @folds.at_to_edit(key)
+  is_new = not fold.people.has(person)
+  tally = fold.add(person, now)
+  if is_new {
+    @counted += 1
+    @by_age.remove(key)
+    @by_age.push_back(key)
+    @board.edit_value(board => put_on_board(edit board, tally))
+  }
+
+  tally
+}
+
+fn Cheers.end_quiet_folds(edit self, now: MonotonicTime) {
+  while @by_age.first() is some(key) and now - @folds.at(key).grew_at >= lull {
+    @by_age.remove(key)
+    @folds.remove(key)
+  }
+}
+
+// On a full board, the tally takes the place of a fold that has ended, or else of the smallest.
+fn put_on_board(edit board: List<Tally>, tally: Tally) {
+  board.retain(other => other.id != tally.id)
+  if board.size >= board_size {
+    weakest = board.find_min_by(other => (tally.at - other.at < lull, other.count))
+    _ = board.remove(weakest else panic("the board is full"))
+  }
+
+  board.push(tally)
+}

@@ -1,0 +1,43 @@
+type Person = ann | bob | cy
+type Words = goal | loud_goal | wow
+
+// The model keeps every cheer, and works each count out again.
+test "a count is the number of different people since the last lull" (
+  steps: List<(Person, Words, u8)>,
+) {
+  var cheers = Cheers(), now = Clock.monotonic(), past = List<(Person, Bool, MonotonicTime)>()
+  for (person, words, pause) in steps {
+    now += Int(pause % 17) * 1s
+    text: Message = match words {
+      :goal => "goal!"
+      :loud_goal => "GOAL!"
+      :wow => "wow"
+    }
+
+    past.push((person, words is :wow, now))
+
+    var people = List<Person>(), grew_at = now
+    for (who, is_wow, at) in past {
+      if is_wow != (words is :wow) { continue }
+      if at - grew_at >= 15s { people.clear() }
+      if not people.has(who) {
+        people.push(who)
+        grew_at = at
+      }
+    }
+
+    expect cheers.add(Name(person.name), text, now).count == people.size
+  }
+}
+
+test "a big cheer keeps its place among many small ones, until it has ended" {
+  var cheers = Cheers(), now = Clock.monotonic()
+  for person in Person.all { _ = cheers.add(Name(person.name), "goal", now) }
+  for i in 0..100 { _ = cheers.add("dee", Message("noise {i}"), now) }
+  expect cheers.board.value.size == board_size
+  expect cheers.board.value.any(tally => tally.text == "goal" and tally.count == 3)
+
+  for i in 0..board_size { _ = cheers.add("dee", Message("noise {i}"), now + lull) }
+  expect not cheers.board.value.any(tally => tally.text == "goal")
+  expect cheers.folds.size() == board_size
+}
