@@ -71,7 +71,7 @@ pub fn Cheers.add(edit self, person: Name, text: Message, now: MonotonicTime) ->
   tally
 }
 
-fn Cheers.end_quiet_folds(edit self, now: MonotonicTime) {
+pub fn Cheers.end_quiet_folds(edit self, now: MonotonicTime) {
   while @by_age.first() is some(key) and now - @folds.at(key).grew_at >= lull {
     @by_age.remove(key)
     @folds.remove(key)

@@ -235,3 +235,19 @@ test "people who cheer at the same time are each counted once" {
     expect listen("watcher", 10s).ends_with("cheer 1 x3: goal\n")
   })
 }
+
+test "a flood of posts is refused, even after a reconnect, unless it's the host's" {
+  with_server(() => {
+    join("ann")
+    responses = send("ann", "say hi\ncheer hi\n".repeat(30))
+    expect responses.lines().count(line => line.starts_with("ok")) == 50
+    expect responses.count("error slow_down:") == 10
+    _ = send("ann", "quit\n")
+    expect send("again", "join ann 1 1\n" + "say hi\n".repeat(9)).contains("error slow_down:")
+    wait(1s)
+    expect send("again", "say hi\n").starts_with("ok #")
+
+    join_as_host()
+    expect not send("hal", "say hi\n".repeat(200)).contains("error")
+  })
+}

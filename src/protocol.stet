@@ -27,6 +27,7 @@ pub table Refusal  | advice: Str {
   unknown_comment  | "no recent comment has that number"
   thread_closed    | "that thread is too long or too old to add to"
   too_many_friends | "unfriend someone first"
+  slow_down        | "you can post 50 times in a row, and then 5 times a second"
   name_taken       | "someone else has that name"
 }
 

@@ -104,6 +104,12 @@ pub fn Room.cheer(edit self, person: Name, text: Message, now: MonotonicTime) ->
 // This goes up whenever there is something new to select.
 pub fn Room.version(self) -> Int { @latest_id + @cheers.counted }
 
+// Forgets the oldest tenth of the history, and the cheers that have ended.
+pub fn Room.free_memory(edit self, now: MonotonicTime) {
+  for _ in 0..@history.size() / 10 { @forget_oldest() }
+  @cheers.end_quiet_folds(now)
+}
+
 fn Room.forget_oldest(edit self) {
   oldest = @history.pop_front() else return
   @by_author.remove(oldest.author, oldest.id)

@@ -31,3 +31,11 @@ test "a comment that leaves the history leaves the indexes too" {
   for _ in 0..2 { _ = room.post("bob", "hi", none, Clock.monotonic()) }
   expect room.by_author.get("ann").is_empty() and room.answers_to.get("ann").is_empty()
 }
+
+test "freeing memory forgets only the oldest comments" {
+  var room = Room([])
+  for _ in 0..20 { room.say() }
+  room.free_memory(Clock.monotonic())
+  expect room.say(re: 2) fails :unknown_comment
+  expect room.post("bob", "hi", 3, Clock.monotonic()).parent?.id == 3
+}

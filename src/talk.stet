@@ -5,6 +5,7 @@ import tasks
 import server/auth_throttle
 import server/config { Tokens }
 import server/listener { Connection }
+import server/rate
 import ./comment { Message }
 import ./feed { Feed, TooFarBehind }
 import ./name { Name }
@@ -14,6 +15,10 @@ import ./room { Unanswerable, Webcast }
 import ./screen { Line }
 
 const max_line_size = 1024
+
+// Far more than a person types. It stops one script from flushing the room's history.
+const speech_quota = rate.Rate { name: "speech", n: 5, per: 1s, burst: 50 }
+
 const anyone_spoke = tasks.Notify.new()
 const host_spoke = tasks.Notify.new()
 
@@ -21,6 +26,7 @@ pub const options: listener.Options = listener.Options {
   shutdown_timeout: 4s,
   read_timeout: 60s,
   files_per_connection: 0,
+  memory_per_connection: 128 << 10,
   limits: tasks.Limits { cpu: :per_slice(10s), memory: 4 << 20 },
 }
 
@@ -125,7 +131,21 @@ fn Session.run(edit self, command: Command) -> Text? {
   "ok\n"
 }
 
+fn Session.is_host(self) -> Bool { shared_state.read(Webcast, room => room.is_host(@seat.name)) }
+
+// Call this before anything that adds to the room.
+fn Session.spend_quota(self) fails Refusal {
+  if @is_host() { return }
+  if not rate.spend(speech_quota, @seat.name, 1) { fail :slow_down }
+  if not config.has_memory_for_growth() {
+    // Only posting makes the room forget, so without this it would stay full for good.
+    shared_state.change(Webcast, (room, _) => room.free_memory(Clock.monotonic()))
+    fail :try_later
+  }
+}
+
 fn Session.post(edit self, text: Message, parent_id: Int?) -> Text {
+  @spend_quota()
   comment = shared_state.change(Webcast, (room, tx) => {
     tx.wake_all(anyone_spoke)
     if room.is_host(@seat.name) { tx.wake_all(host_spoke) }
@@ -143,7 +163,8 @@ fn Session.post(edit self, text: Message, parent_id: Int?) -> Text {
 
 fn Session.cheer(edit self, text: Message) -> Text {
   // Everyone has to see what the host says, so it isn't folded away.
-  if shared_state.read(Webcast, room => room.is_host(@seat.name)) { return @post(text, none) }
+  if @is_host() { return @post(text, none) }
+  @spend_quota()
   tally = shared_state.change(Webcast, (room, tx) => {
     version = room.version()
     counted = room.cheer(@seat.name, text, Clock.monotonic())
