@@ -1,0 +1,140 @@
+#!/usr/bin/env python3
+"""Runs a crowded webcast on real sockets, and checks every line that every viewer gets.
+
+crowd.py [VIEWERS [SECONDS [POSTS_PER_SECOND]]], with the server's path in PROGRAM and a port in PORT.
+"""
+import os
+import random
+import re
+import resource
+import selectors
+import socket
+import subprocess
+import sys
+import time
+
+TOKEN = "0123456789abcdef"
+COMMENT = re.compile(r"(\w+) #(\d+) (\w+)(?: re #(\d+))?: .+")
+CHEER = re.compile(r"(cheer|cheered) \d+ x(\d+): goal")
+
+
+class Viewer:
+    def __init__(self, name, greeting, lines, seconds):
+        self.name, self.rate = name, lines / seconds
+        self.joined_at = time.monotonic()
+        self.socket = socket.create_connection(("127.0.0.1", int(os.environ["PORT"])), timeout=60)
+        self.send(f"{greeting} {lines} {seconds}")
+        assert self.socket.recv(100) == f"ok joined as {name}\n".encode()
+        self.unfinished = b""
+        self.seen, self.posted = set(), set()
+        self.last_seen = None
+        self.unanswered = self.paced = self.cheer_count = 0
+
+    def send(self, line):
+        self.socket.sendall(line.encode() + b"\n")
+
+    def command(self, line):
+        self.unanswered += 1
+        self.send(line)
+
+    def read(self):
+        data = self.socket.recv(1 << 16)
+        assert data, f"{self.name} was disconnected"
+        *lines, self.unfinished = (self.unfinished + data).split(b"\n")
+        for line in lines:
+            self.check(line.decode())
+
+    def check(self, line):
+        if line.startswith("ok"):
+            self.unanswered -= 1
+            if line != "ok":
+                self.posted.add(int(line.removeprefix("ok #")))
+        elif match := CHEER.fullmatch(line):
+            self.cheer_count = int(match[2])
+            self.paced += match[1] == "cheer"
+        else:
+            match = COMMENT.fullmatch(line)
+            assert match, f"{self.name} got {line}"
+            assert not match[4] or int(match[4]) in self.seen, f"no parent for {line}"
+            self.last_seen = int(match[2])
+            self.seen.add(self.last_seen)
+            self.paced += match[3] not in ("hal", self.name)
+
+        allowed = 1 + (time.monotonic() - self.joined_at) * self.rate
+        assert self.paced <= allowed, f"{self.name} got too many lines"
+
+
+def run(viewer_count, seconds, posts_per_second):
+    rng = random.Random(1)
+    host = Viewer("hal", f"host {TOKEN}", 5, 1)
+    paces = [(1, 1), (2, 1), (5, 10)]
+    viewers = [Viewer(f"v{i}", f"join v{i}", *paces[i % 3]) for i in range(viewer_count)]
+    selector = selectors.DefaultSelector()
+    for viewer in [host] + viewers:
+        selector.register(viewer.socket, selectors.EVENT_READ, viewer)
+
+    def read_until(is_done, what):
+        deadline = time.monotonic() + 120
+        while not is_done():
+            assert time.monotonic() < deadline, f"gave up waiting for {what}"
+            for key, _ in selector.select(0.01):
+                key.data.read()
+
+    def is_settled():
+        return all(v.unanswered == 0 and v.posted <= v.seen for v in [host] + viewers)
+
+    # One viewer has the most friends that are allowed, and the rest have a few.
+    for viewer in viewers:
+        for friend in rng.sample(viewers, min(500, viewer_count) if viewer is viewers[0] else 5):
+            viewer.command(f"friend {friend.name}")
+    read_until(is_settled, "friends")
+
+    cheerers = set()
+    start = time.monotonic()
+    for tick in range(seconds * 10):
+        for viewer in rng.sample(viewers, posts_per_second // 10):
+            roll, text = rng.random(), "x" * rng.choice([20, 40, 500])
+            if roll < 0.3:
+                cheerers.add(viewer.name)
+                viewer.command("cheer goal")
+            elif roll < 0.5 and viewer.last_seen:
+                viewer.command(f"reply {viewer.last_seen} {text}")
+            else:
+                viewer.command(f"say {text}")
+        if tick % 100 == 50 and host.last_seen:
+            host.command(f"reply {host.last_seen} good question")
+        elif tick % 50 == 0:
+            host.command("say welcome")
+        read_until(lambda: time.monotonic() >= start + (tick + 1) / 10, "the next tick")
+
+    read_until(is_settled, "everyone's own comments")
+    late = time.monotonic() - start - seconds
+    assert max(viewer.cheer_count for viewer in viewers) == len(cheerers)
+    read_until(lambda: all(host.posted <= viewer.seen for viewer in viewers), "the host's comments")
+    read_until(lambda: all(viewer.paced > 0 for viewer in viewers), "a line for everyone")
+    print(f"{viewer_count} viewers got {sum(v.paced for v in viewers)} paced lines; {late:.2f}s late")
+
+
+def main():
+    arguments = [int(argument) for argument in sys.argv[1:]]
+    viewer_count, seconds, posts_per_second = arguments + [3000, 8, 1000][len(arguments):]
+    _, max_files = resource.getrlimit(resource.RLIMIT_NOFILE)
+    resource.setrlimit(resource.RLIMIT_NOFILE, (max_files, max_files))
+    server = subprocess.Popen(
+        [os.environ["PROGRAM"], "--listen", f"127.0.0.1:{os.environ['PORT']}"],
+        env={**os.environ, "HOST_TOKENS": f"hal:{TOKEN}"},
+        stdout=subprocess.PIPE,
+    )
+    try:
+        assert server.stdout.readline().startswith(b"listening")
+        run(viewer_count, seconds, posts_per_second)
+        server.terminate()
+        assert server.wait(20) == 0
+    finally:
+        server.kill()
+
+    usage = resource.getrusage(resource.RUSAGE_CHILDREN)
+    print(f"server: {usage.ru_utime:.1f}s user, {usage.ru_stime:.1f}s system, {usage.ru_maxrss >> 10} MB")
+
+
+main()
