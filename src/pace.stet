@@ -19,4 +19,9 @@ pub fn Pace.period(self) -> Duration { @seconds * 1s }
 
 // The time from one line to the next. Spreading lines evenly is easier to read than a burst and a
 // silence, and doesn't spend a whole period on whoever spoke first.
-pub fn Pace.gap(self) -> Duration { (@seconds * 1_000_000).ceil_div(@lines) * 1us }
+pub fn Pace.gap(self) -> Duration {
+  // A period's lines fill it, with less than a microsecond each to spare.
+  claim @seconds * 1_000_000 <= result.micros() * @lines < @seconds * 1_000_000 + @lines
+
+  (@seconds * 1_000_000).ceil_div(@lines) * 1us
+}

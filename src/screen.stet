@@ -25,13 +25,47 @@ pub type Screen {
   shown_by_author: Map<Name, Int> = Map(),
   // No comment up to this id is news. It's from before the viewer came, or may have been forgotten.
   horizon: Int,
+  // Every comment that was ever shown, and the times of the paced lines since the pace was set.
+  shown: ProofOnly<List<Frozen<Comment>>> = proof_only([]),
+  paced_times: ProofOnly<List<MonotonicTime>> = proof_only([]),
+}
+  // No reply was shown before its parent.
+  claim every i in 0..@shown.size {
+    if @shown[i].parent is some(parent) { has_id(@shown[..i], parent.id) }
+  }
+  claim every id in @seen { has_id(@shown, id) }
+  // Paced lines are at least a gap apart.
+  claim every i in 0..@paced_times.size {
+    every j in i..@paced_times.size {
+      micros_between(@paced_times[i], @paced_times[j]) >= (j - i) * @pace.gap().micros()
+    }
+  }
+  claim if @paced_times.size > 0 { @last_paced_at == @paced_times[@paced_times.size - 1] }
+
+spec fn has_id(comments: [Frozen<Comment>], id: Int) -> Bool {
+  any comment in comments { comment.id == id }
+}
+
+spec fn micros_between(from: MonotonicTime, to: MonotonicTime) -> Int { (to - from).micros() }
+
+// No stretch of `seconds` seconds has more than `lines` paced lines.
+pub proof fn keeps_pace(screen: Screen, first: Int) {
+  require 0 <= first and first + screen.pace.lines < screen.paced_times.size
+  claim micros_between(screen.paced_times[first], screen.paced_times[first + screen.pace.lines])
+    >= screen.pace.seconds * 1_000_000
 }
 
 pub fn Screen.new(viewer: Name, pace: Pace, latest_id: Int) -> Screen {
   Screen { viewer, pace, horizon: latest_id }
 }
 
-pub fn Screen.set_pace(edit self, pace: Pace) { @pace = pace }
+pub fn Screen.set_pace(edit self, pace: Pace) {
+  // Changing the pace doesn't forget when the last line was.
+  claim @pace == pace and @last_paced_at == old @last_paced_at
+
+  @pace = pace
+  @paced_times = proof_only([])
+}
 
 // How long until the pace allows another line.
 pub fn Screen.time_to_turn(self, now: MonotonicTime) -> Duration {
@@ -44,6 +78,7 @@ pub fn Screen.has_turn(self, now: MonotonicTime) -> Bool { @time_to_turn(now) ==
 fn Screen.take_turn(edit self, now: MonotonicTime) -> Bool {
   if not @has_turn(now) { return false }
   @last_paced_at = now
+  @paced_times = proof_only(@paced_times + [now])
   true
 }
 
@@ -63,6 +98,8 @@ pub fn Screen.is_unpaced(self, comment: Comment) -> Bool {
 // Returns the first comment that the viewer needs in order to follow this one, which may be itself,
 // and how many come before this one.
 pub fn Screen.first_missing(self, comment: Frozen<Comment>) -> (Frozen<Comment>, Int) {
+  claim if result.0.parent is some(parent) { @has_seen(parent.value) }
+
   var first = comment, count = 0
   while first.parent is some(parent) and not @has_seen(parent.value) {
     first = parent
@@ -79,9 +116,19 @@ pub fn Screen.show(
   reason: Reason,
   now: MonotonicTime,
 ) -> Line? {
-  require if comment.parent is some(parent) { @has_seen(parent.value) } else { true }
+  proved require if comment.parent is some(parent) { @has_seen(parent.value) }
+  spec is_exempt = comment.is_by_host or comment.author == (old @viewer)
+  claim (result is not none) == (is_exempt or (old self).has_turn(now))
+  claim if result is some(line) {
+    line.content is :comment(shown, _) and identical(shown, comment)
+  }
+
+  claim identical(@shown, if result is none { old @shown } else { old @shown + [comment] })
+  claim @paced_times
+    == if result is none or is_exempt { old @paced_times } else { old @paced_times + [now] }
 
   if not @is_unpaced(comment.value) and not @take_turn(now) { return none }
+  @shown = proof_only(@shown + [comment])
   @seen.add(comment.id)
   @scrollback.push_back(comment)
   @shown_by_author.increment(comment.author)
@@ -90,6 +137,14 @@ pub fn Screen.show(
 
 // Returns none if the tally has to wait for the viewer's pace.
 pub fn Screen.show_cheer(edit self, tally: Tally, now: MonotonicTime) -> Line? {
+  claim (result is not none) == (tally.by == @viewer or (old self).has_turn(now))
+  claim @paced_times
+    == if result is none or tally.by == @viewer {
+      old @paced_times
+    } else {
+      old @paced_times + [now]
+    }
+
   if tally.by == @viewer { return Line { content: :own_cheer(tally) } }
   if @take_turn(now) { Line { content: :cheer(tally) } } else { none }
 }
