@@ -19,12 +19,32 @@ pub type Tally {
 }
 
 // The people who have cheered the same words.
-type Fold { id: Int, text: Message, people: Table<Name, Bool> = Table(), grew_at: MonotonicTime }
+type Fold {
+  id: Int,
+  text: Message,
+  people: Table<Name, Bool> = Table(),
+  grew_at: MonotonicTime,
+  // Everyone who has ever cheered in this fold, in order.
+  cheerers: ProofOnly<List<Name>> = proof_only([]),
+}
+  claim every person in @cheerers { @cheerers.count(other => other == person) == 1 }
+  claim @people.size() == @cheerers.size
+  claim every person: Name { @people.has(person) == @cheerers.has(person) }
 
 fn Fold.visit_tables(edit self, edit visitor: Visitor) { @people.visit(edit visitor) }
 
 fn Fold.add(edit self, person: Name, now: MonotonicTime) -> Tally {
+  claim every other: Name {
+    @cheerers.has(other) == (other == person or (old @cheerers).has(other))
+  }
+
+  claim result.count == @cheerers.size and result.id == old @id and result.by == person
+
+  // Cheering again adds nothing, and a new person adds exactly one.
+  claim result.count == old @cheerers.size + if (old @cheerers).has(person) { 0 } else { 1 }
+
   if not @people.has(person) {
+    @cheerers = proof_only(@cheerers + [person])
     @people.put(person, true)
     @grew_at = now
   }

@@ -162,25 +162,79 @@ fn Feed.best_of(self, comments: [Frozen<Comment>], now: MonotonicTime) -> Frozen
 // Returns the lines to send now. A reply that is owed has the first call on the viewer's turn.
 pub fn Feed.advance(edit self, take news: News, now: MonotonicTime) -> List<Line>
     fails TooFarBehind {
+  // Nothing that is owed gets lost. Only a reply ever waits.
+  claim if succeeds {
+    every comment in old @owed + (old news).from_host {
+      (old @screen).has_seen(comment.id)
+        or carries(result, comment.id)
+        or (may_wait(comment.value, @screen.viewer) and @owed.any(kept => kept.id == comment.id))
+    }
+  }
+
+  claim if old @owed.size + (old news).from_host.size <= max_owed { succeeds }
+
   @room_version = news.room_version
   @host_comment_count += news.from_host.size
   @owed.extend(news.from_host)
   @owed.sort_by(comment => comment.id)  // The viewer may have posted since the host did.
 
+  owed_lines = @show_owed(now)
+  if @owed.size > max_owed { fail TooFarBehind {} }
+
   var lines = List<Line>()
   for tally in replace(edit @own_cheers, []) { @show_cheer(tally, now, edit lines) }
-  for comment in replace(edit @owed, []) {
-    if not @show_thread(comment, now, edit lines) { @owed.push(comment) }
-  }
-
-  if @owed.size > max_owed { fail TooFarBehind {} }
   if @promised is some(reply) and @show_thread(reply, now, edit lines) { @promised = none }
   if @screen.has_turn(now) and news.selected is some(selection) {
     @show_selected(selection, now, edit lines)
   }
 
   @forget_old(news.board.value)
+  owed_lines + lines
+}
+
+fn Feed.show_owed(edit self, now: MonotonicTime) -> List<Line> {
+  claim every comment in old @owed {
+    (old @screen).has_seen(comment.id)
+      or carries(result, comment.id)
+      or (may_wait(comment.value, @screen.viewer) and @owed.any(kept => kept.id == comment.id))
+  }
+
+  claim @owed.size <= old @owed.size and @screen.viewer == old @screen.viewer
+
+  var lines = List<Line>(), waiting = List<Frozen<Comment>>()
+  for at, comment in copy @owed {
+    invariant waiting.size <= at and @screen.viewer == old @screen.viewer
+    invariant every id: Int {
+      if @screen.has_seen(id) { (old @screen).has_seen(id) or carries(lines, id) }
+    }
+
+    invariant every done in (old @owed)[..at] {
+      @screen.has_seen(done.id)
+        or (may_wait(done.value, @screen.viewer) and waiting.any(kept => kept.id == done.id))
+    }
+
+    if not @show_thread(comment, now, edit lines) { waiting.push(comment) }
+  }
+
+  @owed = waiting
   lines
+}
+
+spec fn carries(lines: [Line], id: Int) -> Bool {
+  any line in lines { line.content is :comment(comment, _) and comment.id == id }
+}
+
+// Nothing was forgotten or taken out of the lines, and whatever is newly seen is in them.
+spec fn only_shows(before: Screen, lines_before: [Line], after: Screen, lines: [Line]) -> Bool {
+  every id: Int {
+    (after.has_seen(id) or not before.has_seen(id))
+      and (carries(lines, id) or not carries(lines_before, id))
+      and (carries(lines, id) or before.has_seen(id) or not after.has_seen(id))
+  }
+}
+
+spec fn may_wait(comment: Comment, viewer: Name) -> Bool {
+  comment.parent is not none or not (comment.is_by_host or comment.author == viewer)
 }
 
 fn Feed.forget_old(edit self, board: [Tally]) {
@@ -220,7 +274,14 @@ fn Feed.show_thread(
   now: MonotonicTime,
   edit lines: List<Line>,
 ) -> Bool {
-  while not @screen.has_seen(wanted.value) {
+  claim if result { @screen.has_seen(wanted.id) } else { may_wait(wanted.value, @screen.viewer) }
+  claim @screen.viewer == old @screen.viewer
+  claim only_shows(old @screen, old lines, @screen, lines)
+
+  while not @screen.has_seen(wanted.id) {
+    invariant @screen.viewer == old @screen.viewer
+    invariant only_shows(old @screen, old lines, @screen, lines)
+
     (next, _) = @screen.first_missing(wanted)
     reason = @reason(next.value, is_context: next.id != wanted.id)
     lines.push(@screen.show(next, reason, now) else return false)

@@ -46,6 +46,8 @@ pub fn Room.is_host(self, name: Name) -> Bool { @hosts.value.has(name) }
 
 // Returns false if someone who is here has that name.
 pub fn Room.join(edit self, name: Name) -> Bool {
+  claim result == not (old @present).has(name) and @present.has(name)
+
   if @present.has(name) { return false }
   @present.put(name, true)
   true

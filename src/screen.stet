@@ -82,12 +82,12 @@ fn Screen.take_turn(edit self, now: MonotonicTime) -> Bool {
   true
 }
 
-pub fn Screen.has_seen(self, comment: Comment) -> Bool { @seen.has(comment.id) }
+pub fn Screen.has_seen(self, id: Int) -> Bool { @seen.has(id) }
 
 pub fn Screen.times_shown(self, author: Name) -> Int { @shown_by_author.get(author) else 0 }
 
 pub fn Screen.is_news(self, comment: Comment) -> Bool {
-  comment.id > @horizon and not @has_seen(comment)
+  comment.id > @horizon and not @has_seen(comment.id)
 }
 
 // The viewer's own comments and the host's don't count against the pace.
@@ -98,10 +98,11 @@ pub fn Screen.is_unpaced(self, comment: Comment) -> Bool {
 // Returns the first comment that the viewer needs in order to follow this one, which may be itself,
 // and how many come before this one.
 pub fn Screen.first_missing(self, comment: Frozen<Comment>) -> (Frozen<Comment>, Int) {
-  claim if result.0.parent is some(parent) { @has_seen(parent.value) }
+  claim if comment.parent is none { identical(result.0, comment) }
+  claim if result.0.parent is some(parent) { @has_seen(parent.id) }
 
   var first = comment, count = 0
-  while first.parent is some(parent) and not @has_seen(parent.value) {
+  while first.parent is some(parent) and not @has_seen(parent.id) {
     first = parent
     count += 1
   }
@@ -116,11 +117,15 @@ pub fn Screen.show(
   reason: Reason,
   now: MonotonicTime,
 ) -> Line? {
-  proved require if comment.parent is some(parent) { @has_seen(parent.value) }
+  proved require if comment.parent is some(parent) { @has_seen(parent.id) }
   spec is_exempt = comment.is_by_host or comment.author == (old @viewer)
   claim (result is not none) == (is_exempt or (old self).has_turn(now))
   claim if result is some(line) {
     line.content is :comment(shown, _) and identical(shown, comment)
+  }
+
+  claim every id: Int {
+    @has_seen(id) == ((old self).has_seen(id) or (result is not none and id == comment.id))
   }
 
   claim identical(@shown, if result is none { old @shown } else { old @shown + [comment] })
