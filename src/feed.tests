@@ -211,3 +211,52 @@ test "cheers that never stop leave most lines for comments" {
 
   expect lines.size == 40 and lines.count(line => line.starts_with("cheer")) == 10
 }
+
+type Person = me | hal | fay | ann | bob
+type Step = say(Person) | reply(Person, u8) | cheer(Person, Bool) | wait(u8)
+
+// This judges only the text that the viewer gets, as they would.
+test "the rules hold, whatever is said and when" (steps: List<Step>, speed: u8, period: u8) {
+  lines = Int(speed % 4) + 1
+  seconds = Int(period % 5) + 1
+  var scene = Scene(lines, seconds), owed = List<Int>(), got = List<(MonotonicTime, Text)>()
+  expect scene.feed.add_friend("fay")
+  _ = scene.miss_thread(8)
+  for step in steps {
+    match step {
+      :say(person) => scene.say(person.name)
+      :reply(person, n) => scene.say(person.name, re: Int(n) % scene.room.latest_id + 1)
+      :cheer(person, is_goal) => scene.cheer(person.name, if is_goal { "goal" } else { "wow" })
+      :wait(tenths) => for line in scene.after(Int(tenths % 30) * 100ms) {
+        got.push((scene.now, line))
+      }
+    }
+
+    if step is :say(:me | :hal) | :reply(:me | :hal, _) { owed.push(scene.room.latest_id) }
+  }
+
+  // Wake at each turn, as a connection does, until a turn goes unused.
+  loop {
+    for line in scene.after(scene.feed.time_to_turn(scene.now)) { got.push((scene.now, line)) }
+    if scene.feed.time_to_turn(scene.now) == 0s { break }
+  }
+
+  expect scene.after(0s).is_empty()
+
+  var seen = List<Text>(), paced = List<MonotonicTime>()
+  for (at, line) in got {
+    words = line.cut(':').0.words().list()
+    if words is [_, _, _, "re", parent] { expect seen.has(parent) }
+    if words[1].starts_with("#") {
+      expect not seen.has(words[1])
+      seen.push(words[1])
+    }
+
+    if not (words[0] == "cheered" or words[2] == "me" or words[2] == "hal") { paced.push(at) }
+  }
+
+  for id in owed { expect seen.has("#{id}") }
+  for start in paced {
+    expect paced.count(at => start <= at < start + seconds * 1s) <= lines
+  }
+}
