@@ -27,7 +27,7 @@ pub const options: listener.Options = listener.Options {
   read_timeout: 60s,
   files_per_connection: 0,
   memory_per_connection: 128 << 10,
-  limits: tasks.Limits { cpu: :per_slice(10s), memory: 4 << 20 },
+  limits: tasks.Limits { cpu: :per_slice(10s), memory: 16 << 20 },
 }
 
 // Holds a name for as long as its connection lasts, however that ends.
@@ -52,7 +52,8 @@ pub fn handle_connection(edit connection: Connection, host_tokens: Tokens) {
       return connection.send("bye too_far_behind\n")
     }
 
-    if not lines.is_empty() { connection.send(lines.map(protocol.line_text).join("")) }
+    // A viewer who is catching up with the host may be due megabytes.
+    for batch in lines.chunks(64) { connection.send(batch.map(protocol.line_text).join("")) }
 
     line = wait_for_line(edit connection, session.feed, now) else continue
     response = session.run(protocol.parse_command(line)) catch Refusal(refusal) {
