@@ -15,6 +15,7 @@ const grace = 5s
 const max_context = 5
 
 pub const max_owed = 10_000
+pub const max_own_waiting = 20
 pub const max_friends = 500
 
 // Where a line can come from. The personal lane has friends, and people who answer the viewer.
@@ -69,6 +70,11 @@ pub fn Feed.add_friend(edit self, name: Name) -> Bool {
 pub fn Feed.remove_friend(edit self, name: Name) { @friends.swap_remove(name) }
 
 pub fn Feed.time_to_turn(self, now: MonotonicTime) -> Duration { @screen.time_to_turn(now) }
+
+// Each waiting reply is looked at again whenever the feed advances, so a viewer can't pile them up.
+pub fn Feed.may_answer(self, id: Int) -> Bool {
+  @screen.has_seen(id) or @owed.count(comment => comment.author == @screen.viewer) < max_own_waiting
+}
 
 pub fn Feed.add_own(edit self, comment: Frozen<Comment>) {
   // A host gets theirs from the room, as everyone does.
@@ -151,7 +157,8 @@ fn Feed.best_of(self, comments: [Frozen<Comment>], now: MonotonicTime) -> Frozen
   for comment in comments {
     if comment.at < since or @screen.is_unpaced(comment.value) { continue }
     if not @screen.is_news(comment.value) { continue }
-    rank = (not @has_short_context(comment), @screen.times_shown(comment.author))
+    rank =
+      (not @screen.misses_at_most(comment.value, max_context), @screen.times_shown(comment.author))
     if rank == (false, 0) { return comment }  // In a large crowd, this ends the search early.
     if rank < best_rank { (best, best_rank) = (some(comment), rank) }
   }
@@ -251,7 +258,7 @@ fn Feed.show_selected(edit self, selection: Selection, now: MonotonicTime, edit 
   match selection {
     :cheer(tally) => @show_cheer(tally, now, edit lines)
     :comment(comment) => {
-      is_short = @has_short_context(comment)
+      is_short = @screen.misses_at_most(comment.value, max_context)
       if not @show_thread(comment, now, edit lines) and is_short { @promised = comment }
     }
   }
@@ -260,10 +267,6 @@ fn Feed.show_selected(edit self, selection: Selection, now: MonotonicTime, edit 
 fn Feed.show_cheer(edit self, tally: Tally, now: MonotonicTime, edit lines: List<Line>) {
   lines.push(@screen.show_cheer(tally, now) else return)
   @cheer_counts[tally.id] = tally.count
-}
-
-fn Feed.has_short_context(self, comment: Frozen<Comment>) -> Bool {
-  @screen.first_missing(comment).1 <= max_context
 }
 
 // Shows what the viewer missed of a comment's thread, and then the comment, as far as their pace
@@ -282,7 +285,7 @@ fn Feed.show_thread(
     invariant @screen.viewer == old @screen.viewer
     invariant only_shows(old @screen, old lines, @screen, lines)
 
-    (next, _) = @screen.first_missing(wanted)
+    next = @screen.first_missing(wanted)
     reason = @reason(next.value, is_context: next.id != wanted.id)
     lines.push(@screen.show(next, reason, now) else return false)
   }

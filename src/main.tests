@@ -251,3 +251,17 @@ test "a flood of posts is refused, even after a reconnect, unless it's the host'
     expect not send("hal", "say hi\n".repeat(200)).contains("error")
   })
 }
+
+test "a viewer can't pile up replies to comments that they haven't been shown" {
+  with_server(() => {
+    join("ann")
+    _ = send("ann", "say one\nsay two\n")
+    join("bob", "1 600")
+    _ = send("bob", "reply 1 hm\n")
+    expect not send("bob", "reply 2 hm\n".repeat(20)).contains("error")
+    expect send("bob", "reply 2 hm\n").starts_with("error replies_waiting:")
+    expect send("bob", "reply 1 ok\n") == "ok #24\nyou #24 bob re #1: ok\n"
+    wait(10m)
+    expect receive("bob").count("bob re #2: hm\n") == 20
+  })
+}

@@ -28,6 +28,7 @@ pub table Refusal  | advice: Str {
   thread_closed    | "that thread is too long or too old to add to"
   too_many_friends | "unfriend someone first"
   slow_down        | "you can post 50 times in a row, and then 5 times a second"
+  replies_waiting  | "too many of your replies are waiting for comments that you missed"
   name_taken       | "someone else has that name"
 }
 

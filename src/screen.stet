@@ -95,19 +95,20 @@ pub fn Screen.is_unpaced(self, comment: Comment) -> Bool {
   comment.is_by_host or comment.author == @viewer
 }
 
-// Returns the first comment that the viewer needs in order to follow this one, which may be itself,
-// and how many come before this one.
-pub fn Screen.first_missing(self, comment: Frozen<Comment>) -> (Frozen<Comment>, Int) {
-  claim if comment.parent is none { identical(result.0, comment) }
-  claim if result.0.parent is some(parent) { @has_seen(parent.id) }
+// Returns the first comment that the viewer needs in order to follow this one, which may be itself.
+pub fn Screen.first_missing(self, comment: Frozen<Comment>) -> Frozen<Comment> {
+  claim if comment.parent is none { identical(result, comment) }
+  claim if result.parent is some(parent) { @has_seen(parent.id) }
 
-  var first = comment, count = 0
-  while first.parent is some(parent) and not @has_seen(parent.id) {
-    first = parent
-    count += 1
-  }
+  var first = comment
+  while first.parent is some(parent) and not @has_seen(parent.id) { first = parent }
+  first
+}
 
-  (first, count)
+// Returns whether the viewer needs at most `count` earlier comments in order to follow this one.
+pub fn Screen.misses_at_most(self, comment: Comment, count: Int) -> Bool {
+  parent = comment.parent else return true
+  @has_seen(parent.id) or (count > 0 and @misses_at_most(parent.value, count - 1))
 }
 
 // Returns none if the comment has to wait for the viewer's pace.
