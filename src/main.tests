@@ -265,3 +265,12 @@ test "a viewer can't pile up replies to comments that they haven't been shown" {
     expect receive("bob").count("bob re #2: hm\n") == 20
   })
 }
+
+test "a client has a minute to join, or to finish a line" {
+  start = each("", "join ann 1 1\nsay hel")
+  with_server(() => {
+    _ = send("ann", start)
+    expect listen("ann", 59s) == ""
+    expect listen("ann", 5s) == "bye timed_out\n"
+  })
+}

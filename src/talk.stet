@@ -184,6 +184,7 @@ pub fn send_goodbye(socket: net.Conn, reason: listener.EndReason) {
     :full => _ = Net.write(socket, "bye full\n")
     :draining => _ = Net.write(socket, "bye shutdown\n")
     :too_long => _ = Net.write(socket, "bye line_too_long\n")
-    :idle | :stopped(_) | :closed | :aborted => {}
+    :idle => _ = Net.write(socket, "bye timed_out\n")
+    :stopped(_) | :closed | :aborted => {}
   }
 }
