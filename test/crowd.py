@@ -12,10 +12,11 @@ import socket
 import subprocess
 import sys
 import time
+from collections import Counter
 
 TOKEN = "0123456789abcdef"
 COMMENT = re.compile(r"(\w+) #(\d+) (\w+)(?: re #(\d+))?: .+")
-CHEER = re.compile(r"(cheer|cheered) \d+ x(\d+): goal")
+CHEER = re.compile(r"(cheer|cheered) (\d+) x(\d+): goal")
 
 
 class Viewer:
@@ -28,7 +29,8 @@ class Viewer:
         self.unfinished = b""
         self.seen, self.posted = set(), set()
         self.last_seen = None
-        self.unanswered = self.paced = self.cheer_count = 0
+        self.unanswered = self.unseen_cheers = self.paced = 0
+        self.cheered_in, self.fold_counts = set(), {}
 
     def send(self, line):
         self.socket.sendall(line.encode() + b"\n")
@@ -50,8 +52,12 @@ class Viewer:
             if line != "ok":
                 self.posted.add(int(line.removeprefix("ok #")))
         elif match := CHEER.fullmatch(line):
-            self.cheer_count = int(match[2])
-            self.paced += match[1] == "cheer"
+            self.fold_counts[match[2]] = int(match[3])
+            if match[1] == "cheer":
+                self.paced += 1
+            else:
+                self.unseen_cheers -= 1
+                self.cheered_in.add(match[2])
         else:
             match = COMMENT.fullmatch(line)
             assert match, f"{self.name} got {line}"
@@ -81,7 +87,9 @@ def run(viewer_count, seconds, posts_per_second):
                 key.data.read()
 
     def is_settled():
-        return all(v.unanswered == 0 and v.posted <= v.seen for v in [host] + viewers)
+        return all(
+            v.unanswered == v.unseen_cheers == 0 and v.posted <= v.seen for v in [host] + viewers
+        )
 
     # One viewer has the most friends that are allowed, and the rest have a few.
     for viewer in viewers:
@@ -96,6 +104,7 @@ def run(viewer_count, seconds, posts_per_second):
             roll, text = rng.random(), "x" * rng.choice([20, 40, 500])
             if roll < 0.3:
                 cheerers.add(viewer.name)
+                viewer.unseen_cheers += 1
                 viewer.command("cheer goal")
             elif roll < 0.5 and viewer.last_seen:
                 viewer.command(f"reply {viewer.last_seen} {text}")
@@ -109,7 +118,14 @@ def run(viewer_count, seconds, posts_per_second):
 
     read_until(is_settled, "everyone's own comments")
     late = time.monotonic() - start - seconds
-    assert max(viewer.cheer_count for viewer in viewers) == len(cheerers)
+
+    # A long run has several folds, since one ends when nobody new has joined it for a while.
+    folds = Counter(fold for viewer in viewers for fold in viewer.cheered_in)
+    for fold, people in folds.items():
+        assert max(viewer.fold_counts.get(fold, 0) for viewer in viewers) == people
+    assert len(folds) == 1 or seconds >= 15
+    print(f"{len(cheerers)} people cheered, in folds of {list(folds.values())}")
+
     read_until(lambda: all(host.posted <= viewer.seen for viewer in viewers), "the host's comments")
     read_until(lambda: all(viewer.paced > 0 for viewer in viewers), "a line for everyone")
     print(f"{viewer_count} viewers got {sum(v.paced for v in viewers)} paced lines; {late:.2f}s late")
