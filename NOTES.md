@@ -19,3 +19,38 @@
 3. I never see a reply before the comment that it answers.
 4. A cheer's count has each person once, however often they cheer.
 5. Nobody can speak as the host, or as someone else who is here.
+
+## Other rules
+
+- Responses to a viewer's own commands don't count against their pace.
+- A pace has 1 to 600 seconds, and at most 100 lines for each. A new pace counts from the last line.
+- A name is 1 to 32 of a-z, 0-9 and _. Capitals are read as lower case.
+- A comment or a cheer is 1 to 500 bytes, with no control characters or marks that change the
+  direction of text. A line over 1,024 bytes ends the connection.
+- A viewer gets nothing from before they joined, even the host's, except as the parent of a reply.
+- A comment or a count can be selected for the viewer's SECONDS plus five. Of equally favored
+  comments the oldest goes first, so a busy chat can run that far behind.
+- The crowd's comments are selected from 256 places. When those are full, a comment that's 15
+  seconds old gives up its place, or else the oldest by whoever has most. The last 16 comments of
+  each friend, and the last 16 replies to the viewer, don't need a place.
+- Friendship is one-way, needs no consent, and lasts for the connection. A viewer can have 500.
+- The server remembers the last 500 comments that it showed each viewer. "Shown least" counts those,
+  and a parent from further back is shown again.
+- A reply brings its whole missed thread, oldest first, a line at each turn. If more than five are
+  missing, it ranks last among its kind, and may go stale before the viewer reaches it. That never
+  happens to the host's replies or the viewer's own.
+- A viewer with 20 replies waiting for their parents can only answer comments that they've seen.
+- The last 250,000 comments can be answered. A thread closes at 100 comments deep, or a million
+  comments after it began.
+- Only `cheer` is folded, and never `say`. Cheers are the same if they differ only in case or
+  Unicode form, and are shown as the first person wrote them.
+- A cheer is shown again when its count has grown, and the count is the total so far. After 15
+  seconds with nobody new, the same words start a new count under a new number.
+- Viewers select from 32 counts, and get the one that has grown most since they saw it. A new count
+  takes the place of one that has ended, or else of the smallest.
+- The host's cheer is shown as a comment, and isn't counted.
+- A name can post or cheer 50 times in a row, and then five times a second. The host has no limit.
+- When memory is short, a viewer's post gets `try_later`, and the oldest comments are forgotten.
+- A viewer who is more than 10,000 of the host's comments behind gets `bye too_far_behind`, and
+  isn't left with a gap. One who accepts no data for a minute is disconnected. A client has a minute
+  to join, and to go on with a line that it has begun, but may otherwise stay silent.
