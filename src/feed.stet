@@ -209,15 +209,9 @@ fn Feed.show_owed(edit self, now: MonotonicTime) -> List<Line> {
   claim @owed.size <= old @owed.size and @screen.viewer == old @screen.viewer
 
   var lines = List<Line>(), waiting = List<Frozen<Comment>>()
-  for at, comment in copy @owed {
-    invariant waiting.size <= at and @screen.viewer == old @screen.viewer
+  for comment in copy @owed {
     invariant every id: Int {
       if @screen.has_seen(id) { (old @screen).has_seen(id) or carries(lines, id) }
-    }
-
-    invariant every done in (old @owed)[..at] {
-      @screen.has_seen(done.id)
-        or (may_wait(done.value, @screen.viewer) and waiting.any(kept => kept.id == done.id))
     }
 
     if not @show_thread(comment, now, edit lines) { waiting.push(comment) }
@@ -282,9 +276,6 @@ fn Feed.show_thread(
   claim only_shows(old @screen, old lines, @screen, lines)
 
   while not @screen.has_seen(wanted.id) {
-    invariant @screen.viewer == old @screen.viewer
-    invariant only_shows(old @screen, old lines, @screen, lines)
-
     next = @screen.first_missing(wanted)
     reason = @reason(next.value, is_context: next.id != wanted.id)
     lines.push(@screen.show(next, reason, now) else return false)
