@@ -35,7 +35,8 @@
   each friend, and the last 16 replies to the viewer, don't need a place.
 - Friendship is one-way, needs no consent, and lasts for the connection. A viewer can have 500.
 - The server remembers the last 500 comments that it showed each viewer. "Shown least" counts those,
-  and a parent from further back is shown again.
+  and a parent from further back is shown again. It also keeps the viewer's place in the thread that
+  has their next turn.
 - A reply brings its whole missed thread, oldest first, a line at each turn. If more than five are
   missing, it ranks last among its kind, and may go stale before the viewer reaches it. That never
   happens to the host's replies or the viewer's own.

@@ -239,7 +239,7 @@ spec fn may_wait(comment: Comment, viewer: Name) -> Bool {
 }
 
 fn Feed.forget_old(edit self, board: [Tally]) {
-  @screen.forget_old()
+  @screen.forget_old(awaited: @owed.first() else @promised)
 
   // A fold only returns to the board with a higher count, so no count is selected twice.
   if @cheer_counts.size > 2 * board_size {

@@ -114,6 +114,20 @@ test "a parent that has scrolled out of memory is shown again" {
   expect scene.turns(1) == ["earlier #1 ann", "you #502 me re #1"]
 }
 
+test "a reply arrives even if the viewer's memory fills up between their turns" {
+  (author, reply) =
+    each(("hal", "host #4 hal re #3"), ("me", "you #4 me re #3"), ("ann", "crowd #4 ann re #3"))
+  var scene = Scene(1, 1), thread = List<Text>()
+  scene.say(author, re: scene.miss_thread(3))
+  for _ in 0..4 {
+    thread.extend(scene.turns(1))
+    for _ in 0..screen.remembered_comments { scene.say("hal") }
+    expect scene.after(0s).size == screen.remembered_comments
+  }
+
+  expect thread == ["earlier #1 old", "earlier #2 old re #1", "earlier #3 old re #2", reply]
+}
+
 test "a viewer who is owed too many replies is told so" {
   var scene = Scene(1, 600)
   missed = scene.miss_thread(2)

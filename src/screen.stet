@@ -156,12 +156,22 @@ pub fn Screen.show_cheer(edit self, tally: Tally, now: MonotonicTime) -> Line? {
 }
 
 // Forgets all but the latest comments, so that a long webcast takes no more memory than a short
-// one.
-pub fn Screen.forget_old(edit self) {
+// one. It keeps the viewer's place in the thread of the reply that they're waiting for, or that
+// thread could start again at every turn, and never reach the reply.
+pub fn Screen.forget_old(edit self, awaited: Frozen<Comment>?) {
+  place = if awaited is some(reply) { @first_missing(reply).parent?.id } else { none }
+  var kept: Frozen<Comment>? = none
   while @scrollback.size > remembered_comments and @scrollback.pop_front() is some(comment) {
+    if comment.id == place {
+      kept = comment
+      continue
+    }
+
     @seen.swap_remove(comment.id)
     @shown_by_author[comment.author] -= 1
     if @shown_by_author[comment.author] == 0 { @shown_by_author.swap_remove(comment.author) }
     @horizon = max(@horizon, comment.id)
   }
+
+  if kept is some(comment) { @scrollback.push_front(comment) }
 }
