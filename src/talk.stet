@@ -134,14 +134,14 @@ fn Session.run(edit self, command: Command) -> Text? {
 
 fn Session.is_host(self) -> Bool { shared_state.read(Webcast, room => room.is_host(@seat.name)) }
 
-// Call this before anything that adds to the room.
+// Call this before anything that adds to the room. It never refuses the host.
 fn Session.spend_quota(self) fails Refusal {
-  if @is_host() { return }
-  if not rate.spend(speech_quota, @seat.name, 1) { fail :slow_down }
+  is_host = @is_host()
+  if not is_host and not rate.spend(speech_quota, @seat.name, 1) { fail :slow_down }
   if not config.has_memory_for_growth() {
     // Only posting makes the room forget, so without this it would stay full for good.
     shared_state.change(Webcast, (room, _) => room.free_memory(Clock.monotonic()))
-    fail :try_later
+    if not is_host { fail :try_later }
   }
 }
 
