@@ -5,7 +5,7 @@ import ./comment { Comment }
 import ./name { Name }
 import ./pace { Pace }
 import ./room { Room }
-import ./screen { Line, Reason, Screen }
+import ./screen { Line, Reason, Screen, carries }
 
 // A comment can be selected for one period of the viewer's pace, and this much longer.
 const grace = 5s
@@ -219,10 +219,6 @@ fn Feed.show_owed(edit self, now: MonotonicTime) -> List<Line> {
 
   @owed = waiting
   lines
-}
-
-spec fn carries(lines: [Line], id: Int) -> Bool {
-  any line in lines { line.content is :comment(comment, _) and comment.id == id }
 }
 
 // Nothing was forgotten or taken out of the lines, and whatever is newly seen is in them.

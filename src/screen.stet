@@ -12,7 +12,12 @@ pub type Reason = you | host | friend | answer | crowd | earlier
 
 pub type Content = comment(Frozen<Comment>, Reason) | cheer(Tally) | own_cheer(Tally)
 
-pub type Line { pub readonly content: Content }
+pub type Line {
+  pub readonly content: Content,
+  // When the line was made, and the viewer's pace at that time.
+  pub readonly at: ProofOnly<MonotonicTime>,
+  pub readonly pace: ProofOnly<Pace>,
+}
 
 pub type Screen {
   pub readonly viewer: Name,
@@ -25,34 +30,92 @@ pub type Screen {
   shown_by_author: Map<Name, Int> = Map(),
   // No comment up to this id is news. It's from before the viewer came, or may have been forgotten.
   horizon: Int,
-  // Every comment that was ever shown, and the times of the paced lines since the pace was set.
-  shown: ProofOnly<List<Frozen<Comment>>> = proof_only([]),
-  paced_times: ProofOnly<List<MonotonicTime>> = proof_only([]),
+  // Every line that was ever made for the viewer, in order.
+  pub readonly transcript: ProofOnly<List<Line>> = proof_only([]),
 }
-  // No reply was shown before its parent.
-  claim every i in 0..@shown.size {
-    if @shown[i].parent is some(parent) { has_id(@shown[..i], parent.id) }
-  }
-  claim every id in @seen { has_id(@shown, id) }
-  // Paced lines are at least a gap apart.
-  claim every i in 0..@paced_times.size {
-    every j in i..@paced_times.size {
-      micros_between(@paced_times[i], @paced_times[j]) >= (j - i) * @pace.gap().micros()
+  // No reply came before its parent.
+  claim every i in 0..@transcript.size {
+    if @transcript[i].content is :comment(comment, _) and comment.parent is some(parent) {
+      carries(@transcript[..i], parent.id)
     }
   }
-  claim if @paced_times.size > 0 { @last_paced_at == @paced_times[@paced_times.size - 1] }
+  claim every id in @seen { carries(@transcript, id) }
+  claim is_spread_out(@transcript, @viewer)
+  claim every line in @transcript {
+    if is_paced(line, @viewer) {
+      @last_paced_at is some(last) and micros_between(line.at, last) >= 0
+    }
+  }
+  claim every method { @viewer == old @viewer and extends(old self, self) }
+  claim every method except [set_pace] { @pace == old @pace }
 
-spec fn has_id(comments: [Frozen<Comment>], id: Int) -> Bool {
-  any comment in comments { comment.id == id }
+pub spec fn extends(before: Screen, after: Screen) -> Bool {
+  before.transcript.size <= after.transcript.size
+    and identical(after.transcript[..before.transcript.size], before.transcript)
+}
+
+pub spec fn carries(lines: [Line], id: Int) -> Bool {
+  any line in lines { line.content is :comment(comment, _) and comment.id == id }
+}
+
+// Every line counts against the viewer's pace, apart from their own and the host's.
+spec fn is_paced(line: Line, viewer: Name) -> Bool {
+  match line.content {
+    :comment(comment, _) => not (comment.is_by_host or comment.author == viewer)
+    :cheer(_) => true
+    :own_cheer(tally) => tally.by != viewer
+  }
+}
+
+// Each paced line comes a whole gap after the others, whatever the pace was when those were made.
+spec fn is_spread_out(lines: [Line], viewer: Name) -> Bool {
+  every later in 0..lines.size {
+    every earlier in 0..later {
+      if is_paced(lines[earlier], viewer) and is_paced(lines[later], viewer) {
+        micros_between(lines[earlier].at, lines[later].at) >= lines[later].pace.gap().micros()
+      }
+    }
+  }
 }
 
 spec fn micros_between(from: MonotonicTime, to: MonotonicTime) -> Int { (to - from).micros() }
 
-// No stretch of `seconds` seconds has more than `lines` paced lines.
-pub proof fn keeps_pace(screen: Screen, first: Int) {
-  require 0 <= first and first + screen.pace.lines < screen.paced_times.size
-  claim micros_between(screen.paced_times[first], screen.paced_times[first + screen.pace.lines])
-    >= screen.pace.seconds * 1_000_000
+// The line is in the `limit.seconds` from `start`, and the viewer had asked for `limit` or less.
+spec fn counts_against(line: Line, viewer: Name, limit: Pace, start: MonotonicTime) -> Bool {
+  is_paced(line, viewer)
+    and line.pace.lines * limit.seconds <= limit.lines * line.pace.seconds
+    and 0 <= micros_between(start, line.at) < limit.seconds * 1_000_000
+}
+
+// No stretch of `limit.seconds` has more than `limit.lines` such lines, however the pace changes.
+pub proof fn keeps_pace(screen: Screen, limit: Pace, start: MonotonicTime) {
+  claim screen.transcript.count(line => counts_against(line, screen.viewer, limit, start))
+    <= limit.lines
+
+  lines_fit(screen.transcript, screen.viewer, limit, start, limit.seconds * 1_000_000 - 1)
+}
+
+// If the lines that count all come within `span` microseconds, so do the gaps between them.
+proof fn lines_fit(lines: [Line], viewer: Name, limit: Pace, start: MonotonicTime, span: Int) {
+  require is_spread_out(lines, viewer)
+  require every line in lines {
+    if counts_against(line, viewer, limit, start) { micros_between(start, line.at) <= span }
+  }
+
+  spec count = lines.count(line => counts_against(line, viewer, limit, start))
+  claim count == 0 or (count - 1) * limit.seconds * 1_000_000 <= span * limit.lines
+
+  if lines.size > 0 {
+    spec last = lines[lines.size - 1]
+    spec rest = lines[..lines.size - 1]
+    if counts_against(last, viewer, limit, start) {
+      spec gap = last.pace.gap().micros()
+      prove gap * limit.lines >= limit.seconds * 1_000_000
+      lines_fit(rest, viewer, limit, start, span - gap)
+    } else {
+      lines_fit(rest, viewer, limit, start, span)
+    }
+  }
 }
 
 pub fn Screen.new(viewer: Name, pace: Pace, latest_id: Int) -> Screen {
@@ -64,7 +127,6 @@ pub fn Screen.set_pace(edit self, pace: Pace) {
   claim @pace == pace and @last_paced_at == old @last_paced_at
 
   @pace = pace
-  @paced_times = proof_only([])
 }
 
 // How long until the pace allows another line.
@@ -78,7 +140,6 @@ pub fn Screen.has_turn(self, now: MonotonicTime) -> Bool { @time_to_turn(now) ==
 fn Screen.take_turn(edit self, now: MonotonicTime) -> Bool {
   if not @has_turn(now) { return false }
   @last_paced_at = now
-  @paced_times = proof_only(@paced_times + [now])
   true
 }
 
@@ -129,30 +190,36 @@ pub fn Screen.show(
     @has_seen(id) == ((old self).has_seen(id) or (result is not none and id == comment.id))
   }
 
-  claim identical(@shown, if result is none { old @shown } else { old @shown + [comment] })
-  claim @paced_times
-    == if result is none or is_exempt { old @paced_times } else { old @paced_times + [now] }
+  claim is_recorded(old self, self, result, now)
 
   if not @is_unpaced(comment.value) and not @take_turn(now) { return none }
-  @shown = proof_only(@shown + [comment])
   @seen.add(comment.id)
   @scrollback.push_back(comment)
   @shown_by_author.increment(comment.author)
-  Line { content: :comment(comment, reason) }
+  line = Line { content: :comment(comment, reason), at: proof_only(now), pace: proof_only(@pace) }
+  @transcript = proof_only(@transcript + [line])
+  line
 }
 
 // Returns none if the tally has to wait for the viewer's pace.
 pub fn Screen.show_cheer(edit self, tally: Tally, now: MonotonicTime) -> Line? {
   claim (result is not none) == (tally.by == @viewer or (old self).has_turn(now))
-  claim @paced_times
-    == if result is none or tally.by == @viewer {
-      old @paced_times
-    } else {
-      old @paced_times + [now]
-    }
+  claim is_recorded(old self, self, result, now)
 
-  if tally.by == @viewer { return Line { content: :own_cheer(tally) } }
-  if @take_turn(now) { Line { content: :cheer(tally) } } else { none }
+  is_own = tally.by == @viewer
+  if not is_own and not @take_turn(now) { return none }
+  content: Content = if is_own { :own_cheer(tally) } else { :cheer(tally) }
+  line = Line { content, at: proof_only(now), pace: proof_only(@pace) }
+  @transcript = proof_only(@transcript + [line])
+  line
+}
+
+// The line, if there is one, was added to the transcript, with the real time and pace.
+spec fn is_recorded(before: Screen, after: Screen, made: Line?, now: MonotonicTime) -> Bool {
+  line = made else return identical(after.transcript, before.transcript)
+  identical(after.transcript, before.transcript + [line])
+    and line.at == now
+    and line.pace == before.pace
 }
 
 // Forgets all but the latest comments, so that a long webcast takes no more memory than a short
