@@ -180,6 +180,15 @@ pub fn Feed.advance(edit self, take news: News, now: MonotonicTime) -> List<Line
 
   claim if old @owed.size + (old news).from_host.size <= max_owed { succeeds }
 
+  // The screen's rules hold of these very lines, so none is added, repeated or moved.
+  claim if succeeds {
+    identical(@screen.transcript, old @screen.transcript + result)
+  }
+
+  claim if succeeds {
+    every line in result { line.at == now and line.pace == old @screen.pace }
+  }
+
   @room_version = news.room_version
   @host_comment_count += news.from_host.size
   @owed.extend(news.from_host)
@@ -207,9 +216,11 @@ fn Feed.show_owed(edit self, now: MonotonicTime) -> List<Line> {
   }
 
   claim @owed.size <= old @owed.size and @screen.viewer == old @screen.viewer
+  claim records(old @screen, [], @screen, result, now)
 
   var lines = List<Line>(), waiting = List<Frozen<Comment>>()
   for comment in copy @owed {
+    invariant records(old @screen, [], @screen, lines, now)
     invariant every id: Int {
       if @screen.has_seen(id) { (old @screen).has_seen(id) or carries(lines, id) }
     }
@@ -228,6 +239,22 @@ spec fn only_shows(before: Screen, lines_before: [Line], after: Screen, lines: [
       and (carries(lines, id) or not carries(lines_before, id))
       and (carries(lines, id) or before.has_seen(id) or not after.has_seen(id))
   }
+}
+
+// The transcript and the lines grew by the same lines, which were made now, at the screen's pace.
+spec fn records(
+  before: Screen,
+  lines_before: [Line],
+  after: Screen,
+  lines: [Line],
+  now: MonotonicTime,
+) -> Bool {
+  if lines.size < lines_before.size { return false }
+  added = lines[lines_before.size..]
+  identical(lines, lines_before + added)
+    and identical(after.transcript, before.transcript + added)
+    and after.pace == before.pace
+    and every line in added { line.at == now and line.pace == before.pace }
 }
 
 spec fn may_wait(comment: Comment, viewer: Name) -> Bool {
@@ -270,6 +297,7 @@ fn Feed.show_thread(
   claim if result { @screen.has_seen(wanted.id) } else { may_wait(wanted.value, @screen.viewer) }
   claim @screen.viewer == old @screen.viewer
   claim only_shows(old @screen, old lines, @screen, lines)
+  claim records(old @screen, old lines, @screen, lines, now)
 
   while not @screen.has_seen(wanted.id) {
     next = @screen.first_missing(wanted)
