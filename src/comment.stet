@@ -10,6 +10,16 @@ pub fn is_message(text: Str) -> Bool {
   1 <= text.size <= max_message_size and not text.chars.any(char => char.is_unsafe_to_print())
 }
 
+pub proof fn has_no_line_break(text: Message) {
+  claim not text.bytes.has('\n')
+
+  if text.bytes.find('\n') is some(at) {
+    utf8_chars_cut(text.bytes, at)
+    prove utf8_chars(text.bytes[at..])[0] == 10
+    prove utf8_chars(text.bytes)[utf8_chars(text.bytes[..at]).size] == 10
+  }
+}
+
 pub data Comment {
   id: Int,  // Ids count up from 1, in the order that comments arrive.
   author: Name,

@@ -1,9 +1,9 @@
 // The text of the protocol: what a client's lines mean, and how the server words its own.
 import unicode
-import ./comment { Message }
+import ./comment { Comment, Message, has_no_line_break }
 import ./name { Name }
 import ./pace { Pace }
-import ./screen { Line }
+import ./screen { Line, Reason }
 
 // A connection's first line.
 pub type Greeting = join(name: Name, pace: Pace) | host(token: Text, pace: Pace)
@@ -35,6 +35,23 @@ pub table Refusal  | advice: Str {
 pub fn refusal_line(refusal: Refusal) -> Text { "error {refusal.name}: {refusal.advice}\n" }
 
 pub fn line_text(line: Line) -> Text {
+  // Whatever anyone types, it's one line, whose label says whether it's the host's or the viewer's.
+  claim result.ends_with("\n") and not result.bytes[..result.size - 1].has('\n')
+  claim result.starts_with("host ") == (line.content is :comment(comment, _) and comment.is_by_host)
+  claim result.starts_with("you ")
+    == (line.content is :comment(comment, _)
+      and comment.author == line.viewer
+      and not comment.is_by_host)
+
+  claim if line.content is :comment(comment, reason) {
+    result.bytes.starts_with(byline(comment.value, reason))
+  }
+
+  proof has_no_line_break(match line.content {
+    :comment(comment, _) => comment.text
+    :cheer(tally) | :own_cheer(tally) => tally.text
+  })
+
   match line.content {
     :comment(comment, reason) => {
       answers = if comment.parent is some(parent) { " re #{parent.id}" } else { "" }
@@ -43,6 +60,14 @@ pub fn line_text(line: Line) -> Text {
     :cheer(tally) => "cheer {tally.id} x{tally.count}: {tally.text}\n"
     :own_cheer(tally) => "cheered {tally.id} x{tally.count}: {tally.text}\n"
   }
+}
+
+// How a comment's line begins: with its label, its number, its author, and what it answers.
+spec fn byline(comment: Comment, reason: Reason) -> [u8] {
+  start =
+    reason.name.bytes + " #".bytes + signed_decimal(comment.id) + " ".bytes + comment.author.bytes
+  parent = comment.parent else return start + ": ".bytes
+  start + " re #".bytes + signed_decimal(parent.id) + ": ".bytes
 }
 
 pub fn parse_greeting(line: [u8]) -> Greeting fails Refusal {

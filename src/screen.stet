@@ -14,9 +14,21 @@ pub type Content = comment(Frozen<Comment>, Reason) | cheer(Tally) | own_cheer(T
 
 pub type Line {
   pub readonly content: Content,
-  // When the line was made, and the viewer's pace at that time.
+  // Whom the line was made for, when, and their pace at that time.
+  pub readonly viewer: ProofOnly<Name>,
   pub readonly at: ProofOnly<MonotonicTime>,
   pub readonly pace: ProofOnly<Pace>,
+}
+  claim is_labeled_truly(@content, @viewer)
+
+// Only the host's comments are marked as the host's, and only the viewer's own as theirs.
+spec fn is_labeled_truly(content: Content, viewer: Name) -> Bool {
+  match content {
+    :comment(comment, reason) => (reason is :host) == comment.is_by_host
+      and (reason is :you) == (comment.author == viewer and not comment.is_by_host)
+    :cheer(tally) => tally.by != viewer
+    :own_cheer(tally) => tally.by == viewer
+  }
 }
 
 pub type Screen {
@@ -40,9 +52,10 @@ pub type Screen {
     }
   }
   claim every id in @seen { carries(@transcript, id) }
-  claim is_spread_out(@transcript, @viewer)
+  claim every line in @transcript { line.viewer == @viewer }
+  claim is_spread_out(@transcript)
   claim every line in @transcript {
-    if is_paced(line, @viewer) {
+    if is_paced(line) {
       @last_paced_at is some(last) and micros_between(line.at, last) >= 0
     }
   }
@@ -59,19 +72,15 @@ pub spec fn carries(lines: [Line], id: Int) -> Bool {
 }
 
 // Every line counts against the viewer's pace, apart from their own and the host's.
-spec fn is_paced(line: Line, viewer: Name) -> Bool {
-  match line.content {
-    :comment(comment, _) => not (comment.is_by_host or comment.author == viewer)
-    :cheer(_) => true
-    :own_cheer(tally) => tally.by != viewer
-  }
+spec fn is_paced(line: Line) -> Bool {
+  line.content is not (:comment(_, :host | :you) | :own_cheer(_))
 }
 
 // Each paced line comes a whole gap after the others, whatever the pace was when those were made.
-spec fn is_spread_out(lines: [Line], viewer: Name) -> Bool {
+spec fn is_spread_out(lines: [Line]) -> Bool {
   every later in 0..lines.size {
     every earlier in 0..later {
-      if is_paced(lines[earlier], viewer) and is_paced(lines[later], viewer) {
+      if is_paced(lines[earlier]) and is_paced(lines[later]) {
         micros_between(lines[earlier].at, lines[later].at) >= lines[later].pace.gap().micros()
       }
     }
@@ -81,39 +90,38 @@ spec fn is_spread_out(lines: [Line], viewer: Name) -> Bool {
 spec fn micros_between(from: MonotonicTime, to: MonotonicTime) -> Int { (to - from).micros() }
 
 // The line is in the `limit.seconds` from `start`, and the viewer had asked for `limit` or less.
-spec fn counts_against(line: Line, viewer: Name, limit: Pace, start: MonotonicTime) -> Bool {
-  is_paced(line, viewer)
+spec fn counts_against(line: Line, limit: Pace, start: MonotonicTime) -> Bool {
+  is_paced(line)
     and line.pace.lines * limit.seconds <= limit.lines * line.pace.seconds
     and 0 <= micros_between(start, line.at) < limit.seconds * 1_000_000
 }
 
 // No stretch of `limit.seconds` has more than `limit.lines` such lines, however the pace changes.
 pub proof fn keeps_pace(screen: Screen, limit: Pace, start: MonotonicTime) {
-  claim screen.transcript.count(line => counts_against(line, screen.viewer, limit, start))
-    <= limit.lines
+  claim screen.transcript.count(line => counts_against(line, limit, start)) <= limit.lines
 
-  lines_fit(screen.transcript, screen.viewer, limit, start, limit.seconds * 1_000_000 - 1)
+  lines_fit(screen.transcript, limit, start, limit.seconds * 1_000_000 - 1)
 }
 
 // If the lines that count all come within `span` microseconds, so do the gaps between them.
-proof fn lines_fit(lines: [Line], viewer: Name, limit: Pace, start: MonotonicTime, span: Int) {
-  require is_spread_out(lines, viewer)
+proof fn lines_fit(lines: [Line], limit: Pace, start: MonotonicTime, span: Int) {
+  require is_spread_out(lines)
   require every line in lines {
-    if counts_against(line, viewer, limit, start) { micros_between(start, line.at) <= span }
+    if counts_against(line, limit, start) { micros_between(start, line.at) <= span }
   }
 
-  spec count = lines.count(line => counts_against(line, viewer, limit, start))
+  spec count = lines.count(line => counts_against(line, limit, start))
   claim count == 0 or (count - 1) * limit.seconds * 1_000_000 <= span * limit.lines
 
   if lines.size > 0 {
     spec last = lines[lines.size - 1]
     spec rest = lines[..lines.size - 1]
-    if counts_against(last, viewer, limit, start) {
+    if counts_against(last, limit, start) {
       spec gap = last.pace.gap().micros()
       prove gap * limit.lines >= limit.seconds * 1_000_000
-      lines_fit(rest, viewer, limit, start, span - gap)
+      lines_fit(rest, limit, start, span - gap)
     } else {
-      lines_fit(rest, viewer, limit, start, span)
+      lines_fit(rest, limit, start, span)
     }
   }
 }
@@ -180,6 +188,7 @@ pub fn Screen.show(
   now: MonotonicTime,
 ) -> Line? {
   proved require if comment.parent is some(parent) { @has_seen(parent.id) }
+  proved require is_labeled_truly(:comment(comment, reason), @viewer)
   spec is_exempt = comment.is_by_host or comment.author == (old @viewer)
   claim (result is not none) == (is_exempt or (old self).has_turn(now))
   claim if result is some(line) {
@@ -193,11 +202,11 @@ pub fn Screen.show(
   claim is_recorded(old self, self, result, now)
 
   if not @is_unpaced(comment.value) and not @take_turn(now) { return none }
+  line = @line(:comment(comment, reason), now)
+  @transcript = proof_only(@transcript + [line])
   @seen.add(comment.id)
   @scrollback.push_back(comment)
   @shown_by_author.increment(comment.author)
-  line = Line { content: :comment(comment, reason), at: proof_only(now), pace: proof_only(@pace) }
-  @transcript = proof_only(@transcript + [line])
   line
 }
 
@@ -208,10 +217,15 @@ pub fn Screen.show_cheer(edit self, tally: Tally, now: MonotonicTime) -> Line? {
 
   is_own = tally.by == @viewer
   if not is_own and not @take_turn(now) { return none }
-  content: Content = if is_own { :own_cheer(tally) } else { :cheer(tally) }
-  line = Line { content, at: proof_only(now), pace: proof_only(@pace) }
+  line = @line(if is_own { :own_cheer(tally) } else { :cheer(tally) }, now)
   @transcript = proof_only(@transcript + [line])
   line
+}
+
+fn Screen.line(self, take content: Content, now: MonotonicTime) -> Line {
+  proved require is_labeled_truly(content, @viewer)
+
+  Line { content, viewer: proof_only(@viewer), at: proof_only(now), pace: proof_only(@pace) }
 }
 
 // The line, if there is one, was added to the transcript, with the real time and pace.
