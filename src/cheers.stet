@@ -16,7 +16,11 @@ pub type Tally {
   pub readonly count: Size,
   pub readonly by: Name,
   pub readonly at: MonotonicTime,
+  // Everyone who had cheered in the fold by then.
+  pub readonly cheerers: ProofOnly<List<Name>>,
 }
+  claim @count == @cheerers.size and @cheerers.has(@by)
+  claim every person in @cheerers { @cheerers.count(other => other == person) == 1 }
 
 // The people who have cheered the same words.
 type Fold {
@@ -49,7 +53,7 @@ fn Fold.add(edit self, person: Name, now: MonotonicTime) -> Tally {
     @grew_at = now
   }
 
-  Tally { id: @id, text: @text, count: @people.size(), by: person, at: now }
+  Tally { id: @id, text: @text, count: @people.size(), by: person, at: now, cheerers: @cheerers }
 }
 
 pub type Cheers {
@@ -62,6 +66,16 @@ pub type Cheers {
   // The tallies that viewers select from, oldest first.
   pub readonly board: Frozen<List<Tally>> = Frozen.of([]),
 }
+  // No two folds have ever had the same number.
+  claim every key: Text {
+    if @folds.get(key) is some(fold) { fold.id <= @latest_id }
+  }
+  claim every key: Text {
+    every other: Text {
+      if @folds.get(key) is some(fold) and @folds.get(other)?.id == fold.id { other == key }
+    }
+  }
+  claim every method { @latest_id >= old @latest_id }
 
 pub fn Cheers.new() -> Cheers { Cheers {} }
 
@@ -71,6 +85,30 @@ pub fn Cheers.visit_tables(edit self, edit visitor: Visitor) {
 }
 
 pub fn Cheers.add(edit self, person: Name, text: Message, now: MonotonicTime) -> Tally {
+  spec words = unicode.name_key(text)
+  claim result.by == person
+  claim @folds.get(words) is some(fold)
+    and fold.id == result.id
+    and fold.text == result.text
+    and fold.cheerers == result.cheerers
+    and (fold.grew_at == now or identical(@folds.get(words), (old @folds).get(words)))
+
+  // The person joins the count for those words, or else starts one under a new number. They only
+  // start one if nobody new has cheered those words for 15 seconds.
+  claim if (old @folds).get(words) is some(fold)
+      and (result.id == fold.id or now - fold.grew_at < 15s) {
+    result.id == fold.id
+      and result.text == fold.text
+      and result.cheerers
+        == if fold.cheerers.has(person) { fold.cheerers } else { fold.cheerers + [person] }
+  } else {
+    old @latest_id < result.id <= @latest_id and result.text == text and result.cheerers == [person]
+  }
+
+  claim every other: Text {
+    other == words or is_kept_unless_quiet(old self, self, other, now)
+  }
+
   @end_quiet_folds(now)
   key = unicode.name_key(text)
   if not @folds.has(key) {
@@ -91,7 +129,16 @@ pub fn Cheers.add(edit self, person: Name, text: Message, now: MonotonicTime) ->
   tally
 }
 
+spec fn is_kept_unless_quiet(before: Cheers, after: Cheers, key: Text, now: MonotonicTime) -> Bool {
+  identical(after.folds.get(key), before.folds.get(key))
+    or (not after.folds.has(key)
+      and before.folds.get(key) is some(fold)
+      and now - fold.grew_at >= 15s)
+}
+
 pub fn Cheers.end_quiet_folds(edit self, now: MonotonicTime) {
+  claim every key: Text { is_kept_unless_quiet(old self, self, key, now) }
+
   while @by_age.first() is some(key) and now - @folds.at(key).grew_at >= lull {
     @by_age.remove(key)
     @folds.remove(key)

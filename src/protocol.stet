@@ -47,6 +47,18 @@ pub fn line_text(line: Line) -> Text {
     result.bytes.starts_with(byline(comment.value, reason))
   }
 
+  // A cheer's count is its number of different people.
+  claim if line.content is :cheer(tally) | :own_cheer(tally) {
+    spec label = if tally.by == line.viewer { "cheered " } else { "cheer " }
+    result.bytes.starts_with(
+      label.bytes
+        + signed_decimal(tally.id)
+        + " x".bytes
+        + signed_decimal(tally.cheerers.size)
+        + ": ".bytes
+    )
+  }
+
   proof has_no_line_break(match line.content {
     :comment(comment, _) => comment.text
     :cheer(tally) | :own_cheer(tally) => tally.text
