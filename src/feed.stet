@@ -43,13 +43,24 @@ pub type Feed {
   cheer_counts: Map<Int, Int>,
   // How far the feed has read in the room.
   room_version: Int,
-  host_comment_count: Int,
+  pub readonly host_comment_count: Size,
+  // Every comment of the viewer's or the host's that the feed was ever given.
+  pub readonly due: ProofOnly<List<Frozen<Comment>>> = proof_only([]),
 }
+  // None of them is ever lost.
+  claim every comment in @due {
+    carries(@screen.transcript, comment.id) or @owed.any(kept => kept.id == comment.id)
+  }
+  claim every method except [add_own, advance] { identical(@due, old @due) }
+  claim every method except [advance] { @host_comment_count == old @host_comment_count }
 
 // The viewer can no longer be shown all that they're owed.
 pub data TooFarBehind {}
 
 pub fn Feed.new(viewer: Name, pace: Pace, room: Room) -> Feed {
+  claim result.screen.viewer == viewer and result.screen.pace == pace
+  claim result.host_comment_count == room.said_by_host.size
+
   Feed {
     screen: Screen.new(viewer, pace, room.latest_id),
     cheer_counts: Map.of(room.cheers.board.value, tally => (tally.id, Int(tally.count))),
@@ -77,8 +88,11 @@ pub fn Feed.may_answer(self, id: Int) -> Bool {
 }
 
 pub fn Feed.add_own(edit self, comment: Frozen<Comment>) {
-  // A host gets theirs from the room, as everyone does.
-  if not comment.is_by_host { @owed.push(comment) }
+  claim identical(@due, old @due + if comment.is_by_host { [] } else { [comment] })
+
+  if comment.is_by_host { return }  // A host gets theirs from the room, as everyone does.
+  @owed.push(comment)
+  @due = proof_only(@due + [comment])
 }
 
 pub fn Feed.add_own_cheer(edit self, tally: Tally) {
@@ -92,6 +106,11 @@ pub fn Feed.has_read_host(self, room: Room) -> Bool {
 
 pub fn Feed.has_read_all(self, room: Room) -> Bool { @room_version == room.version() }
 
+// The host's comments since the feed last read the room.
+pub spec fn Feed.unread(self, room: Room) -> [Frozen<Comment>] {
+  room.said_by_host[min(@host_comment_count, room.said_by_host.size)..]
+}
+
 // What a feed takes from the room at one moment.
 pub type News {
   room_version: Int,
@@ -103,6 +122,9 @@ pub type News {
 type Selection = comment(Frozen<Comment>) | cheer(Tally)
 
 pub fn Feed.read_news(self, room: Room, now: MonotonicTime) -> News fails TooFarBehind {
+  claim if succeeds { identical(result.from_host, @unread(room)) }
+  claim if @unread(room).size <= 10_000 { succeeds }
+
   News {
     room_version: room.version(),
     board: room.cheers.board,
@@ -180,6 +202,9 @@ pub fn Feed.advance(edit self, take news: News, now: MonotonicTime) -> List<Line
 
   claim if old @owed.size + (old news).from_host.size <= max_owed { succeeds }
 
+  claim identical(@due, old @due + (old news).from_host)
+  claim @host_comment_count == old @host_comment_count + (old news).from_host.size
+
   // The screen's rules hold of these very lines, so none is added, repeated or moved.
   claim if succeeds {
     identical(@screen.transcript, old @screen.transcript + result)
@@ -192,6 +217,7 @@ pub fn Feed.advance(edit self, take news: News, now: MonotonicTime) -> List<Line
   @room_version = news.room_version
   @host_comment_count += news.from_host.size
   @owed.extend(news.from_host)
+  @due = proof_only(@due + news.from_host)
   @owed.sort_by(comment => comment.id)  // The viewer may have posted since the host did.
 
   owed_lines = @show_owed(now)

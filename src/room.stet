@@ -23,9 +23,24 @@ pub type Room {
   pub readonly answers_to: Index = Index(),
   pub readonly shortlist: Frozen<Shortlist> = Frozen.of(Shortlist()),
   pub readonly cheers: Cheers = Cheers(),
-  pub readonly host_comment_count: Int = 0,
-  host_comments: Queue<Frozen<Comment>> = Queue(),
+  pub readonly host_comment_count: Size = 0,
+  // The latest of the host's comments, each under the number of those that came before it.
+  host_comments: Table<Int, Frozen<Comment>> = Table(),
+  // All of them, in order.
+  pub readonly said_by_host: ProofOnly<List<Frozen<Comment>>> = proof_only([]),
 }
+  claim @host_comment_count == @said_by_host.size
+  claim every comment in @said_by_host { comment.is_by_host }
+  claim every number: Int {
+    if 0 <= number < @host_comment_count and @host_comment_count - number <= kept_host_comments {
+      identical(@host_comments.get(number), some(@said_by_host[number]))
+    } else {
+      not @host_comments.has(number)
+    }
+  }
+  claim every method except [post] {
+    @latest_id == old @latest_id and identical(@said_by_host, old @said_by_host)
+  }
 
 pub fn Room.new(hosts: [Name], history_size: Int = 250_000) -> Room {
   Room { hosts: Frozen.of(copy hosts), history_size }
@@ -80,6 +95,21 @@ pub fn Room.post(
   parent_id: Int?,
   now: MonotonicTime,
 ) -> Frozen<Comment> fails Unanswerable {
+  claim if parent_id is none { succeeds }
+  claim if fails { identical(self, old self) }
+  claim if succeeds {
+    result.id == old @latest_id + 1
+      and @latest_id == result.id
+      and result.author == author
+      and result.text == text
+      and result.is_by_host == (old self).is_host(author)
+      and (result.parent is none) == (parent_id is none)
+  }
+
+  claim if succeeds {
+    identical(@said_by_host, old @said_by_host + if result.is_by_host { [result] } else { [] })
+  }
+
   parent = if parent_id is some(id) { some(@find_parent(id)) } else { none }
   @latest_id += 1
   is_by_host = @is_host(author)
@@ -87,9 +117,10 @@ pub fn Room.post(
   @history.push_back(comment)
   if @history.size() > @history_size { @forget_oldest() }
   if is_by_host {
+    @host_comments.put(@host_comment_count, comment)
+    @host_comments.remove(@host_comment_count - kept_host_comments)
     @host_comment_count += 1
-    @host_comments.push_back(comment)
-    if @host_comments.size() > kept_host_comments { @host_comments.pop_front() }
+    @said_by_host = proof_only(@said_by_host + [comment])
   } else {
     @shortlist.edit_value(shortlist => shortlist.add(comment))
     @by_author.add(author, comment)
@@ -119,12 +150,13 @@ fn Room.forget_oldest(edit self) {
 }
 
 // Returns the host's comments after the first `count`, or none if some of those are gone.
-pub fn Room.host_comments_after(self, count: Int) -> List<Frozen<Comment>>? {
-  first_kept = @host_comment_count - @host_comments.size()
-  var comments = List<Frozen<Comment>>()
-  for number in count..@host_comment_count {
-    comments.push(try @host_comments.get(number - first_kept))
+pub fn Room.host_comments_after(self, count: Size) -> List<Frozen<Comment>>? {
+  claim if @host_comment_count - count <= 10_000 { result is not none }
+  claim if result is some(comments) {
+    identical(comments, @said_by_host[min(count, @said_by_host.size)..])
   }
 
+  var comments = List<Frozen<Comment>>()
+  for number in count..@host_comment_count { comments.push(try @host_comments.get(number)) }
   comments
 }

@@ -11,7 +11,7 @@ import ./feed { Feed, TooFarBehind }
 import ./name { Name }
 import ./pace { Pace }
 import ./protocol { Command, Greeting, Refusal }
-import ./room { Unanswerable, Webcast }
+import ./room { Room, Unanswerable, Webcast }
 import ./screen { Line }
 
 const max_line_size = 1024
@@ -114,6 +114,14 @@ fn wait_for_line(edit connection: Connection, feed: Feed, now: MonotonicTime) ->
 }
 
 fn Session.next_lines(edit self, now: MonotonicTime) -> List<Line> {
+  // The feed is given each of the host's comments that it hasn't had yet.
+  claim if succeeds {
+    any Feed.read_news(_, room, _) returned _ {
+      identical(@feed.due, old @feed.due + (old @feed).unread(room))
+        and @feed.host_comment_count == old @feed.host_comment_count + (old @feed).unread(room).size
+    }
+  }
+
   news = shared_state.read(Webcast, room => @feed.read_news(room, now))
   @feed.advance(news, now)
 }
@@ -146,6 +154,15 @@ fn Session.spend_quota(self) fails Refusal {
 }
 
 fn Session.post(edit self, text: Message, parent_id: Int?) -> Text {
+  // A post that's accepted is due to its author. A host's reaches them from the room.
+  claim if succeeds {
+    any Room.post returned comment {
+      comment.author == @seat.name
+        and comment.text == text
+        and (comment.is_by_host or identical(@feed.due, old @feed.due + [comment]))
+    }
+  }
+
   if parent_id is some(id) and not @feed.may_answer(id) { fail Refusal.replies_waiting }
   @spend_quota()
   comment = shared_state.change(Webcast, (room, tx) => {
