@@ -5,7 +5,7 @@ import ./comment { Comment }
 import ./name { Name }
 import ./pace { Pace }
 import ./room { Room }
-import ./screen { Line, Reason, Screen, carries }
+import ./screen { Line, Reason, Screen, carries, forgets_nothing, showing_helps }
 
 // A comment can be selected for one period of the viewer's pace, and this much longer.
 const grace = 5s
@@ -34,7 +34,9 @@ pub type Feed {
   screen: Screen,
   friends: Set<Name> = Set(),
   place_in_rota: Size = 0,
-  // The viewer's own comments and the host's, until they're shown.
+  // What the viewer has posted since the feed last advanced.
+  own_comments: List<Frozen<Comment>> = [],
+  // The viewer's own comments and the host's, in line to be shown.
   owed: List<Frozen<Comment>> = [],
   // A selected reply that is waiting for its thread to be shown.
   promised: Frozen<Comment>? = none,
@@ -49,10 +51,18 @@ pub type Feed {
 }
   // None of them is ever lost.
   claim every comment in @due {
-    carries(@screen.transcript, comment.id) or @owed.any(kept => kept.id == comment.id)
+    carries(@screen.transcript, comment.id)
+      or has_id(@owed, comment.id)
+      or has_id(@own_comments, comment.id)
   }
   claim every method except [add_own, advance] { identical(@due, old @due) }
   claim every method except [advance] { @host_comment_count == old @host_comment_count }
+  claim every method except [advance, show_owed] { identical(@owed, old @owed) }
+  claim every method except [advance, forget_old] { forgets_nothing(old @screen, @screen) }
+
+spec fn has_id(comments: [Frozen<Comment>], id: Int) -> Bool {
+  any comment in comments { comment.id == id }
+}
 
 // The viewer can no longer be shown all that they're owed.
 pub data TooFarBehind {}
@@ -91,7 +101,7 @@ pub fn Feed.add_own(edit self, comment: Frozen<Comment>) {
   claim identical(@due, old @due + if comment.is_by_host { [] } else { [comment] })
 
   if comment.is_by_host { return }  // A host gets theirs from the room, as everyone does.
-  @owed.push(comment)
+  @own_comments.push(comment)
   @due = proof_only(@due + [comment])
 }
 
@@ -193,14 +203,24 @@ pub fn Feed.advance(edit self, take news: News, now: MonotonicTime) -> List<Line
     fails TooFarBehind {
   // Nothing that is owed gets lost. Only a reply ever waits.
   claim if succeeds {
-    every comment in old @owed + (old news).from_host {
+    every comment in old @owed + old @own_comments + (old news).from_host {
       (old @screen).has_seen(comment.id)
         or carries(result, comment.id)
         or (may_wait(comment.value, @screen.viewer) and @owed.any(kept => kept.id == comment.id))
     }
   }
 
-  claim if old @owed.size + (old news).from_host.size <= max_owed { succeeds }
+  claim if old @owed.size + old @own_comments.size + (old news).from_host.size <= max_owed {
+    succeeds
+  }
+
+  // A reply doesn't wait for ever. It never loses ground, and it gains some at each turn.
+  claim if succeeds {
+    every place in 0..old @owed.size { gains_ground(old self, self, place, now) }
+  }
+
+  // Nor does it wait while the viewer has a turn.
+  claim if succeeds { @owed.is_empty() or not @screen.has_turn(now) }
 
   claim identical(@due, old @due + (old news).from_host)
   claim @host_comment_count == old @host_comment_count + (old news).from_host.size
@@ -216,25 +236,59 @@ pub fn Feed.advance(edit self, take news: News, now: MonotonicTime) -> List<Line
 
   @room_version = news.room_version
   @host_comment_count += news.from_host.size
-  @owed.extend(news.from_host)
   @due = proof_only(@due + news.from_host)
-  @owed.sort_by(comment => comment.id)  // The viewer may have posted since the host did.
+  var arrivals = replace(edit @own_comments, []) + news.from_host
+  arrivals.sort_by(comment => comment.id)  // The viewer may have posted since the host did.
+  @owed.append(arrivals)
 
   owed_lines = @show_owed(now)
   if @owed.size > max_owed { fail TooFarBehind {} }
 
-  var lines = List<Line>()
-  for tally in replace(edit @own_cheers, []) { @show_cheer(tally, now, edit lines) }
-  if @promised is some(reply) and @show_thread(reply, now, edit lines) { @promised = none }
-  if @screen.has_turn(now) and news.selected is some(selection) {
-    @show_selected(selection, now, edit lines)
+  spec served = self
+  other_lines = @show_others(news.selected, now)
+  if @owed.size > 0 {
+    proof showing_helps(served.screen, @screen, @owed[0].value)
   }
 
   @forget_old(news.board.value)
-  owed_lines + lines
+  prove every place in 0..old @owed.size { gains_ground(old self, served, place, now) }
+  owed_lines + other_lines
+}
+
+fn Feed.show_others(edit self, selected: Selection?, now: MonotonicTime) -> List<Line> {
+  claim records(old @screen, [], @screen, result, now)
+  claim (old @screen).has_turn(now) or not @screen.has_turn(now)
+
+  var lines = List<Line>()
+  for tally in replace(edit @own_cheers, []) { @show_cheer(tally, now, edit lines) }
+  if @promised is some(reply) and @show_thread(reply, now, edit lines) { @promised = none }
+  if @screen.has_turn(now) and selected is some(selection) {
+    @show_selected(selection, now, edit lines)
+  }
+
+  lines
+}
+
+// The comment at this place in line was shown, or it moved up. Or else it kept its place, and the
+// first in line needs no more earlier comments than it did, and fewer if the viewer had a turn.
+spec fn gains_ground(before: Feed, after: Feed, place: Int, now: MonotonicTime) -> Bool {
+  comment = before.owed.get(place) else return true
+  first = before.owed[0]
+  carries(after.screen.transcript, comment.id)
+    or has_id(after.owed[..min(place, after.owed.size)], comment.id)
+    or (after.owed.get(place)?.id == comment.id
+      and identical(after.owed[0], first)
+      and is_closer(before.screen, after.screen, first.value, now))
+}
+
+spec fn is_closer(before: Screen, after: Screen, reply: Comment, now: MonotonicTime) -> Bool {
+  after.missing_count(reply)
+    <= before.missing_count(reply) - if before.has_turn(now) { 1 } else { 0 }
 }
 
 fn Feed.show_owed(edit self, now: MonotonicTime) -> List<Line> {
+  claim every place in 0..old @owed.size { gains_ground(old self, self, place, now) }
+  claim @owed.is_empty() or not @screen.has_turn(now)
   claim every comment in old @owed {
     (old @screen).has_seen(comment.id)
       or carries(result, comment.id)
@@ -245,13 +299,31 @@ fn Feed.show_owed(edit self, now: MonotonicTime) -> List<Line> {
   claim records(old @screen, [], @screen, result, now)
 
   var lines = List<Line>(), waiting = List<Frozen<Comment>>()
-  for comment in copy @owed {
+  for at, comment in copy @owed {
+    invariant waiting.size <= at and (at > 0 or identical(self, old self))
+    invariant waiting.is_empty() or not @screen.has_turn(now)
+    invariant waiting.is_empty()
+      or (identical(waiting[0], @owed[0]) and is_closer(old @screen, @screen, @owed[0].value, now))
+      or (waiting.size < at and every place in 0..at {
+        carries(@screen.transcript, @owed[place].id)
+          or has_id(waiting[..min(place, waiting.size)], @owed[place].id)
+      })
+
+    invariant every place in 0..at {
+      carries(@screen.transcript, @owed[place].id)
+        or has_id(waiting[..min(place + 1, waiting.size)], @owed[place].id)
+    }
+
     invariant records(old @screen, [], @screen, lines, now)
     invariant every id: Int {
       if @screen.has_seen(id) { (old @screen).has_seen(id) or carries(lines, id) }
     }
 
+    spec before = @screen
     if not @show_thread(comment, now, edit lines) { waiting.push(comment) }
+    prove @screen.missing_count(@owed[0].value) <= before.missing_count(@owed[0].value) by {
+      showing_helps(before, @screen, @owed[0].value)
+    }
   }
 
   @owed = waiting
@@ -288,6 +360,11 @@ spec fn may_wait(comment: Comment, viewer: Name) -> Bool {
 }
 
 fn Feed.forget_old(edit self, board: [Tally]) {
+  claim identical(@screen.transcript, old @screen.transcript)
+  claim if @owed.first() is some(first) {
+    @screen.missing_count(first.value) <= (old @screen).missing_count(first.value)
+  }
+
   @screen.forget_old(awaited: @owed.first() else @promised)
 
   // A fold only returns to the board with a higher count, so no count is selected twice.
@@ -324,8 +401,16 @@ fn Feed.show_thread(
   claim @screen.viewer == old @screen.viewer
   claim only_shows(old @screen, old lines, @screen, lines)
   claim records(old @screen, old lines, @screen, lines, now)
+  claim result or is_closer(old @screen, @screen, wanted.value, now) by {
+    showing_helps(old @screen, @screen, wanted.value)
+  }
+
+  claim if not result or not (old @screen).has_turn(now) { not @screen.has_turn(now) }
 
   while not @screen.has_seen(wanted.id) {
+    invariant identical(@screen, old @screen)
+      or @screen.has_seen((old @screen).missing_from(wanted.value).id)
+
     next = @screen.first_missing(wanted)
     reason = @reason(next.value, is_context: next.id != wanted.id)
     lines.push(@screen.show(next, reason, now) else return false)

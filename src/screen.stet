@@ -168,10 +168,54 @@ pub fn Screen.is_unpaced(self, comment: Comment) -> Bool {
 pub fn Screen.first_missing(self, comment: Frozen<Comment>) -> Frozen<Comment> {
   claim if comment.parent is none { identical(result, comment) }
   claim if result.parent is some(parent) { @has_seen(parent.id) }
+  claim identical(result.value, @missing_from(comment.value))
 
   var first = comment
-  while first.parent is some(parent) and not @has_seen(parent.id) { first = parent }
+  while first.parent is some(parent) and not @has_seen(parent.id) {
+    invariant identical(@missing_from(first.value), @missing_from(comment.value))
+
+    first = parent
+  }
+
   first
+}
+
+pub spec fn Screen.missing_from(self, comment: Comment) -> Comment {
+  parent = comment.parent else return comment
+  if @has_seen(parent.id) { comment } else { @missing_from(parent.value) }
+}
+
+// How many earlier comments the viewer needs in order to follow this one.
+pub spec fn Screen.missing_count(self, comment: Comment) -> Int {
+  claim result >= 0
+
+  parent = comment.parent else return 0
+  if @has_seen(parent.id) { 0 } else { 1 + @missing_count(parent.value) }
+}
+
+pub spec fn forgets_nothing(before: Screen, after: Screen) -> Bool {
+  every id: Int { after.has_seen(id) or not before.has_seen(id) }
+}
+
+// Showing comments never sets a thread back, and showing its first missing one moves it on.
+pub proof fn showing_helps(before: Screen, after: Screen, comment: Comment) {
+  require forgets_nothing(before, after)
+  claim after.missing_count(comment) <= before.missing_count(comment)
+  claim if after.has_seen(before.missing_from(comment).id) {
+    after.has_seen(comment.id) or after.missing_count(comment) < before.missing_count(comment)
+  }
+
+  if comment.parent is some(parent) { showing_helps(before, after, parent.value) }
+}
+
+// A viewer needs only the last comment that they saw of a thread, to go on from there.
+proof fn one_comment_keeps_place(before: Screen, after: Screen, comment: Comment) {
+  require if before.missing_from(comment).parent is some(place) { after.has_seen(place.id) }
+  claim after.missing_count(comment) <= before.missing_count(comment)
+
+  if comment.parent is some(parent) and not before.has_seen(parent.id) {
+    one_comment_keeps_place(before, after, parent.value)
+  }
 }
 
 // Returns whether the viewer needs at most `count` earlier comments in order to follow this one.
@@ -240,6 +284,10 @@ spec fn is_recorded(before: Screen, after: Screen, made: Line?, now: MonotonicTi
 // one. It keeps the viewer's place in the thread of the reply that they're waiting for, or that
 // thread could start again at every turn, and never reach the reply.
 pub fn Screen.forget_old(edit self, awaited: Frozen<Comment>?) {
+  claim if awaited is some(reply) {
+    @missing_count(reply.value) <= (old self).missing_count(reply.value)
+  }
+
   place = if awaited is some(reply) { @first_missing(reply).parent?.id } else { none }
   var kept: Frozen<Comment>? = none
   while @scrollback.size > remembered_comments and @scrollback.pop_front() is some(comment) {
@@ -255,4 +303,7 @@ pub fn Screen.forget_old(edit self, awaited: Frozen<Comment>?) {
   }
 
   if kept is some(comment) { @scrollback.push_front(comment) }
+  if awaited is some(reply) {
+    proof one_comment_keeps_place(old self, self, reply.value)
+  }
 }
