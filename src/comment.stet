@@ -20,12 +20,24 @@ pub proof fn has_no_line_break(text: Message) {
   }
 }
 
-pub data Comment {
-  id: Int,  // Ids count up from 1, in the order that comments arrive.
+pub type Comment {
+  pub readonly id: Int,  // Ids count up from 1, in the order that comments arrive.
+  pub readonly author: Name,
+  pub readonly is_by_host: Bool,
+  pub readonly text: Message,
+  pub readonly at: MonotonicTime,
+  // The comment that this one answers. Holding it keeps a thread whole after the room forgets it.
+  pub readonly parent: Frozen<Comment>?,
+}
+
+// Only the room may call this, as main.stet claims, so no other code can forge a comment.
+pub fn Comment.new(
+  id: Int,
   author: Name,
   is_by_host: Bool,
   text: Message,
   at: MonotonicTime,
-  // The comment that this one answers. Holding it keeps a thread whole after the room forgets it.
-  parent: Frozen<Comment>?,
+  take parent: Frozen<Comment>?,
+) -> Comment {
+  Comment { id, author, is_by_host, text, at, parent }
 }

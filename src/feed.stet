@@ -31,7 +31,7 @@ const rota: [[Lane; 3]; 4] = [
 ]
 
 pub type Feed {
-  screen: Screen,
+  pub readonly screen: Screen,
   friends: Set<Name> = Set(),
   place_in_rota: Size = 0,
   // What the viewer has posted since the feed last advanced.
@@ -55,6 +55,7 @@ pub type Feed {
       or has_id(@owed, comment.id)
       or has_id(@own_comments, comment.id)
   }
+  claim every method { @screen.viewer == old @screen.viewer }
   claim every method except [add_own, advance] { identical(@due, old @due) }
   claim every method except [advance] { @host_comment_count == old @host_comment_count }
   claim every method except [advance, show_owed] { identical(@owed, old @owed) }

@@ -7,9 +7,17 @@ import net
 import tasks
 import server/config
 import server/listener
+import ./comment { Comment }
 import ./name { Name }
-import ./room { Webcast }
+import ./room { Room, Webcast }
 import ./talk
+
+// There's no way around the claims on these functions.
+claim never uses Comment.new except [Room.post]
+claim never uses Room.join except [talk.handle_connection]
+claim never uses Room.leave except [talk.handle_connection]
+claim never uses Room.post except [talk.handle_connection]
+claim never uses Room.cheer except [talk.handle_connection]
 
 data Options is cli.Cli {
   listen: net.Address,  // where viewers connect

@@ -72,6 +72,24 @@ test "a bad first line closes the connection" {
   })
 }
 
+test "each host's token gives that host's name, on one connection at a time" {
+  other_token = "fedcba9876543210fedc"
+  settings = ["HOST_TOKENS=hal:{token},ida:{other_token}", "--listen", "127.0.0.1:8090"]
+  scenarios.run(main, settings: settings, () => {
+    expect send("fake", "join ida 1 1\n").starts_with("error name_taken:")
+    expect send("ida", "host {other_token} 1 1\n") == "ok joined as ida\n"
+    expect send("twin", "host {other_token} 1 1\n").starts_with("error name_taken:")
+    join_as_host()
+    join("host")
+    expect send("ida", "say hi\n") == "ok #1\nhost #1 ida: hi\n"
+    expect send("host", "say hi\n") == "host #1 ida: hi\nok #2\nyou #2 host: hi\n"
+    expect receive("hal") == "host #1 ida: hi\ncrowd #2 host: hi\n"
+
+    // The refused connections gave up nothing as they closed.
+    expect send("triplet", "host {other_token} 1 1\n").starts_with("error name_taken:")
+  })
+}
+
 test "a mistyped command is refused, and a line that's too long ends the connection" {
   with_server(() => {
     join("ann")

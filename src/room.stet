@@ -38,11 +38,17 @@ pub type Room {
       not @host_comments.has(number)
     }
   }
+  claim every method { identical(@hosts, old @hosts) }
+  claim every method except [join, leave] {
+    every name: Name { @present.has(name) == (old @present).has(name) }
+  }
   claim every method except [post] {
     @latest_id == old @latest_id and identical(@said_by_host, old @said_by_host)
   }
 
 pub fn Room.new(hosts: [Name], history_size: Int = 250_000) -> Room {
+  claim every name: Name { result.is_host(name) == hosts.has(name) }
+
   Room { hosts: Frozen.of(copy hosts), history_size }
 }
 
@@ -59,16 +65,25 @@ pub fn new(hosts: [Name]) -> SharedState<Room> { shared_state.new(Room(hosts), R
 
 pub fn Room.is_host(self, name: Name) -> Bool { @hosts.value.has(name) }
 
-// Returns false if someone who is here has that name.
-pub fn Room.join(edit self, name: Name) -> Bool {
-  claim result == not (old @present).has(name) and @present.has(name)
+// Returns false if someone who is here has that name, or if it's a host's and they have no token.
+pub fn Room.join(edit self, name: Name, has_token: Bool) -> Bool {
+  claim result == (not (old @present).has(name) and (has_token or not (old self).is_host(name)))
+  claim every other: Name {
+    @present.has(other) == ((old @present).has(other) or (result and other == name))
+  }
 
-  if @present.has(name) { return false }
+  if @present.has(name) or (@is_host(name) and not has_token) { return false }
   @present.put(name, true)
   true
 }
 
-pub fn Room.leave(edit self, name: Name) { @present.remove(name) }
+pub fn Room.leave(edit self, name: Name) {
+  claim every other: Name {
+    @present.has(other) == ((old @present).has(other) and other != name)
+  }
+
+  @present.remove(name)
+}
 
 pub type Unanswerable = unknown_comment | thread_closed
 
@@ -113,7 +128,7 @@ pub fn Room.post(
   parent = if parent_id is some(id) { some(@find_parent(id)) } else { none }
   @latest_id += 1
   is_by_host = @is_host(author)
-  comment = Frozen.of(Comment { id: @latest_id, author, is_by_host, text, at: now, parent })
+  comment = Frozen.of(Comment.new(@latest_id, author, is_by_host, text, now, parent))
   @history.push_back(comment)
   if @history.size() > @history_size { @forget_oldest() }
   if is_by_host {
@@ -131,6 +146,8 @@ pub fn Room.post(
 }
 
 pub fn Room.cheer(edit self, person: Name, text: Message, now: MonotonicTime) -> Tally {
+  claim result.by == person
+
   @cheers.add(person, text, now)
 }
 

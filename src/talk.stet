@@ -36,8 +36,22 @@ unique type Seat { name: Name } cleanup leave(name)
 fn leave(name: Name) { shared_state.change(Webcast, (room, _) => room.leave(name)) }
 
 type Session { seat: Seat, feed: Feed }
+  claim @feed.screen.viewer == @seat.name
 
 pub fn handle_connection(edit connection: Connection, host_tokens: Tokens) {
+  // A connection only has a token for the name that its token belongs to.
+  claim before Room.join(_, name, has_token) {
+    not has_token or any auth_throttle.verify_token_text(_, _, tokens) returned :valid(owner) {
+      owner == name and identical(tokens, host_tokens)
+    }
+  }
+
+  // It only speaks under a name that the room gave it, and that it still has.
+  claim before Room.post(_, author, _, _, _) { Room.join(name: author) returned true }
+  claim before Room.cheer(_, person, _, _) { Room.join(name: person) returned true }
+  claim before Room.post(_, _, _, _, _) { not Room.leave called }
+  claim before Room.cheer(_, _, _, _) { not Room.leave called }
+
   connection.mark_idle()
   first_line = connection.read_line(max_line_size)
   var session = admit(connection, protocol.parse_greeting(first_line), host_tokens) catch refusal {
@@ -66,23 +80,23 @@ pub fn handle_connection(edit connection: Connection, host_tokens: Tokens) {
 
 fn admit(connection: Connection, greeting: Greeting, host_tokens: Tokens) -> Session fails Refusal {
   match greeting {
-    :join(name, pace) => {
-      if host_tokens.has(name) { fail :name_taken }
-      take_seat(name, pace)
-    }
+    :join(name, pace) => take_seat(name, pace, has_token: false)
     :host(token, pace) => match auth_throttle.verify_token_text(
       connection.socket, token, host_tokens,
     ) {
-      :valid(name) => take_seat(Name.of(name) else panic("main checked the hosts' names"), pace)
+      :valid(owner) => {
+        name = Name.of(owner) else panic("main checked the hosts' names")
+        take_seat(name, pace, has_token: true)
+      }
       :invalid => fail :bad_token
       :try_later => fail :try_later
     }
   }
 }
 
-fn take_seat(name: Name, pace: Pace) -> Session fails Refusal {
+fn take_seat(name: Name, pace: Pace, has_token: Bool) -> Session fails Refusal {
   feed = shared_state.change(Webcast, (room, _) => {
-    if not room.join(name) { fail Refusal.name_taken }
+    if not room.join(name, has_token) { fail Refusal.name_taken }
     Feed.new(name, pace, room)
   })
 
