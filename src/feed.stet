@@ -56,6 +56,15 @@ pub type Feed {
       or has_id(@own_comments, comment.id)
   }
   claim every method { @screen.viewer == old @screen.viewer }
+  claim every method except [set_pace] { @screen.pace == old @screen.pace }
+  claim every method except [
+    advance,
+    show_owed,
+    show_others,
+    show_selected,
+    show_cheer,
+    show_thread,
+  ] { identical(@screen.transcript, old @screen.transcript) }
   claim every method except [add_own, advance] { identical(@due, old @due) }
   claim every method except [advance] { @host_comment_count == old @host_comment_count }
   claim every method except [advance, show_owed] { identical(@owed, old @owed) }

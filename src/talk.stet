@@ -95,6 +95,8 @@ fn admit(connection: Connection, greeting: Greeting, host_tokens: Tokens) -> Ses
 }
 
 fn take_seat(name: Name, pace: Pace, has_token: Bool) -> Session fails Refusal {
+  claim if succeeds { result.seat.name == name and result.feed.screen.pace == pace }
+
   feed = shared_state.change(Webcast, (room, _) => {
     if not room.join(name, has_token) { fail Refusal.name_taken }
     Feed.new(name, pace, room)
@@ -136,12 +138,20 @@ fn Session.next_lines(edit self, now: MonotonicTime) -> List<Line> {
     }
   }
 
+  claim if succeeds {
+    identical(@feed.screen.transcript, old @feed.screen.transcript + result)
+  }
+
   news = shared_state.read(Webcast, room => @feed.read_news(room, now))
   @feed.advance(news, now)
 }
 
 // Returns the response, or none if the viewer is leaving.
 fn Session.run(edit self, command: Command) -> Text? {
+  // The pace is the one that the viewer last chose, and no command makes the screen start afresh.
+  claim @feed.screen.pace == if command is :pace(chosen) { chosen } else { old @feed.screen.pace }
+  claim identical(@feed.screen.transcript, old @feed.screen.transcript)
+
   match command {
     :post(text, parent_id) => return @post(text, parent_id)
     :cheer(text) => return @cheer(text)
