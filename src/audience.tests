@@ -1,0 +1,148 @@
+// Generated webcasts, with several viewers who each judge every line that they get.
+import ./comment { Message }
+import ./name { Name }
+import ./room { Room }
+import ./viewer { Count, Past, Said, Viewer }
+
+type Watcher = ann | bob | hal
+type Person = ann | bob | hal | cy | dee
+type Words = goal | loud_goal | wow
+
+type Step =
+  | say(Person)
+  | reply(Person, back: u8)
+  | cheer(Person, Words)
+  | pace(Watcher, lines: u8, seconds: u8)
+  | friend(Watcher, Person)
+  | unfriend(Watcher, Person)
+  | rejoin(Watcher)
+  | wait(tenths: u8)
+  // Time passes, and nobody's connection wakes.
+  | stall(seconds: u8)
+  // The rest reach limits that single steps wouldn't.
+  | thread(Person, depth: u8)
+  | fill_memories(Watcher, u8)
+  | fill_places(u8, speakers: u8)
+  | fill_board
+
+type Steps = List<Step> where it.size <= 40
+
+type Show { room: Room, past: Past = Past {}, viewers: List<Viewer> = [], now: MonotonicTime }
+
+fn Show.new() -> Show {
+  var show = Show { room: Room(["hal"]), now: Clock.monotonic() }
+  for i, watcher in Watcher.all {
+    show.viewers.push(Viewer(watcher.name, i + 1, 3 - i, show.room, show.past))
+  }
+
+  show
+}
+
+fn Show.wake(edit self) {
+  for edit each in @viewers { each.wake(@room, @past, @now) }
+}
+
+fn Show.post(edit self, author: Str, parent: Int? = none) {
+  id = @past.said.size + 1
+  comment = @room.post(Name(author), Message("text {id}"), parent, @now)
+  @past.said.push(Said { id, author, parent, at: @now })
+  if parent is some(answered) { @past.answered.add(answered) }
+  if edit @viewers.first_where(each => each.name == author) is some(own) {
+    own.feed.add_own(comment)
+  }
+}
+
+fn Show.cheer(edit self, person: Str, words: Str) {
+  if person == "hal" { return @post(person) }
+  tally = @room.cheer(Name(person), Message(words), @now)
+  is_running = @past.counts.find_where(count => {
+    count.words.equals_no_case_ascii(words) and @now - count.grew_at < 15s
+  })
+
+  if is_running is none {
+    @past.counts.push(Count { words, people: [], grew_at: @now })
+  }
+
+  edit count = @past.counts[is_running else @past.counts.size - 1]
+  if not count.people.has(person) {
+    count.people.push(person)
+    count.grew_at = @now
+  }
+
+  if edit @viewers.first_where(each => each.name == person) is some(own) {
+    own.feed.add_own_cheer(tally)
+    own.wake(@room, @past, @now)
+  }
+}
+
+// How long until a viewer who is waiting for their turn has it.
+fn Show.next_turn(self) -> Duration? {
+  @viewers.map(each => each.feed.time_to_turn(@now)).filter(time => time > 0s).min()
+}
+
+fn Show.wait(edit self, time: Duration) {
+  end = @now + time
+  @wake()
+  while @now < end {
+    @now += min(@next_turn() else time, end - @now)
+    @wake()
+  }
+}
+
+fn Show.run(edit self, step: Step) {
+  match step {
+    :say(person) => @post(person.name)
+    :reply(person, back) => {
+      size = @past.said.size
+      @post(person.name, if size > 0 { size - Int(back) * Int(back) % size } else { none })
+    }
+    :cheer(person, words) => @cheer(person.name, match words {
+      :goal => "goal"
+      :loud_goal => "GOAL"
+      :wow => "wow"
+    })
+    :pace(watcher, lines, seconds) => {
+      @viewers[Int(watcher)].set_pace(Int(lines % 4) + 1, Int(seconds % 20) + 1)
+    }
+    :friend(watcher, person) => {
+      expect @viewers[Int(watcher)].feed.add_friend(Name(person.name))
+      @viewers[Int(watcher)].friends.add(person.name)
+    }
+    :unfriend(watcher, person) => {
+      @viewers[Int(watcher)].feed.remove_friend(Name(person.name))
+      @viewers[Int(watcher)].friends.swap_remove(person.name)
+    }
+    :rejoin(watcher) => @viewers[Int(watcher)] = Viewer(watcher.name, 1, 2, @room, @past)
+    :wait(tenths) => @wait(Int(tenths % 50) * 100ms)
+    :stall(seconds) => @now += Int(seconds % 17) * 1s
+    :thread(person, depth) => {
+      @post("eve")
+      for _ in 0..depth % 8 { @post("eve", @past.said.size) }
+      @post(person.name, @past.said.size)
+    }
+    :fill_memories(watcher, extra) => {
+      for _ in 0..495 + Int(extra % 10) { @post(watcher.name) }
+      @wake()
+    }
+    :fill_places(extra, speakers) => for i in 0..250 + Int(extra % 20) {
+      @post("p{i % (Int(speakers) + 1)}")
+    }
+    :fill_board => for i in 0..70 { @cheer("ann", "chant {i}") }
+  }
+}
+
+fn watch(steps: [Step]) {
+  var show = Show()
+  for step in steps { show.run(step) }
+
+  // Everything that's owed arrives, and then the lines stop.
+  show.wake()
+  for _ in 0..1000 { show.wait(show.next_turn() else break) }
+  expect show.next_turn() is none
+  for each in show.viewers { expect each.missing(show.past).is_empty() }
+}
+
+test "every viewer's lines keep the rules, whatever is said and when" (steps: Steps) {
+  set_time_limit(120s)
+  watch(steps)
+}
