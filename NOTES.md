@@ -36,7 +36,7 @@
 - Friendship is one-way, needs no consent, and lasts for the connection. A viewer can have 500.
 - The server remembers the last 500 comments that it showed each viewer. "Shown least" counts those,
   and a parent from further back is shown again. It also keeps the viewer's place in the thread that
-  has their next turn.
+  has their next turn. Once it forgets a comment, no older one is selected for that viewer.
 - A reply brings its whole missed thread, oldest first, a line at each turn. If more than five are
   missing, it ranks last among its kind, and may go stale before the viewer reaches it. That never
   happens to the host's replies or the viewer's own.

@@ -45,8 +45,7 @@ fn Show.wake(edit self) {
 fn Show.post(edit self, author: Str, parent: Int? = none) {
   id = @past.said.size + 1
   comment = @room.post(Name(author), Message("text {id}"), parent, @now)
-  @past.said.push(Said { id, author, parent, at: @now })
-  if parent is some(answered) { @past.answered.add(answered) }
+  @past.add(Said { id, author, parent, at: @now })
   if edit @viewers.first_where(each => each.name == author) is some(own) {
     own.feed.add_own(comment)
   }
@@ -142,7 +141,7 @@ fn watch(steps: [Step]) {
   for each in show.viewers { expect each.missing(show.past).is_empty() }
 }
 
-test "every viewer's lines keep the rules, whatever is said and when" (steps: Steps) {
+test "every viewer's lines keep the rules, and favor the right people" (steps: Steps) {
   set_time_limit(120s)
   watch(steps)
 }

@@ -10,7 +10,27 @@ pub data Said { id: Int, author: Text, parent: Int?, at: MonotonicTime }
 pub data Count { words: Text, people: List<Text>, grew_at: MonotonicTime }
 
 // All that has happened in the webcast, whose host is hal.
-pub data Past { said: List<Said> = [], answered: Set<Int> = Set(), counts: List<Count> = [] }
+pub data Past {
+  said: List<Said> = [],
+  answered: Set<Int> = Set(),
+  counts: List<Count> = [],
+  // The comments that have one of the crowd's places.
+  placed: List<Said> = [],
+}
+
+pub fn Past.add(edit self, said: Said) {
+  @said.push(said)
+  if said.parent is some(id) { @answered.add(id) }
+  if said.author == "hal" { return }
+  @placed.push(said)
+  if @placed.size <= 256 { return }
+
+  var places = Map<Text, Int>()
+  for each in @placed { places.increment(each.author) }
+  most = places.values().max()
+  loser = @placed.find_where(each => said.at - each.at >= 15s or places[each.author] == most)
+  _ = @placed.remove(loser else panic("someone has most"))
+}
 
 pub type Viewer {
   pub name: Name,
@@ -28,6 +48,8 @@ pub type Viewer {
   counts_shown: Map<Int, Int> = Map(),
   // The last paced line before their pace changed, and all of those since.
   paced_at: List<MonotonicTime> = [],
+  // Whether their last turn went to the crowd or a cheer, though a friend had spoken.
+  has_passed_friend: Bool = false,
 }
 
 fn pace_of(lines: Int, seconds: Int) -> Pace { Pace.new(lines, seconds) else panic("a bad pace") }
@@ -45,6 +67,8 @@ pub fn Viewer.set_pace(edit self, lines: Int, seconds: Int) {
 
 // Takes the lines that are ready, as a connection does, and judges them.
 pub fn Viewer.wake(edit self, room: Room, past: Past, now: MonotonicTime) {
+  has_turn = @paced_at.last().map(last => (now - last) * @lines >= @seconds * 1s) else true
+  rivals = if has_turn { @rivals(past, now) } else { List<Rival>() }
   news = @feed.read_news(room, now)
   lines = @feed.advance(news, now).map(protocol.line_text)
   for line in lines {
@@ -56,8 +80,14 @@ pub fn Viewer.wake(edit self, room: Room, past: Past, now: MonotonicTime) {
       @judge_comment(line, words[0], past.said[number - 1], past)
     }
 
-    if words[0] is not ("host" | "you" | "cheered") { @judge_pace(now) }
+    if words[0] is not ("host" | "you" | "cheered") {
+      @judge_pace(now)
+      @judge_choice(words[0], number, rivals, past)
+    }
   }
+
+  // No turn goes to waste.
+  if not rivals.is_empty() { expect @paced_at.last() == now }
 
   // What they're owed comes at once, unless it's a reply.
   for said in past.said[max(@came_after, @woke_after)..] {
@@ -71,6 +101,49 @@ fn Viewer.judge_pace(edit self, now: MonotonicTime) {
   if @paced_at.last() is some(last) { expect (now - last) * @lines >= @seconds * 1s }
   @paced_at.push(now)
   expect @paced_at.count(at => now - at < @seconds * 1s) <= @lines
+}
+
+// A comment that could have the viewer's next turn. The lowest rank is the most favored.
+data Rival { id: Int, rank: (Int, Int), has_place: Bool, is_from_friend: Bool }
+
+// Replies are left out, since the examples in feed.tests cover how a thread competes.
+fn Viewer.rivals(self, past: Past, now: MonotonicTime) -> List<Rival> {
+  remembered = @shown.last_items(500)
+  forgotten = @shown[..@shown.size - remembered.size]
+  too_old = max(@came_after, forgotten.map(said => said.id).max() else 0)
+  var times_shown = Map<Text, Int>(), from_friends = Set<Int>()
+  for said in remembered { times_shown.increment(said.author) }
+  for name in @friends {
+    for said in past.said.filter(each => each.author == name).last_items(16) {
+      from_friends.add(said.id)
+    }
+  }
+
+  placed = Set.of(past.placed.map(said => said.id))
+  var rivals = List<Rival>()
+  for id in placed.union(from_friends) {
+    said = past.said[id - 1]
+    if id <= too_old or now - said.at > (@seconds + 5) * 1s { continue }
+    if @is_owed(said) or @shown_at.has(id) or said.parent is not none { continue }
+    rank = (times_shown.get(said.author) else 0, id)
+    rivals.push(Rival { id, rank, has_place: placed.has(id), is_from_friend: from_friends.has(id) })
+  }
+
+  rivals
+}
+
+fn Viewer.judge_choice(edit self, label: Str, number: Int, rivals: [Rival], past: Past) {
+  is_thread = label != "cheer" and (label == "earlier" or past.said[number - 1].parent is not none)
+
+  // Friends can have every other line.
+  passes_friend = not is_thread and label != "friend" and rivals.any(rival => rival.is_from_friend)
+  expect not (passes_friend and @has_passed_friend)
+  @has_passed_friend = passes_friend
+  if is_thread or label == "cheer" { return }
+
+  best_placed = rivals.filter(rival => rival.has_place).min_by(rival => rival.rank)?.id
+  best_friend = rivals.filter(rival => rival.is_from_friend).min_by(rival => rival.rank)?.id
+  expect number == best_placed or number == best_friend
 }
 
 fn Viewer.judge_count(edit self, line: Str, label: Str, number: Int, past: Past) {
