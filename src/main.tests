@@ -1,4 +1,5 @@
 // These tests run the real main on a simulated network and clock.
+import net
 import tasks
 import server/scenarios { checkpoint, close, send_sigterm, wait, write_bytes, write_bytes_until }
 
@@ -290,5 +291,69 @@ test "a client has a minute to join, or to finish a line" {
     _ = send("ann", start)
     expect listen("ann", 59s) == ""
     expect listen("ann", 5s) == "bye timed_out\n"
+  })
+}
+
+test "the host's reply waits for the viewer's next turn, even if their pace changes" {
+  with_server(() => {
+    join_as_host()
+    join("ann")
+    _ = send("ann", "say one\nreply 1 two\n")
+    join("bob", "1 600")
+    _ = send("hal", "reply 2 three\n")
+    expect listen("bob", 10s) == "earlier #1 ann: one\n"
+    expect send("bob", "pace 1 20\n") == "ok\n"
+    expect listen("bob", 9s) == ""
+    expect listen("bob", 1s) == "earlier #2 ann re #1: two\nhost #3 hal re #2: three\n"
+  })
+}
+
+test "posts that are made at the same time all reach their authors, and the host's reach everyone" {
+  names = ["hal", "ann", "bob"]
+  with_server(() => {
+    join_as_host()
+    for name in names[1..] { join(name, "1 600") }
+    heard = simulate(only: [], () => tasks.map(names, name => {
+      send(name, "say one\nreply 1 two\n") + listen(name, 1s)
+    }))
+
+    for i, name in names {
+      lines = heard[i].lines()
+      expect lines.count(line => line.starts_with("ok #")) == 2
+      expect lines.count(line => line.starts_with("host #")) == 2
+      expect lines.count(line => line.starts_with("you #")) == if name == "hal" { 0 } else { 2 }
+    }
+  })
+}
+
+test "a line that can't be carried out gets its own refusal, and the connection stays open" {
+  (line, code) = each(
+    (concat(["say ", [0xff]]), "bad_text"),
+    (concat(["reply x hi"]), "unknown_comment"),
+    (concat(["reply 100 hi"]), "thread_closed"),
+    (concat(["pace x 1"]), "bad_pace"),
+    (concat(["friend one_more"]), "too_many_friends"),
+  )
+  with_server(() => {
+    join_as_host()
+    _ = send("hal", "say hi\n" + List.filled_by(99, i => "reply {i + 1} hi\n").join(""))
+    expect send("hal", List.filled_by(500, i => "friend f{i}\n").join("")) == "ok\n".repeat(500)
+    expect write_bytes("hal", concat([line, "\n"]), 100ms).bytes().starts_with("error {code}:")
+    expect send("hal", "say hi\n") == "ok #101\nhost #101 hal: hi\n"
+  })
+}
+
+test "someone who keeps guessing tokens is told to try later, and the host still gets in" {
+  with_server(() => {
+    // A scene's clients are local, and only a public address is limited. The libraries ask for each
+    // connection's address three times.
+    for _ in 0..3 * 41 {
+      Net.peer_key.answer_next(net.PeerKey { network: 7, subnet: 7, is_public: true })
+    }
+
+    replies = List.filled_by(40, i => send("guess-{i}", "host guess{i} 1 1\n"))
+    expect replies[0].starts_with("error bad_token:")
+    expect replies.any(reply => reply.starts_with("error try_later:"))
+    join_as_host()
   })
 }
