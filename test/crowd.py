@@ -12,7 +12,7 @@ import socket
 import subprocess
 import sys
 import time
-from collections import Counter
+from collections import Counter, deque
 
 TOKEN = "0123456789abcdef"
 COMMENT = re.compile(r"(\w+) #(\d+) (\w+)(?: re #(\d+))?: .+")
@@ -21,22 +21,27 @@ CHEER = re.compile(r"(cheer|cheered) (\d+) x(\d+): goal")
 
 class Viewer:
     def __init__(self, name, greeting, lines, seconds):
-        self.name, self.rate = name, lines / seconds
+        self.name, self.pace, self.rate = name, (lines, seconds), lines / seconds
         self.joined_at = time.monotonic()
+        # The server makes a line after it gets the commands that it answered earlier. That gives
+        # each line a time that it can't be older than, however late the network or this script is.
+        self.made_after = self.joined_at
+        self.recent = []  # Those times, for the last paced line of the old pace and all since.
+        self.unanswered = deque()
         self.socket = socket.create_connection(("127.0.0.1", int(os.environ["PORT"])), timeout=60)
         self.send(f"{greeting} {lines} {seconds}")
         assert self.socket.recv(100) == f"ok joined as {name}\n".encode()
         self.unfinished = b""
         self.seen, self.posted = set(), set()
         self.last_seen = None
-        self.unanswered = self.unseen_cheers = self.paced = 0
+        self.unseen_cheers = self.paced = 0
         self.cheered_in, self.fold_counts = set(), {}
 
     def send(self, line):
         self.socket.sendall(line.encode() + b"\n")
 
     def command(self, line):
-        self.unanswered += 1
+        self.unanswered.append((time.monotonic(), line))
         self.send(line)
 
     def read(self):
@@ -48,13 +53,17 @@ class Viewer:
 
     def check(self, line):
         if line.startswith("ok"):
-            self.unanswered -= 1
+            self.made_after, command = self.unanswered.popleft()
+            if command.startswith("pace "):
+                self.pace = tuple(int(word) for word in command.split()[1:])
+                self.rate = max(self.rate, self.pace[0] / self.pace[1])
+                self.recent = self.recent[-1:]
             if line != "ok":
                 self.posted.add(int(line.removeprefix("ok #")))
         elif match := CHEER.fullmatch(line):
             self.fold_counts[match[2]] = int(match[3])
             if match[1] == "cheer":
-                self.paced += 1
+                self.check_pace()
             else:
                 self.unseen_cheers -= 1
                 self.cheered_in.add(match[2])
@@ -64,9 +73,20 @@ class Viewer:
             assert not match[4] or int(match[4]) in self.seen, f"no parent for {line}"
             self.last_seen = int(match[2])
             self.seen.add(self.last_seen)
-            self.paced += match[3] not in ("hal", self.name)
+            is_paced = match[3] not in ("hal", self.name)
+            assert (match[1] == "host") == (match[3] == "hal"), f"{self.name} got {line}"
+            assert (match[1] in ("host", "you")) != is_paced, f"{self.name} got {line}"
+            if is_paced:
+                self.check_pace()
 
-        allowed = 1 + (time.monotonic() - self.joined_at) * self.rate
+    def check_pace(self):
+        now, (lines, seconds) = time.monotonic(), self.pace
+        for back, made_after in enumerate(reversed(self.recent[-lines:]), 1):
+            assert now - made_after >= back * seconds / lines, f"{self.name} got lines too fast"
+        self.recent.append(self.made_after)
+
+        self.paced += 1
+        allowed = 1 + (now - self.joined_at) * self.rate
         assert self.paced <= allowed, f"{self.name} got too many lines"
 
 
@@ -88,7 +108,7 @@ def run(viewer_count, seconds, posts_per_second):
 
     def is_settled():
         return all(
-            v.unanswered == v.unseen_cheers == 0 and v.posted <= v.seen for v in [host] + viewers
+            len(v.unanswered) == v.unseen_cheers == 0 and v.posted <= v.seen for v in [host] + viewers
         )
 
     # One viewer has the most friends that are allowed, and the rest have a few.
@@ -97,9 +117,18 @@ def run(viewer_count, seconds, posts_per_second):
             viewer.command(f"friend {friend.name}")
     read_until(is_settled, "friends")
 
+    # These send a command at every tick, which times their lines closely. Half of them change pace.
+    timed = [Viewer(f"t{i}", f"join t{i}", *paces[i % 3]) for i in range(30)]
+    for viewer in timed:
+        selector.register(viewer.socket, selectors.EVENT_READ, viewer)
+    viewers += timed
+
     cheerers = set()
     start = time.monotonic()
     for tick in range(seconds * 10):
+        for i, viewer in enumerate(timed):
+            changes = i % 2 == 1 and (tick + i) % 25 == 0
+            viewer.command("pace %d %d" % rng.choice(paces) if changes else "unfriend nobody")
         for viewer in rng.sample(viewers, posts_per_second // 10):
             roll, text = rng.random(), "x" * rng.choice([20, 40, 500])
             if roll < 0.3:
@@ -128,7 +157,7 @@ def run(viewer_count, seconds, posts_per_second):
 
     read_until(lambda: all(host.posted <= viewer.seen for viewer in viewers), "the host's comments")
     read_until(lambda: all(viewer.paced > 0 for viewer in viewers), "a line for everyone")
-    print(f"{viewer_count} viewers got {sum(v.paced for v in viewers)} paced lines; {late:.2f}s late")
+    print(f"{len(viewers)} viewers got {sum(v.paced for v in viewers)} paced lines; {late:.2f}s late")
 
 
 def main():
