@@ -215,6 +215,13 @@ test "a cheer takes one line, and comes again only when it has grown" {
   expect scene.turns(2) == ["cheer 2 x401: goal"]
 }
 
+test "a count can be selected for the viewer's period and five seconds more" {
+  (delay, line_count) = each((15s, 1), (15s + 1ms, 0))
+  var scene = Scene(1, 10)
+  scene.cheer("ann", "goal")
+  expect scene.after(delay).size == line_count
+}
+
 test "cheers that never stop leave most lines for comments" {
   var scene = Scene(1, 1), lines = List<Text>()
   for i in 0..40 {
