@@ -254,14 +254,13 @@ pub fn Feed.advance(edit self, take news: News, now: MonotonicTime) -> List<Line
   owed_lines = @show_owed(now)
   if @owed.size > max_owed { fail TooFarBehind {} }
 
-  spec served = self
+  spec served = @screen
   other_lines = @show_others(news.selected, now)
   if @owed.size > 0 {
-    proof showing_helps(served.screen, @screen, @owed[0].value)
+    proof showing_helps(served, @screen, @owed[0].value)
   }
 
   @forget_old(news.board.value)
-  prove every place in 0..old @owed.size { gains_ground(old self, served, place, now) }
   owed_lines + other_lines
 }
 

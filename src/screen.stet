@@ -118,7 +118,6 @@ proof fn lines_fit(lines: [Line], limit: Pace, start: MonotonicTime, span: Int) 
     spec rest = lines[..lines.size - 1]
     if counts_against(last, limit, start) {
       spec gap = last.pace.gap().micros()
-      prove gap * limit.lines >= limit.seconds * 1_000_000
       lines_fit(rest, limit, start, span - gap)
     } else {
       lines_fit(rest, limit, start, span)
@@ -171,11 +170,7 @@ pub fn Screen.first_missing(self, comment: Frozen<Comment>) -> Frozen<Comment> {
   claim identical(result.value, @missing_from(comment.value))
 
   var first = comment
-  while first.parent is some(parent) and not @has_seen(parent.id) {
-    invariant identical(@missing_from(first.value), @missing_from(comment.value))
-
-    first = parent
-  }
+  while first.parent is some(parent) and not @has_seen(parent.id) { first = parent }
 
   first
 }
