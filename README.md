@@ -55,22 +55,49 @@ the finer rules and the limits.
 
 ## What's proved
 
-These are proved of the lines that the server makes for a viewer. Wording them and writing them to
-the socket, promptly and in order, is only tested.
+The proofs run from a parsed command to the text of each line. Parsing commands, waking a connection
+when it has something to show, and writing its lines to the socket, promptly and in order, are only
+tested.
 
-- **Your pace is kept.** While it stays the same, no stretch of SECONDS on the server's clock has
-  more than LINES lines, apart from your own and the host's.
-- **A reply never comes before its parent.**
-- **Once your feed has a comment of yours or the host's, it isn't dropped.** It's shown at once,
-  unless it's a reply, which may wait. The feed only gives up, and disconnects you, with more than
-  10,000 waiting. That each such comment reaches your feed, and that a waiting reply is shown in the
-  end, are only tested.
-- **A cheer's count has each name once.** A new name adds one, and a repeat adds nothing. Deciding
-  which count a cheer belongs to is only tested.
+- **Your pace is kept, even when you change it.** Apart from your own and the host's, each line
+  comes at least SECONDS / LINES after the one before, by the pace that you last chose. So no
+  stretch of SECONDS has more than LINES lines that were made at that pace or a slower one. This is
+  by the server's clock, and for one connection.
+- **A reply never comes before its parent.** That `reply ID` finds the comment with that number is
+  only tested.
+- **You get your own comments and the host's.** Each post of yours that's accepted is given to your
+  feed, and so, whenever your connection wakes, is all that the host has said since you joined. It's
+  shown then, unless it's a reply, which may wait in line. The feed only gives up, and disconnects
+  you, with more than 10,000 to show.
+- **Such a reply doesn't wait for ever.** At each of your turns it's shown, or moves up the line, or
+  the first in line gets closer to being shown. Nothing sets it back between turns. That a reply
+  which was only selected for you arrives in the end is only tested.
+- **The count in a cheer's line has each name once.** A cheer joins the count for its words, where a
+  new name adds one and a repeat adds nothing, and it adds to no other count. It only starts a new
+  count, under a new number, if nobody new has cheered those words for 15 seconds. That a count does
+  end then, and that you're shown its latest total, are only tested.
+- **Nobody speaks as the host, or as someone else who is here.** A connection only posts or cheers
+  under a name that the room gave it. The room gives out a name only if it's free, and a host's only
+  for that host's token, and it refuses for no other reason. Checking the token is left to Stet's
+  library. That the room's hosts are those in `HOST_TOKENS`, and that a name is freed just when its
+  own connection ends, are only tested.
+- **A comment's line names its author.** It begins with `host` just when a host wrote it, and
+  otherwise with `you` just when you did. Nothing that anyone types can put a line feed in a line.
 
 ## What's only tested
 
-Which comments are favored, who may be the host, that a name has one connection at a time, parsing,
-and the limits. The rules above are also tested on generated conversations, and on real sockets by
-test/crowd.py. With 14,000 viewers and 2,000 posts a second for five minutes, the server used three
-quarters of one core and 1.8 GB. It runs on one core, and the limit on open files caps the audience.
+Also only tested are which comments and counts are favored, the other labels, and the limits.
+
+- src/audience.tests generates webcasts with three viewers, who change pace, make friends and
+  rejoin, and it fills the 500 remembered comments and the 256 places. Each viewer checks every
+  line's text, label, count, parent and time, and who was favored. How replies rank, and which count
+  goes first, have only examples.
+- src/main.tests runs the real server on a simulated network, with clients that act at once.
+- test/crowd.py checks every line of 3,000 viewers on real sockets. It times each stretch of a
+  viewer's pace, to about a tenth of a second for 30 of them, and more loosely for the rest.
+- test/flood.py leaves viewers far behind the host, and test/memory.py fills a small server until
+  posts get `try_later`.
+
+With 14,000 viewers and 2,000 posts a second for five minutes, the server used three quarters of one
+core and 1.8 GB. It runs on one core, and the limit on open files caps the audience. Forgetting
+comments doesn't free what connections hold, so if those fill the memory limit, some are reset.
