@@ -4,6 +4,7 @@ import itertools
 import os
 import socket
 import subprocess
+import time
 
 TOKEN = "0123456789abcdef"
 TEXT = "x" * 500
@@ -36,8 +37,8 @@ def joined(greeting):
     return client
 
 
-def viewers_are_told_to_try_later():
-    last_id = refusals = 0
+def viewers_are_told_to_try_later(last_id=0):
+    refusals = 0
     for number in itertools.count():
         assert last_id < MORE_THAN_FITS, f"only {refusals} posts were refused"
         viewer = joined(f"join v{number} 1 600")
@@ -66,10 +67,41 @@ def the_host_is_never_refused():
     assert host.ask("reply 1 gone")[0].startswith("error unknown_comment:")
 
 
-for check in [viewers_are_told_to_try_later, the_host_is_never_refused]:
+def visit(name, line, times=1):
+    """Joins, sends the line and leaves. Returns the responses to the line."""
+    viewer = joined(f"join {name} 1 600")
+    responses = viewer.ask(line, times)
+    assert viewer.ask("quit") == ["bye quit\n"]
+    return responses
+
+
+def forgetting_many_peoples_comments_fits_in_what_is_left():
+    # These are forgotten first, and each is filed under two names that no other has.
+    visit("first", "say hi")
+    for id in range(2, 4000):
+        line = f"reply {id - 1} hi" if id % 50 else "say hi"
+        assert visit(f"{id:032}", line) == [f"ok #{id}\n"]
+    viewers_are_told_to_try_later(last_id=id)
+
+
+def cheers_go_on_after_many_counts_end_at_once():
+    for number in range(400):
+        viewer = joined(f"join v{number} 1 600")
+        for i in range(BURST):
+            assert viewer.ask(f"cheer {number} {i} {TEXT[:490]}") == ["ok\n"]
+    time.sleep(15)
+    assert visit("ann", "cheer goal") == ["ok\n"]
+
+
+for check, memory in [
+    (viewers_are_told_to_try_later, "32M"),
+    (the_host_is_never_refused, "32M"),
+    (forgetting_many_peoples_comments_fits_in_what_is_left, "32M"),
+    (cheers_go_on_after_many_counts_end_at_once, "256M"),
+]:
     server = subprocess.Popen(
         [os.environ["PROGRAM"], "--listen", f"127.0.0.1:{os.environ['PORT']}"],
-        env={**os.environ, "HOST_TOKENS": f"hal:{TOKEN}", "STET_MEMORY": "32M"},
+        env={**os.environ, "HOST_TOKENS": f"hal:{TOKEN}", "STET_MEMORY": memory},
         stdout=subprocess.PIPE,
     )
     try:
