@@ -39,6 +39,11 @@ pub type Room {
     }
   }
   claim every method { identical(@hosts, old @hosts) }
+  // A change's draft has a copy of each row that it removes, and has to fit in the memory of the
+  // connection that makes it. So no method removes many.
+  claim every method {
+    @history.size() >= old @history.size() - 100 and @cheers.size() >= old @cheers.size() - 100
+  }
   claim every method except [join, leave] {
     every name: Name { @present.has(name) == (old @present).has(name) }
   }
