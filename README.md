@@ -73,9 +73,9 @@ tested.
   the first in line gets closer to being shown. Nothing sets it back between turns. That a reply
   which was only selected for you arrives in the end is only tested.
 - **The count in a cheer's line has each name once.** A cheer joins the count for its words, where a
-  new name adds one and a repeat adds nothing, and it adds to no other count. It only starts a new
-  count, under a new number, if nobody new has cheered those words for 15 seconds. That a count does
-  end then, and that you're shown its latest total, are only tested.
+  new name adds one and a repeat adds nothing, and it adds to no other count. It starts a new count,
+  under a new number, just when nobody new has cheered those words for 15 seconds. That you're shown
+  its latest total is only tested.
 - **Nobody speaks as the host, or as someone else who is here.** A connection only posts or cheers
   under a name that the room gave it. The room gives out a name only if it's free, and a host's only
   for that host's token, and it refuses for no other reason. Checking the token is left to Stet's

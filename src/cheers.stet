@@ -9,6 +9,8 @@ pub const board_size = 32
 // A fold ends once nobody new has joined it for this long. The same words then start a new count.
 const lull = 15s
 
+const max_forgotten_folds = 50
+
 // A fold as it stood when someone cheered.
 pub type Tally {
   pub readonly id: Int,
@@ -36,6 +38,8 @@ type Fold {
   claim every person: Name { @people.has(person) == @cheerers.has(person) }
 
 fn Fold.visit_tables(edit self, edit visitor: Visitor) { @people.visit(edit visitor) }
+
+fn Fold.has_ended(self, now: MonotonicTime) -> Bool { now - @grew_at >= lull }
 
 fn Fold.add(edit self, person: Name, now: MonotonicTime) -> Tally {
   claim every other: Name {
@@ -95,10 +99,9 @@ pub fn Cheers.add(edit self, person: Name, text: Message, now: MonotonicTime) ->
     and fold.cheerers == result.cheerers
     and (fold.grew_at == now or identical(@folds.get(words), (old @folds).get(words)))
 
-  // The person joins the count for those words, or else starts one under a new number. They only
-  // start one if nobody new has cheered those words for 15 seconds.
-  claim if (old @folds).get(words) is some(fold)
-      and (result.id == fold.id or now - fold.grew_at < 15s) {
+  // The person joins the count for those words. If nobody new has cheered them for 15 seconds, they
+  // start one under a new number.
+  claim if (old @folds).get(words) is some(fold) and now - fold.grew_at < 15s {
     result.id == fold.id
       and result.text == fold.text
       and result.cheerers
@@ -111,9 +114,11 @@ pub fn Cheers.add(edit self, person: Name, text: Message, now: MonotonicTime) ->
     other == words or is_kept_unless_quiet(old self, self, other, now)
   }
 
-  @end_quiet_folds(now)
+  claim @size() >= (old self).size() - max_forgotten_folds
+
+  @forget_some_ended(now)
   key = unicode.name_key(text)
-  if not @folds.has(key) {
+  if not @folds.has(key) or @folds.at(key).has_ended(now) {
     @latest_id += 1
     @folds.put(key, Fold { id: @latest_id, text, grew_at: now })
   }
@@ -138,13 +143,21 @@ spec fn is_kept_unless_quiet(before: Cheers, after: Cheers, key: Text, now: Mono
       and now - fold.grew_at >= 15s)
 }
 
-pub fn Cheers.end_quiet_folds(edit self, now: MonotonicTime) {
+// Forgets a few of the folds that have ended. Returns whether there may be more.
+pub fn Cheers.forget_some_ended(edit self, now: MonotonicTime) -> ignorable Bool {
   claim every key: Text { is_kept_unless_quiet(old self, self, key, now) }
+  claim @size() >= (old self).size() - max_forgotten_folds
 
-  while @by_age.first() is some(key) and now - @folds.at(key).grew_at >= lull {
+  for count in 0..max_forgotten_folds {
+    invariant @size() >= (old self).size() - count
+
+    key = @by_age.first() else return false
+    if not @folds.at(key).has_ended(now) { return false }
     @by_age.remove(key)
     @folds.remove(key)
   }
+
+  true
 }
 
 // On a full board, the tally takes the place of a fold that has ended, or else of the smallest.

@@ -41,3 +41,14 @@ test "a big cheer keeps its place among many small ones, until it has ended" {
   expect not cheers.board.value.any(tally => tally.text == "goal")
   expect cheers.folds.size() == board_size
 }
+
+test "a count that has ended starts again, even while it waits to be forgotten" {
+  var cheers = Cheers(), now = Clock.monotonic()
+  for i in 0..3 * max_forgotten_folds { _ = cheers.add("dee", Message("noise {i}"), now) }
+  ended = cheers.add("ann", "goal", now)
+  started = cheers.add("bob", "goal", now + lull)
+  expect started.id == ended.id + 1 and started.count == 1
+
+  while cheers.forget_some_ended(now + lull) {}
+  expect cheers.folds.size() == 1 and cheers.add("ann", "goal", now + lull).count == 2
+}

@@ -9,6 +9,8 @@ import ./shortlist { Shortlist }
 pub const max_thread_size = 100
 pub const kept_host_comments = 10_000
 
+const max_forgotten_comments = 50
+
 pub shared port Webcast = SharedState<Room>
 
 pub type Room {
@@ -159,13 +161,23 @@ pub fn Room.cheer(edit self, person: Name, text: Message, now: MonotonicTime) ->
 // This goes up whenever there is something new to select.
 pub fn Room.version(self) -> Int { @latest_id + @cheers.counted }
 
-// Forgets the oldest tenth of the history, and the cheers that have ended.
-pub fn Room.free_memory(edit self, now: MonotonicTime) {
-  for _ in 0..@history.size() / 10 { @forget_oldest() }
-  @cheers.end_quiet_folds(now)
+pub fn Room.comment_count(self) -> Size { @history.size() }
+
+// Forgets a few of the comments before the latest `keep`, and of the cheers that have ended.
+// Returns whether there may be more.
+pub fn Room.forget_some(edit self, keep: Size, now: MonotonicTime) -> Bool {
+  for count in 0..min(@history.size() - keep, max_forgotten_comments) {
+    invariant @history.size() >= old @history.size() - count
+
+    @forget_oldest()
+  }
+
+  @cheers.forget_some_ended(now) or @history.size() > keep
 }
 
 fn Room.forget_oldest(edit self) {
+  claim @history.size() >= old @history.size() - 1
+
   oldest = @history.pop_front() else return
   @by_author.remove(oldest.author, oldest.id)
   if oldest.parent is some(answered) { @answers_to.remove(answered.author, oldest.id) }

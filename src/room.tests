@@ -34,8 +34,9 @@ test "a comment that leaves the history leaves the indexes too" {
 
 test "freeing memory forgets only the oldest comments" {
   var room = Room([])
-  for _ in 0..20 { room.say() }
-  room.free_memory(Clock.monotonic())
-  expect room.say(re: 2) fails :unknown_comment
-  expect room.post("bob", "hi", 3, Clock.monotonic()).parent?.id == 3
+  forgotten = each(2, max_forgotten_comments, 3 * max_forgotten_comments + 1)
+  for _ in 0..forgotten + 18 { room.say() }
+  while room.forget_some(keep: 18, Clock.monotonic()) {}
+  expect room.say(re: forgotten) fails :unknown_comment
+  expect room.post("bob", "hi", forgotten + 1, Clock.monotonic()).parent?.id == forgotten + 1
 }

@@ -172,9 +172,16 @@ fn Session.spend_quota(self) fails Refusal {
   if not is_host and not rate.spend(speech_quota, @seat.name, 1) { fail :slow_down }
   if not config.has_memory_for_growth() {
     // Only posting makes the room forget, so without this it would stay full for good.
-    shared_state.change(Webcast, (room, _) => room.free_memory(Clock.monotonic()))
+    free_memory()
     if not is_host { fail :try_later }
   }
+}
+
+// Forgets the oldest tenth of the room's comments, and the cheers that have ended.
+fn free_memory() {
+  count = shared_state.read(Webcast, room => room.comment_count())
+  now = Clock.monotonic()
+  while shared_state.change(Webcast, (room, _) => room.forget_some(count - count / 10, now)) {}
 }
 
 fn Session.post(edit self, text: Message, parent_id: Int?) -> Text {
