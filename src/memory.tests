@@ -1,0 +1,47 @@
+// What a viewer keeps in memory, once the room has let go of it.
+import runtime
+import tasks
+import ./comment { Message }
+import ./feed { Feed }
+import ./name { Name }
+import ./pace { Pace }
+import ./room { Room }
+
+type Person = me | hal | ann
+
+// Someone posts a run of comments, which the viewer gets as they come.
+data Run { author: Person, size: u8, is_thread: Bool }
+
+fn memory_left() -> Int { runtime.read(:memory_left) else panic("there is a limit") }
+
+fn feed_after(runs: [Run], text: Message) -> Feed {
+  var room = Room(["hal"]), now = Clock.monotonic()
+  var feed = Feed("me", Pace.new(1, 1) else panic("a bad pace"), room)
+  for run in runs {
+    for i in 0..run.size {
+      parent = if run.is_thread and i % 100 > 0 { some(room.latest_id) } else { none }
+      comment = room.post(Name(run.author.name), text, parent, now)
+      if run.author is :me { feed.add_own(comment) }
+      now += 1s
+      expect feed.advance(feed.read_news(room, now), now).size == 1
+    }
+  }
+
+  feed
+}
+
+// Returns the bytes that a viewer holds after the runs, if every comment has this text.
+fn memory_held(runs: [Run], text: Message) -> Int {
+  tasks.isolated(limits: tasks.Limits { memory: 64 << 20 }, () => {
+    before = memory_left()
+    feed = feed_after(runs, text)
+    held = before - memory_left()
+    expect feed.screen.viewer == "me"  // This keeps the feed alive while it's measured.
+    held
+  })
+}
+
+test "a viewer doesn't keep 500 long comments that the room has forgotten" {
+  run = Run { author: :me, size: 250, is_thread: false }
+  expect memory_held([run, run], Message("x".repeat(500))) < 500 * 500
+}
