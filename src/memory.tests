@@ -45,3 +45,10 @@ test "a viewer doesn't keep 500 long comments that the room has forgotten" {
   run = Run { author: :me, size: 250, is_thread: false }
   expect memory_held([run, run], Message("x".repeat(500))) < 500 * 500
 }
+
+type Runs = List<Run> where it.size <= 4
+
+test "what a viewer keeps doesn't depend on the text that they were shown" (runs: Runs) {
+  set_time_limit(120s)
+  expect memory_held(runs, Message("x".repeat(500))) == memory_held(runs, "x")
+}
