@@ -31,13 +31,17 @@ spec fn is_labeled_truly(content: Content, viewer: Name) -> Bool {
   }
 }
 
+// All that a screen keeps of a comment. The comment itself would keep its text and its whole thread
+// in memory, after the room has forgotten them.
+data Remembered { id: Int, author: Name }
+
 pub type Screen {
   pub readonly viewer: Name,
   pub readonly pace: Pace,
   last_paced_at: MonotonicTime? = none,
   seen: Set<Int> = Set(),
   // The comments in `seen`, in the order that they were shown.
-  scrollback: Deque<Frozen<Comment>> = Deque(),
+  scrollback: Deque<Remembered> = Deque(),
   // How many of those each author wrote.
   shown_by_author: Map<Name, Int> = Map(),
   // No comment up to this id is news. It's from before the viewer came, or may have been forgotten.
@@ -244,7 +248,7 @@ pub fn Screen.show(
   line = @line(:comment(comment, reason), now)
   @transcript = proof_only(@transcript + [line])
   @seen.add(comment.id)
-  @scrollback.push_back(comment)
+  @scrollback.push_back(Remembered { id: comment.id, author: comment.author })
   @shown_by_author.increment(comment.author)
   line
 }
@@ -284,7 +288,7 @@ pub fn Screen.forget_old(edit self, awaited: Frozen<Comment>?) {
   }
 
   place = if awaited is some(reply) { @first_missing(reply).parent?.id } else { none }
-  var kept: Frozen<Comment>? = none
+  var kept: Remembered? = none
   while @scrollback.size > remembered_comments and @scrollback.pop_front() is some(comment) {
     if comment.id == place {
       kept = comment
