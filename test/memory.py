@@ -30,6 +30,10 @@ class Client:
                 responses.append(response)
         return responses
 
+    def read_until(self, ending):
+        while not (line := self.file.readline()).endswith(ending):
+            assert line, "the connection ended"
+
 
 def joined(greeting):
     client = Client(greeting)
@@ -93,11 +97,50 @@ def cheers_go_on_after_many_counts_end_at_once():
     assert visit("ann", "cheer goal") == ["ok\n"]
 
 
+def fill_every_seat():
+    """Returns as many viewers as the server lets in, who each have the most friends."""
+    viewers = []
+    while (viewer := Client(f"join {len(viewers):032} 100 1")).welcome != "bye full\n":
+        assert viewer.welcome.startswith("ok joined"), viewer.welcome
+        for i in range(500):
+            assert viewer.ask(f"friend friend_{i:025}") == ["ok\n"]
+        viewers.append(viewer)
+    return viewers
+
+
+def post_thread(prefix):
+    """Posts the longest thread that can be answered, by people with the longest names."""
+    line = "say hi"
+    for i in range(99):
+        while (response := visit(f"{prefix}_{i:030}", line)[0]).startswith("error try_later:"):
+            pass
+        id = int(response.removeprefix("ok #"))
+        line = f"reply {id} hi"
+    return id
+
+
+def a_full_room_leaves_memory_for_a_full_audience():
+    host = joined(f"host {TOKEN} 1 600")
+    for number in range(MORE_THAN_FITS // BURST):
+        visit(f"v{number}", f"say {TEXT}", BURST)
+    threads = [post_thread(prefix) for prefix in "abcdef"]
+
+    # The host's replies bring every viewer more people than their screen remembers.
+    viewers = fill_every_seat()
+    for id in threads:
+        assert host.ask(f"reply {id} hi")[0].startswith("ok #")
+    for viewer in viewers:
+        for id in threads:
+            viewer.read_until(f" hal re #{id}: hi\n")
+    assert host.ask("say hi")[0].startswith("ok #")
+
+
 for check, memory in [
     (viewers_are_told_to_try_later, "32M"),
     (the_host_is_never_refused, "32M"),
     (forgetting_many_peoples_comments_fits_in_what_is_left, "32M"),
     (cheers_go_on_after_many_counts_end_at_once, "256M"),
+    (a_full_room_leaves_memory_for_a_full_audience, "32M"),
 ]:
     server = subprocess.Popen(
         [os.environ["PROGRAM"], "--listen", f"127.0.0.1:{os.environ['PORT']}"],
