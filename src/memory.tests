@@ -1,4 +1,4 @@
-// What a viewer keeps in memory, once the room has let go of it.
+// What a viewer keeps in memory, apart from what the room does.
 import runtime
 import tasks
 import ./comment { Message }
@@ -6,6 +6,7 @@ import ./feed { Feed }
 import ./name { Name }
 import ./pace { Pace }
 import ./room { Room }
+import ./talk
 
 type Person = me | hal | ann
 
@@ -30,16 +31,18 @@ fn feed_after(runs: [Run], text: Message) -> Feed {
   feed
 }
 
-// Returns the bytes that a viewer holds after the runs, if every comment has this text.
-fn memory_held(runs: [Run], text: Message) -> Int {
+fn size_of(make_feed: concurrent fn() -> Feed) -> Int {
   tasks.isolated(limits: tasks.Limits { memory: 64 << 20 }, () => {
     before = memory_left()
-    feed = feed_after(runs, text)
+    feed = make_feed()
     held = before - memory_left()
     expect feed.screen.viewer == "me"  // This keeps the feed alive while it's measured.
     held
   })
 }
+
+// Returns the bytes that a viewer holds after the runs, if every comment has this text.
+fn memory_held(runs: [Run], text: Message) -> Int { size_of(() => feed_after(runs, text)) }
 
 test "a viewer doesn't keep 500 long comments that the room has forgotten" {
   run = Run { author: :me, size: 250, is_thread: false }
@@ -51,4 +54,30 @@ type Runs = List<Run> where it.size <= 4
 test "what a viewer keeps doesn't depend on the text that they were shown" (runs: Runs) {
   set_time_limit(120s)
   expect memory_held(runs, Message("x".repeat(500))) == memory_held(runs, "x")
+}
+
+// The viewer asks for this many friends, and is shown a comment and a count from each speaker.
+fn feed_among(friends: Int, speakers: Int) -> Feed {
+  var room = Room([]), now = Clock.monotonic()
+  var feed = Feed("me", Pace.new(1, 1) else panic("a bad pace"), room)
+  for i in 0..friends { _ = feed.add_friend(Name(i.zero_pad(32))) }
+  for i in 0..speakers {
+    speaker = Name((friends + i).zero_pad(32))
+    _ = room.post(speaker, "hi", none, now)
+    _ = room.cheer(speaker, Message(speaker), now)
+    for _ in 0..2 {
+      now += 1s
+      expect feed.advance(feed.read_news(room, now), now).size == 1
+    }
+  }
+
+  feed
+}
+
+test "a viewer fits in the memory that the listener sets aside for them" {
+  buffers = 96 << 10  // The connection itself, and output that's on its way.
+  friends = each(0, 500, 2000)
+  speakers = each(0, 501, 2000)
+  expect size_of(() => feed_among(friends, speakers)) + buffers
+    <= talk.options.memory_per_connection
 }
