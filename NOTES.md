@@ -51,8 +51,8 @@
   takes the place of one that has ended, or else of the smallest.
 - The host's cheer is shown as a comment, and isn't counted.
 - A name can post or cheer 50 times in a row, and then five times a second. The host has no limit.
-- When memory is short, a post makes the server forget its oldest comments. A viewer's post then
-  gets `try_later`, and the host's goes ahead.
+- When comments and cheers take 40% of the memory limit, a post makes the server forget the oldest
+  tenth of its comments. A viewer's post then gets `try_later`, and the host's goes ahead.
 - A viewer who is more than 10,000 of the host's comments behind gets `bye too_far_behind`, and
   isn't left with a gap. One who accepts no data for a minute is disconnected. A client has a minute
   to join, and to go on with a line that it has begun, but may otherwise stay silent.

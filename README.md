@@ -95,9 +95,10 @@ Also only tested are which comments and counts are favored, the other labels, an
 - src/main.tests runs the real server on a simulated network, with clients that act at once.
 - test/crowd.py checks every line of 3,000 viewers on real sockets. It times each stretch of a
   viewer's pace, to about a tenth of a second for 30 of them, and more loosely for the rest.
-- test/flood.py leaves viewers far behind the host, and test/memory.py fills a small server until
-  posts get `try_later`.
+- test/flood.py leaves viewers far behind the host. test/memory.py fills a small server with
+  comments, cheers and viewers, and src/memory.tests measures what one viewer holds.
 
 With 14,000 viewers and 2,000 posts a second for five minutes, the server used three quarters of one
-core and 1.8 GB. It runs on one core, and the limit on open files caps the audience. Forgetting
-comments doesn't free what connections hold, so if those fill the memory limit, some are reset.
+core and 1.8 GB. It runs on one core. The limit on open files caps the audience, and so does memory:
+it lets in 2,048 viewers for each GB of `STET_MEMORY`, which is otherwise the container's or the
+machine's. Anyone after that gets `bye full`.

@@ -1,5 +1,6 @@
 // Handles one connection: it lets the client in, and then runs its commands.
 import net
+import runtime
 import shared_state
 import tasks
 import server/auth_throttle
@@ -26,7 +27,7 @@ pub const options: listener.Options = listener.Options {
   shutdown_timeout: 4s,
   read_timeout: 60s,
   files_per_connection: 0,
-  memory_per_connection: 128 << 10,
+  memory_per_connection: 256 << 10,
   limits: tasks.Limits { cpu: :per_slice(10s), memory: 16 << 20 },
 }
 
@@ -170,11 +171,18 @@ fn Session.is_host(self) -> Bool { shared_state.read(Webcast, room => room.is_ho
 fn Session.spend_quota(self) fails Refusal {
   is_host = @is_host()
   if not is_host and not rate.spend(speech_quota, @seat.name, 1) { fail :slow_down }
-  if not config.has_memory_for_growth() {
+  if is_memory_short() {
     // Only posting makes the room forget, so without this it would stay full for good.
     free_memory()
     if not is_host { fail :try_later }
   }
+}
+
+// The listener lets in viewers for half of the memory limit, so the room stops at 40% of it, and
+// not at the library's 70%.
+fn is_memory_short() -> Bool {
+  limit = runtime.read(:memory_limit) else return false
+  not config.has_memory_for_growth(limit / 10 * 3)
 }
 
 // Forgets the oldest tenth of the room's comments, and the cheers that have ended.
