@@ -196,6 +196,19 @@ test "friends and answers to the viewer get through a crowd of any size" {
   expect scene.turns(3) == ["you #1 me", "answer #2 ann re #1", "crowd #748 p744", "friend #3 fay"]
 }
 
+test "strangers who keep answering the viewer don't shut out a friend" {
+  var scene = Scene(1, 1), lines = List<Text>()
+  expect scene.feed.add_friend("fay")
+  question = scene.say("me")
+  for i in 0..40 {
+    scene.say("fay")
+    scene.say("p{i}", re: question)
+    lines.extend(scene.turns(1))
+  }
+
+  expect lines.count(line => line.starts_with("friend")) >= 10
+}
+
 test "the number of friends is limited" {
   var scene = Scene(1, 1)
   for i in 0..max_friends { expect scene.feed.add_friend(Name("f{i}")) }
