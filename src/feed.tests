@@ -246,6 +246,31 @@ test "cheers that never stop leave most lines for comments" {
   expect lines.size == 40 and lines.count(line => line.starts_with("cheer")) == 10
 }
 
+// How many people of each kind speak before a turn. All but the friends are new to the viewer.
+data Turn { friends: u8, answers: u8, crowd: u8, cheers: u8 }
+type Turns = List<Turn> where it.size <= 60
+
+test "friends, answers and cheers each get one turn in four, whoever else speaks" (turns: Turns) {
+  var scene = Scene(1, 1), passed_over = Map<Text, Int>()
+  for i in 0..3 { expect scene.feed.add_friend(Name("f{i}")) }
+  question = scene.say("me")
+  _ = scene.after(0s)
+  for at, turn in turns {
+    for i in 0..turn.answers % 4 { scene.say("a{at}_{i}", re: question) }
+    for i in 0..turn.crowd % 4 { scene.say("p{at}_{i}") }
+    for i in 0..turn.friends % 4 { scene.say("f{i}") }
+    for i in 0..turn.cheers % 4 { scene.cheer("c{at}_{i}", "goal") }
+
+    lines = scene.turns(1)
+    kinds = [("friend", turn.friends), ("answer", turn.answers), ("cheer", turn.cheers)]
+    for (label, speakers) in kinds {
+      is_passed_over = speakers % 4 > 0 and not lines.any(line => line.starts_with(label))
+      if is_passed_over { passed_over.increment(label) } else { passed_over[label] = 0 }
+      expect passed_over[label] < 4
+    }
+  }
+}
+
 type Person = me | hal | fay | ann | bob
 type Step = say(Person) | reply(Person, u8) | cheer(Person, Bool) | wait(u8)
 
