@@ -48,10 +48,10 @@ and also comes when the server ends the connection. Every other line is chat:
 | `cheer 1 x312: GOAL!` | Cheer number 1, from 312 people so far | yes |
 | `cheered 1 x313: GOAL!` | Your own cheer, with its count | no |
 
-Your lines are spread evenly, so `10 20` gives one every two seconds. Friends and replies to you can
-have every other line, cheers one in four, and the crowd the rest. A turn that one of them can't use
-goes to another. Among comments, the person whom you've been shown least goes first. NOTES.md has
-the finer rules and the limits.
+Your lines are spread evenly, so `10 20` gives one every two seconds. Friends, replies to you,
+cheers and the crowd each get one turn in four. A turn that one of them can't use goes to another,
+so friends or replies to you can have every other one. Within each kind of comment, the person whom
+you've been shown least goes first. NOTES.md has the finer rules and the limits.
 
 ## What's proved
 

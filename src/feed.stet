@@ -18,16 +18,16 @@ pub const max_owed = 10_000
 pub const max_own_waiting = 20
 pub const max_friends = 500
 
-// Where a line can come from. The personal lane has friends, and people who answer the viewer.
-type Lane = personal | crowd | cheers
+// Where a line can come from. Answers are replies to the viewer.
+type Lane = friends | answers | crowd | cheers
 
 // A viewer's turns go through these rows, and each takes from its first lane that has something.
-// So the personal lane can have every other line, and no lane can shut out another.
-const rota: [[Lane; 3]; 4] = [
-  [:personal, :crowd, :cheers],
-  [:crowd, :cheers, :personal],
-  [:personal, :crowd, :cheers],
-  [:cheers, :crowd, :personal],
+// So friends and answers can have every other line, and no lane can shut out another.
+const rota: [[Lane; 4]; 4] = [
+  [:answers, :friends, :crowd, :cheers],
+  [:crowd, :cheers, :friends, :answers],
+  [:friends, :answers, :crowd, :cheers],
+  [:cheers, :crowd, :friends, :answers],
 ]
 
 pub type Feed {
@@ -156,7 +156,8 @@ pub fn Feed.read_news(self, room: Room, now: MonotonicTime) -> News fails TooFar
 fn Feed.select(self, room: Room, now: MonotonicTime) -> Selection? {
   for lane in rota[@place_in_rota] {
     best = match lane {
-      :personal => @best_personal(room, now).map(comment => Selection.comment(comment))
+      :friends => @best_by_friends(room, now).map(comment => Selection.comment(comment))
+      :answers => @best_answer(room, now).map(comment => Selection.comment(comment))
       :crowd => @best_of(room.shortlist.comments, now).map(comment => Selection.comment(comment))
       :cheers => @best_cheer(room.cheers.board.value, now).map(tally => Selection.cheer(tally))
     }
@@ -184,9 +185,12 @@ fn Feed.best_cheer(self, board: [Tally], now: MonotonicTime) -> Tally? {
   best
 }
 
-fn Feed.best_personal(self, room: Room, now: MonotonicTime) -> Frozen<Comment>? {
+fn Feed.best_answer(self, room: Room, now: MonotonicTime) -> Frozen<Comment>? {
+  @best_of(room.answers_to.get(@screen.viewer), now)
+}
+
+fn Feed.best_by_friends(self, room: Room, now: MonotonicTime) -> Frozen<Comment>? {
   var finalists = @friends.filter_map(name => @best_of(room.by_author.get(name), now))
-  if @best_of(room.answers_to.get(@screen.viewer), now) is some(answer) { finalists.push(answer) }
   finalists.sort_by(comment => comment.id)
   @best_of(finalists, now)
 }
