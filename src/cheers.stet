@@ -91,29 +91,8 @@ pub fn Cheers.visit_tables(edit self, edit visitor: Visitor) {
 pub spec fn Cheers.size(self) -> Size { @folds.size() }
 
 pub fn Cheers.add(edit self, person: Name, text: Message, now: MonotonicTime) -> Tally {
-  spec words = unicode.name_key(text)
   claim result.by == person
-  claim @folds.get(words) is some(fold)
-    and fold.id == result.id
-    and fold.text == result.text
-    and fold.cheerers == result.cheerers
-    and (fold.grew_at == now or identical(@folds.get(words), (old @folds).get(words)))
-
-  // The person joins the count for those words. If nobody new has cheered them for 15 seconds, they
-  // start one under a new number.
-  claim if (old @folds).get(words) is some(fold) and now - fold.grew_at < 15s {
-    result.id == fold.id
-      and result.text == fold.text
-      and result.cheerers
-        == if fold.cheerers.has(person) { fold.cheerers } else { fold.cheerers + [person] }
-  } else {
-    old @latest_id < result.id <= @latest_id and result.text == text and result.cheerers == [person]
-  }
-
-  claim every other: Text {
-    other == words or is_kept_unless_quiet(old self, self, other, now)
-  }
-
+  claim counts_once(old self, self, text, now, result)
   claim @size() >= (old self).size() - max_forgotten_folds
 
   @forget_some_ended(now)
@@ -136,7 +115,45 @@ pub fn Cheers.add(edit self, person: Name, text: Message, now: MonotonicTime) ->
   tally
 }
 
-spec fn is_kept_unless_quiet(before: Cheers, after: Cheers, key: Text, now: MonotonicTime) -> Bool {
+// The tally is the count for those words, with its cheerer in it, and no other count has grown.
+pub spec fn counts_once(
+  before: Cheers,
+  after: Cheers,
+  text: Message,
+  now: MonotonicTime,
+  tally: Tally,
+) -> Bool {
+  words = unicode.name_key(text)
+  is_stored = after.folds.get(words) is some(fold)
+    and fold.id == tally.id
+    and fold.text == tally.text
+    and fold.cheerers == tally.cheerers
+    and (fold.grew_at == now or identical(after.folds.get(words), before.folds.get(words)))
+
+  // The person joins the count for those words. If nobody new has cheered them for 15 seconds, they
+  // start one under a new number.
+  is_counted = if before.folds.get(words) is some(fold) and now - fold.grew_at < 15s {
+    tally.id == fold.id
+      and tally.text == fold.text
+      and tally.cheerers
+        == if fold.cheerers.has(tally.by) { fold.cheerers } else { fold.cheerers + [tally.by] }
+  } else {
+    before.latest_id < tally.id <= after.latest_id
+      and tally.text == text
+      and tally.cheerers == [tally.by]
+  }
+
+  is_stored and is_counted and every other: Text {
+    other == words or is_kept_unless_quiet(before, after, other, now)
+  }
+}
+
+pub spec fn is_kept_unless_quiet(
+  before: Cheers,
+  after: Cheers,
+  key: Text,
+  now: MonotonicTime,
+) -> Bool {
   identical(after.folds.get(key), before.folds.get(key))
     or (not after.folds.has(key)
       and before.folds.get(key) is some(fold)

@@ -44,19 +44,20 @@ pub fn line_text(line: Line) -> Text {
       and not comment.is_by_host)
 
   claim if line.content is :comment(comment, reason) {
-    result.bytes.starts_with(byline(comment.value, reason))
+    result.bytes == byline(comment.value, reason) + comment.text.bytes + "\n".bytes
   }
 
   // A cheer's count is its number of different people.
   claim if line.content is :cheer(tally) | :own_cheer(tally) {
     spec label = if tally.by == line.viewer { "cheered " } else { "cheer " }
-    result.bytes.starts_with(
-      label.bytes
+    result.bytes
+      == label.bytes
         + signed_decimal(tally.id)
         + " x".bytes
         + signed_decimal(tally.cheerers.size)
         + ": ".bytes
-    )
+        + tally.text.bytes
+        + "\n".bytes
   }
 
   proof has_no_line_break(match line.content {

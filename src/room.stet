@@ -1,6 +1,6 @@
 // What all connections share.
 import shared_state { Queue, SharedState, Table, Visitor }
-import ./cheers { Cheers, Tally }
+import ./cheers { Cheers, Tally, counts_once, is_kept_unless_quiet }
 import ./comment { Comment, Message }
 import ./index { Index }
 import ./name { Name }
@@ -49,6 +49,7 @@ pub type Room {
   claim every method except [join, leave] {
     every name: Name { @present.has(name) == (old @present).has(name) }
   }
+  claim every method except [cheer, forget_some, visit_tables] { identical(@cheers, old @cheers) }
   claim every method except [post] {
     @latest_id == old @latest_id and identical(@said_by_host, old @said_by_host)
   }
@@ -154,6 +155,7 @@ pub fn Room.post(
 
 pub fn Room.cheer(edit self, person: Name, text: Message, now: MonotonicTime) -> Tally {
   claim result.by == person
+  claim counts_once(old @cheers, @cheers, text, now, result)
 
   @cheers.add(person, text, now)
 }
@@ -166,6 +168,8 @@ pub fn Room.comment_count(self) -> Size { @history.size() }
 // Forgets a few of the comments before the latest `keep`, and of the cheers that have ended.
 // Returns whether there may be more.
 pub fn Room.forget_some(edit self, keep: Size, now: MonotonicTime) -> Bool {
+  claim every words: Text { is_kept_unless_quiet(old @cheers, @cheers, words, now) }
+
   for count in 0..min(@history.size() - keep, max_forgotten_comments) {
     invariant @history.size() >= old @history.size() - count
 

@@ -153,6 +153,13 @@ fn Session.run(edit self, command: Command) -> Text? {
   claim @feed.screen.pace == if command is :pace(chosen) { chosen } else { old @feed.screen.pace }
   claim identical(@feed.screen.transcript, old @feed.screen.transcript)
 
+  // A post or a cheer is carried out as it was typed, or else refused.
+  claim if succeeds and command is :post(typed, answered) {
+    Session.post(text: typed, parent_id: answered) returned _
+  }
+
+  claim if succeeds and command is :cheer(typed) { Session.cheer(text: typed) returned _ }
+
   match command {
     :post(text, parent_id) => return @post(text, parent_id)
     :cheer(text) => return @cheer(text)
@@ -193,6 +200,8 @@ fn free_memory() {
 }
 
 fn Session.post(edit self, text: Message, parent_id: Int?) -> Text {
+  claim before Room.post(_, _, _, answered, _) { answered == parent_id }
+
   // A post that's accepted is due to its author. A host's reaches them from the room.
   claim if succeeds {
     any Room.post returned comment {
@@ -220,6 +229,9 @@ fn Session.post(edit self, text: Message, parent_id: Int?) -> Text {
 }
 
 fn Session.cheer(edit self, text: Message) -> Text {
+  claim before Room.cheer(_, _, words, _) { words == text }
+  claim if succeeds { Room.cheer returned _ or Session.post returned _ }
+
   // Everyone has to see what the host says, so it isn't folded away.
   if @is_host() { return @post(text, none) }
   @spend_quota()
