@@ -9,8 +9,20 @@
   behind it. A viewer's own replies work the same way.
 - **Who is "a person"?** The spec has no accounts, so a person is a name. Only one connection has a
   name at a time, and a host's name needs a token. Someone who joins under two names is two people,
-  and a name that was given up can be taken by anyone.
+  and a name that was given up can be taken by anyone. So one script that keeps changing names can
+  raise a count by thousands a second, and post without limit. Accounts would stop that. So would a
+  limit for each address, but it would also refuse people who share one.
 - **"Rarely been shown" to whom?** We count what this viewer has been shown.
+- **Should a selected reply always arrive, however long its thread?** We only reserve turns for five
+  missed comments. With more, a viewer may get the start of a thread and never the reply. Reserving
+  them all would let one reply take up to 100 turns.
+- **Should a host's token take the name back from an older connection?** We refuse it, so a host
+  whose network drops has to wait until the server notices.
+- **Who should give way when what viewers are owed fills the memory?** We never drop what's owed. A
+  waiting reply keeps its whole thread, so a few hundred hostile connections for each GB can leave
+  every viewer's post refused. And a viewer who is 10,000 of the host's comments behind takes about
+  2 MB to catch up, so if most are that far behind on a full server, some are reset with no `bye`.
+  The alternative is to disconnect such viewers much sooner.
 
 ## Rules that must always hold
 
@@ -54,5 +66,6 @@
 - When comments and cheers take 40% of the memory limit, a post makes the server forget the oldest
   tenth of its comments. A viewer's post then gets `try_later`, and the host's goes ahead.
 - A viewer who is more than 10,000 of the host's comments behind gets `bye too_far_behind`, and
-  isn't left with a gap. One who accepts no data for a minute is disconnected. A client has a minute
-  to join, and to go on with a line that it has begun, but may otherwise stay silent.
+  isn't left with a gap. One who accepts no data for a minute is disconnected. So is a client
+  that's silent for a minute before it has joined, or partway through a line. A viewer may otherwise
+  stay silent.

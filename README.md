@@ -55,14 +55,14 @@ you've been shown least goes first. NOTES.md has the finer rules and the limits.
 
 ## What's proved
 
-The proofs run from a parsed command to the text of each line. Parsing commands, waking a connection
-when it has something to show, and writing its lines to the socket, promptly and in order, are only
-tested.
+The proofs run from a parsed command to the text of each line. Parsing commands, reading the clock,
+waking a connection when it has something to show, and writing its lines to the socket, promptly and
+in order, are only tested.
 
 - **Your pace is kept, even when you change it.** Apart from your own and the host's, each line
   comes at least SECONDS / LINES after the one before, by the pace that you last chose. So no
   stretch of SECONDS has more than LINES lines that were made at that pace or a slower one. This is
-  by the server's clock, and for one connection.
+  by the server's clock, and for one connection. That your turn does come then is only tested.
 - **A reply never comes before its parent.** That `reply ID` finds the comment with that number is
   only tested.
 - **You get your own comments and the host's.** Each post of yours that's accepted is given to your
@@ -71,18 +71,20 @@ tested.
   you, with more than 10,000 to show.
 - **Such a reply doesn't wait for ever.** At each of your turns it's shown, or moves up the line, or
   the first in line gets closer to being shown. Nothing sets it back between turns. That a reply
-  which was only selected for you arrives in the end is only tested.
+  which was only selected for you arrives in the end is only tested, and it may not if you missed
+  more than five comments of its thread.
 - **The count in a cheer's line has each name once.** A cheer joins the count for its words, where a
   new name adds one and a repeat adds nothing, and it adds to no other count. It starts a new count,
   under a new number, just when nobody new has cheered those words for 15 seconds. That you're shown
-  its latest total is only tested.
+  your own cheer, and the latest total, is only tested.
 - **Nobody speaks as the host, or as someone else who is here.** A connection only posts or cheers
   under a name that the room gave it. The room gives out a name only if it's free, and a host's only
   for that host's token, and it refuses for no other reason. Checking the token is left to Stet's
   library. That the room's hosts are those in `HOST_TOKENS`, and that a name is freed just when its
   own connection ends, are only tested.
-- **A comment's line names its author.** It begins with `host` just when a host wrote it, and
-  otherwise with `you` just when you did. Nothing that anyone types can put a line feed in a line.
+- **A comment's line has its author's name and words.** It begins with `host` just when a host wrote
+  it, and otherwise with `you` just when you did. Nothing that anyone types can put a line feed in a
+  line.
 
 ## What's only tested
 
@@ -98,7 +100,7 @@ Also only tested are which comments and counts are favored, the other labels, an
 - test/flood.py leaves viewers far behind the host. test/memory.py fills a small server with
   comments, cheers and viewers, and src/memory.tests measures what one viewer holds.
 
-With 14,000 viewers and 2,000 posts a second for five minutes, the server used three quarters of one
-core and 1.8 GB. It runs on one core. The limit on open files caps the audience, and so does memory:
+With 14,000 viewers and 2,000 posts a second for five minutes, the server used about 60% of one
+core and 1.4 GB. It runs on one core. The limit on open files caps the audience, and so does memory:
 it lets in 2,048 viewers for each GB of `STET_MEMORY`, which is otherwise the container's or the
 machine's. Anyone after that gets `bye full`.
