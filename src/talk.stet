@@ -17,7 +17,7 @@ import ./screen { Line }
 
 const max_line_size = 1024
 
-// Far more than a person types. It's for each name, so a script that keeps changing names evades it.
+// Far more than a person types. It's for each name, so a script that changes names evades it.
 const speech_quota = rate.Rate { name: "speech", n: 5, per: 1s, burst: 50 }
 
 const anyone_spoke = tasks.Notify.new()
