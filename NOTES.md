@@ -2,17 +2,6 @@
 
 ## Open questions about the spec
 
-- **What if the host answers a comment that a viewer missed, and that viewer's pace is used up?**
-  The spec says that the host's comments are always seen, that a reply needs its parent, and that
-  the parent counts against the pace. We keep all three by making the reply wait: its parent gets
-  the viewer's next line, and the reply follows at once. The host's other comments don't wait
-  behind it. A viewer's own replies work the same way.
-- **Who is "a person"?** The spec has no accounts, so a person is a name. Only one connection has a
-  name at a time, and a host's name needs a token. Someone who joins under two names is two people,
-  and a name that was given up can be taken by anyone. So one script that keeps changing names can
-  raise a count by thousands a second, and post without limit. Accounts would stop that. So would a
-  limit for each address, but it would also refuse people who share one.
-- **"Rarely been shown" to whom?** We count what this viewer has been shown.
 - **Should a selected reply always arrive, however long its thread?** We only reserve turns for five
   missed comments. With more, a viewer may get the start of a thread and never the reply. Reserving
   them all would let one reply take up to 100 turns.
@@ -34,6 +23,12 @@
 
 ## Other rules
 
+- A person is a name, with no accounts and no limit for each address. Someone who joins under two
+  names is two people, and a viewer's name that was given up can be taken by anyone.
+- "Rarely shown" is counted for each viewer, from what that viewer has been shown.
+- If the host answers a comment that a viewer missed, the reply waits for its parent's turn, and
+  follows it at once. The host's other comments don't wait behind it. A viewer's own replies work
+  the same way.
 - Responses to a viewer's own commands don't count against their pace.
 - A pace has 1 to 600 seconds, and at most 100 lines for each. A new pace counts from the last line.
 - A name is 1 to 32 of a-z, 0-9 and _. Capitals are read as lower case.
