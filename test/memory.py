@@ -1,44 +1,11 @@
 #!/usr/bin/env python3
 """Fills a server that has little memory. It must refuse politely, forget, and carry on."""
 import itertools
-import os
-import socket
-import subprocess
 import time
 
-TOKEN = "0123456789abcdef"
-TEXT = "x" * 500
-BURST = 50  # What one name may post in a row.
+from clients import BURST, TEXT, TOKEN, Client, joined, run, visit
+
 MORE_THAN_FITS = 80_000
-
-
-class Client:
-    def __init__(self, greeting):
-        address = ("127.0.0.1", int(os.environ["PORT"]))
-        self.file = socket.create_connection(address, timeout=60).makefile("rw")
-        [self.welcome] = self.ask(greeting)
-
-    def ask(self, line, times=1):
-        """Returns the responses, and skips the chat."""
-        self.file.write(f"{line}\n" * times)
-        self.file.flush()
-        responses = []
-        while len(responses) < times:
-            response = self.file.readline()
-            assert response, "the connection ended with no response"
-            if response.startswith(("ok", "error", "bye")):
-                responses.append(response)
-        return responses
-
-    def read_until(self, ending):
-        while not (line := self.file.readline()).endswith(ending):
-            assert line, "the connection ended"
-
-
-def joined(greeting):
-    client = Client(greeting)
-    assert client.welcome.startswith("ok joined"), client.welcome
-    return client
 
 
 def viewers_are_told_to_try_later(last_id=0):
@@ -69,14 +36,6 @@ def the_host_is_never_refused():
     for first in range(1, MORE_THAN_FITS, BURST):
         assert host.ask(f"say {TEXT}", BURST) == [f"ok #{first + i}\n" for i in range(BURST)]
     assert host.ask("reply 1 gone")[0].startswith("error unknown_comment:")
-
-
-def visit(name, line, times=1):
-    """Joins, sends the line and leaves. Returns the responses to the line."""
-    viewer = joined(f"join {name} 1 600")
-    responses = viewer.ask(line, times)
-    assert viewer.ask("quit") == ["bye quit\n"]
-    return responses
 
 
 def forgetting_many_peoples_comments_fits_in_what_is_left():
@@ -135,21 +94,8 @@ def a_full_room_leaves_memory_for_a_full_audience():
     assert host.ask("say hi")[0].startswith("ok #")
 
 
-for check, memory in [
-    (viewers_are_told_to_try_later, "32M"),
-    (the_host_is_never_refused, "32M"),
-    (forgetting_many_peoples_comments_fits_in_what_is_left, "32M"),
-    (cheers_go_on_after_many_counts_end_at_once, "256M"),
-    (a_full_room_leaves_memory_for_a_full_audience, "32M"),
-]:
-    server = subprocess.Popen(
-        [os.environ["PROGRAM"], "--listen", f"127.0.0.1:{os.environ['PORT']}"],
-        env={**os.environ, "HOST_TOKENS": f"hal:{TOKEN}", "STET_MEMORY": memory},
-        stdout=subprocess.PIPE,
-    )
-    try:
-        assert server.stdout.readline().startswith(b"listening")
-        check()
-    finally:
-        server.kill()
-        server.wait()
+run(viewers_are_told_to_try_later, "32M")
+run(the_host_is_never_refused, "32M")
+run(forgetting_many_peoples_comments_fits_in_what_is_left, "32M")
+run(cheers_go_on_after_many_counts_end_at_once, "256M")
+run(a_full_room_leaves_memory_for_a_full_audience, "32M")
