@@ -81,3 +81,54 @@ test "a viewer fits in the memory that the listener sets aside for them" {
   expect size_of(() => feed_among(friends, speakers)) + buffers
     <= talk.options.memory_per_connection
 }
+
+// A thread that the viewer misses, after they've been shown some of it, and who answers it.
+data Missed { shown: u8, rest: u8, answered_by: Answerer }
+type Answerer = me | ann
+type Misses = List<Missed> where it.size <= 12
+
+// Returns the id of the last comment, or `parent` if there are none.
+fn Room.post_thread(edit self, parent: Int?, size: Int, text: Message, now: MonotonicTime) -> Int? {
+  var last = parent
+  for _ in 0..size { last = @post("old", text, last, now).id }
+  last
+}
+
+// The viewer has one turn for each thread, so the replies pile up.
+fn feed_waiting_for(threads: [Missed], text: Message) -> Feed {
+  var room = Room([]), now = Clock.monotonic(), ends = List<Int>()
+  var feed = Feed("me", Pace.new(1, 1) else panic("a bad pace"), room)
+  for thread in threads {
+    shown = Int(thread.shown) % 98
+    var end: Int? = none
+    for _ in 0..shown {
+      end = room.post_thread(end, 1, text, now)
+      now += 1s
+      expect feed.advance(feed.read_news(room, now), now).size == 1
+    }
+
+    end = room.post_thread(end, 99 - shown - Int(thread.rest) % (99 - shown), text, now)
+    ends.push(end else panic("a comment was missed"))
+    now += 1h
+  }
+
+  for i, thread in threads {
+    if thread.answered_by is :me and not feed.may_answer(ends[i]) { continue }
+    reply = room.post(Name(thread.answered_by.name), text, ends[i], now)
+    if thread.answered_by is :me { feed.add_own(reply) }
+    _ = feed.advance(feed.read_news(room, now), now)
+    now += 1s
+  }
+
+  feed
+}
+
+// The room may take 40% of the memory limit, and the audience 50%. Comments count as the room's,
+// even once it has forgotten them, and a large one is two thirds text. So if each viewer keeps half
+// of their own share in text, a full audience fills the room.
+test "a full audience can't fill the room with what they're waiting for" (threads: Misses) {
+  set_time_limit(120s)
+  text_held = size_of(() => feed_waiting_for(threads, Message("x".repeat(500))))
+    - size_of(() => feed_waiting_for(threads, "x"))
+  expect text_held < talk.options.memory_per_connection / 2
+}
