@@ -7,11 +7,9 @@
   them all would let one reply take up to 100 turns.
 - **Should a host's token take the name back from an older connection?** We refuse it, so a host
   whose network drops has to wait until the server notices.
-- **Who should give way when what viewers are owed fills the memory?** We never drop what's owed. A
-  waiting reply keeps its whole thread, so a few hundred hostile connections for each GB can leave
-  every viewer's post refused. And a viewer who is 10,000 of the host's comments behind takes about
-  2 MB to catch up, so if most are that far behind on a full server, some are reset with no `bye`.
-  The alternative is to disconnect such viewers much sooner.
+- **Who should give way when viewers who are catching up fill the memory?** A viewer who is 10,000
+  of the host's comments behind takes about 2 MB to catch up, so if most are that far behind on a
+  full server, some are reset with no `bye`.
 
 ## Rules that must always hold
 
@@ -20,6 +18,7 @@
 3. I never see a reply before the comment that it answers.
 4. A cheer's count has each person once, however often they cheer.
 5. Nobody can speak as the host, or as someone else who is here.
+6. What other viewers are waiting for never stops me from posting.
 
 ## Other rules
 
@@ -47,7 +46,9 @@
 - A reply brings its whole missed thread, oldest first, a line at each turn. If more than five are
   missing, it ranks last among its kind, and may go stale before the viewer reaches it. That never
   happens to the host's replies or the viewer's own.
-- A viewer with 20 replies waiting for their parents can only answer comments that they've seen.
+- A viewer can have 20 replies waiting for their parents. Those, any that were selected for the
+  viewer, and the whole threads of both, can come to 210 different comments. A reply to a missed
+  comment that would go over either limit gets `replies_waiting`.
 - The last 250,000 comments can be answered. A thread closes at 100 comments deep, or a million
   comments after it began.
 - Only `cheer` is folded, and never `say`. Cheers are the same if they differ only in case or

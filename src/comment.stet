@@ -41,3 +41,8 @@ pub fn Comment.new(
 ) -> Comment {
   Comment { id, author, is_by_host, text, at, parent }
 }
+
+// Adds the ids of all that's kept in memory along with a comment: itself, and its thread.
+pub fn add_thread(edit ids: Set<Int>, comment: Comment) {
+  if ids.add(comment.id) and comment.parent is some(parent) { add_thread(edit ids, parent.value) }
+}

@@ -1,7 +1,7 @@
 // Selects one viewer's lines. Each viewer pulls from the room at their own pace, so posting a
 // comment costs the same however large the audience is.
 import ./cheers { Tally, board_size }
-import ./comment { Comment }
+import ./comment { Comment, add_thread }
 import ./name { Name }
 import ./pace { Pace }
 import ./room { Room }
@@ -17,6 +17,10 @@ const max_context = 5
 pub const max_owed = 10_000
 pub const max_own_waiting = 20
 pub const max_friends = 500
+
+// How many comments a viewer's waiting replies may keep in memory, with their threads. It's enough
+// for two of the longest threads and a short one, and a full audience's still fit in the room.
+const max_held = 210
 
 // Where a line can come from. Answers are replies to the viewer.
 type Lane = friends | answers | crowd | cheers
@@ -102,9 +106,19 @@ pub fn Feed.remove_friend(edit self, name: Name) { @friends.swap_remove(name) }
 
 pub fn Feed.time_to_turn(self, now: MonotonicTime) -> Duration { @screen.time_to_turn(now) }
 
-// Each waiting reply is looked at again whenever the feed advances, so a viewer can't pile them up.
-pub fn Feed.may_answer(self, id: Int) -> Bool {
-  @screen.has_seen(id) or @owed.count(comment => comment.author == @screen.viewer) < max_own_waiting
+// A waiting reply is looked at again whenever the feed advances, and keeps its whole thread in
+// memory, even the part that was shown. So a viewer can't pile them up. Nothing more is selected
+// while one of theirs waits.
+pub fn Feed.may_answer(self, id: Int, room: Room) -> Bool {
+  if @screen.has_seen(id) { return true }
+  own = @owed.filter(comment => comment.author == @screen.viewer)
+  if own.size >= max_own_waiting { return false }
+
+  var held = Set<Int>()
+  for reply in own { add_thread(edit held, reply.value) }
+  if @promised is some(reply) { add_thread(edit held, reply.value) }
+  if room.find(id) is some(parent) { add_thread(edit held, parent.value) }
+  held.size < max_held
 }
 
 pub fn Feed.add_own(edit self, comment: Frozen<Comment>) {

@@ -137,6 +137,22 @@ test "a viewer who is owed too many replies is told so" {
   expect scene.turns(1) fails TooFarBehind {}
 }
 
+test "waiting replies can hold 210 comments with their threads, where each counts once" {
+  var scene = Scene(1, 600)
+  ends = [99, 99, 9, 10].map(size => scene.miss_thread(size))
+  scene.say("ann")
+  expect scene.turns(1) == ["crowd #218 ann"]
+  for id in ends[..2] {
+    expect scene.feed.may_answer(id, scene.room)
+    scene.say("me", re: id)
+    expect scene.turns(1).is_empty()
+  }
+
+  expect scene.feed.may_answer(ends[2], scene.room)
+  expect not scene.feed.may_answer(ends[3], scene.room)
+  expect scene.feed.may_answer(ends[0], scene.room) and scene.feed.may_answer(218, scene.room)
+}
+
 test "someone who has been shown less goes first" {
   var scene = Scene(1, 1)
   for author in ["ann", "ann", "ann", "bob", "bob", "cy"] { scene.say(author) }

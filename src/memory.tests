@@ -113,7 +113,7 @@ fn feed_waiting_for(threads: [Missed], text: Message) -> Feed {
   }
 
   for i, thread in threads {
-    if thread.answered_by is :me and not feed.may_answer(ends[i]) { continue }
+    if thread.answered_by is :me and not feed.may_answer(ends[i], room) { continue }
     reply = room.post(Name(thread.answered_by.name), text, ends[i], now)
     if thread.answered_by is :me { feed.add_own(reply) }
     _ = feed.advance(feed.read_news(room, now), now)

@@ -95,10 +95,15 @@ pub fn Room.leave(edit self, name: Name) {
 
 pub type Unanswerable = unknown_comment | thread_closed
 
-fn Room.find_parent(self, id: Int) -> Frozen<Comment> fails Unanswerable {
+// Returns none if the comment isn't in the history.
+pub fn Room.find(self, id: Int) -> Frozen<Comment>? {
   first_kept = @latest_id - @history.size() + 1
-  if not (first_kept <= id <= @latest_id) { fail :unknown_comment }
-  parent = @history.get(id - first_kept) else panic("the history has every id in its range")
+  if not (first_kept <= id <= @latest_id) { return none }
+  @history.get(id - first_kept) else panic("the history has every id in its range")
+}
+
+fn Room.find_parent(self, id: Int) -> Frozen<Comment> fails Unanswerable {
+  parent = @find(id) else fail :unknown_comment
 
   // A reply keeps its whole thread in memory, and can make a viewer read all of it.
   var first = parent, size = 1

@@ -211,7 +211,10 @@ fn Session.post(edit self, text: Message, parent_id: Int?) -> Text {
     }
   }
 
-  if parent_id is some(id) and not @feed.may_answer(id) { fail Refusal.replies_waiting }
+  if parent_id is some(id) and not shared_state.read(Webcast, room => @feed.may_answer(id, room)) {
+    fail Refusal.replies_waiting
+  }
+
   @spend_quota()
   comment = shared_state.change(Webcast, (room, tx) => {
     tx.wake_all(anyone_spoke)

@@ -45,4 +45,18 @@ def viewers_reply_to_many_long_threads():
     newcomers_can_post()
 
 
+def a_viewer_can_still_wait_on_twenty_comments_or_the_longest_thread():
+    ids = [post_thread(1) for _ in range(21)]
+    ann = joined("join ann 1 600")
+    assert [ann.ask(f"reply {id} hi") for id in ids] == [[f"ok #{id + 21}\n"] for id in ids]
+
+    last = post_thread()
+    bob = joined("join bob 100 1")
+    assert bob.ask(f"reply {last} hi") == [f"ok #{last + 1}\n"]
+    for id in range(last - 98, last + 1):
+        assert bob.file.readline().startswith(f"earlier #{id} ")
+    assert bob.file.readline() == f"you #{last + 1} bob re #{last}: hi\n"
+
+
 run(viewers_reply_to_many_long_threads, "32M")
+run(a_viewer_can_still_wait_on_twenty_comments_or_the_longest_thread, "32M")
