@@ -79,15 +79,44 @@ test "each host's token gives that host's name, on one connection at a time" {
   scenarios.run(main, settings: settings, () => {
     expect send("fake", "join ida 1 1\n").starts_with("error name_taken:")
     expect send("ida", "host {other_token} 1 1\n") == "ok joined as ida\n"
-    expect send("twin", "host {other_token} 1 1\n").starts_with("error name_taken:")
     join_as_host()
     join("host")
     expect send("ida", "say hi\n") == "ok #1\nhost #1 ida: hi\n"
     expect send("host", "say hi\n") == "host #1 ida: hi\nok #2\nyou #2 host: hi\n"
     expect receive("hal") == "host #1 ida: hi\ncrowd #2 host: hi\n"
 
-    // The refused connections gave up nothing as they closed.
-    expect send("triplet", "host {other_token} 1 1\n").starts_with("error name_taken:")
+    // A token only replaces its own host.
+    expect send("twin", "host {other_token} 1 1\n") == "ok joined as ida\n"
+    expect receive("ida") == "crowd #2 host: hi\nbye replaced\n"
+    expect send("hal", "say hi\n") == "ok #3\nhost #3 hal: hi\n"
+  })
+}
+
+test "a host's token takes the name from an older connection" {
+  with_server(() => {
+    join_as_host()
+    join("ann")
+    for i, (older, newer) in [("hal", "second"), ("second", "third")] {
+      expect send(newer, "host {token} 1 1\n") == "ok joined as hal\n"
+      goodbye = write_bytes_until(older, [], 5s, _ => false)
+      expect goodbye.bytes() == "bye replaced\n".bytes and goodbye.is_closed()
+      expect send(newer, "say back\n") == "ok #{i + 1}\nhost #{i + 1} hal: back\n"
+      expect receive("ann") == "host #{i + 1} hal: back\n"
+    }
+  })
+}
+
+test "a wrong token, or a name that's in use, disturbs nobody" {
+  with_server(() => {
+    join_as_host()
+    join("ann")
+    expect send("first", "host wrong 1 1\n").starts_with("error bad_token:")
+    expect send("second", "join hal 1 1\n").starts_with("error name_taken:")
+    expect send("third", "join ann 1 1\n").starts_with("error name_taken:")
+    wait(5s)
+    expect send("fourth", "join ann 1 1\n").starts_with("error name_taken:")
+    expect send("hal", "say hi\n") == "ok #1\nhost #1 hal: hi\n"
+    expect send("ann", "say hi\n") == "host #1 hal: hi\nok #2\nyou #2 ann: hi\n"
   })
 }
 
