@@ -386,3 +386,48 @@ test "someone who keeps guessing tokens is told to try later, and the host still
     join_as_host()
   })
 }
+
+// What a host's connection is doing when the next one comes.
+type Doing = listening | awaiting_turn | typing | not_reading | gone
+type Takeovers = List<Doing> where it.size <= 4
+
+test "the newest connection with a token is the host, and no other is heard" (older: Takeovers) {
+  set_time_limit(120s)
+  with_server(() => {
+    join("ann")
+    expect send("host-0", "host {token} 1 600\n") == "ok joined as hal\n"
+    for i, doing in older {
+      name = "host-{i}"
+      match doing {
+        :listening => {}
+        :awaiting_turn => _ = send("ann", "say hi\n")
+        :typing => _ = send(name, "say unfinished")
+        // Its own lines come to more than the network holds.
+        :not_reading => _ = write_bytes(name, "say {"x".repeat(500)}\n".repeat(150), 0s)
+        :gone => close(name)
+      }
+
+      _ = listen("ann", 1s)
+      expect send("host-{i + 1}", "host {token} 1 600\n") == "ok joined as hal\n"
+      if doing is not :gone {
+        rest = write_bytes_until(name, "\nsay stale\n", 5s, _ => false)
+        expect rest.bytes().ends_with("bye replaced\n") and rest.is_closed()
+      }
+
+      expect listen("ann", 5s) == ""
+      expect send("host-{i + 1}", "say back\n").lines().size == 2
+      expect receive("ann").lines() is [line] and line.ends_with(" hal: back")
+    }
+  })
+}
+
+test "of several who send a host's token at once, just one keeps the name" {
+  with_server(() => {
+    heard = simulate(only: [], () => tasks.map_index(3, i => {
+      send("host-{i}", "host {token} 1 1\n") + listen("host-{i}", 5s)
+    }))
+
+    expect heard.count(text => text == "ok joined as hal\n") == 1
+    expect heard.count(text => text == "ok joined as hal\nbye replaced\n") == 2
+  })
+}

@@ -11,7 +11,8 @@ BURST = 50  # What one name may post in a row.
 class Client:
     def __init__(self, greeting):
         address = ("127.0.0.1", int(os.environ["PORT"]))
-        self.file = socket.create_connection(address, timeout=60).makefile("rw")
+        self.socket = socket.create_connection(address, timeout=60)
+        self.file = self.socket.makefile("rw")
         [self.welcome] = self.ask(greeting)
 
     def ask(self, line, times=1):
