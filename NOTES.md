@@ -5,8 +5,6 @@
 - **Should a selected reply always arrive, however long its thread?** We only reserve turns for five
   missed comments. With more, a viewer may get the start of a thread and never the reply. Reserving
   them all would let one reply take up to 100 turns.
-- **Should a host's token take the name back from an older connection?** We refuse it, so a host
-  whose network drops has to wait until the server notices.
 - **Who should give way when viewers who are catching up fill the memory?** A viewer who is 10,000
   of the host's comments behind takes about 2 MB to catch up, so if most are that far behind on a
   full server, some are reset with no `bye`.
@@ -19,6 +17,7 @@
 4. A cheer's count has each person once, however often they cheer.
 5. Nobody can speak as the host, or as someone else who is here.
 6. What other viewers are waiting for never stops me from posting.
+7. A host's token always gets the host's name, and only one connection speaks under it.
 
 ## Other rules
 
@@ -29,6 +28,12 @@
   follows it at once. The host's other comments don't wait behind it. A viewer's own replies work
   the same way.
 - Responses to a viewer's own commands don't count against their pace.
+- A host's token takes the name at once. The older connection gets `bye replaced`, nothing more that
+  it sends is carried out, and the new one starts as any newcomer does. If the older one has stopped
+  reading, and the server has no other place free, it's closed without the `bye`.
+- Of the server's places, one is kept for each host, and two more. A viewer who finds the rest taken
+  gets `bye full` in answer to `join`. Connections that send no first line can still take the kept
+  places for a few seconds.
 - A pace has 1 to 600 seconds, and at most 100 lines for each. A new pace counts from the last line.
 - A name is 1 to 32 of a-z, 0-9 and _. Capitals are read as lower case.
 - A comment or a cheer is 1 to 500 bytes, with no control characters or marks that change the

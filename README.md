@@ -25,7 +25,7 @@ Lines are UTF-8, and end in LF or CR LF. The first is `join` or `host`.
 | Command | What it does |
 |-|-|
 | `join NAME LINES SECONDS` | Joins, with a pace of at most LINES lines in any SECONDS seconds |
-| `host TOKEN LINES SECONDS` | Joins as the host whose token that is |
+| `host TOKEN LINES SECONDS` | Joins as the host whose token that is, in place of any older connection |
 | `say TEXT` | Posts a comment |
 | `reply ID TEXT` | Answers a comment |
 | `cheer TEXT` | Adds you to the count for those words |
@@ -102,5 +102,5 @@ Also only tested are which comments and counts are favored, the other labels, an
 
 With 14,000 viewers and 2,000 posts a second for five minutes, the server used about 60% of one
 core and 1.4 GB. It runs on one core. The limit on open files caps the audience, and so does memory:
-it lets in 2,048 viewers for each GB of `STET_MEMORY`, which is otherwise the container's or the
-machine's. Anyone after that gets `bye full`.
+it has 2,048 places for each GB of `STET_MEMORY`, which is otherwise the container's or the
+machine's. A few are kept for the hosts, and a viewer who finds the rest taken gets `bye full`.

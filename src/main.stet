@@ -26,7 +26,8 @@ data Options is cli.Cli {
 fn main() {
   Options { listen: address } = cli.read<Options>("webcast-chat")
   host_tokens = config.tokens_from_env("HOST_TOKENS")
-  with Webcast = room.new(host_tokens.names().map(name => host_name(name))) {
+  hosts = host_tokens.names().map(name => host_name(name))
+  with Webcast = room.new(hosts, places: talk.options.effective_max_connections()) {
     has_listened = listener.serve(
       address.host,
       address.port,

@@ -11,12 +11,22 @@ pub const kept_host_comments = 10_000
 
 const max_forgotten_comments = 50
 
+// Besides each host's own place, one is kept for a newcomer to say who they are, and one for a
+// host's older connection to be told that it was replaced.
+const spare_places = 2
+
 pub shared port Webcast = SharedState<Room>
 
 pub type Room {
   hosts: Frozen<List<Name>>,
   history_size: Int,
-  present: Table<Name, Bool> = Table(),
+  // How many connections the server can have at once.
+  places: Int,
+  // Each connection that joins gets a seat with a new number. This has the seat of each name.
+  present: Table<Name, Int> = Table(),
+  latest_seat: Int = 0,
+  // The seats that have lost their name, and whose connections haven't ended yet.
+  replaced: Table<Int, Bool> = Table(),
   pub readonly latest_id: Int = 0,
   // The latest `history_size` comments, which are the ones that can be answered.
   history: Queue<Frozen<Comment>> = Queue(),
@@ -40,28 +50,31 @@ pub type Room {
       not @host_comments.has(number)
     }
   }
-  claim every method { identical(@hosts, old @hosts) }
+  claim every method {
+    identical(@hosts, old @hosts) and @latest_seat >= old @latest_seat
+  }
   // A change's draft has a copy of each row that it removes, and has to fit in the memory of the
   // connection that makes it. So no method removes many.
   claim every method {
     @history.size() >= old @history.size() - 100 and @cheers.size() >= old @cheers.size() - 100
   }
   claim every method except [join, leave] {
-    every name: Name { @present.has(name) == (old @present).has(name) }
+    every name: Name { @present.get(name) == (old @present).get(name) }
   }
   claim every method except [cheer, forget_some, visit_tables] { identical(@cheers, old @cheers) }
   claim every method except [post] {
     @latest_id == old @latest_id and identical(@said_by_host, old @said_by_host)
   }
 
-pub fn Room.new(hosts: [Name], history_size: Int = 250_000) -> Room {
+pub fn Room.new(hosts: [Name], history_size: Int = 250_000, places: Int = Int.max_value()) -> Room {
   claim every name: Name { result.is_host(name) == hosts.has(name) }
 
-  Room { hosts: Frozen.of(copy hosts), history_size }
+  Room { hosts: Frozen.of(copy hosts), history_size, places }
 }
 
 fn Room.visit_tables(edit self, edit visitor: Visitor) {
   @present.visit(edit visitor)
+  @replaced.visit(edit visitor)
   @history.visit(edit visitor)
   @by_author.visit_tables(edit visitor)
   @answers_to.visit_tables(edit visitor)
@@ -69,28 +82,64 @@ fn Room.visit_tables(edit self, edit visitor: Visitor) {
   @host_comments.visit(edit visitor)
 }
 
-pub fn new(hosts: [Name]) -> SharedState<Room> { shared_state.new(Room(hosts), Room.visit_tables) }
+pub fn new(hosts: [Name], places: Int) -> SharedState<Room> {
+  shared_state.new(Room(hosts, places: places), Room.visit_tables)
+}
 
 pub fn Room.is_host(self, name: Name) -> Bool { @hosts.value.has(name) }
 
-// Returns false if someone who is here has that name, or if it's a host's and they have no token.
-pub fn Room.join(edit self, name: Name, has_token: Bool) -> Bool {
-  claim result == (not (old @present).has(name) and (has_token or not (old self).is_host(name)))
-  claim every other: Name {
-    @present.has(other) == ((old @present).has(other) or (result and other == name))
+pub type Unwelcome = full | name_taken
+
+// Returns the number of the newcomer's seat. A host takes their name from any seat that has it.
+pub fn Room.join(edit self, name: Name, has_token: Bool) -> Int fails Unwelcome {
+  claim succeeds
+    == if (old self).is_host(name) {
+      has_token
+    } else {
+      not (old @present).has(name) and (old self).has_place_for_viewer()
+    }
+
+  claim if succeeds {
+    old @latest_seat < result <= @latest_seat and @holds(result, name)
   }
 
-  if @present.has(name) or (@is_host(name) and not has_token) { return false }
-  @present.put(name, true)
-  true
+  claim every other: Name {
+    (succeeds and other == name) or @present.get(other) == (old @present).get(other)
+  }
+
+  is_host = @is_host(name)
+  if not (is_host and has_token) {
+    if not @has_place_for_viewer() { fail :full }
+    if is_host or @present.has(name) { fail :name_taken }
+  }
+
+  if @present.get(name) is some(older) { @replaced.put(older, true) }
+  @latest_seat += 1
+  @present.put(name, @latest_seat)
+  @latest_seat
 }
 
-pub fn Room.leave(edit self, name: Name) {
+fn Room.has_place_for_viewer(self) -> Bool {
+  absent_hosts = @hosts.value.count(host => not @present.has(host))
+  @present.size() + absent_hosts + spare_places < @places
+}
+
+// Whether the next connection would be turned away before it could say that it's a host.
+pub fn Room.has_no_place(self) -> Bool { @present.size() + @replaced.size() >= @places }
+
+pub fn Room.holds(self, seat: Int, name: Name) -> Bool { @present.get(name) == seat }
+
+pub fn Room.leave(edit self, seat: Int, name: Name) {
+  // A seat that was replaced leaves the newer one alone.
   claim every other: Name {
-    @present.has(other) == ((old @present).has(other) and other != name)
+    if other == name and (old self).holds(seat, name) {
+      not @present.has(other)
+    } else {
+      @present.get(other) == (old @present).get(other)
+    }
   }
 
-  @present.remove(name)
+  if @holds(seat, name) { @present.remove(name) } else { @replaced.remove(seat) }
 }
 
 pub type Unanswerable = unknown_comment | thread_closed

@@ -12,7 +12,7 @@ import ./feed { Feed, TooFarBehind }
 import ./name { Name }
 import ./pace { Pace }
 import ./protocol { Command, Greeting, Refusal }
-import ./room { Room, Unanswerable, Webcast }
+import ./room { Room, Unanswerable, Unwelcome, Webcast }
 import ./screen { Line }
 
 const max_line_size = 1024
@@ -22,6 +22,7 @@ const speech_quota = rate.Rate { name: "speech", n: 5, per: 1s, burst: 50 }
 
 const anyone_spoke = tasks.Notify.new()
 const host_spoke = tasks.Notify.new()
+const anyone_joined = tasks.Notify.new()
 
 pub const options: listener.Options = listener.Options {
   shutdown_timeout: 4s,
@@ -31,10 +32,16 @@ pub const options: listener.Options = listener.Options {
   limits: tasks.Limits { cpu: :per_slice(10s), memory: 16 << 20 },
 }
 
-// Holds a name for as long as its connection lasts, however that ends.
-unique type Seat { name: Name } cleanup leave(name)
+// Holds a name for as long as its connection lasts, however that ends, or until it's replaced.
+unique type Seat { number: Int, name: Name } cleanup leave(number, name)
 
-fn leave(name: Name) { shared_state.change(Webcast, (room, _) => room.leave(name)) }
+fn leave(seat: Int, name: Name) {
+  shared_state.change(Webcast, (room, _) => room.leave(seat, name))
+}
+
+fn Seat.is_replaced(self) -> Bool {
+  shared_state.read(Webcast, room => not room.holds(@number, @name))
+}
 
 type Session { seat: Seat, feed: Feed }
   claim @feed.screen.viewer == @seat.name
@@ -48,38 +55,72 @@ pub fn handle_connection(edit connection: Connection, host_tokens: Tokens) {
   }
 
   // It only speaks under a name that the room gave it, and that it still has.
-  claim before Room.post(_, author, _, _, _) { Room.join(name: author) returned true }
-  claim before Room.cheer(_, person, _, _) { Room.join(name: person) returned true }
+  claim before Room.post(_, author, _, _, _) { Room.join(name: author) returned _ }
+  claim before Room.cheer(_, person, _, _) { Room.join(name: person) returned _ }
   claim before Room.post(_, _, _, _, _) { not Room.leave called }
   claim before Room.cheer(_, _, _, _) { not Room.leave called }
 
   connection.mark_idle()
   first_line = connection.read_line(max_line_size)
-  var session = admit(connection, protocol.parse_greeting(first_line), host_tokens) catch refusal {
+  var session = admit(connection, protocol.parse_greeting(first_line), host_tokens) catch reason {
     // This closes the connection, since the client may be speaking some other protocol.
-    return connection.send(protocol.refusal_line(refusal))
+    match reason {
+      Refusal(refusal) => return connection.send(protocol.refusal_line(refusal))
+      Unwelcome(:name_taken) => return connection.send(protocol.refusal_line(:name_taken))
+      Unwelcome(:full) => fail listener.EndReason.full
+    }
   }
 
-  connection.send("ok joined as {session.seat.name}\n")
-  loop {
+  if not session.is_host() { return session.talk(edit connection) }
+  (seat, name) = (session.seat.number, copy session.seat.name)
+  tasks.cancel_when(() => session.talk(edit connection), () => wait_until_in_the_way(seat, name))
+}
+
+// A connection that was replaced may have stopped reading, so that its goodbye can't be sent. It
+// can take its time, unless the next host to come would need its place.
+fn wait_until_in_the_way(seat: Int, name: Name) {
+  _ = anyone_joined.wait_until(forever, () => {
+    shared_state.read(Webcast, room => not room.holds(seat, name))
+  })
+
+  _ = tasks.sleep(100ms)  // One that is reading says goodbye in this time.
+  _ = anyone_joined.wait_until(forever, () => {
+    shared_state.read(Webcast, room => room.has_no_place())
+  })
+}
+
+fn Session.talk(edit self, edit connection: Connection) {
+  connection.send("ok joined as {@seat.name}\n")
+  reason = @run_commands(edit connection)
+  connection.send("bye {reason}\n")
+  connection.flush()  // The seat has to last for as long as this takes a place.
+}
+
+// Returns why the session has ended.
+fn Session.run_commands(edit self, edit connection: Connection) -> Text {
+  claim before Session.run(_, _) { last Seat.is_replaced(_) returned false }
+
+  while not @seat.is_replaced() {
     now = Clock.monotonic()
-    lines = session.next_lines(now) catch TooFarBehind(_) {
-      return connection.send("bye too_far_behind\n")
-    }
+    lines = @next_lines(now) catch TooFarBehind(_) { return "too_far_behind" }
 
     // A viewer who is catching up with the host may be due megabytes.
     for batch in lines.chunks(64) { connection.send(batch.map(protocol.line_text).join("")) }
 
-    line = wait_for_line(edit connection, session.feed, now) else continue
-    response = session.run(protocol.parse_command(line)) catch Refusal(refusal) {
+    line = @wait_for_line(edit connection, now) else continue
+    if @seat.is_replaced() { break }
+    response = @run(protocol.parse_command(line)) catch Refusal(refusal) {
       protocol.refusal_line(refusal)
     }
 
-    connection.send(response else return connection.send("bye quit\n"))
+    connection.send(response else return "quit")
   }
+
+  "replaced"
 }
 
-fn admit(connection: Connection, greeting: Greeting, host_tokens: Tokens) -> Session fails Refusal {
+fn admit(connection: Connection, greeting: Greeting, host_tokens: Tokens) -> Session
+    fails Refusal | Unwelcome {
   match greeting {
     :join(name, pace) => take_seat(name, pace, has_token: false)
     :host(token, pace) => match auth_throttle.verify_token_text(
@@ -89,36 +130,42 @@ fn admit(connection: Connection, greeting: Greeting, host_tokens: Tokens) -> Ses
         name = Name.of(owner) else panic("main checked the hosts' names")
         take_seat(name, pace, has_token: true)
       }
-      :invalid => fail :bad_token
-      :try_later => fail :try_later
+      :invalid => fail Refusal.bad_token
+      :try_later => fail Refusal.try_later
     }
   }
 }
 
-fn take_seat(name: Name, pace: Pace, has_token: Bool) -> Session fails Refusal {
+fn take_seat(name: Name, pace: Pace, has_token: Bool) -> Session fails Unwelcome {
   claim if succeeds { result.seat.name == name and result.feed.screen.pace == pace }
 
-  feed = shared_state.change(Webcast, (room, _) => {
-    if not room.join(name, has_token) { fail Refusal.name_taken }
-    Feed.new(name, pace, room)
+  (number, feed) = shared_state.change(Webcast, (room, tx) => {
+    tx.wake_all(anyone_joined)
+    if has_token {
+      // The host's older connection may be waiting for either.
+      tx.wake_all(anyone_spoke)
+      tx.wake_all(host_spoke)
+    }
+
+    (room.join(name, has_token), Feed.new(name, pace, room))
   })
 
-  Session { seat: Seat { name }, feed }
+  Session { seat: Seat { number, name }, feed }
 }
 
-// Returns the client's next line, or none once the feed may have more to show. Between a viewer's
-// turns, the crowd doesn't wake their task.
-fn wait_for_line(edit connection: Connection, feed: Feed, now: MonotonicTime) -> List<u8>? {
+// Returns the client's next line, or none once the feed may have more to show or the seat has been
+// replaced. Between a viewer's turns, the crowd doesn't wake their task.
+fn Session.wait_for_line(self, edit connection: Connection, now: MonotonicTime) -> List<u8>? {
   connection.mark_idle()
   _ = tasks.yield_now()  // A client that keeps sending mustn't hold up the others.
   if listener.is_draining() { fail listener.EndReason.draining }
-  event = if feed.time_to_turn(now) > 0s {
-    connection.wait_for_more_input_or(host_spoke, feed.time_to_turn(now), () => {
-      shared_state.read(Webcast, room => not feed.has_read_host(room))
+  event = if @feed.time_to_turn(now) > 0s {
+    connection.wait_for_more_input_or(host_spoke, @feed.time_to_turn(now), () => {
+      shared_state.read(Webcast, room => not @feed.has_read_host(room)) or @seat.is_replaced()
     })
   } else {
     connection.wait_for_more_input_or(anyone_spoke, forever, () => {
-      shared_state.read(Webcast, room => not feed.has_read_all(room))
+      shared_state.read(Webcast, room => not @feed.has_read_all(room)) or @seat.is_replaced()
     })
   }
 
