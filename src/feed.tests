@@ -185,6 +185,26 @@ test "a long thread only gets the turns that nothing else wants" {
   expect scene.turns(9).last() == "crowd #8 ann re #7"
 }
 
+test "a long thread that has begun is finished, though its reply goes stale" {
+  var scene = Scene(1, 1)
+  scene.say("bob", re: scene.miss_thread(15))
+  expect scene.turns(1) == ["earlier #1 old"]
+  for id in 2..=15 { expect scene.turns(1) == ["earlier #{id} old re #{id - 1}"] }
+  expect scene.turns(5) == ["crowd #16 bob re #15"]
+}
+
+test "a long thread that has begun shares its kind's turns" {
+  var scene = Scene(1, 1)
+  expect scene.feed.add_friend("cy")
+  scene.say("bob", re: scene.miss_thread(15))
+  expect scene.turns(1) == ["earlier #1 old"]
+  scene.say("cy")
+  scene.say("dee")
+  next = scene.turns(4)
+  expect next.has("friend #17 cy") and next.has("crowd #18 dee")
+  expect scene.turns(13).last() == "crowd #16 bob re #15"
+}
+
 test "a viewer whose pace has room for every comment gets them all" (pauses: List<u8>) {
   // Up to ten people speak at a time, and then nobody does for at least the viewer's period.
   var scene = Scene(10, 10)
