@@ -20,7 +20,7 @@ type Step =
   // Time passes, and nobody's connection wakes.
   | stall(seconds: u8)
   // The rest reach limits that single steps wouldn't.
-  | thread(Person, depth: u8)
+  | thread(Person, depth: u8, is_stale: Bool)
   | fill_memories(Watcher, u8)
   | fill_places(u8, speakers: u8)
   | fill_board
@@ -114,9 +114,10 @@ fn Show.run(edit self, step: Step) {
     :rejoin(watcher) => @viewers[Int(watcher)] = Viewer(watcher.name, 1, 2, @room, @past)
     :wait(tenths) => @wait(Int(tenths % 50) * 100ms)
     :stall(seconds) => @now += Int(seconds % 17) * 1s
-    :thread(person, depth) => {
+    :thread(person, depth, is_stale) => {
       @post("eve")
-      for _ in 0..depth % 8 { @post("eve", @past.said.size) }
+      for _ in 0..depth % 20 { @post("eve", @past.said.size) }
+      if is_stale { @now += 1m }
       @post(person.name, @past.said.size)
     }
     :fill_memories(watcher, extra) => {
@@ -134,11 +135,14 @@ fn watch(steps: [Step]) {
   var show = Show()
   for step in steps { show.run(step) }
 
-  // Everything that's owed arrives, and then the lines stop.
+  // Everything that's owed arrives, as does the reply for each `earlier` line, and then the lines
+  // stop.
   show.wake()
   for _ in 0..1000 { show.wait(show.next_turn() else break) }
   expect show.next_turn() is none
-  for each in show.viewers { expect each.missing(show.past).is_empty() }
+  for each in show.viewers {
+    expect each.missing(show.past).is_empty() and each.unanswered.is_empty()
+  }
 }
 
 test "every viewer's lines keep the rules, and favor the right people" (steps: Steps) {

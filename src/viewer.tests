@@ -46,6 +46,8 @@ pub type Viewer {
   shown: List<Said> = [],
   shown_at: Map<Int, Int> = Map(),
   counts_shown: Map<Int, Int> = Map(),
+  // The comments that came as `earlier`, and that no reply has followed yet.
+  pub unanswered: Set<Int> = Set(),
   // The last paced line before their pace changed, and all of those since.
   paced_at: List<MonotonicTime> = [],
   // Whether their last turn went to the crowd or a cheer, though a friend had spoken.
@@ -172,6 +174,8 @@ fn Viewer.judge_comment(edit self, line: Str, label: Str, said: Said, past: Past
   }
 
   if @shown_at.get(said.id) is some(last) { expect @shown.size - last > 500 }
+  if said.parent is some(id) { @unanswered.swap_remove(id) }
+  if label == "earlier" { @unanswered.add(said.id) }
   @shown_at[said.id] = @shown.size
   @shown.push(said)
 }
