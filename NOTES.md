@@ -2,9 +2,6 @@
 
 ## Open questions about the spec
 
-- **Should a selected reply always arrive, however long its thread?** We only reserve turns for five
-  missed comments. With more, a viewer may get the start of a thread and never the reply. Reserving
-  them all would let one reply take up to 100 turns.
 - **Who should give way when viewers who are catching up fill the memory?** A viewer who is 10,000
   of the host's comments behind takes about 2 MB to catch up, so if most are that far behind on a
   full server, some are reset with no `bye`.
@@ -18,6 +15,7 @@
 5. Nobody can speak as the host, or as someone else who is here.
 6. What other viewers are waiting for never stops me from posting.
 7. A host's token always gets the host's name, and only one connection speaks under it.
+8. If I'm shown an `earlier` line and I stay, I get the reply that it was for.
 
 ## Other rules
 
@@ -46,11 +44,13 @@
   each friend, and the last 16 replies to the viewer, don't need a place.
 - Friendship is one-way, needs no consent, and lasts for the connection. A viewer can have 500.
 - The server remembers the last 500 comments that it showed each viewer. "Shown least" counts those,
-  and a parent from further back is shown again. It also keeps the viewer's place in the thread that
-  has their next turn. Once it forgets a comment, no older one is selected for that viewer.
-- A reply brings its whole missed thread, oldest first, a line at each turn. If more than five are
-  missing, it ranks last among its kind, and may go stale before the viewer reaches it. That never
-  happens to the host's replies or the viewer's own.
+  and a parent from further back is shown again. It also keeps the viewer's place in each thread that
+  has begun. Once it forgets a comment, no older one is selected for that viewer.
+- A reply brings its whole missed thread, oldest first, a line at each turn. The host's replies and
+  the viewer's own have first call on turns, and then a selected one with five or fewer missing.
+- A reply with more than five missing ranks last among its kind, and may go stale before it's begun.
+  Once begun, it takes every other turn of the kind that selected it, or all of them if that kind
+  has nothing else. No second such thread is selected meanwhile.
 - A viewer can have 20 replies waiting for their parents. Those, any that were selected for the
   viewer, and the whole threads of both, can come to 210 different comments. A reply to a missed
   comment that would go over either limit gets `replies_waiting`.

@@ -71,8 +71,7 @@ in order, are only tested.
   you, with more than 10,000 to show.
 - **Such a reply doesn't wait for ever.** At each of your turns it's shown, or moves up the line, or
   the first in line gets closer to being shown. Nothing sets it back between turns. That a reply
-  which was only selected for you arrives in the end is only tested, and it may not if you missed
-  more than five comments of its thread.
+  which was only selected for you arrives in the end is only tested.
 - **The count in a cheer's line has each name once.** A cheer joins the count for its words, where a
   new name adds one and a repeat adds nothing, and it adds to no other count. It starts a new count,
   under a new number, just when nobody new has cheered those words for 15 seconds. That you're shown

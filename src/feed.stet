@@ -34,6 +34,9 @@ const rota: [[Lane; 4]; 4] = [
   [:cheers, :crowd, :friends, :answers],
 ]
 
+// A selected reply that needed more earlier comments than `max_context`, and has had the first.
+data LongThread { reply: Frozen<Comment>, lane: Lane, had_last_turn: Bool }
+
 pub type Feed {
   pub readonly screen: Screen,
   friends: Set<Name> = Set(),
@@ -42,8 +45,10 @@ pub type Feed {
   own_comments: List<Frozen<Comment>> = [],
   // The viewer's own comments and the host's, in line to be shown.
   owed: List<Frozen<Comment>> = [],
-  // A selected reply that is waiting for its thread to be shown.
+  // A selected reply that has reserved turns for its thread.
   promised: Frozen<Comment>? = none,
+  // This shares the turns of its lane, until it needs few enough to reserve them.
+  long_thread: LongThread? = none,
   own_cheers: List<Tally> = [],
   // The last count that the viewer was shown of each fold, or its count when they came.
   cheer_counts: Map<Int, Int>,
@@ -116,9 +121,17 @@ pub fn Feed.may_answer(self, id: Int, room: Room) -> Bool {
 
   var held = Set<Int>()
   for reply in own { add_thread(edit held, reply.value) }
-  if @promised is some(reply) { add_thread(edit held, reply.value) }
+  for reply in @begun() { add_thread(edit held, reply.value) }
   if room.find(id) is some(parent) { add_thread(edit held, parent.value) }
   held.size < max_held
+}
+
+// The selected replies whose threads have begun.
+fn Feed.begun(self) -> List<Frozen<Comment>> {
+  var replies = List<Frozen<Comment>>()
+  if @promised is some(reply) { replies.push(reply) }
+  if @long_thread is some(thread) { replies.push(thread.reply) }
+  replies
 }
 
 pub fn Feed.add_own(edit self, comment: Frozen<Comment>) {
@@ -150,10 +163,10 @@ pub type News {
   room_version: Int,
   board: Frozen<List<Tally>>,
   from_host: List<Frozen<Comment>>,
-  selected: Selection?,
+  selected: (Lane, Selection)?,
 }
 
-type Selection = comment(Frozen<Comment>) | cheer(Tally)
+type Selection = comment(Frozen<Comment>) | cheer(Tally) | long_thread
 
 pub fn Feed.read_news(self, room: Room, now: MonotonicTime) -> News fails TooFarBehind {
   claim if succeeds { identical(result.from_host, @unread(room)) }
@@ -167,7 +180,7 @@ pub fn Feed.read_news(self, room: Room, now: MonotonicTime) -> News fails TooFar
   }
 }
 
-fn Feed.select(self, room: Room, now: MonotonicTime) -> Selection? {
+fn Feed.select(self, room: Room, now: MonotonicTime) -> (Lane, Selection)? {
   for lane in rota[@place_in_rota] {
     best = match lane {
       :friends => @best_by_friends(room, now).map(comment => Selection.comment(comment))
@@ -176,7 +189,11 @@ fn Feed.select(self, room: Room, now: MonotonicTime) -> Selection? {
       :cheers => @best_cheer(room.cheers.board.value, now).map(tally => Selection.cheer(tally))
     }
 
-    if best is not none { return best }
+    if @long_thread is some(thread) and thread.lane == lane {
+      if best is none or not thread.had_last_turn { return (lane, Selection.long_thread) }
+    }
+
+    if best is some(selection) { return (lane, selection) }
   }
 
   none
@@ -210,15 +227,16 @@ fn Feed.best_by_friends(self, room: Room, now: MonotonicTime) -> Frozen<Comment>
 }
 
 // Returns the fresh comment whose author this viewer has been shown least, or the first in a tie.
-// A reply with a long thread behind it comes after all the others.
+// A reply with a long thread behind it comes after all the others, and not while one has begun.
 fn Feed.best_of(self, comments: [Frozen<Comment>], now: MonotonicTime) -> Frozen<Comment>? {
   since = @fresh_since(now)
   var best: Frozen<Comment>? = none, best_rank = (true, Int.max_value())
   for comment in comments {
     if comment.at < since or @screen.is_unpaced(comment.value) { continue }
     if not @screen.is_news(comment.value) { continue }
-    rank =
-      (not @screen.misses_at_most(comment.value, max_context), @screen.times_shown(comment.author))
+    is_long = not @screen.misses_at_most(comment.value, max_context)
+    if is_long and @long_thread is not none { continue }
+    rank = (is_long, @screen.times_shown(comment.author))
     if rank == (false, 0) { return comment }  // In a large crowd, this ends the search early.
     if rank < best_rank { (best, best_rank) = (some(comment), rank) }
   }
@@ -282,15 +300,19 @@ pub fn Feed.advance(edit self, take news: News, now: MonotonicTime) -> List<Line
   owed_lines + other_lines
 }
 
-fn Feed.show_others(edit self, selected: Selection?, now: MonotonicTime) -> List<Line> {
+fn Feed.show_others(edit self, selected: (Lane, Selection)?, now: MonotonicTime) -> List<Line> {
   claim records(old @screen, [], @screen, result, now)
   claim (old @screen).has_turn(now) or not @screen.has_turn(now)
 
   var lines = List<Line>()
   for tally in replace(edit @own_cheers, []) { @show_cheer(tally, now, edit lines) }
   if @promised is some(reply) and @show_thread(reply, now, edit lines) { @promised = none }
-  if @screen.has_turn(now) and selected is some(selection) {
-    @show_selected(selection, now, edit lines)
+  if @long_thread is some(thread) and @screen.misses_at_most(thread.reply.value, max_context) {
+    if @show_thread(thread.reply, now, edit lines) { @long_thread = none }
+  }
+
+  if @screen.has_turn(now) and selected is some((lane, selection)) {
+    @show_selected(lane, selection, now, edit lines)
   }
 
   lines
@@ -392,7 +414,7 @@ fn Feed.forget_old(edit self, board: [Tally]) {
     @screen.missing_count(first.value) <= (old @screen).missing_count(first.value)
   }
 
-  @screen.forget_old(awaited: @owed.first() else @promised)
+  @screen.forget_old(awaited: @owed.first_items(1) + @begun())
 
   // A fold only returns to the board with a higher count, so no count is selected twice.
   if @cheer_counts.size > 2 * board_size {
@@ -400,13 +422,32 @@ fn Feed.forget_old(edit self, board: [Tally]) {
   }
 }
 
-fn Feed.show_selected(edit self, selection: Selection, now: MonotonicTime, edit lines: List<Line>) {
+fn Feed.show_selected(
+  edit self,
+  lane: Lane,
+  selection: Selection,
+  now: MonotonicTime,
+  edit lines: List<Line>,
+) {
   @place_in_rota = (@place_in_rota + 1) % rota.size
+  if edit @long_thread is some(thread) and thread.lane == lane {
+    thread.had_last_turn = selection is :long_thread
+  }
+
   match selection {
     :cheer(tally) => @show_cheer(tally, now, edit lines)
+    :long_thread => if @long_thread is some(thread)
+        and @show_thread(thread.reply, now, edit lines) {
+      @long_thread = none
+    }
     :comment(comment) => {
       is_short = @screen.misses_at_most(comment.value, max_context)
-      if not @show_thread(comment, now, edit lines) and is_short { @promised = comment }
+      if @show_thread(comment, now, edit lines) { return }
+      if is_short {
+        @promised = comment
+      } else {
+        @long_thread = LongThread { reply: comment, lane, had_last_turn: true }
+      }
     }
   }
 }

@@ -176,7 +176,7 @@ test "people who spoke long ago don't crowd out someone who speaks twice" {
   expect scene.turns(3) == ["crowd #257 ann", "crowd #258 ann"]
 }
 
-test "a long thread only gets the turns that nothing else wants" {
+test "a long thread gives a turn to a comment that comes after it has begun" {
   var scene = Scene(10, 10)
   scene.say("ann", re: scene.miss_thread(max_context + 2))
   expect scene.turns(1) == ["earlier #1 old"]
@@ -203,6 +203,39 @@ test "a long thread that has begun shares its kind's turns" {
   next = scene.turns(4)
   expect next.has("friend #17 cy") and next.has("crowd #18 dee")
   expect scene.turns(13).last() == "crowd #16 bob re #15"
+}
+
+test "a long thread takes every other turn of a busy kind, and reserves the last few" {
+  var scene = Scene(1, 1), labels = List<Text>()
+  (first, second) = (scene.miss_thread(8), scene.miss_thread(8))
+  scene.say("ann", re: first)
+  expect scene.turns(1) == ["earlier #1 old"]
+  for i in 0..10 {
+    scene.say("p{i}")
+    labels.extend(scene.turns(1).map(line => copy line.cut(' ').0))
+  }
+
+  expect labels.join(" ") == "crowd earlier crowd {"earlier ".repeat(6)}crowd"
+  _ = scene.turns(20)
+  scene.say("bob", re: second)
+  expect scene.turns(9).size == 9
+}
+
+test "a long thread keeps its place while the host has first call, and no other begins" {
+  var scene = Scene(1, 1)
+  (first, second, single) = (scene.miss_thread(8), scene.miss_thread(8), scene.miss_thread(2))
+  scene.say("ann", re: first)
+  expect scene.turns(1) == ["earlier #1 old"]
+  scene.say("bob", re: second)
+  scene.say("hal", re: single)
+  for _ in 0..screen.remembered_comments {
+    scene.say("hal")
+    expect scene.after(0s).size == 1
+  }
+
+  expect scene.turns(2) == ["earlier #17 old", "earlier #18 old re #17", "host #21 hal re #18"]
+  expect scene.turns(7) == List.filled_by(7, i => "earlier #{i + 2} old re #{i + 1}")
+  expect scene.turns(9) == ["crowd #19 ann re #8"]
 }
 
 test "a viewer whose pace has room for every comment gets them all" (pauses: List<u8>) {

@@ -280,18 +280,22 @@ spec fn is_recorded(before: Screen, after: Screen, made: Line?, now: MonotonicTi
 }
 
 // Forgets all but the latest comments, so that a long webcast takes no more memory than a short
-// one. It keeps the viewer's place in the thread of the reply that they're waiting for, or that
+// one. It keeps the viewer's place in the thread of each reply that they're waiting for, or that
 // thread could start again at every turn, and never reach the reply.
-pub fn Screen.forget_old(edit self, awaited: Frozen<Comment>?) {
-  claim if awaited is some(reply) {
+pub fn Screen.forget_old(edit self, awaited: [Frozen<Comment>]) {
+  claim every reply in awaited {
     @missing_count(reply.value) <= (old self).missing_count(reply.value)
   }
 
-  place = if awaited is some(reply) { @first_missing(reply).parent?.id } else { none }
-  var kept: Remembered? = none
+  places = awaited.map(reply => @first_missing(reply).parent?.id)
+  var kept = List<Remembered>()
   while @scrollback.size > remembered_comments and @scrollback.pop_front() is some(comment) {
-    if comment.id == place {
-      kept = comment
+    invariant every place in places {
+      if place is some(id) { @has_seen(id) }
+    }
+
+    if places.has(some(comment.id)) {
+      kept.push(comment)
       continue
     }
 
@@ -301,8 +305,11 @@ pub fn Screen.forget_old(edit self, awaited: Frozen<Comment>?) {
     @horizon = max(@horizon, comment.id)
   }
 
-  if kept is some(comment) { @scrollback.push_front(comment) }
-  if awaited is some(reply) {
-    proof one_comment_keeps_place(old self, self, reply.value)
+  for comment in kept.reversed() { @scrollback.push_front(comment) }
+  prove every i in 0..awaited.size {
+    @missing_count(awaited[i].value) <= (old self).missing_count(awaited[i].value)
+  } by {
+    prove places[i] == (old self).missing_from(awaited[i].value).parent?.id
+    one_comment_keeps_place(old self, self, awaited[i].value)
   }
 }
