@@ -8,6 +8,8 @@ import ./pace { Pace }
 import ./room { Room }
 import ./talk
 
+const buffers = 96 << 10  // The connection itself, and output that's on its way.
+
 type Person = me | hal | ann
 
 // Someone posts a run of comments, which the viewer gets as they come.
@@ -75,7 +77,6 @@ fn feed_among(friends: Int, speakers: Int) -> Feed {
 }
 
 test "a viewer fits in the memory that the listener sets aside for them" {
-  buffers = 96 << 10  // The connection itself, and output that's on its way.
   friends = each(0, 500, 2000)
   speakers = each(0, 501, 2000)
   expect size_of(() => feed_among(friends, speakers)) + buffers
@@ -131,4 +132,39 @@ test "a full audience can't fill the room with what they're waiting for" (thread
   text_held = size_of(() => feed_waiting_for(threads, Message("x".repeat(500))))
     - size_of(() => feed_waiting_for(threads, "x"))
   expect text_held < talk.options.memory_per_connection / 2
+}
+
+// The host says ten comments for each of `tens`. They may all answer one that the viewer missed.
+data Backlog { tens: u8, is_answer: Bool }
+type Backlogs = List<Backlog> where it.size <= 3
+
+fn feed_caught_up_with(backlogs: [Backlog]) -> Feed {
+  var room = Room(["hal"]), now = Clock.monotonic(), shown = 0
+  missed = backlogs.map(_ => room.post("ann", "hi", none, now).id)
+  var feed = Feed("me", Pace.new(1, 1) else panic("a bad pace"), room)
+  for i, backlog in backlogs {
+    parent = if backlog.is_answer { some(missed[i]) } else { none }
+    for _ in 0..10 * Int(backlog.tens) { _ = room.post("hal", "hi", parent, now) }
+  }
+
+  // Replies wait for a turn, and then many can be shown together.
+  for _ in 0..=backlogs.size {
+    loop {
+      lines = feed.advance(feed.read_news(room, now), now)
+      expect lines.size * 600 <= buffers
+      shown += lines.count(line => line.content is :comment(_, :host))
+      if lines.is_empty() and feed.has_read_host(room) { break }
+    }
+
+    now += 1s
+  }
+
+  expect shown == room.host_comment_count
+  feed
+}
+
+test "a viewer who is catching up fits in what's set aside for them" (backlogs: Backlogs) {
+  set_time_limit(120s)
+  expect size_of(() => feed_caught_up_with(backlogs)) + buffers
+    <= talk.options.memory_per_connection
 }
