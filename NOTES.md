@@ -2,9 +2,7 @@
 
 ## Open questions about the spec
 
-- **Who should give way when viewers who are catching up fill the memory?** A viewer who is 10,000
-  of the host's comments behind takes about 2 MB to catch up, so if most are that far behind on a
-  full server, some are reset with no `bye`.
+None.
 
 ## Rules that must always hold
 
@@ -66,6 +64,7 @@
 - A name can post or cheer 50 times in a row, and then five times a second. The host has no limit.
 - When comments and cheers take 40% of the memory limit, a post makes the server forget the oldest
   tenth of its comments. A viewer's post then gets `try_later`, and the host's goes ahead.
+- A viewer who is catching up with the host gets nothing selected, and no responses, until they have.
 - A viewer who is more than 10,000 of the host's comments behind gets `bye too_far_behind`, and
   isn't left with a gap. One who accepts no data for a minute is disconnected. So is a client
   that's silent for a minute before it has joined, or partway through a line. A viewer may otherwise

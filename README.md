@@ -66,8 +66,8 @@ in order, are only tested.
 - **A reply never comes before its parent.** That `reply ID` finds the comment with that number is
   only tested.
 - **You get your own comments and the host's.** Each post of yours that's accepted is given to your
-  feed, and so, whenever your connection wakes, is all that the host has said since you joined. It's
-  shown then, unless it's a reply, which may wait in line. The feed only gives up, and disconnects
+  feed, and so, whenever your connection wakes, is what the host has said since you joined, 64 at
+  a time. Once you've caught up it has all been shown, apart from replies, which may wait in line. The feed only gives up, and disconnects
   you, with more than 10,000 to show.
 - **Such a reply doesn't wait for ever.** At each of your turns it's shown, or moves up the line, or
   the first in line gets closer to being shown. Nothing sets it back between turns. That a reply

@@ -14,6 +14,9 @@ const grace = 5s
 // this.
 const max_context = 5
 
+// A viewer who is behind gets about this many lines at a time, since all at once takes megabytes.
+pub const batch_size = 64
+
 pub const max_owed = 10_000
 pub const max_own_waiting = 20
 pub const max_friends = 500
@@ -55,6 +58,8 @@ pub type Feed {
   // How far the feed has read in the room.
   room_version: Int,
   pub readonly host_comment_count: Size,
+  // The last batch may have left something out, so the feed has to advance again straight away.
+  pub readonly is_catching_up: Bool = false,
   // Every comment of the viewer's or the host's that the feed was ever given.
   pub readonly due: ProofOnly<List<Frozen<Comment>>> = proof_only([]),
 }
@@ -75,7 +80,9 @@ pub type Feed {
     show_thread,
   ] { identical(@screen.transcript, old @screen.transcript) }
   claim every method except [add_own, advance] { identical(@due, old @due) }
-  claim every method except [advance] { @host_comment_count == old @host_comment_count }
+  claim every method except [advance] {
+    @host_comment_count == old @host_comment_count and @is_catching_up == old @is_catching_up
+  }
   claim every method except [advance, show_owed] { identical(@owed, old @owed) }
   claim every method except [advance, forget_old] { forgets_nothing(old @screen, @screen) }
 
@@ -158,6 +165,10 @@ pub spec fn Feed.unread(self, room: Room) -> [Frozen<Comment>] {
   room.said_by_host[min(@host_comment_count, room.said_by_host.size)..]
 }
 
+pub spec fn Feed.next_batch(self, room: Room) -> [Frozen<Comment>] {
+  @unread(room)[..min(batch_size, @unread(room).size)]
+}
+
 // What a feed takes from the room at one moment.
 pub type News {
   room_version: Int,
@@ -169,13 +180,13 @@ pub type News {
 type Selection = comment(Frozen<Comment>) | cheer(Tally) | long_thread
 
 pub fn Feed.read_news(self, room: Room, now: MonotonicTime) -> News fails TooFarBehind {
-  claim if succeeds { identical(result.from_host, @unread(room)) }
+  claim if succeeds { identical(result.from_host, @next_batch(room)) }
   claim if @unread(room).size <= 10_000 { succeeds }
 
   News {
     room_version: room.version(),
     board: room.cheers.board,
-    from_host: room.host_comments_after(@host_comment_count) else fail TooFarBehind {},
+    from_host: room.host_comments_after(@host_comment_count, batch_size) else fail TooFarBehind {},
     selected: if @screen.has_turn(now) { @select(room, now) } else { none },
   }
 }
@@ -247,14 +258,21 @@ fn Feed.best_of(self, comments: [Frozen<Comment>], now: MonotonicTime) -> Frozen
 // Returns the lines to send now. A reply that is owed has the first call on the viewer's turn.
 pub fn Feed.advance(edit self, take news: News, now: MonotonicTime) -> List<Line>
     fails TooFarBehind {
-  // Nothing that is owed gets lost. Only a reply ever waits.
-  claim if succeeds {
+  // Nothing that is owed gets lost, as the type claims. Once it has caught up, only a reply waits.
+  claim if succeeds and not @is_catching_up {
     every comment in old @owed + old @own_comments + (old news).from_host {
       (old @screen).has_seen(comment.id)
         or carries(result, comment.id)
         or (may_wait(comment.value, @screen.viewer) and @owed.any(kept => kept.id == comment.id))
     }
   }
+
+  // It's catching up just when it has read or shown a whole batch.
+  claim if succeeds and @is_catching_up {
+    (old news).from_host.size >= batch_size or result.size >= batch_size
+  }
+
+  claim if succeeds and (old news).from_host.size >= batch_size { @is_catching_up }
 
   claim if old @owed.size + old @own_comments.size + (old news).from_host.size <= max_owed {
     succeeds
@@ -266,7 +284,9 @@ pub fn Feed.advance(edit self, take news: News, now: MonotonicTime) -> List<Line
   }
 
   // Nor does it wait while the viewer has a turn.
-  claim if succeeds { @owed.is_empty() or not @screen.has_turn(now) }
+  claim if succeeds {
+    @owed.is_empty() or not @screen.has_turn(now) or @is_catching_up
+  }
 
   claim identical(@due, old @due + (old news).from_host)
   claim @host_comment_count == old @host_comment_count + (old news).from_host.size
@@ -283,7 +303,12 @@ pub fn Feed.advance(edit self, take news: News, now: MonotonicTime) -> List<Line
   @room_version = news.room_version
   @host_comment_count += news.from_host.size
   @due = proof_only(@due + news.from_host)
-  var arrivals = replace(edit @own_comments, []) + news.from_host
+  is_behind = news.from_host.size >= batch_size
+
+  // The viewer's own comments keep their place among the host's.
+  is_early = is_behind and @own_comments.any(each => each.id > news.from_host[batch_size - 1].id)
+  own: List<Frozen<Comment>> = if is_early { [] } else { replace(edit @own_comments, []) }
+  var arrivals = own + news.from_host
   arrivals.sort_by(comment => comment.id)  // The viewer may have posted since the host did.
   @owed.append(arrivals)
 
@@ -291,7 +316,8 @@ pub fn Feed.advance(edit self, take news: News, now: MonotonicTime) -> List<Line
   if @owed.size > max_owed { fail TooFarBehind {} }
 
   spec served = @screen
-  other_lines = @show_others(news.selected, now)
+  @is_catching_up = is_behind or owed_lines.size >= batch_size
+  other_lines = if @is_catching_up { List<Line>() } else { @show_others(news.selected, now) }
   if @owed.size > 0 {
     proof showing_helps(served, @screen, @owed[0].value)
   }
@@ -337,11 +363,12 @@ spec fn is_closer(before: Screen, after: Screen, reply: Comment, now: MonotonicT
 
 fn Feed.show_owed(edit self, now: MonotonicTime) -> List<Line> {
   claim every place in 0..old @owed.size { gains_ground(old self, self, place, now) }
-  claim @owed.is_empty() or not @screen.has_turn(now)
+  claim @owed.is_empty() or not @screen.has_turn(now) or result.size >= batch_size
   claim every comment in old @owed {
     (old @screen).has_seen(comment.id)
       or carries(result, comment.id)
-      or (may_wait(comment.value, @screen.viewer) and @owed.any(kept => kept.id == comment.id))
+      or ((may_wait(comment.value, @screen.viewer) or result.size >= batch_size)
+        and @owed.any(kept => kept.id == comment.id))
   }
 
   claim @owed.size <= old @owed.size and @screen.viewer == old @screen.viewer
@@ -349,8 +376,8 @@ fn Feed.show_owed(edit self, now: MonotonicTime) -> List<Line> {
 
   var lines = List<Line>(), waiting = List<Frozen<Comment>>()
   for at, comment in copy @owed {
-    invariant waiting.size <= at and (at > 0 or identical(self, old self))
-    invariant waiting.is_empty() or not @screen.has_turn(now)
+    invariant waiting.size <= at and (at > 0 or (identical(self, old self) and lines.is_empty()))
+    invariant waiting.is_empty() or not @screen.has_turn(now) or lines.size >= batch_size
     invariant waiting.is_empty()
       or (identical(waiting[0], @owed[0]) and is_closer(old @screen, @screen, @owed[0].value, now))
       or (waiting.size < at and every place in 0..at {
@@ -369,7 +396,10 @@ fn Feed.show_owed(edit self, now: MonotonicTime) -> List<Line> {
     }
 
     spec before = @screen
-    if not @show_thread(comment, now, edit lines) { waiting.push(comment) }
+    if lines.size >= batch_size or not @show_thread(comment, now, edit lines) {
+      waiting.push(comment)
+    }
+
     prove @screen.missing_count(@owed[0].value) <= before.missing_count(@owed[0].value) by {
       showing_helps(before, @screen, @owed[0].value)
     }

@@ -26,8 +26,12 @@ fn Scene.cheer(edit self, person: Str, text: Str) {
 // Lets time pass, and returns the lines that the viewer gets then.
 fn Scene.after(edit self, time: Duration) -> List<Text> {
   @now += time
-  news = @feed.read_news(@room, @now)
-  @feed.advance(news, @now).map(line => copy protocol.line_text(line).trim())
+  var lines = List<Text>()
+  loop {
+    news = @feed.read_news(@room, @now)
+    lines.append(@feed.advance(news, @now).map(line => copy protocol.line_text(line).trim()))
+    if not @feed.is_catching_up { return lines }
+  }
 }
 
 // Returns each line without its text, for a number of turns that are a second apart.
@@ -55,6 +59,17 @@ test "a viewer gets all of the host's comments, or is told that some are gone" {
 
   for _ in 0..=kept_host_comments { scene.say("hal") }
   expect scene.after(0s) fails TooFarBehind {}
+}
+
+test "a viewer who is catching up gets their own comment in its place, and the crowd's last" {
+  var scene = Scene(1, 1)
+  before = each(0, batch_size - 1, batch_size, 3 * batch_size + 1)
+  for _ in 0..before { scene.say("hal") }
+  scene.say("me")
+  for _ in 0..2 * batch_size { scene.say("hal") }
+  last = scene.say("ann", re: scene.room.latest_id)
+  ids = scene.turns(1).map(line => copy line.words().list()[1])
+  expect ids == List.filled_by(last, i => "#{i + 1}")
 }
 
 test "a comment that has scrolled out of memory isn't selected again" {

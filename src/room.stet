@@ -241,14 +241,19 @@ fn Room.forget_oldest(edit self) {
   if oldest.parent is some(answered) { @answers_to.remove(answered.author, oldest.id) }
 }
 
-// Returns the host's comments after the first `count`, or none if some of those are gone.
-pub fn Room.host_comments_after(self, count: Size) -> List<Frozen<Comment>>? {
+// Returns up to `limit` of the host's comments after the first `count`, or none if some of those
+// are gone.
+pub fn Room.host_comments_after(self, count: Size, limit: Size) -> List<Frozen<Comment>>? {
   claim if @host_comment_count - count <= 10_000 { result is not none }
   claim if result is some(comments) {
-    identical(comments, @said_by_host[min(count, @said_by_host.size)..])
+    spec size = @said_by_host.size
+    identical(comments, @said_by_host[min(count, size)..min(count + limit, size)])
   }
 
   var comments = List<Frozen<Comment>>()
-  for number in count..@host_comment_count { comments.push(try @host_comments.get(number)) }
+  for number in count..min(count + limit, @host_comment_count) {
+    comments.push(try @host_comments.get(number))
+  }
+
   comments
 }

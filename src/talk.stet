@@ -102,11 +102,13 @@ fn Session.run_commands(edit self, edit connection: Connection) -> Text {
 
   while not @seat.is_replaced() {
     now = Clock.monotonic()
-    lines = @next_lines(now) catch TooFarBehind(_) { return "too_far_behind" }
 
-    // A viewer who is catching up with the host may be due megabytes.
-    for batch in lines.chunks(64) { connection.send(batch.map(protocol.line_text).join("")) }
+    // Only the text is kept while the client reads, since a line holds its whole thread.
+    text = @next_lines(now).map(protocol.line_text).join("") catch TooFarBehind(_) {
+      return "too_far_behind"
+    }
 
+    if not text.is_empty() { connection.send(text) }
     line = @wait_for_line(edit connection, now) else continue
     if @seat.is_replaced() { break }
     response = @run(protocol.parse_command(line)) catch Refusal(refusal) {
@@ -159,6 +161,7 @@ fn Session.wait_for_line(self, edit connection: Connection, now: MonotonicTime) 
   connection.mark_idle()
   _ = tasks.yield_now()  // A client that keeps sending mustn't hold up the others.
   if listener.is_draining() { fail listener.EndReason.draining }
+  if @feed.is_catching_up { return none }
   event = if @feed.time_to_turn(now) > 0s {
     connection.wait_for_more_input_or(host_spoke, @feed.time_to_turn(now), () => {
       shared_state.read(Webcast, room => not @feed.has_read_host(room)) or @seat.is_replaced()
@@ -178,11 +181,14 @@ fn Session.wait_for_line(self, edit connection: Connection, now: MonotonicTime) 
 }
 
 fn Session.next_lines(edit self, now: MonotonicTime) -> List<Line> {
-  // The feed is given each of the host's comments that it hasn't had yet.
+  // The feed is given the next of the host's comments, and is catching up if there are more.
   claim if succeeds {
     any Feed.read_news(_, room, _) returned _ {
-      identical(@feed.due, old @feed.due + (old @feed).unread(room))
-        and @feed.host_comment_count == old @feed.host_comment_count + (old @feed).unread(room).size
+      identical(@feed.due, old @feed.due + (old @feed).next_batch(room))
+        and @feed.host_comment_count
+          == old @feed.host_comment_count + (old @feed).next_batch(room).size
+        and (@feed.is_catching_up
+          or (old @feed).next_batch(room).size == (old @feed).unread(room).size)
     }
   }
 

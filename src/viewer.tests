@@ -71,8 +71,12 @@ pub fn Viewer.set_pace(edit self, lines: Int, seconds: Int) {
 pub fn Viewer.wake(edit self, room: Room, past: Past, now: MonotonicTime) {
   has_turn = @paced_at.last().map(last => (now - last) * @lines >= @seconds * 1s) else true
   rivals = if has_turn { @rivals(past, now) } else { List<Rival>() }
-  news = @feed.read_news(room, now)
-  lines = @feed.advance(news, now).map(protocol.line_text)
+  var lines = List<Text>()
+  loop {
+    lines.append(@feed.advance(@feed.read_news(room, now), now).map(protocol.line_text))
+    if not @feed.is_catching_up { break }
+  }
+
   for line in lines {
     words = line.words().list()
     number = words[1].trim_prefix("#").to_int() else panic("no number in {line}")
