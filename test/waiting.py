@@ -2,7 +2,7 @@
 """Viewers wait for long threads on a server that has little memory. Others must still get to post."""
 import itertools
 
-from clients import TEXT, joined, run, visit
+from clients import TEXT, TOKEN, joined, run, visit
 
 names = (f"{number:032}" for number in itertools.count())
 
@@ -58,5 +58,16 @@ def a_viewer_can_still_wait_on_twenty_comments_or_the_longest_thread():
     assert bob.file.readline() == f"you #{last + 1} bob re #{last}: hi\n"
 
 
+def the_host_replies_to_many_long_threads():
+    host, slow = joined(f"host {TOKEN} 1 600"), joined("join slow 1 600")
+    for _ in range(250):
+        # The host starts afresh after each reply, so that only the viewer waits.
+        assert host.ask(f"reply {post_thread()} hi")[0].startswith("ok #")
+        host = joined(f"host {TOKEN} 1 600")
+    newcomers_can_post()
+    slow.read_until("bye too_far_behind\n")
+
+
 run(viewers_reply_to_many_long_threads, "32M")
+run(the_host_replies_to_many_long_threads, "32M")
 run(a_viewer_can_still_wait_on_twenty_comments_or_the_longest_thread, "32M")
