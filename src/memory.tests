@@ -168,3 +168,36 @@ test "a viewer who is catching up fits in what's set aside for them" (backlogs: 
   expect size_of(() => feed_caught_up_with(backlogs)) + buffers
     <= talk.options.memory_per_connection
 }
+
+// Threads that each end in a reply, by the host or by someone new.
+data Threads { count: Int, depth: Int, is_answered_by_host: Bool }
+
+// Returns the bytes that a room and a slow viewer keep, once the room has forgotten all it can.
+fn kept_after_forgetting(threads: Threads, text: Message) -> Int {
+  tasks.isolated(limits: tasks.Limits { memory: 256 << 20 }, () => {
+    before = memory_left()
+    var room = Room(["hal"]), now = Clock.monotonic()
+    var feed = Feed("me", Pace.new(1, 600) else panic("a bad pace"), room)
+    for i in 0..threads.count {
+      end = room.post_thread(none, threads.depth, text, now)
+      author = if threads.is_answered_by_host { "hal" } else { "p{i}" }
+      _ = room.post(Name(author), text, end, now)
+      _ = feed.advance(feed.read_news(room, now), now)
+    }
+
+    while room.forget_some(keep: 0, now) {}
+    _ = feed.read_news(room, now) catch _ { feed = Feed("me", feed.screen.pace, room) }
+    kept = before - memory_left()
+    expect feed.has_read_host(room)  // This keeps both alive while they're measured.
+    kept
+  })
+}
+
+test "when memory is short, few comments are kept, whoever wrote them" {
+  set_time_limit(120s)
+  (count, depth) = each((30, 99), (80, 99), (300, 20), (2500, 1), (6000, 0))
+  threads = Threads { count, depth, is_answered_by_host: each(true, false) }
+  text_kept =
+    kept_after_forgetting(threads, Message("x".repeat(500))) - kept_after_forgetting(threads, "x")
+  expect text_kept < 4500 * 512
+}
