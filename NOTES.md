@@ -2,7 +2,10 @@
 
 ## Open questions about the spec
 
-None.
+- **What if the host's replies hold more than a short memory can?** A viewer isn't to be cut off at
+  2,000 of the host's comments or fewer, but what they wait for mustn't stop others from posting,
+  and 2,000 replies can hold 200,000 comments. We put posting first, so with long threads the `bye`
+  can come sooner. It never does for 2,000 comments, or 2,000 replies to single comments.
 
 ## Rules that must always hold
 
@@ -64,6 +67,10 @@ None.
 - A name can post or cheer 50 times in a row, and then five times a second. The host has no limit.
 - When comments and cheers take 40% of the memory limit, a post makes the server forget the oldest
   tenth of its comments. A viewer's post then gets `try_later`, and the host's goes ahead.
+- What the room forgets can't be selected. It keeps the host's last 2,000 comments even so, or as
+  many as come to 4,000 with their threads. A viewer who hasn't had one that it forgot gets
+  `bye too_far_behind`, and so does one who waits for such a reply while their waiting replies of
+  the host's come to over 4,000 comments.
 - A viewer who is catching up with the host gets nothing selected, and no responses, until they have.
 - A viewer who is more than 10,000 of the host's comments behind gets `bye too_far_behind`, and
   isn't left with a gap. One who accepts no data for a minute is disconnected. So is a client

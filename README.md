@@ -68,7 +68,8 @@ in order, are only tested.
 - **You get your own comments and the host's.** Each post of yours that's accepted is given to your
   feed, and so, whenever your connection wakes, is what the host has said since you joined, 64 at
   a time. Once you've caught up it has all been shown, apart from replies, which may wait in line. The feed only gives up, and disconnects
-  you, with more than 10,000 to show.
+  you, with more than 10,000 to show, or when you still need one of the host's comments that the
+  room forgot for lack of memory. Which ones it forgets is only tested.
 - **Such a reply doesn't wait for ever.** At each of your turns it's shown, or moves up the line, or
   the first in line gets closer to being shown. Nothing sets it back between turns. That a reply
   which was only selected for you arrives in the end is only tested.
@@ -77,10 +78,12 @@ in order, are only tested.
   under a new number, just when nobody new has cheered those words for 15 seconds. That you're shown
   your own cheer, and the latest total, is only tested.
 - **Nobody speaks as the host, or as someone else who is here.** A connection only posts or cheers
-  under a name that the room gave it. The room gives out a name only if it's free, and a host's only
-  for that host's token, and it refuses for no other reason. Checking the token is left to Stet's
-  library. That the room's hosts are those in `HOST_TOKENS`, and that a name is freed just when its
-  own connection ends, are only tested.
+  under a name that the room gave it. The room gives a viewer a name just when it's free and there's a
+  place, and a host's name just for that host's token, whoever has it. A command is only run after a
+  check that its connection still has the name, and a replaced one can't free it. Checking the token
+  is left to Stet's library. That nothing comes between the check and the command, that the room's
+  hosts are those in `HOST_TOKENS`, that the listener has a place for them, and that a name is freed
+  when its connection ends, are only tested.
 - **A comment's line has its author's name and words.** It begins with `host` just when a host wrote
   it, and otherwise with `you` just when you did. Nothing that anyone types can put a line feed in a
   line.
@@ -91,13 +94,15 @@ Also only tested are which comments and counts are favored, the other labels, an
 
 - src/audience.tests generates webcasts with three viewers, who change pace, make friends and
   rejoin, and it fills the 500 remembered comments and the 256 places. Each viewer checks every
-  line's text, label, count, parent and time, and who was favored. How replies rank, and which count
-  goes first, have only examples.
+  line's text, label, count, parent and time, and who was favored. Each `earlier` line must get its reply.
+  How replies rank and share turns, and which count goes first, have only examples.
 - src/main.tests runs the real server on a simulated network, with clients that act at once.
 - test/crowd.py checks every line of 3,000 viewers on real sockets. It times each stretch of a
   viewer's pace, to about a tenth of a second for 30 of them, and more loosely for the rest.
 - test/flood.py leaves viewers far behind the host. test/memory.py fills a small server with
   comments, cheers and viewers, and src/memory.tests measures what one viewer holds.
+- On a small server, test/waiting.py has others post while viewers wait for long threads,
+  test/behind.py has 60 viewers catch up at once, and test/hosts.py lets the host into a full one.
 
 With 14,000 viewers and 2,000 posts a second for five minutes, the server used about 60% of one
 core and 1.4 GB. It runs on one core. The limit on open files caps the audience, and so does memory:

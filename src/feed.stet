@@ -4,7 +4,7 @@ import ./cheers { Tally, board_size }
 import ./comment { Comment, add_thread }
 import ./name { Name }
 import ./pace { Pace }
-import ./room { Room }
+import ./room { Room, max_held_when_short }
 import ./screen { Line, Reason, Screen, carries, forgets_nothing, showing_helps }
 
 // A comment can be selected for one period of the viewer's pace, and this much longer.
@@ -158,6 +158,23 @@ pub fn Feed.has_read_host(self, room: Room) -> Bool {
   @host_comment_count == room.host_comment_count
 }
 
+// Whether the feed keeps replies of the host's that the room had no memory for, and holds more than
+// the room would.
+pub fn Feed.holds_too_much(self, room: Room) -> Bool {
+  claim if result {
+    any reply in @owed { reply.id <= room.last_shed_id }
+  }
+
+  oldest = @owed.first_where(reply => reply.is_by_host) else return false
+  if oldest.id > room.last_shed_id { return false }
+  var held = Set<Int>()
+  for reply in @owed {
+    if reply.is_by_host { add_thread(edit held, reply.value) }
+  }
+
+  held.size > max_held_when_short
+}
+
 pub fn Feed.has_read_all(self, room: Room) -> Bool { @room_version == room.version() }
 
 // The host's comments since the feed last read the room.
@@ -181,8 +198,11 @@ type Selection = comment(Frozen<Comment>) | cheer(Tally) | long_thread
 
 pub fn Feed.read_news(self, room: Room, now: MonotonicTime) -> News fails TooFarBehind {
   claim if succeeds { identical(result.from_host, @next_batch(room)) }
-  claim if @unread(room).size <= 10_000 { succeeds }
+  spec needs_nothing_shed = @host_comment_count >= room.shed_count
+    and every reply in @owed { reply.id > room.last_shed_id }
+  claim if @unread(room).size <= 10_000 and needs_nothing_shed { succeeds }
 
+  if @holds_too_much(room) { fail TooFarBehind {} }
   News {
     room_version: room.version(),
     board: room.cheers.board,

@@ -61,6 +61,22 @@ test "a viewer gets all of the host's comments, or is told that some are gone" {
   expect scene.after(0s) fails TooFarBehind {}
 }
 
+test "when memory is short, a viewer can still be 2,000 of the host's comments behind" {
+  var scene = Scene(1, 1)
+  (count, are_replies) = (each(2000, 2001), each(false, true))
+  for _ in 0..count {
+    parent = if are_replies { some(scene.say("ann")) } else { none }
+    scene.say("hal", re: parent)
+  }
+
+  while scene.room.forget_some(keep: 0, scene.now) {}
+  if count > 2000 {
+    expect scene.after(0s) fails TooFarBehind {}
+  } else {
+    expect scene.turns(count).count(line => line.starts_with("host")) == count
+  }
+}
+
 test "a viewer who is catching up gets their own comment in its place, and the crowd's last" {
   var scene = Scene(1, 1)
   before = each(0, batch_size - 1, batch_size, 3 * batch_size + 1)

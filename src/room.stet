@@ -1,13 +1,18 @@
 // What all connections share.
 import shared_state { Queue, SharedState, Table, Visitor }
 import ./cheers { Cheers, Tally, counts_once, is_kept_unless_quiet }
-import ./comment { Comment, Message }
+import ./comment { Comment, Message, add_thread }
 import ./index { Index }
 import ./name { Name }
 import ./shortlist { Shortlist }
 
 pub const max_thread_size = 100
 pub const kept_host_comments = 10_000
+
+// When memory is short, the room keeps only this many of those, and fewer if they'd come to more
+// than `max_held_when_short` with their threads.
+const host_comments_when_short = 2_000
+pub const max_held_when_short = 4_000
 
 const max_forgotten_comments = 50
 
@@ -38,13 +43,20 @@ pub type Room {
   pub readonly host_comment_count: Size = 0,
   // The latest of the host's comments, each under the number of those that came before it.
   host_comments: Table<Int, Frozen<Comment>> = Table(),
+  // Those before this number were shed, for lack of memory. The last of them had this id.
+  pub readonly shed_count: Size = 0,
+  pub readonly last_shed_id: Int = 0,
   // All of them, in order.
   pub readonly said_by_host: ProofOnly<List<Frozen<Comment>>> = proof_only([]),
 }
-  claim @host_comment_count == @said_by_host.size
+  claim @host_comment_count == @said_by_host.size and @shed_count <= @host_comment_count
+  claim every method except [forget_some, shed_host_comments, shed_oldest_before] {
+    @shed_count == old @shed_count
+  }
   claim every comment in @said_by_host { comment.is_by_host }
   claim every number: Int {
-    if 0 <= number < @host_comment_count and @host_comment_count - number <= kept_host_comments {
+    if @shed_count <= number < @host_comment_count
+        and @host_comment_count - number <= kept_host_comments {
       identical(@host_comments.get(number), some(@said_by_host[number]))
     } else {
       not @host_comments.has(number)
@@ -219,8 +231,8 @@ pub fn Room.version(self) -> Int { @latest_id + @cheers.counted }
 
 pub fn Room.comment_count(self) -> Size { @history.size() }
 
-// Forgets a few of the comments before the latest `keep`, and of the cheers that have ended.
-// Returns whether there may be more.
+// Forgets a few of the comments before the latest `keep`, even the host's, and of the cheers that
+// have ended. Returns whether there may be more.
 pub fn Room.forget_some(edit self, keep: Size, now: MonotonicTime) -> Bool {
   claim every words: Text { is_kept_unless_quiet(old @cheers, @cheers, words, now) }
 
@@ -230,13 +242,48 @@ pub fn Room.forget_some(edit self, keep: Size, now: MonotonicTime) -> Bool {
     @forget_oldest()
   }
 
-  @cheers.forget_some_ended(now) or @history.size() > keep
+  @cheers.forget_some_ended(now) or @history.size() > keep or @shed_host_comments()
+}
+
+// Forgets a few of the host's comments that have left the history, and says if there may be more.
+fn Room.shed_host_comments(edit self) -> Bool {
+  end = @first_host_comment_when_short()
+  for _ in 0..max_forgotten_comments {
+    if not @shed_oldest_before(end) { return false }
+  }
+
+  true
+}
+
+fn Room.shed_oldest_before(edit self, end: Int) -> Bool {
+  number = max(@shed_count, @host_comment_count - kept_host_comments)
+  if number >= min(end, @host_comment_count) { return false }
+  id = @host_comments.at(number).id
+  if @find(id) is not none { return false }
+  @host_comments.remove(number)
+  (@shed_count, @last_shed_id) = (number + 1, id)
+  true
+}
+
+fn Room.first_host_comment_when_short(self) -> Int {
+  first = max(@shed_count, @host_comment_count - host_comments_when_short)
+  var held = Set<Int>()
+  for number in reverse first..@host_comment_count {
+    add_thread(edit held, @host_comments.at(number).value)
+    if held.size > max_held_when_short { return number + 1 }
+  }
+
+  first
 }
 
 fn Room.forget_oldest(edit self) {
   claim @history.size() >= old @history.size() - 1
 
   oldest = @history.pop_front() else return
+  if @shortlist.comments.first()?.id == oldest.id {
+    @shortlist.edit_value(shortlist => shortlist.remove_oldest())
+  }
+
   @by_author.remove(oldest.author, oldest.id)
   if oldest.parent is some(answered) { @answers_to.remove(answered.author, oldest.id) }
 }
@@ -244,7 +291,7 @@ fn Room.forget_oldest(edit self) {
 // Returns up to `limit` of the host's comments after the first `count`, or none if some of those
 // are gone.
 pub fn Room.host_comments_after(self, count: Size, limit: Size) -> List<Frozen<Comment>>? {
-  claim if @host_comment_count - count <= 10_000 { result is not none }
+  claim if @host_comment_count - count <= 10_000 and count >= @shed_count { result is not none }
   claim if result is some(comments) {
     spec size = @said_by_host.size
     identical(comments, @said_by_host[min(count, size)..min(count + limit, size)])

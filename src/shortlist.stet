@@ -18,6 +18,8 @@ pub fn Shortlist.add(edit self, comment: Frozen<Comment>) {
   _ = @comments.remove(if is_stale { 0 } else { @oldest_of_loudest() })
 }
 
+pub fn Shortlist.remove_oldest(edit self) { _ = @comments.remove(0) }
+
 // Returns the position of the oldest comment by whoever has the most places.
 fn Shortlist.oldest_of_loudest(self) -> Int {
   var places = Map<Str, Int>()

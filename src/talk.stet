@@ -164,7 +164,10 @@ fn Session.wait_for_line(self, edit connection: Connection, now: MonotonicTime) 
   if @feed.is_catching_up { return none }
   event = if @feed.time_to_turn(now) > 0s {
     connection.wait_for_more_input_or(host_spoke, @feed.time_to_turn(now), () => {
-      shared_state.read(Webcast, room => not @feed.has_read_host(room)) or @seat.is_replaced()
+      shared_state.read(
+        Webcast,
+        room => not @feed.has_read_host(room) or @feed.holds_too_much(room),
+      ) or @seat.is_replaced()
     })
   } else {
     connection.wait_for_more_input_or(anyone_spoke, forever, () => {
@@ -249,7 +252,12 @@ fn is_memory_short() -> Bool {
 fn free_memory() {
   count = shared_state.read(Webcast, room => room.comment_count())
   now = Clock.monotonic()
-  while shared_state.change(Webcast, (room, _) => room.forget_some(count - count / 10, now)) {}
+  while shared_state.change(Webcast, (room, tx) => {
+    shed_count = room.shed_count
+    has_more = room.forget_some(count - count / 10, now)
+    if room.shed_count != shed_count { tx.wake_all(host_spoke) }  // Viewers may have to give way.
+    has_more
+  }) {}
 }
 
 fn Session.post(edit self, text: Message, parent_id: Int?) -> Text {
