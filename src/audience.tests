@@ -145,6 +145,12 @@ fn watch(steps: [Step]) {
   }
 }
 
+test "a viewer who catches up is selected for by what they remember afterward" {
+  var steps: List<Step> = [:fill_memories(:bob, 0), :fill_memories(:hal, 0), :say(:bob), :stall(1)]
+  steps.push(:fill_memories(:hal, 0))
+  watch(steps)
+}
+
 test "every viewer's lines keep the rules, and favor the right people" (steps: Steps) {
   set_time_limit(120s)
   watch(steps)

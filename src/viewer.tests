@@ -69,14 +69,24 @@ pub fn Viewer.set_pace(edit self, lines: Int, seconds: Int) {
 
 // Takes the lines that are ready, as a connection does, and judges them.
 pub fn Viewer.wake(edit self, room: Room, past: Past, now: MonotonicTime) {
-  has_turn = @paced_at.last().map(last => (now - last) * @lines >= @seconds * 1s) else true
-  rivals = if has_turn { @rivals(past, now) } else { List<Rival>() }
-  var lines = List<Text>()
   loop {
-    lines.append(@feed.advance(@feed.read_news(room, now), now).map(protocol.line_text))
+    @take_batch(room, past, now)
     if not @feed.is_catching_up { break }
   }
 
+  // What they're owed comes at once, unless it's a reply.
+  for said in past.said[max(@came_after, @woke_after)..] {
+    if @is_owed(said) and said.parent is none { expect @shown_at.has(said.id) }
+  }
+
+  @woke_after = past.said.size
+}
+
+// Who is favored goes by what the viewer remembers then, which an earlier batch may have changed.
+fn Viewer.take_batch(edit self, room: Room, past: Past, now: MonotonicTime) {
+  has_turn = @paced_at.last().map(last => (now - last) * @lines >= @seconds * 1s) else true
+  rivals = if has_turn { @rivals(past, now) } else { List<Rival>() }
+  lines = @feed.advance(@feed.read_news(room, now), now).map(protocol.line_text)
   for line in lines {
     words = line.words().list()
     number = words[1].trim_prefix("#").to_int() else panic("no number in {line}")
@@ -93,14 +103,7 @@ pub fn Viewer.wake(edit self, room: Room, past: Past, now: MonotonicTime) {
   }
 
   // No turn goes to waste.
-  if not rivals.is_empty() { expect @paced_at.last() == now }
-
-  // What they're owed comes at once, unless it's a reply.
-  for said in past.said[max(@came_after, @woke_after)..] {
-    if @is_owed(said) and said.parent is none { expect @shown_at.has(said.id) }
-  }
-
-  @woke_after = past.said.size
+  if not rivals.is_empty() and not @feed.is_catching_up { expect @paced_at.last() == now }
 }
 
 fn Viewer.judge_pace(edit self, now: MonotonicTime) {
