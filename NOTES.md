@@ -6,6 +6,9 @@
   2,000 of the host's comments or fewer, but what they wait for mustn't stop others from posting,
   and 2,000 replies can hold 200,000 comments. We put posting first, so with long threads the `bye`
   can come sooner. It never does for 2,000 comments, or 2,000 replies to single comments.
+- **Can a viewer always wait on the longest thread?** Not while two selected threads have begun for
+  them and hold over 110 comments, since a full audience with three each would fill the room. That
+  lasts five turns at most.
 
 ## Rules that must always hold
 
@@ -54,7 +57,7 @@
   has nothing else. No second such thread is selected meanwhile.
 - A viewer can have 20 replies waiting for their parents. Those, any that were selected for the
   viewer, and the whole threads of both, can come to 210 different comments. A reply to a missed
-  comment that would go over either limit gets `replies_waiting`.
+  comment that would go over either limit gets `replies_waiting`. A host has only the first.
 - The last 250,000 comments can be answered. A thread closes at 100 comments deep, or a million
   comments after it began.
 - Only `cheer` is folded, and never `say`. Cheers are the same if they differ only in case or

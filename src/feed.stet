@@ -125,6 +125,7 @@ pub fn Feed.may_answer(self, id: Int, room: Room) -> Bool {
   if @screen.has_seen(id) { return true }
   own = @owed.filter(comment => comment.author == @screen.viewer)
   if own.size >= max_own_waiting { return false }
+  if room.is_host(@screen.viewer) { return true }  // `holds_too_much` limits the host's threads.
 
   var held = Set<Int>()
   for reply in own { add_thread(edit held, reply.value) }

@@ -61,7 +61,7 @@ def a_viewer_can_still_wait_on_twenty_comments_or_the_longest_thread():
 def the_host_replies_to_many_long_threads():
     host, slow = joined(f"host {TOKEN} 1 600"), joined("join slow 1 600")
     for _ in range(250):
-        # The host starts afresh after each reply, so that only the viewer waits.
+        # The host starts afresh after each reply, since only 20 of theirs can wait.
         assert host.ask(f"reply {post_thread()} hi")[0].startswith("ok #")
         host = joined(f"host {TOKEN} 1 600")
     newcomers_can_post()
