@@ -288,7 +288,7 @@ pub fn Feed.advance(edit self, take news: News, now: MonotonicTime) -> List<Line
     }
   }
 
-  // It's catching up just when it has read or shown a whole batch.
+  // It's only catching up after it has read or shown a whole batch.
   claim if succeeds and @is_catching_up {
     (old news).from_host.size >= batch_size or result.size >= batch_size
   }
