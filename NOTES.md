@@ -74,6 +74,8 @@
   many as come to 4,000 with their threads. A viewer who hasn't had one that it forgot gets
   `bye too_far_behind`, and so does one who waits for such a reply while their waiting replies of
   the host's come to over 4,000 comments.
+- When a third of the memory limit is in use, a viewer with over 2,020 replies waiting, which is
+  2,000 of the host's and 20 of their own, gets `bye too_far_behind`.
 - A viewer who is catching up with the host gets nothing selected, and no responses, until they have.
 - A viewer who is more than 10,000 of the host's comments behind gets `bye too_far_behind`, and
   isn't left with a gap. One who accepts no data for a minute is disconnected. So is a client

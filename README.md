@@ -69,7 +69,8 @@ in order, are only tested.
   feed, and so, whenever your connection wakes, is what the host has said since you joined, 64 at
   a time. Once you've caught up it has all been shown, apart from replies, which may wait in line. The feed only gives up, and disconnects
   you, with more than 10,000 to show, or when you still need one of the host's comments that the
-  room forgot for lack of memory. Which ones it forgets is only tested.
+  room forgot for lack of memory. Which ones it forgets is only tested, and so is the `bye` for
+  over 2,020 waiting replies when memory is short.
 - **Such a reply doesn't wait for ever.** At each of your turns it's shown, or moves up the line, or
   the first in line gets closer to being shown. Nothing sets it back between turns. That a reply
   which was only selected for you arrives in the end is only tested.

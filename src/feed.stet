@@ -4,7 +4,7 @@ import ./cheers { Tally, board_size }
 import ./comment { Comment, add_thread }
 import ./name { Name }
 import ./pace { Pace }
-import ./room { Room, max_held_when_short }
+import ./room { Room, host_comments_when_short, max_held_when_short }
 import ./screen { Line, Reason, Screen, carries, forgets_nothing, showing_helps }
 
 // A comment can be selected for one period of the viewer's pace, and this much longer.
@@ -175,6 +175,9 @@ pub fn Feed.holds_too_much(self, room: Room) -> Bool {
 
   held.size > max_held_when_short
 }
+
+// Whether more replies are in line than a viewer may have when memory is short.
+pub fn Feed.has_long_line(self) -> Bool { @owed.size > host_comments_when_short + max_own_waiting }
 
 pub fn Feed.has_read_all(self, room: Room) -> Bool { @room_version == room.version() }
 

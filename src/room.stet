@@ -11,7 +11,7 @@ pub const kept_host_comments = 10_000
 
 // When memory is short, the room keeps only this many of those, and fewer if they'd come to more
 // than `max_held_when_short` with their threads.
-const host_comments_when_short = 2_000
+pub const host_comments_when_short = 2_000
 pub const max_held_when_short = 4_000
 
 const max_forgotten_comments = 50

@@ -109,6 +109,7 @@ fn Session.run_commands(edit self, edit connection: Connection) -> Text {
     }
 
     if not text.is_empty() { connection.send(text) }
+    if @has_to_give_way() { return "too_far_behind" }
     line = @wait_for_line(edit connection, now) else continue
     if @seat.is_replaced() { break }
     response = @run(protocol.parse_command(line)) catch Refusal(refusal) {
@@ -167,7 +168,9 @@ fn Session.wait_for_line(self, edit connection: Connection, now: MonotonicTime) 
       shared_state.read(
         Webcast,
         room => not @feed.has_read_host(room) or @feed.holds_too_much(room),
-      ) or @seat.is_replaced()
+      )
+        or @has_to_give_way()
+        or @seat.is_replaced()
     })
   } else {
     connection.wait_for_more_input_or(anyone_spoke, forever, () => {
@@ -246,6 +249,14 @@ fn Session.spend_quota(self) fails Refusal {
 fn is_memory_short() -> Bool {
   limit = runtime.read(:memory_limit) else return false
   not config.has_memory_for_growth(limit / 10 * 3)
+}
+
+// Long lines of waiting replies take memory that counts as the room's. So they give way at a third
+// of the limit, before they could leave the room short.
+fn Session.has_to_give_way(self) -> Bool {
+  if not @feed.has_long_line() { return false }
+  limit = runtime.read(:memory_limit) else return false
+  runtime.read(:memory) is some(used) and used > limit / 3
 }
 
 // Forgets the oldest tenth of the room's comments, and the cheers that have ended.
