@@ -2,24 +2,26 @@
 
 ## Open questions about the spec
 
-- **What if the host's replies hold more than a short memory can?** A viewer isn't to be cut off at
-  2,000 of the host's comments or fewer, but what they wait for mustn't stop others from posting,
-  and 2,000 replies can hold 200,000 comments. We put posting first, so with long threads the `bye`
-  can come sooner. It never does for 2,000 comments, or 2,000 replies to single comments.
-- **Can a viewer always wait on the longest thread?** Not while two selected threads have begun for
-  them and hold over 110 comments, since a full audience with three each would fill the room. That
-  lasts five turns at most.
+- **What does a reply get, if the room forgot its parent before the author was muted?** We answer
+  `unknown_comment`, since `removed` would mean keeping the author of every comment for ever. A
+  comment that was removed first, by either command, and forgotten later, gets `removed`.
+- **Is an author told again, if their removed comment comes back as a parent?** That takes over 500
+  comments in between. We tell them once for each time that they get its words, so that their client
+  can hide the new line too.
 
 ## Rules that must always hold
 
 1. I see every comment of mine, and every comment that the host makes while I'm here.
 2. I never get more other lines than the pace that I chose.
-3. I never see a reply before the comment that it answers.
+3. I never see a reply before the comment that it answers, or that comment's `gone` line.
 4. A cheer's count has each person once, however often they cheer.
 5. Nobody can speak as the host, or as someone else who is here.
 6. What other viewers are waiting for never stops me from posting.
 7. A host's token always gets the host's name, and only one connection speaks under it.
-8. If I'm shown an `earlier` line and I stay, I get the reply that it was for.
+8. If I'm shown an `earlier` line and I stay, I get the reply that it was for, or its `gone` line.
+9. Once a host has removed a comment, nobody but its author gets its words, apart from lines that
+   are already on their way. Rules 1 to 3 hold whatever is removed.
+10. Nothing that a muted name sends is posted or counted.
 
 ## Other rules
 
@@ -50,14 +52,17 @@
 - The server remembers the last 500 comments that it showed each viewer. "Shown least" counts those,
   and a parent from further back is shown again. It also keeps the viewer's place in each thread that
   has begun. Once it forgets a comment, no older one is selected for that viewer.
-- A reply brings its whole missed thread, oldest first, a line at each turn. The host's replies and
-  the viewer's own have first call on turns, and then a selected one with five or fewer missing.
+- A reply brings its whole missed thread, oldest first, a line at each turn. A `removed` line has
+  first call on turns, then the host's replies and the viewer's own, and then a selected one with
+  five or fewer missing.
 - A reply with more than five missing ranks last among its kind, and may go stale before it's begun.
   Once begun, it takes every other turn of the kind that selected it, or all of them if that kind
   has nothing else. No second such thread is selected meanwhile.
 - A viewer can have 20 replies waiting for their parents. Those, any that were selected for the
   viewer, and the whole threads of both, can come to 210 different comments. A reply to a missed
   comment that would go over either limit gets `replies_waiting`. A host has only the first.
+  Others' posting comes first, so while two selected threads have begun and hold over 110 comments,
+  a reply to the longest thread is refused. That lasts five turns at most, besides `removed` lines.
 - The last 250,000 comments can be answered. A thread closes at 100 comments deep, or a million
   comments after it began.
 - Only `cheer` is folded, and never `say`. Cheers are the same if they differ only in case or
@@ -73,7 +78,8 @@
 - What the room forgets can't be selected. It keeps the host's last 2,000 comments even so, or as
   many as come to 4,000 with their threads. A viewer who hasn't had one that it forgot gets
   `bye too_far_behind`, and so does one who waits for such a reply while their waiting replies of
-  the host's come to over 4,000 comments.
+  the host's come to over 4,000 comments. Posting comes first, so with long threads that can happen
+  at fewer than 2,000. It never does for 2,000 comments, or 2,000 replies to single comments.
 - When a third of the memory limit is in use, a viewer with over 2,020 replies waiting, which is
   2,000 of the host's and 20 of their own, gets `bye too_far_behind`.
 - A viewer who is catching up with the host gets nothing selected, and no responses, until they have.
@@ -81,3 +87,20 @@
   isn't left with a gap. One who accepts no data for a minute is disconnected. So is a client
   that's silent for a minute before it has joined, or partway through a line. A viewer may otherwise
   stay silent.
+- A removal is for good, even once the room has forgotten the comment, though `remove` then gets
+  `unknown_comment`. The replies that it has stay, and can be selected.
+- A `gone` line takes the turn that its comment would have had, and is remembered as that comment,
+  also for "shown least". A selected reply that's removed once its thread has begun ends it as `gone`.
+- A removed comment keeps any of the 256 or 16 places that it has, until it gives way as others do.
+- A `removed` line lists only comments that the server remembers showing the viewer at that turn. It
+  doesn't change which kind is selected next, and also comes while they're catching up.
+- A muted name can read and use the other commands, and its past cheers stay counted. The name
+  needn't be here. A newer mute replaces the older one's time, and removes what was posted between.
+  `unmute` of a host, or of anyone else who isn't muted, gets `ok`.
+- A block matches anywhere, even inside a word, ignoring case and Unicode form. Accents count, as in
+  cheers, so `cafe` doesn't block `café`. There can be 200 different blocks. Older comments stay, and
+  a count that's still fresh can be selected again once it's unblocked.
+- A malformed command gets its error first, even before `not_host`. For a post, `muted` comes next,
+  then `blocked`, then `removed`, and then the rest. Those three use none of the 50 posts in a row.
+- The hosts share the mutes and blocks, which outlast their connections. These and removals are
+  never refused or forgotten for lack of memory.
