@@ -4,6 +4,7 @@ import ./cheers { Tally, board_size }
 import ./comment { Comment, add_thread }
 import ./name { Name }
 import ./pace { Pace }
+import ./removals { Removals }
 import ./room { Room, host_comments_when_short, max_held_when_short }
 import ./screen { Line, Reason, Screen, carries, forgets_nothing, showing_helps }
 
@@ -190,11 +191,13 @@ pub spec fn Feed.next_batch(self, room: Room) -> [Frozen<Comment>] {
   @unread(room)[..min(batch_size, @unread(room).size)]
 }
 
-// What a feed takes from the room at one moment.
+// What a feed takes from the room at one moment. Don't keep it over a wait: it would miss a
+// removal, and make the room copy its tables.
 pub type News {
   room_version: Int,
   board: Frozen<List<Tally>>,
   from_host: List<Frozen<Comment>>,
+  removals: Removals,
   selected: (Lane, Selection)?,
 }
 
@@ -211,6 +214,7 @@ pub fn Feed.read_news(self, room: Room, now: MonotonicTime) -> News fails TooFar
     room_version: room.version(),
     board: room.cheers.board,
     from_host: room.host_comments_after(@host_comment_count, batch_size) else fail TooFarBehind {},
+    removals: room.removals,
     selected: if @screen.has_turn(now) { @select(room, now) } else { none },
   }
 }
@@ -220,7 +224,8 @@ fn Feed.select(self, room: Room, now: MonotonicTime) -> (Lane, Selection)? {
     best = match lane {
       :friends => @best_by_friends(room, now).map(comment => Selection.comment(comment))
       :answers => @best_answer(room, now).map(comment => Selection.comment(comment))
-      :crowd => @best_of(room.shortlist.comments, now).map(comment => Selection.comment(comment))
+      :crowd =>
+        @best_of(room.shortlist.comments, room, now).map(comment => Selection.comment(comment))
       :cheers => @best_cheer(room.cheers.board.value, now).map(tally => Selection.cheer(tally))
     }
 
@@ -252,18 +257,23 @@ fn Feed.best_cheer(self, board: [Tally], now: MonotonicTime) -> Tally? {
 }
 
 fn Feed.best_answer(self, room: Room, now: MonotonicTime) -> Frozen<Comment>? {
-  @best_of(room.answers_to.get(@screen.viewer), now)
+  @best_of(room.answers_to.get(@screen.viewer), room, now)
 }
 
 fn Feed.best_by_friends(self, room: Room, now: MonotonicTime) -> Frozen<Comment>? {
-  var finalists = @friends.filter_map(name => @best_of(room.by_author.get(name), now))
+  var finalists = @friends.filter_map(name => @best_of(room.by_author.get(name), room, now))
   finalists.sort_by(comment => comment.id)
-  @best_of(finalists, now)
+  @best_of(finalists, room, now)
 }
 
 // Returns the fresh comment whose author this viewer has been shown least, or the first in a tie.
 // A reply with a long thread behind it comes after all the others, and not while one has begun.
-fn Feed.best_of(self, comments: [Frozen<Comment>], now: MonotonicTime) -> Frozen<Comment>? {
+fn Feed.best_of(
+  self,
+  comments: [Frozen<Comment>],
+  room: Room,
+  now: MonotonicTime,
+) -> Frozen<Comment>? {
   since = @fresh_since(now)
   var best: Frozen<Comment>? = none, best_rank = (true, Int.max_value())
   for comment in comments {
@@ -272,8 +282,9 @@ fn Feed.best_of(self, comments: [Frozen<Comment>], now: MonotonicTime) -> Frozen
     is_long = not @screen.misses_at_most(comment.value, max_context)
     if is_long and @long_thread is not none { continue }
     rank = (is_long, @screen.times_shown(comment.author))
+    if rank >= best_rank or room.removals.has_id(comment.id) { continue }
     if rank == (false, 0) { return comment }  // In a large crowd, this ends the search early.
-    if rank < best_rank { (best, best_rank) = (some(comment), rank) }
+    (best, best_rank) = (some(comment), rank)
   }
 
   best
@@ -336,12 +347,17 @@ pub fn Feed.advance(edit self, take news: News, now: MonotonicTime) -> List<Line
   arrivals.sort_by(comment => comment.id)  // The viewer may have posted since the host did.
   @owed.append(arrivals)
 
-  owed_lines = @show_owed(now)
+  owed_lines = @show_owed(news.removals, now)
   if @owed.size > max_owed { fail TooFarBehind {} }
 
   spec served = @screen
   @is_catching_up = is_behind or owed_lines.size >= batch_size
-  other_lines = if @is_catching_up { List<Line>() } else { @show_others(news.selected, now) }
+  other_lines = if @is_catching_up {
+    List<Line>()
+  } else {
+    @show_others(news.selected, news.removals, now)
+  }
+
   if @owed.size > 0 {
     proof showing_helps(served, @screen, @owed[0].value)
   }
@@ -350,19 +366,27 @@ pub fn Feed.advance(edit self, take news: News, now: MonotonicTime) -> List<Line
   owed_lines + other_lines
 }
 
-fn Feed.show_others(edit self, selected: (Lane, Selection)?, now: MonotonicTime) -> List<Line> {
+fn Feed.show_others(
+  edit self,
+  selected: (Lane, Selection)?,
+  removals: Removals,
+  now: MonotonicTime,
+) -> List<Line> {
   claim records(old @screen, [], @screen, result, now)
   claim (old @screen).has_turn(now) or not @screen.has_turn(now)
 
   var lines = List<Line>()
   for tally in replace(edit @own_cheers, []) { @show_cheer(tally, now, edit lines) }
-  if @promised is some(reply) and @show_thread(reply, now, edit lines) { @promised = none }
+  if @promised is some(reply) and @show_thread(reply, removals, now, edit lines) {
+    @promised = none
+  }
+
   if @long_thread is some(thread) and @screen.misses_at_most(thread.reply.value, max_context) {
-    if @show_thread(thread.reply, now, edit lines) { @long_thread = none }
+    if @show_thread(thread.reply, removals, now, edit lines) { @long_thread = none }
   }
 
   if @screen.has_turn(now) and selected is some((lane, selection)) {
-    @show_selected(lane, selection, now, edit lines)
+    @show_selected(lane, selection, removals, now, edit lines)
   }
 
   lines
@@ -385,7 +409,7 @@ spec fn is_closer(before: Screen, after: Screen, reply: Comment, now: MonotonicT
     <= before.missing_count(reply) - if before.has_turn(now) { 1 } else { 0 }
 }
 
-fn Feed.show_owed(edit self, now: MonotonicTime) -> List<Line> {
+fn Feed.show_owed(edit self, removals: Removals, now: MonotonicTime) -> List<Line> {
   claim every place in 0..old @owed.size { gains_ground(old self, self, place, now) }
   claim @owed.is_empty() or not @screen.has_turn(now) or result.size >= batch_size
   claim every comment in old @owed {
@@ -420,7 +444,7 @@ fn Feed.show_owed(edit self, now: MonotonicTime) -> List<Line> {
     }
 
     spec before = @screen
-    if lines.size >= batch_size or not @show_thread(comment, now, edit lines) {
+    if lines.size >= batch_size or not @show_thread(comment, removals, now, edit lines) {
       waiting.push(comment)
     }
 
@@ -480,6 +504,7 @@ fn Feed.show_selected(
   edit self,
   lane: Lane,
   selection: Selection,
+  removals: Removals,
   now: MonotonicTime,
   edit lines: List<Line>,
 ) {
@@ -491,12 +516,12 @@ fn Feed.show_selected(
   match selection {
     :cheer(tally) => @show_cheer(tally, now, edit lines)
     :long_thread => if @long_thread is some(thread)
-        and @show_thread(thread.reply, now, edit lines) {
+        and @show_thread(thread.reply, removals, now, edit lines) {
       @long_thread = none
     }
     :comment(comment) => {
       is_short = @screen.misses_at_most(comment.value, max_context)
-      if @show_thread(comment, now, edit lines) { return }
+      if @show_thread(comment, removals, now, edit lines) { return }
       if is_short {
         @promised = comment
       } else {
@@ -516,6 +541,7 @@ fn Feed.show_cheer(edit self, tally: Tally, now: MonotonicTime, edit lines: List
 fn Feed.show_thread(
   edit self,
   wanted: Frozen<Comment>,
+  removals: Removals,
   now: MonotonicTime,
   edit lines: List<Line>,
 ) -> Bool {
@@ -534,16 +560,18 @@ fn Feed.show_thread(
       or @screen.has_seen((old @screen).missing_from(wanted.value).id)
 
     next = @screen.first_missing(wanted)
-    reason = @reason(next.value, is_context: next.id != wanted.id)
+    is_removed = removals.has_id(next.id)
+    reason = @reason(next.value, is_removed, is_context: next.id != wanted.id)
     lines.push(@screen.show(next, reason, now) else return false)
   }
 
   true
 }
 
-fn Feed.reason(self, comment: Comment, is_context: Bool) -> Reason {
+fn Feed.reason(self, comment: Comment, is_removed: Bool, is_context: Bool) -> Reason {
   if comment.is_by_host { return :host }
   if comment.author == @screen.viewer { return :you }
+  if is_removed { return :gone }
   if is_context { return :earlier }
   if @friends.has(comment.author) { return :friend }
   if comment.parent is some(parent) and parent.author == @screen.viewer { :answer } else { :crowd }

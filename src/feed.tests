@@ -1,6 +1,6 @@
 import ./comment { Message }
 import ./protocol
-import ./room { kept_host_comments }
+import ./room { Order, kept_host_comments }
 import ./shortlist
 
 // A room whose host is hal, with one viewer in it, called me.
@@ -22,6 +22,8 @@ fn Scene.cheer(edit self, person: Str, text: Str) {
   tally = @room.cheer(Name(person), Message(text), @now)
   if person == "me" { @feed.add_own_cheer(tally) }
 }
+
+fn Scene.order(edit self, order: Order) { @room.moderate("hal", order) }
 
 // Lets time pass, and returns the lines that the viewer gets then.
 fn Scene.after(edit self, time: Duration) -> List<Text> {
@@ -418,4 +420,24 @@ test "the rules hold, whatever is said and when" (steps: List<Step>, speed: u8, 
   for start in paced {
     expect paced.count(at => start <= at < start + seconds * 1s) <= lines
   }
+}
+
+test "a removed comment isn't selected as any kind, but a reply that it has can be" {
+  var scene = Scene(1, 1)
+  expect scene.feed.add_friend("fay")
+  question = scene.say("me")
+  removed = [scene.say("fay"), scene.say("ann", re: question), scene.say("bob")]
+  scene.say("cy", re: removed[1])
+  for id in removed { scene.order(:remove(id)) }
+  expect scene.turns(4) == ["you #1 me", "gone #3 re #1", "crowd #5 cy re #3"]
+}
+
+test "a thread that has begun is finished, though its reply is removed" {
+  var scene = Scene(1, 1)
+  size = each(1, max_context, 15)
+  reply = scene.say("ann", re: scene.miss_thread(size))
+  expect scene.turns(1) == ["earlier #1 old"]
+  scene.order(:remove(reply))
+  for id in 2..=size { expect scene.turns(1) == ["earlier #{id} old re #{id - 1}"] }
+  expect scene.turns(5) == ["gone #{reply} re #{size}"]
 }

@@ -431,3 +431,53 @@ test "of several who send a host's token at once, just one keeps the name" {
     expect heard.count(text => text == "ok joined as hal\nbye replaced\n") == 2
   })
 }
+
+// Runs a server whose hosts, hal and hana, have joined, as have these viewers.
+fn with_hosts_and(viewers: [Str], scenario: fn()) {
+  settings = ["HOST_TOKENS=hal:{token},hana:{token}4", "--listen", "127.0.0.1:8090"]
+  scenarios.run(main, settings: settings, () => {
+    join_as_host()
+    expect send("hana", "host {token}4 100 1\n") == "ok joined as hana\n"
+    for name in viewers { join(name) }
+    scenario()
+  })
+}
+
+// Returns the responses to the commands, without their advice or any chat.
+fn ask(connection: Str, commands: Str) -> Text {
+  heard = send(connection, "{commands}\n")
+  responses = heard.lines().filter(line => line.starts_with("ok") or line.starts_with("error"))
+  responses.map(line => line.cut(':').0).join(", ")
+}
+
+// The viewer's next lines come in their own turn, which is this long after `start`.
+fn expect_at(connection: Str, start: MonotonicTime, time: Duration, lines: Str) {
+  expect listen(connection, start + time - Clock.monotonic() - 20ms) == ""
+  expect listen(connection, 40ms) == lines
+}
+
+test "only a host can remove a comment, and only a viewer's" {
+  with_hosts_and(["ann", "bob"], () => {
+    expect ask("bob", "say hi") == "ok #1"
+    expect ask("hal", "remove 1\nremove #1") == "ok, ok"
+    expect ask("ann", "reply 1 what\nremove 1") == "error removed, error not_host"
+    expect ask("hal", "say hi\nremove 2") == "ok #2, error is_host"
+    expect ask("hal", "remove 3\nreply 1 hm") == "error unknown_comment, error removed"
+  })
+}
+
+test "a removed comment comes as gone in a thread, in its own turn" {
+  with_hosts_and(["bob", "cy", "dee"], () => {
+    expect ask("bob", "say who scored?") == "ok #1"
+    expect ask("cy", "reply 1 rude") == "ok #2"
+    expect ask("dee", "reply 2 stop it") == "ok #3"
+    expect ask("hal", "remove 2") == "ok"
+    join("ann", "1 1")
+    start = Clock.monotonic()
+    expect ask("hal", "reply 3 agreed") == "ok #4"
+    expect receive("ann") == "earlier #1 bob: who scored?\n"
+    expect_at("ann", start, 1s, "gone #2 re #1\n")
+    expect_at("ann", start, 2s, "earlier #3 dee re #2: stop it\nhost #4 hal re #3: agreed\n")
+    expect listen("ann", 1m) == ""
+  })
+}

@@ -3,6 +3,7 @@ import unicode
 import ./comment { Comment, Message, has_no_line_break }
 import ./name { Name }
 import ./pace { Pace }
+import ./room { Order }
 import ./screen { Line, Reason }
 
 // A connection's first line.
@@ -14,6 +15,7 @@ pub type Command =
   | friend(Name)
   | unfriend(Name)
   | pace(Pace)
+  | order(Order)
   | quit
 
 pub table Refusal  | advice: Str {
@@ -30,6 +32,9 @@ pub table Refusal  | advice: Str {
   slow_down        | "you can post 50 times in a row, and then 5 times a second"
   replies_waiting  | "too many of your replies are waiting for comments that you missed"
   name_taken       | "someone else has that name"
+  not_host         | "only a host can do that"
+  is_host          | "that can't be done to a host"
+  removed          | "a host has removed that comment"
 }
 
 pub fn refusal_line(refusal: Refusal) -> Text { "error {refusal.name}: {refusal.advice}\n" }
@@ -43,8 +48,18 @@ pub fn line_text(line: Line) -> Text {
       and comment.author == line.viewer
       and not comment.is_by_host)
 
-  claim if line.content is :comment(comment, reason) {
+  claim if line.content is :comment(comment, reason) and reason is not :gone {
     result.bytes == byline(comment.value, reason) + comment.text.bytes + "\n".bytes
+  }
+
+  // A comment that's gone has only its number, and that of what it answers.
+  claim if line.content is :comment(comment, :gone) {
+    spec start = "gone #".bytes + signed_decimal(comment.id)
+    if comment.parent is some(parent) {
+      result.bytes == start + " re #".bytes + signed_decimal(parent.id) + "\n".bytes
+    } else {
+      result.bytes == start + "\n".bytes
+    }
   }
 
   // A cheer's count is its number of different people.
@@ -68,6 +83,7 @@ pub fn line_text(line: Line) -> Text {
   match line.content {
     :comment(comment, reason) => {
       answers = if comment.parent is some(parent) { " re #{parent.id}" } else { "" }
+      if reason is :gone { return "gone #{comment.id}{answers}\n" }
       "{reason.name} #{comment.id} {comment.author}{answers}: {comment.text}\n"
     }
     :cheer(tally) => "cheer {tally.id} x{tally.count}: {tally.text}\n"
@@ -101,6 +117,7 @@ pub fn parse_command(line: [u8]) -> Command fails Refusal {
     ["friend", name] => :friend(parse_name(name))
     ["unfriend", name] => :unfriend(parse_name(name))
     ["pace", lines, seconds] => :pace(parse_pace(lines, seconds))
+    ["remove", id] => :order(:remove(parse_id(id)))
     ["quit"] => :quit
     else => fail Refusal.bad_command
   }

@@ -4,6 +4,7 @@ import ./cheers { Cheers, Tally, counts_once, is_kept_unless_quiet }
 import ./comment { Comment, Message, add_thread }
 import ./index { Index }
 import ./name { Name }
+import ./removals { Removals }
 import ./shortlist { Shortlist }
 
 pub const max_thread_size = 100
@@ -40,6 +41,7 @@ pub type Room {
   pub readonly answers_to: Index = Index(),
   pub readonly shortlist: Frozen<Shortlist> = Frozen.of(Shortlist()),
   pub readonly cheers: Cheers = Cheers(),
+  pub readonly removals: Removals = Removals(),
   pub readonly host_comment_count: Size = 0,
   // The latest of the host's comments, each under the number of those that came before it.
   host_comments: Table<Int, Frozen<Comment>> = Table(),
@@ -91,6 +93,7 @@ fn Room.visit_tables(edit self, edit visitor: Visitor) {
   @by_author.visit_tables(edit visitor)
   @answers_to.visit_tables(edit visitor)
   @cheers.visit_tables(edit visitor)
+  @removals.visit_tables(edit visitor)
   @host_comments.visit(edit visitor)
 }
 
@@ -224,6 +227,29 @@ pub fn Room.cheer(edit self, person: Name, text: Message, now: MonotonicTime) ->
   claim counts_once(old @cheers, @cheers, text, now, result)
 
   @cheers.add(person, text, now)
+}
+
+// What only a host may ask for.
+pub type Order = remove(id: Int)
+
+pub type Denied = not_host | unknown_comment | is_host
+
+pub fn Room.moderate(edit self, sender: Name, order: Order) fails Denied {
+  if not @is_host(sender) { fail :not_host }
+  match order {
+    :remove(id) => {
+      comment = @find(id) else fail :unknown_comment
+      if comment.is_by_host { fail :is_host }
+      @removals.add_id(comment.id)
+    }
+  }
+}
+
+pub type Forbidden = | removed
+
+// Fails if the hosts have forbidden this post.
+pub fn Room.check_speech(self, parent_id: Int?) fails Forbidden {
+  if parent_id is some(id) and @removals.has_id(id) { fail :removed }
 }
 
 // This goes up whenever there is something new to select.

@@ -40,3 +40,12 @@ test "freeing memory forgets only the oldest comments" {
   expect room.say(re: forgotten) fails :unknown_comment
   expect room.post("bob", "hi", forgotten + 1, Clock.monotonic()).parent?.id == forgotten + 1
 }
+
+test "a removal outlasts the history" {
+  var room = Room(["hal"], history_size: 2)
+  room.moderate("hal", :remove(room.say()))
+  for _ in 0..3 { room.say() }
+  expect room.check_speech(1) fails :removed
+  expect room.moderate("hal", :remove(1)) fails :unknown_comment
+  room.check_speech(each(Int.min_value(), -1023, 2, 1025, Int.max_value()))
+}

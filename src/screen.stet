@@ -7,8 +7,9 @@ import ./pace { Pace }
 
 pub const remembered_comments = 500
 
-// Why a viewer gets a comment.
-pub type Reason = you | host | friend | answer | crowd | earlier
+// Why a viewer gets a comment. One that's gone only holds its thread together, with no name or
+// words.
+pub type Reason = you | host | friend | answer | crowd | earlier | gone
 
 pub type Content = comment(Frozen<Comment>, Reason) | cheer(Tally) | own_cheer(Tally)
 

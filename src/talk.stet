@@ -12,7 +12,7 @@ import ./feed { Feed, TooFarBehind }
 import ./name { Name }
 import ./pace { Pace }
 import ./protocol { Command, Greeting, Refusal }
-import ./room { Room, Unanswerable, Unwelcome, Webcast }
+import ./room { Denied, Forbidden, Order, Room, Unanswerable, Unwelcome, Webcast }
 import ./screen { Line }
 
 const max_line_size = 1024
@@ -225,6 +225,7 @@ fn Session.run(edit self, command: Command) -> Text? {
     :friend(name) => if not @feed.add_friend(name) { fail Refusal.too_many_friends }
     :unfriend(name) => @feed.remove_friend(name)
     :pace(pace) => @feed.set_pace(pace)
+    :order(order) => @moderate(order)
     :quit => return none
   }
 
@@ -233,7 +234,25 @@ fn Session.run(edit self, command: Command) -> Text? {
 
 fn Session.is_host(self) -> Bool { shared_state.read(Webcast, room => room.is_host(@seat.name)) }
 
-// Call this before anything that adds to the room. It never refuses the host.
+fn Session.moderate(self, order: Order) fails Refusal {
+  shared_state.change(Webcast, (room, _) => room.moderate(@seat.name, order)) catch Denied(reason) {
+    match reason {
+      :not_host => fail Refusal.not_host
+      :unknown_comment => fail Refusal.unknown_comment
+      :is_host => fail Refusal.is_host
+    }
+  }
+}
+
+fn Session.check_speech(self, parent_id: Int?) fails Refusal {
+  shared_state.read(Webcast, room => room.check_speech(parent_id)) catch Forbidden(reason) {
+    match reason {
+      :removed => fail Refusal.removed
+    }
+  }
+}
+
+// Call this before a post or a cheer adds to the room. It never refuses the host.
 fn Session.spend_quota(self) fails Refusal {
   is_host = @is_host()
   if not is_host and not rate.spend(speech_quota, @seat.name, 1) { fail :slow_down }
@@ -283,6 +302,7 @@ fn Session.post(edit self, text: Message, parent_id: Int?) -> Text {
     }
   }
 
+  @check_speech(parent_id)
   if parent_id is some(id) and not shared_state.read(Webcast, room => @feed.may_answer(id, room)) {
     fail Refusal.replies_waiting
   }
