@@ -58,6 +58,7 @@ pub type Feed {
   cheer_counts: Map<Int, Int>,
   // How far the feed has read in the room.
   room_version: Int,
+  removal_count: Size,
   pub readonly host_comment_count: Size,
   // The last batch may have left something out, so the feed has to advance again straight away.
   pub readonly is_catching_up: Bool = false,
@@ -78,6 +79,7 @@ pub type Feed {
     show_others,
     show_selected,
     show_cheer,
+    show_removed,
     show_thread,
   ] { identical(@screen.transcript, old @screen.transcript) }
   claim every method except [add_own, advance] { identical(@due, old @due) }
@@ -102,6 +104,7 @@ pub fn Feed.new(viewer: Name, pace: Pace, room: Room) -> Feed {
     screen: Screen.new(viewer, pace, room.latest_id),
     cheer_counts: Map.of(room.cheers.board.value, tally => (tally.id, Int(tally.count))),
     room_version: room.version(),
+    removal_count: room.removals.count,
     host_comment_count: room.host_comment_count,
   }
 }
@@ -290,7 +293,8 @@ fn Feed.best_of(
   best
 }
 
-// Returns the lines to send now. A reply that is owed has the first call on the viewer's turn.
+// Returns the lines to send now. A `removed` line has the first call on the viewer's turn, and then
+// a reply that is owed.
 pub fn Feed.advance(edit self, take news: News, now: MonotonicTime) -> List<Line>
     fails TooFarBehind {
   // Nothing that is owed gets lost, as the type claims. Once it has caught up, only a reply waits.
@@ -313,9 +317,11 @@ pub fn Feed.advance(edit self, take news: News, now: MonotonicTime) -> List<Line
     succeeds
   }
 
-  // A reply doesn't wait for ever. It never loses ground, and it gains some at each turn.
+  // A reply doesn't wait for ever. It never loses ground, and it gains some at each turn that
+  // doesn't go to a `removed` line.
   claim if succeeds {
-    every place in 0..old @owed.size { gains_ground(old self, self, place, now) }
+    spec has_turn = (old @screen).has_turn(now) and result.first()?.content is not some(:removed(_))
+    every place in 0..old @owed.size { gains_ground(old self, self, place, has_turn) }
   }
 
   // Nor does it wait while the viewer has a turn.
@@ -347,6 +353,11 @@ pub fn Feed.advance(edit self, take news: News, now: MonotonicTime) -> List<Line
   arrivals.sort_by(comment => comment.id)  // The viewer may have posted since the host did.
   @owed.append(arrivals)
 
+  @screen.note_removals(news.removals, @removal_count)
+  @removal_count = news.removals.count
+  var removed_lines = List<Line>()
+  @show_removed(now, edit removed_lines)
+
   owed_lines = @show_owed(news.removals, now)
   if @owed.size > max_owed { fail TooFarBehind {} }
 
@@ -363,7 +374,7 @@ pub fn Feed.advance(edit self, take news: News, now: MonotonicTime) -> List<Line
   }
 
   @forget_old(news.board.value)
-  owed_lines + other_lines
+  removed_lines + owed_lines + other_lines
 }
 
 fn Feed.show_others(
@@ -394,23 +405,23 @@ fn Feed.show_others(
 
 // The comment at this place in line was shown, or it moved up. Or else it kept its place, and the
 // first in line needs no more earlier comments than it did, and fewer if the viewer had a turn.
-spec fn gains_ground(before: Feed, after: Feed, place: Int, now: MonotonicTime) -> Bool {
+spec fn gains_ground(before: Feed, after: Feed, place: Int, has_turn: Bool) -> Bool {
   comment = before.owed.get(place) else return true
   first = before.owed[0]
   carries(after.screen.transcript, comment.id)
     or has_id(after.owed[..min(place, after.owed.size)], comment.id)
     or (after.owed.get(place)?.id == comment.id
       and identical(after.owed[0], first)
-      and is_closer(before.screen, after.screen, first.value, now))
+      and is_closer(before.screen, after.screen, first.value, has_turn))
 }
 
-spec fn is_closer(before: Screen, after: Screen, reply: Comment, now: MonotonicTime) -> Bool {
-  after.missing_count(reply)
-    <= before.missing_count(reply) - if before.has_turn(now) { 1 } else { 0 }
+spec fn is_closer(before: Screen, after: Screen, reply: Comment, has_turn: Bool) -> Bool {
+  after.missing_count(reply) <= before.missing_count(reply) - if has_turn { 1 } else { 0 }
 }
 
 fn Feed.show_owed(edit self, removals: Removals, now: MonotonicTime) -> List<Line> {
-  claim every place in 0..old @owed.size { gains_ground(old self, self, place, now) }
+  spec has_turn = (old @screen).has_turn(now)
+  claim every place in 0..old @owed.size { gains_ground(old self, self, place, has_turn) }
   claim @owed.is_empty() or not @screen.has_turn(now) or result.size >= batch_size
   claim every comment in old @owed {
     (old @screen).has_seen(comment.id)
@@ -427,7 +438,8 @@ fn Feed.show_owed(edit self, removals: Removals, now: MonotonicTime) -> List<Lin
     invariant waiting.size <= at and (at > 0 or (identical(self, old self) and lines.is_empty()))
     invariant waiting.is_empty() or not @screen.has_turn(now) or lines.size >= batch_size
     invariant waiting.is_empty()
-      or (identical(waiting[0], @owed[0]) and is_closer(old @screen, @screen, @owed[0].value, now))
+      or (identical(waiting[0], @owed[0])
+        and is_closer(old @screen, @screen, @owed[0].value, has_turn))
       or (waiting.size < at and every place in 0..at {
         carries(@screen.transcript, @owed[place].id)
           or has_id(waiting[..min(place, waiting.size)], @owed[place].id)
@@ -536,6 +548,10 @@ fn Feed.show_cheer(edit self, tally: Tally, now: MonotonicTime, edit lines: List
   @cheer_counts[tally.id] = tally.count
 }
 
+fn Feed.show_removed(edit self, now: MonotonicTime, edit lines: List<Line>) {
+  lines.push(@screen.show_removed(now) else return)
+}
+
 // Shows what the viewer missed of a comment's thread, and then the comment, as far as their pace
 // allows. Returns whether they have now seen it.
 fn Feed.show_thread(
@@ -549,7 +565,7 @@ fn Feed.show_thread(
   claim @screen.viewer == old @screen.viewer
   claim only_shows(old @screen, old lines, @screen, lines)
   claim records(old @screen, old lines, @screen, lines, now)
-  claim result or is_closer(old @screen, @screen, wanted.value, now) by {
+  claim result or is_closer(old @screen, @screen, wanted.value, (old @screen).has_turn(now)) by {
     showing_helps(old @screen, @screen, wanted.value)
   }
 
@@ -563,6 +579,10 @@ fn Feed.show_thread(
     is_removed = removals.has_id(next.id)
     reason = @reason(next.value, is_removed, is_context: next.id != wanted.id)
     lines.push(@screen.show(next, reason, now) else return false)
+    if is_removed and reason is :you {
+      @screen.note_removed(next.id)
+      @show_removed(now, edit lines)
+    }
   }
 
   true

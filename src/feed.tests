@@ -1,5 +1,6 @@
 import ./comment { Message }
 import ./protocol
+import ./removals { recent_removals }
 import ./room { Order, kept_host_comments }
 import ./shortlist
 
@@ -440,4 +441,35 @@ test "a thread that has begun is finished, though its reply is removed" {
   scene.order(:remove(reply))
   for id in 2..=size { expect scene.turns(1) == ["earlier #{id} old re #{id - 1}"] }
   expect scene.turns(5) == ["gone #{reply} re #{size}"]
+}
+
+test "one line lists the removed comments in rising order, however many removals were missed" {
+  var scene = Scene(1, 1)
+  for author in ["ann", "ann", "bob", "cy"] { scene.say(author) }
+  expect scene.turns(4) == ["crowd #1 ann", "crowd #3 bob", "crowd #4 cy", "crowd #2 ann"]
+  for id in [3, 2] { scene.order(:remove(id)) }
+  for _ in 0..recent_removals - each(0..4) { scene.order(:remove(scene.say("dee"))) }
+  expect scene.turns(3) == ["removed #2 #3"]
+}
+
+test "a viewer isn't told of a comment that has scrolled out of memory by their turn" {
+  var scene = Scene(1, 1)
+  for author in ["ann", "bob"] { scene.say(author) }
+  expect scene.turns(2).size == 2
+  for id in [1, 2] { scene.order(:remove(id)) }
+  for _ in 1..screen.remembered_comments { scene.say("hal") }
+  _ = scene.after(0s)
+  expect scene.turns(2) == ["removed #2"]
+}
+
+test "a removed line goes ahead of the host's thread, and doesn't change which kind is next" {
+  var scene = Scene(1, 1)
+  expect scene.feed.add_friend("fay")
+  missed = scene.miss_thread(1)
+  for author in ["fay", "fay", "ann"] { scene.say(author) }
+  expect scene.turns(1) == ["friend #2 fay"]
+  scene.say("hal", re: missed)
+  scene.order(:remove(2))
+  expect scene.turns(1) == ["removed #2"]
+  expect scene.turns(3) == ["earlier #1 old", "host #5 hal re #1", "crowd #4 ann", "friend #3 fay"]
 }

@@ -456,10 +456,15 @@ fn expect_at(connection: Str, start: MonotonicTime, time: Duration, lines: Str) 
   expect listen(connection, 40ms) == lines
 }
 
-test "only a host can remove a comment, and only a viewer's" {
+test "a host can remove a viewer's comment, and those who had it are told once" {
   with_hosts_and(["ann", "bob"], () => {
     expect ask("bob", "say hi") == "ok #1"
-    expect ask("hal", "remove 1\nremove #1") == "ok, ok"
+    for name in ["ann", "hal"] { expect receive(name) == "crowd #1 bob: hi\n" }
+    join("cy")
+    expect send("hal", "remove 1\n") == "ok\nremoved #1\n"
+    for name in ["ann", "bob"] { expect receive(name) == "removed #1\n" }
+    expect send("hal", "remove #1\n") == "ok\n"
+    for name in ["ann", "bob", "cy"] { expect receive(name) == "" }
     expect ask("ann", "reply 1 what\nremove 1") == "error removed, error not_host"
     expect ask("hal", "say hi\nremove 2") == "ok #2, error is_host"
     expect ask("hal", "remove 3\nreply 1 hm") == "error unknown_comment, error removed"
@@ -478,6 +483,53 @@ test "a removed comment comes as gone in a thread, in its own turn" {
     expect receive("ann") == "earlier #1 bob: who scored?\n"
     expect_at("ann", start, 1s, "gone #2 re #1\n")
     expect_at("ann", start, 2s, "earlier #3 dee re #2: stop it\nhost #4 hal re #3: agreed\n")
+    expect listen("ann", 1m) == ""
+  })
+}
+
+test "a removed line takes a turn, and leaves out what the viewer never had" {
+  with_hosts_and(["bob", "cy"], () => {
+    join("ann", "1 2")
+    start = Clock.monotonic()
+    expect ask("bob", "say one") == "ok #1"
+    expect receive("ann") == "crowd #1 bob: one\n"
+    expect ask("bob", "say two") == "ok #2"
+    expect ask("cy", "say three") == "ok #3"
+    expect ask("hal", "remove 1\nremove 2") == "ok, ok"
+    expect_at("ann", start, 2s, "removed #1\n")
+    expect_at("ann", start, 4s, "crowd #3 cy: three\n")
+    expect listen("ann", 1m) == ""
+  })
+}
+
+test "a removed line goes ahead of a thread, which is then finished" {
+  with_hosts_and(["bob", "cy", "dee", "eve"], () => {
+    expect ask("cy", "say one") == "ok #1"
+    expect ask("dee", "reply 1 two") == "ok #2"
+    expect ask("eve", "reply 2 three") == "ok #3"
+    join("ann", "1 1")
+    start = Clock.monotonic()
+    expect ask("bob", "reply 3 four") == "ok #4"
+    expect receive("ann") == "earlier #1 cy: one\n"
+    expect ask("hal", "remove 4\nremove 1") == "ok, ok"
+    expect_at("ann", start, 1s, "removed #1\n")
+    expect_at("ann", start, 2s, "earlier #2 dee re #1: two\n")
+    expect_at("ann", start, 3s, "earlier #3 eve re #2: three\n")
+    expect_at("ann", start, 4s, "gone #4 re #3\n")
+    expect listen("ann", 1m) == ""
+  })
+}
+
+test "an author gets their waiting reply though it's removed, and is then told" {
+  with_hosts_and(["bob", "cy"], () => {
+    expect ask("bob", "say one") == "ok #1"
+    expect ask("cy", "reply 1 two") == "ok #2"
+    join("ann", "1 2")
+    start = Clock.monotonic()
+    expect send("ann", "reply 2 mine\n") == "ok #3\nearlier #1 bob: one\n"
+    expect ask("hal", "remove 3") == "ok"
+    expect_at("ann", start, 2s, "earlier #2 cy re #1: two\nyou #3 ann re #2: mine\n")
+    expect_at("ann", start, 4s, "removed #3\n")
     expect listen("ann", 1m) == ""
   })
 }

@@ -78,6 +78,7 @@ pub fn line_text(line: Line) -> Text {
   proof has_no_line_break(match line.content {
     :comment(comment, _) => comment.text
     :cheer(tally) | :own_cheer(tally) => tally.text
+    :removed(_) => "none"
   })
 
   match line.content {
@@ -88,7 +89,14 @@ pub fn line_text(line: Line) -> Text {
     }
     :cheer(tally) => "cheer {tally.id} x{tally.count}: {tally.text}\n"
     :own_cheer(tally) => "cheered {tally.id} x{tally.count}: {tally.text}\n"
+    :removed(ids) => "removed{id_list(ids)}\n"
   }
+}
+
+fn id_list(ids: [Int]) -> Text {
+  var text = ""
+  for id in ids { text.add(" #{id}") }
+  text
 }
 
 // How a comment's line begins: with its label, its number, its author, and what it answers.

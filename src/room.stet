@@ -252,8 +252,8 @@ pub fn Room.check_speech(self, parent_id: Int?) fails Forbidden {
   if parent_id is some(id) and @removals.has_id(id) { fail :removed }
 }
 
-// This goes up whenever there is something new to select.
-pub fn Room.version(self) -> Int { @latest_id + @cheers.counted }
+// This goes up whenever there is something new to show.
+pub fn Room.version(self) -> Int { @latest_id + @cheers.counted + @removals.count }
 
 pub fn Room.comment_count(self) -> Size { @history.size() }
 

@@ -4,6 +4,7 @@ import ./cheers { Tally }
 import ./comment { Comment }
 import ./name { Name }
 import ./pace { Pace }
+import ./removals { Removals }
 
 pub const remembered_comments = 500
 
@@ -11,7 +12,11 @@ pub const remembered_comments = 500
 // words.
 pub type Reason = you | host | friend | answer | crowd | earlier | gone
 
-pub type Content = comment(Frozen<Comment>, Reason) | cheer(Tally) | own_cheer(Tally)
+pub type Content =
+  | comment(Frozen<Comment>, Reason)
+  | cheer(Tally)
+  | own_cheer(Tally)
+  | removed(ids: List<Int>)
 
 pub type Line {
   pub readonly content: Content,
@@ -29,6 +34,7 @@ spec fn is_labeled_truly(content: Content, viewer: Name) -> Bool {
       and (reason is :you) == (comment.author == viewer and not comment.is_by_host)
     :cheer(tally) => tally.by != viewer
     :own_cheer(tally) => tally.by == viewer
+    :removed(_) => true
   }
 }
 
@@ -45,6 +51,9 @@ pub type Screen {
   scrollback: Deque<Remembered> = Deque(),
   // How many of those each author wrote.
   shown_by_author: Map<Name, Int> = Map(),
+  // Those that are known to be removed, and those of them whose words the viewer has yet to hide.
+  removed: Set<Int> = Set(),
+  untold: Set<Int> = Set(),
   // No comment up to this id is news. It's from before the viewer came, or may have been forgotten.
   horizon: Int,
   // Every line that was ever made for the viewer, in order.
@@ -251,6 +260,29 @@ pub fn Screen.show(
   @seen.add(comment.id)
   @scrollback.push_back(Remembered { id: comment.id, author: comment.author })
   @shown_by_author.increment(comment.author)
+  if reason is :gone { @removed.add(comment.id) }
+  line
+}
+
+// The viewer will be told, if they have the comment's words and haven't been told already.
+pub fn Screen.note_removed(edit self, id: Int) {
+  if @has_seen(id) and @removed.add(id) { @untold.add(id) }
+}
+
+// Notes the removals after the first `count`.
+pub fn Screen.note_removals(edit self, removals: Removals, count: Size) {
+  ids = removals.after(count)
+    else @scrollback.filter(comment => removals.has_id(comment.id)).map(comment => comment.id)
+  for id in ids { @note_removed(id) }
+}
+
+// Returns none if there's nothing to tell, or it has to wait for the viewer's pace.
+pub fn Screen.show_removed(edit self, now: MonotonicTime) -> Line? {
+  claim is_recorded(old self, self, result, now)
+
+  if @untold.is_empty() or not @take_turn(now) { return none }
+  line = @line(:removed(replace(edit @untold, Set()).keys().sorted()), now)
+  @transcript = proof_only(@transcript + [line])
   line
 }
 
@@ -301,6 +333,8 @@ pub fn Screen.forget_old(edit self, awaited: [Frozen<Comment>]) {
     }
 
     @seen.swap_remove(comment.id)
+    @removed.swap_remove(comment.id)
+    @untold.swap_remove(comment.id)
     @shown_by_author[comment.author] -= 1
     if @shown_by_author[comment.author] == 0 { @shown_by_author.swap_remove(comment.author) }
     @horizon = max(@horizon, comment.id)

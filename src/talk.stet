@@ -235,7 +235,11 @@ fn Session.run(edit self, command: Command) -> Text? {
 fn Session.is_host(self) -> Bool { shared_state.read(Webcast, room => room.is_host(@seat.name)) }
 
 fn Session.moderate(self, order: Order) fails Refusal {
-  shared_state.change(Webcast, (room, _) => room.moderate(@seat.name, order)) catch Denied(reason) {
+  shared_state.change(Webcast, (room, tx) => {
+    version = room.version()
+    room.moderate(@seat.name, order)
+    if room.version() != version { tx.wake_all(anyone_spoke) }
+  }) catch Denied(reason) {
     match reason {
       :not_host => fail Refusal.not_host
       :unknown_comment => fail Refusal.unknown_comment
