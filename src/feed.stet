@@ -285,7 +285,7 @@ fn Feed.best_of(
     is_long = not @screen.misses_at_most(comment.value, max_context)
     if is_long and @long_thread is not none { continue }
     rank = (is_long, @screen.times_shown(comment.author))
-    if rank >= best_rank or room.removals.has_id(comment.id) { continue }
+    if rank >= best_rank or room.removals.has(comment.id, comment.author) { continue }
     if rank == (false, 0) { return comment }  // In a large crowd, this ends the search early.
     (best, best_rank) = (some(comment), rank)
   }
@@ -576,7 +576,7 @@ fn Feed.show_thread(
       or @screen.has_seen((old @screen).missing_from(wanted.value).id)
 
     next = @screen.first_missing(wanted)
-    is_removed = removals.has_id(next.id)
+    is_removed = removals.has(next.id, next.author)
     reason = @reason(next.value, is_removed, is_context: next.id != wanted.id)
     lines.push(@screen.show(next, reason, now) else return false)
     if is_removed and reason is :you {

@@ -24,7 +24,7 @@ fn Scene.cheer(edit self, person: Str, text: Str) {
   if person == "me" { @feed.add_own_cheer(tally) }
 }
 
-fn Scene.order(edit self, order: Order) { @room.moderate("hal", order) }
+fn Scene.order(edit self, order: Order) { @room.moderate("hal", order, @now) }
 
 // Lets time pass, and returns the lines that the viewer gets then.
 fn Scene.after(edit self, time: Duration) -> List<Text> {
@@ -447,7 +447,8 @@ test "one line lists the removed comments in rising order, however many removals
   var scene = Scene(1, 1)
   for author in ["ann", "ann", "bob", "cy"] { scene.say(author) }
   expect scene.turns(4) == ["crowd #1 ann", "crowd #3 bob", "crowd #4 cy", "crowd #2 ann"]
-  for id in [3, 2] { scene.order(:remove(id)) }
+  scene.order(:mute("bob", 1s))
+  scene.order(:remove(2))
   for _ in 0..recent_removals - each(0..4) { scene.order(:remove(scene.say("dee"))) }
   expect scene.turns(3) == ["removed #2 #3"]
 }
@@ -472,4 +473,26 @@ test "a removed line goes ahead of the host's thread, and doesn't change which k
   scene.order(:remove(2))
   expect scene.turns(1) == ["removed #2"]
   expect scene.turns(3) == ["earlier #1 old", "host #5 hal re #1", "crowd #4 ann", "friend #3 fay"]
+}
+
+test "a mute reaches a comment that only a waiting thread still holds" {
+  var scene = Scene(1, 1)
+  scene.say("hal", re: scene.miss_thread(2))
+  expect scene.turns(1) == ["earlier #1 old"]
+  while scene.room.forget_some(keep: 0, scene.now) {}
+  scene.order(:mute("old", 1s))
+  scene.order(:unmute("old"))
+  expect scene.turns(3) == ["removed #1", "gone #2 re #1", "host #3 hal re #2"]
+}
+
+test "an author is told each time that they get their removed words, ahead of the thread" {
+  var scene = Scene(1, 1)
+  answer = scene.say("ann", re: scene.say("me"))
+  scene.order(:mute("me", 1s))
+  expect scene.turns(1) == ["you #1 me", "removed #1"]
+  for _ in 0..screen.remembered_comments { scene.say("hal") }
+  expect scene.after(1h).size == screen.remembered_comments
+  scene.say("hal", re: answer)
+  expect scene.turns(1) == ["you #1 me", "removed #1"]
+  expect scene.turns(2) == ["earlier #2 ann re #1", "host #503 hal re #2"]
 }

@@ -468,6 +468,7 @@ test "a host can remove a viewer's comment, and those who had it are told once" 
     expect ask("ann", "reply 1 what\nremove 1") == "error removed, error not_host"
     expect ask("hal", "say hi\nremove 2") == "ok #2, error is_host"
     expect ask("hal", "remove 3\nreply 1 hm") == "error unknown_comment, error removed"
+    expect ask("hal", "mute hana 5\nmute bob 0") == "error is_host, error bad_seconds"
   })
 }
 
@@ -531,5 +532,71 @@ test "an author gets their waiting reply though it's removed, and is then told" 
     expect_at("ann", start, 2s, "earlier #2 cy re #1: two\nyou #3 ann re #2: mine\n")
     expect_at("ann", start, 4s, "removed #3\n")
     expect listen("ann", 1m) == ""
+  })
+}
+
+test "a mute removes a name's comments, and silences it for a time, even if it isn't here" {
+  with_hosts_and(["ann", "bob"], () => {
+    expect ask("bob", "say one\nsay two") == "ok #1, ok #2"
+    expect receive("ann") == "crowd #1 bob: one\ncrowd #2 bob: two\n"
+    start = Clock.monotonic()
+    expect ask("hal", "mute BOB 2") == "ok"
+    expect receive("ann") == "removed #1 #2\n"
+    (speech, refusals) = ("say hi\nreply 1 hi\ncheer hi", "error muted, error muted, error muted")
+    expect ask("bob", "{speech}\nquit") == refusals
+    expect ask("again", "join bob 100 1\n{speech}") == "ok joined as bob, {refusals}"
+    expect ask("again", "friend ann\npace 50 1") == "ok, ok"
+    expect send("ann", "cheer hi\n") == "ok\ncheered 1 x1: hi\n"
+    expect receive("again") == "cheer 1 x1: hi\n"
+
+    wait(start + 1.9s - Clock.monotonic())
+    expect ask("again", "say sorry") == "error muted"
+    expect ask("again", "say sorry\nreply 1 hi") == "ok #3, error removed"
+    expect receive("ann") == "crowd #3 bob: sorry\n"
+
+    expect ask("hal", "mute zed 600\nquit") == "ok"
+    join("zed")
+    expect ask("zed", "say hi") == "error muted"
+    expect ask("hana", "unmute zed") == "ok"
+    expect ask("zed", "say hi") == "ok #4"
+  })
+}
+
+test "a newer mute replaces the older one's time, and past cheers stay counted" {
+  (older, newer, response) = each((86_400, 1, "ok #1"), (1, 86_400, "error muted"))
+  with_hosts_and(["ann", "bob"], () => {
+    expect ask("bob", "cheer goal") == "ok"
+    expect ask("hal", "mute bob {older}") == "ok"
+    expect ask("hana", "mute bob {newer}") == "ok"
+    expect send("ann", "cheer goal\n").ends_with("cheered 1 x2: goal\n")
+    wait(1s)
+    expect ask("bob", "say hi") == response
+  })
+}
+
+test "whatever someone posts just as they're muted is refused or removed" {
+  with_hosts_and(["ann", "bob"], () => {
+    sent = [
+      ("bob", "say hi\n".repeat(3)),
+      ("hal", "mute bob 60\n"),
+      ("hana", "remove 1\n"),
+      ("ann", ""),
+    ]
+    heard = simulate(only: [], () => tasks.map(sent, ((name, text)) => {
+      send(name, text) + listen(name, 5s)
+    }))
+
+    expect heard[0].count("you #") + heard[0].count("error muted:") == 3
+    for text in heard {
+      var showing = Set<Text>()
+      for line in text.lines() {
+        words = line.words().list()
+        if words[0] is "crowd" | "you" { expect showing.add(words[1]) }
+        if words[0] != "removed" { continue }
+        for id in words[1..] { expect showing.swap_remove(id) }
+      }
+
+      expect showing.is_empty()
+    }
   })
 }

@@ -6,6 +6,8 @@ import ./pace { Pace }
 import ./room { Order }
 import ./screen { Line, Reason }
 
+const max_mute_seconds = 86_400
+
 // A connection's first line.
 pub type Greeting = join(name: Name, pace: Pace) | host(token: Text, pace: Pace)
 
@@ -35,6 +37,8 @@ pub table Refusal  | advice: Str {
   not_host         | "only a host can do that"
   is_host          | "that can't be done to a host"
   removed          | "a host has removed that comment"
+  bad_seconds      | "a mute lasts 1 to 86400 seconds"
+  muted            | "a host has muted you"
 }
 
 pub fn refusal_line(refusal: Refusal) -> Text { "error {refusal.name}: {refusal.advice}\n" }
@@ -126,6 +130,8 @@ pub fn parse_command(line: [u8]) -> Command fails Refusal {
     ["unfriend", name] => :unfriend(parse_name(name))
     ["pace", lines, seconds] => :pace(parse_pace(lines, seconds))
     ["remove", id] => :order(:remove(parse_id(id)))
+    ["mute", name, seconds] => :order(:mute(parse_name(name), parse_mute_time(seconds)))
+    ["unmute", name] => :order(:unmute(parse_name(name)))
     ["quit"] => :quit
     else => fail Refusal.bad_command
   }
@@ -147,6 +153,12 @@ fn parse_id(word: Str) -> Int fails Refusal {
 
 fn parse_name(word: Str) -> Name fails Refusal {
   Name.of(word.lower_ascii()) else fail Refusal.bad_name
+}
+
+fn parse_mute_time(word: Str) -> Duration fails Refusal {
+  seconds = word.to_int() else fail Refusal.bad_seconds
+  if not (1 <= seconds <= max_mute_seconds) { fail Refusal.bad_seconds }
+  seconds * 1s
 }
 
 fn parse_pace(lines: Str, seconds: Str) -> Pace fails Refusal {

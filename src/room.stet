@@ -42,6 +42,7 @@ pub type Room {
   pub readonly shortlist: Frozen<Shortlist> = Frozen.of(Shortlist()),
   pub readonly cheers: Cheers = Cheers(),
   pub readonly removals: Removals = Removals(),
+  muted_until: Table<Name, MonotonicTime> = Table(),
   pub readonly host_comment_count: Size = 0,
   // The latest of the host's comments, each under the number of those that came before it.
   host_comments: Table<Int, Frozen<Comment>> = Table(),
@@ -94,6 +95,7 @@ fn Room.visit_tables(edit self, edit visitor: Visitor) {
   @answers_to.visit_tables(edit visitor)
   @cheers.visit_tables(edit visitor)
   @removals.visit_tables(edit visitor)
+  @muted_until.visit(edit visitor)
   @host_comments.visit(edit visitor)
 }
 
@@ -230,26 +232,41 @@ pub fn Room.cheer(edit self, person: Name, text: Message, now: MonotonicTime) ->
 }
 
 // What only a host may ask for.
-pub type Order = remove(id: Int)
+pub type Order = remove(id: Int) | mute(Name, Duration) | unmute(Name)
 
 pub type Denied = not_host | unknown_comment | is_host
 
-pub fn Room.moderate(edit self, sender: Name, order: Order) fails Denied {
+pub fn Room.moderate(edit self, sender: Name, order: Order, now: MonotonicTime) fails Denied {
   if not @is_host(sender) { fail :not_host }
   match order {
     :remove(id) => {
       comment = @find(id) else fail :unknown_comment
       if comment.is_by_host { fail :is_host }
-      @removals.add_id(comment.id)
+      @removals.add(comment.id, comment.author)
     }
+    :mute(name, time) => {
+      if @is_host(name) { fail :is_host }
+      @removals.add_all_by(name, @latest_id)
+      @muted_until.put(name, now + time)
+    }
+    :unmute(name) => @muted_until.remove(name)
   }
 }
 
-pub type Forbidden = | removed
+pub fn Room.is_muted(self, name: Name, now: MonotonicTime) -> Bool {
+  @muted_until.get(name) is some(end) and now < end
+}
 
-// Fails if the hosts have forbidden this post.
-pub fn Room.check_speech(self, parent_id: Int?) fails Forbidden {
-  if parent_id is some(id) and @removals.has_id(id) { fail :removed }
+fn Room.is_removed(self, id: Int) -> Bool {
+  if @find(id) is some(comment) { @removals.has(id, comment.author) } else { @removals.has_id(id) }
+}
+
+pub type Forbidden = muted | removed
+
+// Fails if the hosts have forbidden this post or cheer.
+pub fn Room.check_speech(self, speaker: Name, parent_id: Int?, now: MonotonicTime) fails Forbidden {
+  if @is_muted(speaker, now) { fail :muted }
+  if parent_id is some(id) and @is_removed(id) { fail :removed }
 }
 
 // This goes up whenever there is something new to show.
@@ -310,6 +327,7 @@ fn Room.forget_oldest(edit self) {
     @shortlist.edit_value(shortlist => shortlist.remove_oldest())
   }
 
+  @removals.keep_by_id(oldest.id, oldest.author)
   @by_author.remove(oldest.author, oldest.id)
   if oldest.parent is some(answered) { @answers_to.remove(answered.author, oldest.id) }
 }

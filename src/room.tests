@@ -43,9 +43,11 @@ test "freeing memory forgets only the oldest comments" {
 
 test "a removal outlasts the history" {
   var room = Room(["hal"], history_size: 2)
-  room.moderate("hal", :remove(room.say()))
+  now = Clock.monotonic()
+  room.say()
+  room.moderate("hal", each(Order.remove(1), Order.mute("ann", 1s)), now)
   for _ in 0..3 { room.say() }
-  expect room.check_speech(1) fails :removed
-  expect room.moderate("hal", :remove(1)) fails :unknown_comment
-  room.check_speech(each(Int.min_value(), -1023, 2, 1025, Int.max_value()))
+  expect room.check_speech("bob", 1, now) fails :removed
+  expect room.moderate("hal", :remove(1), now) fails :unknown_comment
+  room.check_speech("bob", each(Int.min_value(), -1023, 2, 1025, Int.max_value()), now)
 }

@@ -271,9 +271,27 @@ pub fn Screen.note_removed(edit self, id: Int) {
 
 // Notes the removals after the first `count`.
 pub fn Screen.note_removals(edit self, removals: Removals, count: Size) {
-  ids = removals.after(count)
-    else @scrollback.filter(comment => removals.has_id(comment.id)).map(comment => comment.id)
-  for id in ids { @note_removed(id) }
+  for id in @removed_after(removals, count) { @note_removed(id) }
+}
+
+// Returns at least the remembered comments that were removed after the first `count` removals.
+fn Screen.removed_after(self, removals: Removals, count: Size) -> List<Int> {
+  recent = removals.after(count) else return @ids_where(each => removals.has(each.id, each.author))
+  var ids = List<Int>()
+  for removal in recent {
+    match removal {
+      :comment(id) => ids.push(id)
+      :all_by(author) => if @times_shown(author) > 0 {
+        ids.append(@ids_where(each => each.author == author and removals.has(each.id, author)))
+      }
+    }
+  }
+
+  ids
+}
+
+fn Screen.ids_where(self, matches: fn(Remembered) -> Bool) -> List<Int> {
+  @scrollback.filter_map(comment => if matches(comment) { some(comment.id) } else { none })
 }
 
 // Returns none if there's nothing to tell, or it has to wait for the viewer's pace.

@@ -237,7 +237,7 @@ fn Session.is_host(self) -> Bool { shared_state.read(Webcast, room => room.is_ho
 fn Session.moderate(self, order: Order) fails Refusal {
   shared_state.change(Webcast, (room, tx) => {
     version = room.version()
-    room.moderate(@seat.name, order)
+    room.moderate(@seat.name, order, Clock.monotonic())
     if room.version() != version { tx.wake_all(anyone_spoke) }
   }) catch Denied(reason) {
     match reason {
@@ -249,8 +249,12 @@ fn Session.moderate(self, order: Order) fails Refusal {
 }
 
 fn Session.check_speech(self, parent_id: Int?) fails Refusal {
-  shared_state.read(Webcast, room => room.check_speech(parent_id)) catch Forbidden(reason) {
+  now = Clock.monotonic()
+  shared_state.read(Webcast, room => {
+    room.check_speech(@seat.name, parent_id, now)
+  }) catch Forbidden(reason) {
     match reason {
+      :muted => fail Refusal.muted
       :removed => fail Refusal.removed
     }
   }
@@ -333,6 +337,7 @@ fn Session.cheer(edit self, text: Message) -> Text {
 
   // Everyone has to see what the host says, so it isn't folded away.
   if @is_host() { return @post(text, none) }
+  @check_speech(none)
   @spend_quota()
   tally = shared_state.change(Webcast, (room, tx) => {
     version = room.version()
