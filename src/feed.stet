@@ -229,7 +229,7 @@ fn Feed.select(self, room: Room, now: MonotonicTime) -> (Lane, Selection)? {
       :answers => @best_answer(room, now).map(comment => Selection.comment(comment))
       :crowd =>
         @best_of(room.shortlist.comments, room, now).map(comment => Selection.comment(comment))
-      :cheers => @best_cheer(room.cheers.board.value, now).map(tally => Selection.cheer(tally))
+      :cheers => @best_cheer(room, now).map(tally => Selection.cheer(tally))
     }
 
     if @long_thread is some(thread) and thread.lane == lane {
@@ -247,9 +247,10 @@ fn Feed.fresh_since(self, now: MonotonicTime) -> MonotonicTime {
 }
 
 // Returns the fresh tally that has grown most since the viewer saw it.
-fn Feed.best_cheer(self, board: [Tally], now: MonotonicTime) -> Tally? {
+fn Feed.best_cheer(self, room: Room, now: MonotonicTime) -> Tally? {
   var best: Tally? = none, most_growth = 0
-  for tally in board {
+  for tally in room.cheers.board.value {
+    if room.blocked_counts.has(tally.id) { continue }
     growth = tally.count - (@cheer_counts.get(tally.id) else 0)
     if tally.at >= @fresh_since(now) and growth > most_growth {
       (best, most_growth) = (some(tally), growth)

@@ -600,3 +600,79 @@ test "whatever someone posts just as they're muted is refused or removed" {
     }
   })
 }
+
+test "blocked words stop a viewer's comments, cheers and counts, until they're unblocked" {
+  with_hosts_and(["bob", "cy"], () => {
+    join("ann", "1 2")
+    expect ask("cy", "say hi") == "ok #1"
+    expect receive("ann") == "crowd #1 cy: hi\n"
+    expect ask("bob", "cheer Buy COINS") == "ok"
+    expect ask("hal", "block coins") == "ok"
+    expect listen("ann", 3s) == ""
+    expect ask("bob", "say bitCoins!\ncheer buy coins") == "error blocked, error blocked"
+    expect ask("bob", "say coin") == "ok #2"
+    expect ask("hal", "say no coins") == "ok #3"
+    for i in 1..=199 { expect ask("hal", "block w{i}") == "ok" }
+    expect ask("hal", "block w200\nblock Coins") == "error too_many_blocks, ok"
+    expect ask("hana", "unblock COINS") == "ok"
+    expect ask("bob", "say coins") == "ok #4"
+    expect ask("hal", "block w200\ncheer w200") == "ok, ok #5"
+  })
+}
+
+test "a block leaves older comments, and a fresh count comes once its last block is lifted" {
+  with_hosts_and(["bob"], () => {
+    join("ann", "1 1")
+    expect ask("bob", "say hi\nsay buy coins\ncheer buy coins") == "ok #1, ok #2, ok"
+    expect ask("hal", "block coins\nblock buy\nunblock coins\nquit") == "ok, ok, ok"
+    expect listen("ann", 4s) == "crowd #1 bob: hi\ncrowd #2 bob: buy coins\n"
+    expect ask("hana", "unblock buy") == "ok"
+    expect receive("ann") == "cheer 1 x1: buy coins\n"
+  })
+}
+
+test "a malformed order gets its error first, and any other from a viewer gets not_host" {
+  with_hosts_and(["ann"], () => {
+    expect ask("ann", "say hi") == "ok #1"
+    malformed = [
+      ("remove", "bad_command"),
+      ("remove 1 2", "bad_command"),
+      ("remove x", "unknown_comment"),
+      ("mute ann", "bad_command"),
+      ("mute a:b 0", "bad_name"),
+      ("mute hana x", "bad_seconds"),
+      ("mute ann 86401", "bad_seconds"),
+      ("unmute a:b", "bad_name"),
+      ("block", "bad_text"),
+      ("block {"x".repeat(501)}", "bad_text"),
+      ("unblock a\x1bb", "bad_text"),
+    ]
+    for (line, code) in malformed {
+      for name in ["ann", "hal"] { expect ask(name, line) == "error {code}" }
+    }
+
+    for line in ["remove 1", "remove 9", "mute ann 9", "unmute ann", "block hi", "unblock hm"] {
+      expect ask("ann", line) == "error not_host"
+    }
+
+    expect ask("ann", "reply 1 hi") == "ok #2"
+    expect ask("hal", "unmute ann\nunmute hana\nunblock hi") == "ok, ok, ok"
+  })
+}
+
+test "a post is refused as muted, blocked or removed, in that order and before the rest" {
+  with_hosts_and(["ann"], () => {
+    expect send("ann", "say hi\n".repeat(60)).contains("error slow_down")
+    for (order, code) in [
+      ("mute ann 60\nblock coins", "muted"),
+      ("unmute ann", "blocked"),
+      ("unblock coins", "removed"),
+    ] {
+      _ = ask("hal", order)
+      expect send("ann", "reply 1 coins\n".repeat(10)).count("error {code}:") == 10
+    }
+
+    // Those took none of what she may post.
+    expect ask("ann", "say hi\nsay hi") == "ok #51, ok #52"
+  })
+}

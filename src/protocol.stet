@@ -39,6 +39,8 @@ pub table Refusal  | advice: Str {
   removed          | "a host has removed that comment"
   bad_seconds      | "a mute lasts 1 to 86400 seconds"
   muted            | "a host has muted you"
+  blocked          | "a host has blocked some of those words"
+  too_many_blocks  | "there can be 200 blocks, so unblock something first"
 }
 
 pub fn refusal_line(refusal: Refusal) -> Text { "error {refusal.name}: {refusal.advice}\n" }
@@ -132,6 +134,8 @@ pub fn parse_command(line: [u8]) -> Command fails Refusal {
     ["remove", id] => :order(:remove(parse_id(id)))
     ["mute", name, seconds] => :order(:mute(parse_name(name), parse_mute_time(seconds)))
     ["unmute", name] => :order(:unmute(parse_name(name)))
+    ["block", ..] => :order(:block(parse_message(after_word(text))))
+    ["unblock", ..] => :order(:unblock(parse_message(after_word(text))))
     ["quit"] => :quit
     else => fail Refusal.bad_command
   }

@@ -1,5 +1,6 @@
 // What all connections share.
 import shared_state { Queue, SharedState, Table, Visitor }
+import ./blocks { Blocks }
 import ./cheers { Cheers, Tally, counts_once, is_kept_unless_quiet }
 import ./comment { Comment, Message, add_thread }
 import ./index { Index }
@@ -43,6 +44,11 @@ pub type Room {
   pub readonly cheers: Cheers = Cheers(),
   pub readonly removals: Removals = Removals(),
   muted_until: Table<Name, MonotonicTime> = Table(),
+  blocks: Blocks = Blocks(),
+  // The counts on the board that a block matches. Such a cheer is refused, so only a change to the
+  // blocks can add to these.
+  pub readonly blocked_counts: List<Int> = [],
+  unblock_count: Size = 0,
   pub readonly host_comment_count: Size = 0,
   // The latest of the host's comments, each under the number of those that came before it.
   host_comments: Table<Int, Frozen<Comment>> = Table(),
@@ -232,9 +238,14 @@ pub fn Room.cheer(edit self, person: Name, text: Message, now: MonotonicTime) ->
 }
 
 // What only a host may ask for.
-pub type Order = remove(id: Int) | mute(Name, Duration) | unmute(Name)
+pub type Order =
+  | remove(id: Int)
+  | mute(Name, Duration)
+  | unmute(Name)
+  | block(Message)
+  | unblock(Message)
 
-pub type Denied = not_host | unknown_comment | is_host
+pub type Denied = not_host | unknown_comment | is_host | too_many_blocks
 
 pub fn Room.moderate(edit self, sender: Name, order: Order, now: MonotonicTime) fails Denied {
   if not @is_host(sender) { fail :not_host }
@@ -250,6 +261,16 @@ pub fn Room.moderate(edit self, sender: Name, order: Order, now: MonotonicTime) 
       @muted_until.put(name, now + time)
     }
     :unmute(name) => @muted_until.remove(name)
+    :block(text) => if not @blocks.add(text) { fail :too_many_blocks }
+    :unblock(text) => {
+      @blocks.remove(text)
+      @unblock_count += 1
+    }
+  }
+
+  if order is :block(_) | :unblock(_) {
+    blocked = @cheers.board.value.filter(tally => @blocks.matches(tally.text))
+    @blocked_counts = blocked.map(tally => tally.id)
   }
 }
 
@@ -261,16 +282,20 @@ fn Room.is_removed(self, id: Int) -> Bool {
   if @find(id) is some(comment) { @removals.has(id, comment.author) } else { @removals.has_id(id) }
 }
 
-pub type Forbidden = muted | removed
+pub type Forbidden = muted | blocked | removed
 
 // Fails if the hosts have forbidden this post or cheer.
-pub fn Room.check_speech(self, speaker: Name, parent_id: Int?, now: MonotonicTime) fails Forbidden {
+pub fn Room.check_speech(self, speaker: Name, text: Message, parent_id: Int?, now: MonotonicTime)
+    fails Forbidden {
   if @is_muted(speaker, now) { fail :muted }
+  if not @is_host(speaker) and @blocks.matches(text) { fail :blocked }
   if parent_id is some(id) and @is_removed(id) { fail :removed }
 }
 
 // This goes up whenever there is something new to show.
-pub fn Room.version(self) -> Int { @latest_id + @cheers.counted + @removals.count }
+pub fn Room.version(self) -> Int {
+  @latest_id + @cheers.counted + @removals.count + @unblock_count
+}
 
 pub fn Room.comment_count(self) -> Size { @history.size() }
 

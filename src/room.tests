@@ -47,7 +47,7 @@ test "a removal outlasts the history" {
   room.say()
   room.moderate("hal", each(Order.remove(1), Order.mute("ann", 1s)), now)
   for _ in 0..3 { room.say() }
-  expect room.check_speech("bob", 1, now) fails :removed
+  expect room.check_speech("bob", "hi", 1, now) fails :removed
   expect room.moderate("hal", :remove(1), now) fails :unknown_comment
-  room.check_speech("bob", each(Int.min_value(), -1023, 2, 1025, Int.max_value()), now)
+  room.check_speech("bob", "hi", each(Int.min_value(), -1023, 2, 1025, Int.max_value()), now)
 }

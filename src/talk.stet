@@ -244,17 +244,19 @@ fn Session.moderate(self, order: Order) fails Refusal {
       :not_host => fail Refusal.not_host
       :unknown_comment => fail Refusal.unknown_comment
       :is_host => fail Refusal.is_host
+      :too_many_blocks => fail Refusal.too_many_blocks
     }
   }
 }
 
-fn Session.check_speech(self, parent_id: Int?) fails Refusal {
+fn Session.check_speech(self, text: Message, parent_id: Int?) fails Refusal {
   now = Clock.monotonic()
   shared_state.read(Webcast, room => {
-    room.check_speech(@seat.name, parent_id, now)
+    room.check_speech(@seat.name, text, parent_id, now)
   }) catch Forbidden(reason) {
     match reason {
       :muted => fail Refusal.muted
+      :blocked => fail Refusal.blocked
       :removed => fail Refusal.removed
     }
   }
@@ -310,7 +312,7 @@ fn Session.post(edit self, text: Message, parent_id: Int?) -> Text {
     }
   }
 
-  @check_speech(parent_id)
+  @check_speech(text, parent_id)
   if parent_id is some(id) and not shared_state.read(Webcast, room => @feed.may_answer(id, room)) {
     fail Refusal.replies_waiting
   }
@@ -337,7 +339,7 @@ fn Session.cheer(edit self, text: Message) -> Text {
 
   // Everyone has to see what the host says, so it isn't folded away.
   if @is_host() { return @post(text, none) }
-  @check_speech(none)
+  @check_speech(text, none)
   @spend_quota()
   tally = shared_state.change(Webcast, (room, tx) => {
     version = room.version()
