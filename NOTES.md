@@ -93,7 +93,8 @@
   also for "shown least". A selected reply that's removed once its thread has begun ends it as `gone`.
 - A removed comment keeps any of the 256 or 16 places that it has, until it gives way as others do.
 - A `removed` line lists only comments that the server remembers showing the viewer at that turn. It
-  doesn't change which kind is selected next, and also comes while they're catching up.
+  doesn't change which kind is selected next, and also comes while they're catching up. Words from
+  further back aren't listed, even if a thread brings that comment again as `gone`.
 - A muted name can read and use the other commands, and its past cheers stay counted. The name
   needn't be here. A newer mute replaces the older one's time, and removes what was posted between.
   `unmute` of a host, or of anyone else who isn't muted, gets `ok`.

@@ -1,12 +1,19 @@
 // Generated webcasts, with several viewers who each judge every line that they get.
 import ./comment { Message }
 import ./name { Name }
-import ./room { Room }
+import ./room { Order, Room }
 import ./viewer { Count, Past, Said, Viewer }
 
 type Watcher = ann | bob | hal
 type Person = ann | bob | hal | cy | dee
-type Words = goal | loud_goal | wow
+type Target = ann | bob | cy | eve | p0
+
+table Words        | text: Str {
+  goal             | "goal"
+  loud_goal        | "GOAL"
+  wow              | "wow"
+  in_some_comments | "XT 1"
+}
 
 type Step =
   | say(Person)
@@ -16,6 +23,11 @@ type Step =
   | friend(Watcher, Person)
   | unfriend(Watcher, Person)
   | rejoin(Watcher)
+  | remove(back: u8)
+  | mute(Target, seconds: u8)
+  | unmute(Target)
+  | block(Words)
+  | unblock(Words)
   | wait(tenths: u8)
   // Time passes, and nobody's connection wakes.
   | stall(seconds: u8)
@@ -42,8 +54,21 @@ fn Show.wake(edit self) {
   for edit each in @viewers { each.wake(@room, @past, @now) }
 }
 
+fn Show.may_speak(self, author: Str, text: Str, parent: Int?) -> Bool {
+  var verdict = "ok"
+  @room.check_speech(Name(author), Message(text), parent, @now) catch reason {
+    verdict = reason.name
+  }
+
+  expect verdict == @past.verdict(author, text, parent, @now)
+  verdict == "ok"
+}
+
+fn Show.order(edit self, order: Order) { @room.moderate("hal", order, @now) }
+
 fn Show.post(edit self, author: Str, parent: Int? = none) {
   id = @past.said.size + 1
+  if not @may_speak(author, "text {id}", parent) { return }
   comment = @room.post(Name(author), Message("text {id}"), parent, @now)
   @past.add(Said { id, author, parent, at: @now })
   if edit @viewers.first_where(each => each.name == author) is some(own) {
@@ -53,6 +78,7 @@ fn Show.post(edit self, author: Str, parent: Int? = none) {
 
 fn Show.cheer(edit self, person: Str, words: Str) {
   if person == "hal" { return @post(person) }
+  if not @may_speak(person, words, none) { return }
   tally = @room.cheer(Name(person), Message(words), @now)
   is_running = @past.counts.find_where(count => {
     count.words.equals_no_case_ascii(words) and @now - count.grew_at < 15s
@@ -95,11 +121,7 @@ fn Show.run(edit self, step: Step) {
       size = @past.said.size
       @post(person.name, if size > 0 { size - Int(back) * Int(back) % size } else { none })
     }
-    :cheer(person, words) => @cheer(person.name, match words {
-      :goal => "goal"
-      :loud_goal => "GOAL"
-      :wow => "wow"
-    })
+    :cheer(person, words) => @cheer(person.name, words.text)
     :pace(watcher, lines, seconds) => {
       @viewers[Int(watcher)].set_pace(Int(lines % 4) + 1, Int(seconds % 20) + 1)
     }
@@ -112,9 +134,41 @@ fn Show.run(edit self, step: Step) {
       @viewers[Int(watcher)].friends.swap_remove(person.name)
     }
     :rejoin(watcher) => @viewers[Int(watcher)] = Viewer(watcher.name, 1, 2, @room, @past)
+    :remove(back) => {
+      said = @past.said.last_items(Int(back) + 1).first() else return
+      if said.author == "hal" {
+        expect @order(:remove(said.id)) fails :is_host
+        return
+      }
+
+      @order(:remove(said.id))
+      @past.removed.add(said.id)
+    }
+    :mute(target, seconds) => {
+      time = (Int(seconds % 10) + 1) * 1s
+      @order(:mute(Name(target.name), time))
+      @past.muted_until[target.name] = @now + time
+      for said in @past.said {
+        if said.author == target.name { @past.removed.add(said.id) }
+      }
+    }
+    :unmute(target) => {
+      @order(:unmute(Name(target.name)))
+      @past.muted_until[target.name] = @now
+    }
+    :block(words) => {
+      @order(:block(Message(words.text)))
+      @past.blocked.add(words.text.lower_ascii())
+    }
+    :unblock(words) => {
+      @order(:unblock(Message(words.text)))
+      @past.blocked.swap_remove(words.text.lower_ascii())
+    }
     :wait(tenths) => @wait(Int(tenths % 50) * 100ms)
     :stall(seconds) => @now += Int(seconds % 17) * 1s
     :thread(person, depth, is_stale) => {
+      @run(:unmute(:eve))
+      @run(:unblock(:in_some_comments))
       @post("eve")
       for _ in 0..depth % 20 { @post("eve", @past.said.size) }
       if is_stale { @now += 1m }
@@ -148,6 +202,17 @@ fn watch(steps: [Step]) {
 test "a viewer who catches up is selected for by what they remember afterward" {
   var steps: List<Step> = [:fill_memories(:bob, 0), :fill_memories(:hal, 0), :say(:bob), :stall(1)]
   steps.push(:fill_memories(:hal, 0))
+  watch(steps)
+}
+
+test "words that a viewer had long ago come back as gone, with no removed line" {
+  var steps: List<Step> = [:thread(:ann, 13, false), :fill_memories(:hal, 3)]
+  steps.extend([
+    :thread(:hal, 16, false),
+    :reply(:hal, 23),
+    :fill_memories(:bob, 5),
+    :mute(:eve, 0),
+  ])
   watch(steps)
 }
 

@@ -59,8 +59,9 @@ test "what a viewer keeps doesn't depend on the text that they were shown" (runs
 }
 
 // The viewer asks for this many friends, and is shown a comment and a count from each speaker.
-fn feed_among(friends: Int, speakers: Int) -> Feed {
-  var room = Room([]), now = Clock.monotonic()
+// The host may then mute them all.
+fn feed_among(friends: Int, speakers: Int, are_muted: Bool) -> Feed {
+  var room = Room(["hal"]), now = Clock.monotonic()
   var feed = Feed("me", Pace.new(1, 1) else panic("a bad pace"), room)
   for i in 0..friends { _ = feed.add_friend(Name(i.zero_pad(32))) }
   for i in 0..speakers {
@@ -73,13 +74,22 @@ fn feed_among(friends: Int, speakers: Int) -> Feed {
     }
   }
 
+  if are_muted {
+    for i in 0..speakers {
+      room.moderate("hal", :mute(Name((friends + i).zero_pad(32)), 1s), now)
+    }
+
+    expect feed.advance(feed.read_news(room, now), now).is_empty()
+  }
+
   feed
 }
 
 test "a viewer fits in the memory that the listener sets aside for them" {
   friends = each(0, 500, 2000)
   speakers = each(0, 501, 2000)
-  expect size_of(() => feed_among(friends, speakers)) + buffers
+  are_muted = each(false, true)
+  expect size_of(() => feed_among(friends, speakers, are_muted)) + buffers
     <= talk.options.memory_per_connection
 }
 

@@ -52,8 +52,9 @@ pub type Screen {
   // How many of those each author wrote.
   shown_by_author: Map<Name, Int> = Map(),
   // Those that are known to be removed, and those of them whose words the viewer has yet to hide.
-  removed: Set<Int> = Set(),
-  untold: Set<Int> = Set(),
+  // As Sets, they wouldn't fit in the memory that's set aside for a viewer.
+  removed: List<Int> = [],
+  untold: List<Int> = [],
   // No comment up to this id is news. It's from before the viewer came, or may have been forgotten.
   horizon: Int,
   // Every line that was ever made for the viewer, in order.
@@ -260,13 +261,15 @@ pub fn Screen.show(
   @seen.add(comment.id)
   @scrollback.push_back(Remembered { id: comment.id, author: comment.author })
   @shown_by_author.increment(comment.author)
-  if reason is :gone { @removed.add(comment.id) }
+  if reason is :gone { @removed.push(comment.id) }
   line
 }
 
 // The viewer will be told, if they have the comment's words and haven't been told already.
 pub fn Screen.note_removed(edit self, id: Int) {
-  if @has_seen(id) and @removed.add(id) { @untold.add(id) }
+  if not @has_seen(id) or @removed.has(id) { return }
+  @removed.push(id)
+  @untold.push(id)
 }
 
 // Notes the removals after the first `count`.
@@ -299,7 +302,7 @@ pub fn Screen.show_removed(edit self, now: MonotonicTime) -> Line? {
   claim is_recorded(old self, self, result, now)
 
   if @untold.is_empty() or not @take_turn(now) { return none }
-  line = @line(:removed(replace(edit @untold, Set()).keys().sorted()), now)
+  line = @line(:removed(replace(edit @untold, []).sorted()), now)
   @transcript = proof_only(@transcript + [line])
   line
 }
@@ -351,8 +354,8 @@ pub fn Screen.forget_old(edit self, awaited: [Frozen<Comment>]) {
     }
 
     @seen.swap_remove(comment.id)
-    @removed.swap_remove(comment.id)
-    @untold.swap_remove(comment.id)
+    @removed.retain(id => id != comment.id)
+    @untold.retain(id => id != comment.id)
     @shown_by_author[comment.author] -= 1
     if @shown_by_author[comment.author] == 0 { @shown_by_author.swap_remove(comment.author) }
     @horizon = max(@horizon, comment.id)

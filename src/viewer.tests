@@ -16,6 +16,20 @@ pub data Past {
   counts: List<Count> = [],
   // The comments that have one of the crowd's places.
   placed: List<Said> = [],
+  removed: Set<Int> = Set(),
+  muted_until: Map<Text, MonotonicTime> = Map(),
+  blocked: Set<Text> = Set(),  // In lower case.
+}
+
+fn Past.is_blocked(self, text: Str) -> Bool {
+  @blocked.any(words => text.lower_ascii().contains(words))
+}
+
+// Returns the code of a post's refusal, or "ok".
+pub fn Past.verdict(self, author: Str, text: Str, parent: Int?, now: MonotonicTime) -> Str {
+  if @muted_until.get(author) is some(end) and now < end { return "muted" }
+  if author != "hal" and @is_blocked(text) { return "blocked" }
+  if parent is some(id) and @removed.has(id) { "removed" } else { "ok" }
 }
 
 pub fn Past.add(edit self, said: Said) {
@@ -45,6 +59,8 @@ pub type Viewer {
   // The comments that they've been shown, in order, and where each last was in that list.
   shown: List<Said> = [],
   shown_at: Map<Int, Int> = Map(),
+  // Those whose words their client hasn't been told to hide.
+  showing: Set<Int> = Set(),
   counts_shown: Map<Int, Int> = Map(),
   // The comments that came as `earlier`, and that no reply has followed yet.
   pub unanswered: Set<Int> = Set(),
@@ -87,23 +103,43 @@ fn Viewer.take_batch(edit self, room: Room, past: Past, now: MonotonicTime) {
   has_turn = @paced_at.last().map(last => (now - last) * @lines >= @seconds * 1s) else true
   rivals = if has_turn { @rivals(past, now) } else { List<Rival>() }
   lines = @feed.advance(@feed.read_news(room, now), now).map(protocol.line_text)
+  first_remembered = @shown.size - 500
   for line in lines {
     words = line.words().list()
     number = words[1].trim_prefix("#").to_int() else panic("no number in {line}")
     if words[0] is "cheer" | "cheered" {
       @judge_count(line, words[0], number, past)
+    } else if words[0] == "removed" {
+      @judge_removed(line, first_remembered, past)
     } else {
       @judge_comment(line, words[0], past.said[number - 1], past)
     }
 
     if words[0] is not ("host" | "you" | "cheered") {
       @judge_pace(now)
-      @judge_choice(words[0], number, rivals, past)
+      expect not @needs_telling(past)
+      if words[0] != "removed" { @judge_choice(words[0], number, rivals, past) }
     }
   }
 
   // No turn goes to waste.
   if not rivals.is_empty() and not @feed.is_catching_up { expect @paced_at.last() == now }
+  if has_turn and @needs_telling(past) { expect @paced_at.last() == now }
+}
+
+fn Viewer.needs_telling(self, past: Past) -> Bool {
+  @shown.last_items(500).any(said => past.removed.has(said.id) and @showing.has(said.id))
+}
+
+fn Viewer.judge_removed(edit self, line: Str, first_remembered: Int, past: Past) {
+  ids = line.words().filter_map(word => word.trim_prefix("#").to_int())
+  expect line == "removed {ids.sorted().map(id => "#{id}").join(" ")}\n"
+  for id in ids {
+    expect past.removed.has(id) and @showing.swap_remove(id)
+
+    // Their place in a thread is remembered for longer.
+    expect @shown_at[id] >= first_remembered or past.answered.has(id)
+  }
 }
 
 fn Viewer.judge_pace(edit self, now: MonotonicTime) {
@@ -134,6 +170,7 @@ fn Viewer.rivals(self, past: Past, now: MonotonicTime) -> List<Rival> {
     said = past.said[id - 1]
     if id <= too_old or now - said.at > (@seconds + 5) * 1s { continue }
     if @is_owed(said) or @shown_at.has(id) or said.parent is not none { continue }
+    if past.removed.has(id) { continue }
     rank = (times_shown.get(said.author) else 0, id)
     rivals.push(Rival { id, rank, has_place: placed.has(id), is_from_friend: from_friends.has(id) })
   }
@@ -142,7 +179,8 @@ fn Viewer.rivals(self, past: Past, now: MonotonicTime) -> List<Rival> {
 }
 
 fn Viewer.judge_choice(edit self, label: Str, number: Int, rivals: [Rival], past: Past) {
-  is_thread = label != "cheer" and (label == "earlier" or past.said[number - 1].parent is not none)
+  is_thread =
+    label != "cheer" and (label is "earlier" | "gone" or past.said[number - 1].parent is not none)
 
   // Friends can have every other line.
   passes_friend = not is_thread and label != "friend" and rivals.any(rival => rival.is_from_friend)
@@ -162,6 +200,7 @@ fn Viewer.judge_count(edit self, line: Str, label: Str, number: Int, past: Past)
     expect count.people.has(@name)
   } else {
     expect count.people.size > (@counts_shown.get(number) else 0)
+    expect not past.is_blocked(count.words)
   }
 
   @counts_shown[number] = count.people.size
@@ -169,12 +208,22 @@ fn Viewer.judge_count(edit self, line: Str, label: Str, number: Int, past: Past)
 
 fn Viewer.judge_comment(edit self, line: Str, label: Str, said: Said, past: Past) {
   answers = if said.parent is some(id) { " re #{id}" } else { "" }
-  expect line == "{label} #{said.id} {said.author}{answers}: text {said.id}\n"
+  if past.removed.has(said.id) and said.author != @name {
+    expect line == "gone #{said.id}{answers}\n"
+    expect past.answered.has(said.id) or said.parent is not none
+    @showing.swap_remove(said.id)  // Any words that they had are from before their last 500.
+  } else {
+    expect line == "{label} #{said.id} {said.author}{answers}: text {said.id}\n"
+    if label != "earlier" or @is_owed(said) { expect label == @label_of(said, past) }
+    @showing.add(said.id)
+  }
+
   if said.parent is some(id) { expect @shown_at.has(id) }
-  if label != "earlier" or @is_owed(said) { expect label == @label_of(said, past) }
 
   // Only a reply brings back a comment from before they came, or one that has scrolled away.
-  if said.id <= @came_after or @shown_at.has(said.id) { expect label is "earlier" | "host" | "you" }
+  if said.id <= @came_after or @shown_at.has(said.id) {
+    expect label is "earlier" | "gone" | "host" | "you"
+  }
 
   if label == "earlier" or said.id <= @came_after or @shown_at.has(said.id) {
     expect past.answered.has(said.id)
