@@ -216,6 +216,12 @@ test "words that a viewer had long ago come back as gone, with no removed line" 
   watch(steps)
 }
 
+test "a place in a thread that's kept beyond the last 500 doesn't count as shown" {
+  var steps: List<Step> = [:thread(:dee, 6, true), :fill_memories(:bob, 0), :fill_memories(:hal, 5)]
+  steps.extend([:thread(:dee, 5, false), :say(:ann)])
+  watch(steps)
+}
+
 test "every viewer's lines keep the rules, and favor the right people" (steps: Steps) {
   set_time_limit(120s)
   watch(steps)

@@ -496,3 +496,13 @@ test "an author is told each time that they get their removed words, ahead of th
   expect scene.turns(1) == ["you #1 me", "removed #1"]
   expect scene.turns(2) == ["earlier #2 ann re #1", "host #503 hal re #2"]
 }
+
+test "a viewer is told if their place in a thread is removed, however long ago it was shown" {
+  var scene = Scene(1, 1)
+  scene.say("hal", re: scene.miss_thread(2))
+  expect scene.turns(1) == ["earlier #1 old"]
+  for _ in 0..screen.remembered_comments { scene.say("hal") }
+  _ = scene.after(0s)
+  scene.order(each(Order.remove(1), Order.mute("old", 1s)))
+  expect scene.turns(1) == ["removed #1"]
+}

@@ -49,7 +49,9 @@ pub type Screen {
   seen: Set<Int> = Set(),
   // The comments in `seen`, in the order that they were shown.
   scrollback: Deque<Remembered> = Deque(),
-  // How many of those each author wrote.
+  // How many at its front are only kept as the viewer's place in a thread.
+  place_count: Size = 0,
+  // How many of the rest each author wrote.
   shown_by_author: Map<Name, Int> = Map(),
   // Those that are known to be removed, and those of them whose words the viewer has yet to hide.
   // As Sets, they wouldn't fit in the memory that's set aside for a viewer.
@@ -284,7 +286,7 @@ fn Screen.removed_after(self, removals: Removals, count: Size) -> List<Int> {
   for removal in recent {
     match removal {
       :comment(id) => ids.push(id)
-      :all_by(author) => if @times_shown(author) > 0 {
+      :all_by(author) => if @times_shown(author) > 0 or @place_count > 0 {
         ids.append(@ids_where(each => each.author == author and removals.has(each.id, author)))
       }
     }
@@ -348,6 +350,13 @@ pub fn Screen.forget_old(edit self, awaited: [Frozen<Comment>]) {
       if place is some(id) { @has_seen(id) }
     }
 
+    if @place_count > 0 {
+      @place_count -= 1
+    } else {
+      @shown_by_author[comment.author] -= 1
+      if @shown_by_author[comment.author] == 0 { @shown_by_author.swap_remove(comment.author) }
+    }
+
     if places.has(some(comment.id)) {
       kept.push(comment)
       continue
@@ -356,11 +365,10 @@ pub fn Screen.forget_old(edit self, awaited: [Frozen<Comment>]) {
     @seen.swap_remove(comment.id)
     @removed.retain(id => id != comment.id)
     @untold.retain(id => id != comment.id)
-    @shown_by_author[comment.author] -= 1
-    if @shown_by_author[comment.author] == 0 { @shown_by_author.swap_remove(comment.author) }
     @horizon = max(@horizon, comment.id)
   }
 
+  @place_count = kept.size
   for comment in kept.reversed() { @scrollback.push_front(comment) }
   prove every i in 0..awaited.size {
     @missing_count(awaited[i].value) <= (old self).missing_count(awaited[i].value)
