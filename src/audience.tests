@@ -190,9 +190,9 @@ fn watch(steps: [Step]) {
   for step in steps { show.run(step) }
 
   // Everything that's owed arrives, as does the reply for each `earlier` line, and then the lines
-  // stop.
+  // stop. Forty threads of 21 comments take each of the three viewers 840 turns.
   show.wake()
-  for _ in 0..1000 { show.wait(show.next_turn() else break) }
+  for _ in 0..3000 { show.wait(show.next_turn() else break) }
   expect show.next_turn() is none
   for each in show.viewers {
     expect each.missing(show.past).is_empty() and each.unanswered.is_empty()
@@ -220,6 +220,10 @@ test "a place in a thread that's kept beyond the last 500 doesn't count as shown
   var steps: List<Step> = [:thread(:dee, 6, true), :fill_memories(:bob, 0), :fill_memories(:hal, 5)]
   steps.extend([:thread(:dee, 5, false), :say(:ann)])
   watch(steps)
+}
+
+test "the host's replies to as many threads as can be generated all arrive" {
+  watch(List.filled(40, Step.thread(:hal, 19, false)))
 }
 
 test "every viewer's lines keep the rules, and favor the right people" (steps: Steps) {
