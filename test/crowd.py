@@ -1,8 +1,10 @@
 #!/usr/bin/env python3
 """Runs a crowded webcast on real sockets, and checks every line that every viewer gets.
 
-crowd.py [VIEWERS [SECONDS [POSTS_PER_SECOND]]], with the server's path in PROGRAM and a port in PORT.
+crowd.py [VIEWERS [SECONDS [POSTS_PER_SECOND [REMOVALS]]]], with the server's path in PROGRAM and a
+port in PORT. If there are any removals, the host also blocks 200 words.
 """
+import math
 import os
 import random
 import re
@@ -16,7 +18,11 @@ from collections import Counter, deque
 
 TOKEN = "0123456789abcdef"
 COMMENT = re.compile(r"(\w+) #(\d+) (\w+)(?: re #(\d+))?: .+")
+GONE = re.compile(r"gone #(\d+)(?: re #(\d+))?")
 CHEER = re.compile(r"(cheer|cheered) (\d+) x(\d+): goal")
+
+by_viewers = set()
+removed = {}  # Each id, and when the host was told that it's removed.
 
 
 class Viewer:
@@ -33,6 +39,7 @@ class Viewer:
         assert self.socket.recv(100) == f"ok joined as {name}\n".encode()
         self.unfinished = b""
         self.seen, self.posted = set(), set()
+        self.hidden = set()  # What came as gone, or was listed as removed.
         self.last_seen = None
         self.unseen_cheers = self.paced = 0
         self.cheered_in, self.fold_counts = set(), {}
@@ -58,8 +65,24 @@ class Viewer:
                 self.pace = tuple(int(word) for word in command.split()[1:])
                 self.rate = max(self.rate, self.pace[0] / self.pace[1])
                 self.recent = self.recent[-1:]
+            if command.startswith("remove "):
+                removed[int(command.split()[1])] = time.monotonic()
             if line != "ok":
                 self.posted.add(int(line.removeprefix("ok #")))
+        elif line.startswith("error removed:"):
+            self.made_after, command = self.unanswered.popleft()
+            assert int(command.split()[1]) in removed, f"{self.name} got {line}"
+        elif line.startswith("removed #"):
+            for id in map(int, line.split(" #")[1:]):
+                assert id in removed and id in self.seen and id not in self.hidden, line
+                self.hidden.add(id)
+            self.check_pace()
+        elif match := GONE.fullmatch(line):
+            assert int(match[1]) in removed, f"{self.name} got {line}"
+            assert not match[2] or int(match[2]) in self.seen, f"no parent for {line}"
+            self.seen.add(int(match[1]))
+            self.hidden.add(int(match[1]))
+            self.check_pace()
         elif match := CHEER.fullmatch(line):
             self.fold_counts[match[2]] = int(match[3])
             if match[1] == "cheer":
@@ -77,6 +100,8 @@ class Viewer:
             assert (match[1] == "host") == (match[3] == "hal"), f"{self.name} got {line}"
             assert (match[1] in ("host", "you")) != is_paced, f"{self.name} got {line}"
             if is_paced:
+                assert self.made_after < removed.get(self.last_seen, math.inf), line
+                by_viewers.add(self.last_seen)
                 self.check_pace()
 
     def check_pace(self):
@@ -90,8 +115,10 @@ class Viewer:
         assert self.paced <= allowed, f"{self.name} got too many lines"
 
 
-def run(viewer_count, seconds, posts_per_second):
+def run(viewer_count, seconds, posts_per_second, removals):
     rng = random.Random(1)
+    by_viewers.clear()
+    removed.clear()
     host = Viewer("hal", f"host {TOKEN}", 5, 1)
     paces = [(1, 1), (2, 1), (5, 10)]
     viewers = [Viewer(f"v{i}", f"join v{i}", *paces[i % 3]) for i in range(viewer_count)]
@@ -115,6 +142,8 @@ def run(viewer_count, seconds, posts_per_second):
     for viewer in viewers:
         for friend in rng.sample(viewers, min(500, viewer_count) if viewer is viewers[0] else 5):
             viewer.command(f"friend {friend.name}")
+    for number in range(200 if removals else 0):
+        host.command(f"block xx{number}x")
     read_until(is_settled, "friends")
 
     # These send a command at every tick, which times their lines closely. Half of them change pace.
@@ -143,6 +172,13 @@ def run(viewer_count, seconds, posts_per_second):
             host.command(f"reply {host.last_seen} good question")
         elif tick % 50 == 0:
             host.command("say welcome")
+        for viewer in rng.choices(viewers, k=removals):
+            if len(removed) >= removals * (tick + 1) / (seconds * 10):
+                break
+            id = rng.choice([viewer.last_seen, max(viewer.posted, default=None)])
+            if (id in by_viewers or id in viewer.posted) and id not in removed:
+                removed[id] = math.inf
+                host.command(f"remove {id}")
         read_until(lambda: time.monotonic() >= start + (tick + 1) / 10, "the next tick")
 
     read_until(is_settled, "everyone's own comments")
@@ -157,14 +193,19 @@ def run(viewer_count, seconds, posts_per_second):
 
     read_until(lambda: all(host.posted <= viewer.seen for viewer in viewers), "the host's comments")
     read_until(lambda: all(viewer.paced > 0 for viewer in viewers), "a line for everyone")
+    if removals:
+        # A long run shows a viewer more than the server remembers.
+        short = [v for v in viewers if len(v.seen) < 400]
+        read_until(lambda: all(removed.keys() & v.seen == v.hidden for v in short), "removed lines")
+        print(f"{len(removed)} removals hid {sum(len(v.hidden) for v in viewers)} lines")
     print(f"{len(viewers)} viewers got {sum(v.paced for v in viewers)} paced lines; {late:.2f}s late")
 
 
-def main():
-    arguments = [int(argument) for argument in sys.argv[1:]]
-    viewer_count, seconds, posts_per_second = arguments + [3000, 8, 1000][len(arguments):]
+def main(arguments):
+    viewer_count, seconds, posts_per_second, removals = arguments + [3000, 8, 1000, 0][len(arguments):]
     _, max_files = resource.getrlimit(resource.RLIMIT_NOFILE)
     resource.setrlimit(resource.RLIMIT_NOFILE, (max_files, max_files))
+    before = resource.getrusage(resource.RUSAGE_CHILDREN)
     server = subprocess.Popen(
         [os.environ["PROGRAM"], "--listen", f"127.0.0.1:{os.environ['PORT']}"],
         env={**os.environ, "HOST_TOKENS": f"hal:{TOKEN}"},
@@ -172,14 +213,17 @@ def main():
     )
     try:
         assert server.stdout.readline().startswith(b"listening")
-        run(viewer_count, seconds, posts_per_second)
+        run(viewer_count, seconds, posts_per_second, removals)
         server.terminate()
         assert server.wait(20) == 0
     finally:
         server.kill()
 
     usage = resource.getrusage(resource.RUSAGE_CHILDREN)
-    print(f"server: {usage.ru_utime:.1f}s user, {usage.ru_stime:.1f}s system, {usage.ru_maxrss >> 10} MB")
+    user, system = usage.ru_utime - before.ru_utime, usage.ru_stime - before.ru_stime
+    print(f"server: {user:.1f}s user, {system:.1f}s system, {usage.ru_maxrss >> 10} MB")
 
 
-main()
+main([int(argument) for argument in sys.argv[1:]])
+if len(sys.argv) == 1:
+    main([3000, 8, 1000, 1000])
