@@ -281,22 +281,28 @@ pub fn Screen.note_removals(edit self, removals: Removals, count: Size) {
 
 // Returns at least the remembered comments that were removed after the first `count` removals.
 fn Screen.removed_after(self, removals: Removals, count: Size) -> List<Int> {
-  recent = removals.after(count) else return @ids_where(each => removals.has(each.id, each.author))
-  var ids = List<Int>()
+  recent = removals.after(count)
+    else return @scrollback.filter(each => removals.has(each.id, each.author)).map(each => each.id)
+
+  var ids = List<Int>(), authors = Set<Str>(), to_find: Int = @place_count
   for removal in recent {
     match removal {
       :comment(id) => ids.push(id)
-      :all_by(author) => if @times_shown(author) > 0 or @place_count > 0 {
-        ids.append(@ids_where(each => each.author == author and removals.has(each.id, author)))
-      }
+      :all_by(author) => if authors.add(author) { to_find += @times_shown(author) }
+    }
+  }
+
+  // Every viewer does this, and a muted name has usually spoken lately.
+  for at in reverse 0..@scrollback.size {
+    if authors.is_empty() or to_find == 0 { break }
+    comment = @scrollback[at]
+    if authors.has(comment.author) and removals.has(comment.id, comment.author) {
+      ids.push(comment.id)
+      to_find -= 1
     }
   }
 
   ids
-}
-
-fn Screen.ids_where(self, matches: fn(Remembered) -> Bool) -> List<Int> {
-  @scrollback.filter_map(comment => if matches(comment) { some(comment.id) } else { none })
 }
 
 // Returns none if there's nothing to tell, or it has to wait for the viewer's pace.
