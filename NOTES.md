@@ -95,6 +95,8 @@
 - A `removed` line lists only comments that the server remembers showing the viewer at that turn. It
   doesn't change which kind is selected next, and also comes while they're catching up. Words from
   further back aren't listed, even if a thread brings that comment again as `gone`.
+- When removals or unblocks come close together, a viewer who has nothing else to read can hear of
+  the later ones up to 20 ms late for each thousand viewers. They take effect at once even so.
 - A muted name can read and use the other commands, and its past cheers stay counted. The name
   needn't be here. A newer mute replaces the older one's time, and removes what was posted between.
   `unmute` of a host, or of anyone else who isn't muted, gets `ok`.

@@ -35,6 +35,7 @@ fn main() {
       port => Console.line("listening on {address.line_with_port(port)}"),
       connection => talk.handle_connection(edit connection, host_tokens),
       talk.send_goodbye,
+      background: talk.announce_orders,
     )
     if not has_listened { tasks.quit(1) }
   }

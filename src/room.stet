@@ -293,9 +293,11 @@ pub fn Room.check_speech(self, speaker: Name, text: Message, parent_id: Int?, no
 }
 
 // This goes up whenever there is something new to show.
-pub fn Room.version(self) -> Int {
-  @latest_id + @cheers.counted + @removals.count + @unblock_count
-}
+pub fn Room.version(self) -> Int { @latest_id + @cheers.counted + @order_version() }
+
+pub fn Room.order_version(self) -> Int { @removals.count + @unblock_count }
+
+pub fn Room.audience_size(self) -> Size { @present.size() }
 
 pub fn Room.comment_count(self) -> Size { @history.size() }
 

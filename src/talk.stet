@@ -23,6 +23,10 @@ const speech_quota = rate.Rate { name: "speech", n: 5, per: 1s, burst: 50 }
 const anyone_spoke = tasks.Notify.new()
 const host_spoke = tasks.Notify.new()
 const anyone_joined = tasks.Notify.new()
+const host_ordered = tasks.Notify.new()
+
+// Several times what it takes to wake a viewer who has nothing to be shown.
+const pause_per_viewer = 20us
 
 pub const options: listener.Options = listener.Options {
   shutdown_timeout: 4s,
@@ -236,9 +240,8 @@ fn Session.is_host(self) -> Bool { shared_state.read(Webcast, room => room.is_ho
 
 fn Session.moderate(self, order: Order) fails Refusal {
   shared_state.change(Webcast, (room, tx) => {
-    version = room.version()
+    tx.wake_all(host_ordered)
     room.moderate(@seat.name, order, Clock.monotonic())
-    if room.version() != version { tx.wake_all(anyone_spoke) }
   }) catch Denied(reason) {
     match reason {
       :not_host => fail Refusal.not_host
@@ -246,6 +249,20 @@ fn Session.moderate(self, order: Order) fails Refusal {
       :is_host => fail Refusal.is_host
       :too_many_blocks => fail Refusal.too_many_blocks
     }
+  }
+}
+
+// Wakes the viewers who have a turn, when an order may have given them something to be shown. Most
+// removals concern few of them, so orders that come close together share a wake.
+pub fn announce_orders() {
+  var announced = 0
+  while host_ordered.wait_until(forever, () => {
+    shared_state.read(Webcast, room => room.order_version() != announced)
+  }) {
+    announced = shared_state.read(Webcast, room => room.order_version())
+    anyone_spoke.wake_all()
+    pause = shared_state.read(Webcast, room => room.audience_size()) * pause_per_viewer
+    if tasks.sleep(pause) is not :woke { return }
   }
 }
 
