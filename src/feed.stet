@@ -75,6 +75,7 @@ pub type Feed {
   claim every method except [set_pace] { @screen.pace == old @screen.pace }
   claim every method except [
     advance,
+    read_removals,
     show_owed,
     show_others,
     show_selected,
@@ -208,6 +209,7 @@ type Selection = comment(Frozen<Comment>) | cheer(Tally) | long_thread
 
 pub fn Feed.read_news(self, room: Room, now: MonotonicTime) -> News fails TooFarBehind {
   claim if succeeds { identical(result.from_host, @next_batch(room)) }
+  claim if succeeds { identical(result.removals, room.removals) }
   spec needs_nothing_shed = @host_comment_count >= room.shed_count
     and every reply in @owed { reply.id > room.last_shed_id }
   claim if @unread(room).size <= 10_000 and needs_nothing_shed { succeeds }
@@ -342,6 +344,10 @@ pub fn Feed.advance(edit self, take news: News, now: MonotonicTime) -> List<Line
     every line in result { line.at == now and line.pace == old @screen.pace }
   }
 
+  claim if succeeds {
+    every line in result { hides_removed(line, (old news).removals) }
+  }
+
   @room_version = news.room_version
   @host_comment_count += news.from_host.size
   @due = proof_only(@due + news.from_host)
@@ -354,11 +360,7 @@ pub fn Feed.advance(edit self, take news: News, now: MonotonicTime) -> List<Line
   arrivals.sort_by(comment => comment.id)  // The viewer may have posted since the host did.
   @owed.append(arrivals)
 
-  @screen.note_removals(news.removals, @removal_count)
-  @removal_count = news.removals.count
-  var removed_lines = List<Line>()
-  @show_removed(now, edit removed_lines)
-
+  removed_lines = @read_removals(news.removals, now)
   owed_lines = @show_owed(news.removals, now)
   if @owed.size > max_owed { fail TooFarBehind {} }
 
@@ -378,13 +380,45 @@ pub fn Feed.advance(edit self, take news: News, now: MonotonicTime) -> List<Line
   removed_lines + owed_lines + other_lines
 }
 
+// A viewer's comment comes as gone just when it's removed, unless the line is for its author.
+pub spec fn hides_removed(line: Line, removals: Removals) -> Bool {
+  :comment(comment, reason) = line.content else return true
+  (reason is :gone)
+    == (removals.has(comment.id, comment.author)
+      and comment.author != line.viewer
+      and not comment.is_by_host)
+}
+
+// Returns the `removed` line, if the viewer needs one and has a turn.
+fn Feed.read_removals(edit self, removals: Removals, now: MonotonicTime) -> List<Line> {
+  claim records(old @screen, [], @screen, result, removals, now)
+  claim every id: Int { @screen.has_seen(id) == (old @screen).has_seen(id) }
+  claim if result.is_empty() {
+    @screen.has_turn(now) == (old @screen).has_turn(now)
+  } else {
+    result[0].content is :removed(_)
+  }
+
+  claim if @owed.size > 0 {
+    @screen.missing_count(@owed[0].value) <= (old @screen).missing_count(@owed[0].value)
+  } by {
+    showing_helps(old @screen, @screen, @owed[0].value)
+  }
+
+  @screen.note_removals(removals, @removal_count)
+  @removal_count = removals.count
+  var lines = List<Line>()
+  @show_removed(now, edit lines)
+  lines
+}
+
 fn Feed.show_others(
   edit self,
   selected: (Lane, Selection)?,
   removals: Removals,
   now: MonotonicTime,
 ) -> List<Line> {
-  claim records(old @screen, [], @screen, result, now)
+  claim records(old @screen, [], @screen, result, removals, now)
   claim (old @screen).has_turn(now) or not @screen.has_turn(now)
 
   var lines = List<Line>()
@@ -432,7 +466,7 @@ fn Feed.show_owed(edit self, removals: Removals, now: MonotonicTime) -> List<Lin
   }
 
   claim @owed.size <= old @owed.size and @screen.viewer == old @screen.viewer
-  claim records(old @screen, [], @screen, result, now)
+  claim records(old @screen, [], @screen, result, removals, now)
 
   var lines = List<Line>(), waiting = List<Frozen<Comment>>()
   for at, comment in copy @owed {
@@ -451,7 +485,7 @@ fn Feed.show_owed(edit self, removals: Removals, now: MonotonicTime) -> List<Lin
         or has_id(waiting[..min(place + 1, waiting.size)], @owed[place].id)
     }
 
-    invariant records(old @screen, [], @screen, lines, now)
+    invariant records(old @screen, [], @screen, lines, removals, now)
     invariant every id: Int {
       if @screen.has_seen(id) { (old @screen).has_seen(id) or carries(lines, id) }
     }
@@ -479,12 +513,14 @@ spec fn only_shows(before: Screen, lines_before: [Line], after: Screen, lines: [
   }
 }
 
-// The transcript and the lines grew by the same lines, which were made now, at the screen's pace.
+// The transcript and the lines grew by the same lines, which were made now, at the screen's pace,
+// and which hide what's removed.
 spec fn records(
   before: Screen,
   lines_before: [Line],
   after: Screen,
   lines: [Line],
+  removals: Removals,
   now: MonotonicTime,
 ) -> Bool {
   if lines.size < lines_before.size { return false }
@@ -492,7 +528,9 @@ spec fn records(
   identical(lines, lines_before + added)
     and identical(after.transcript, before.transcript + added)
     and after.pace == before.pace
-    and every line in added { line.at == now and line.pace == before.pace }
+    and every line in added {
+      line.at == now and line.pace == before.pace and hides_removed(line, removals)
+    }
 }
 
 spec fn may_wait(comment: Comment, viewer: Name) -> Bool {
@@ -565,7 +603,7 @@ fn Feed.show_thread(
   claim if result { @screen.has_seen(wanted.id) } else { may_wait(wanted.value, @screen.viewer) }
   claim @screen.viewer == old @screen.viewer
   claim only_shows(old @screen, old lines, @screen, lines)
-  claim records(old @screen, old lines, @screen, lines, now)
+  claim records(old @screen, old lines, @screen, lines, removals, now)
   claim result or is_closer(old @screen, @screen, wanted.value, (old @screen).has_turn(now)) by {
     showing_helps(old @screen, @screen, wanted.value)
   }

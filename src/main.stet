@@ -18,6 +18,7 @@ claim never uses Room.join except [talk.handle_connection]
 claim never uses Room.leave except [talk.handle_connection]
 claim never uses Room.post except [talk.handle_connection]
 claim never uses Room.cheer except [talk.handle_connection]
+claim never uses Room.moderate except [talk.handle_connection]
 
 data Options is cli.Cli {
   listen: net.Address,  // where viewers connect

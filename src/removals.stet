@@ -20,6 +20,13 @@ pub type Removals {
   // The latest of those, so that a removal costs most viewers one lookup.
   recent: Queue<Removal> = Queue(),
 }
+  claim every method { brings_nothing_back(old self, self) }
+
+pub spec fn brings_nothing_back(before: Removals, after: Removals) -> Bool {
+  every id: Int {
+    every author: Name { after.has(id, author) or not before.has(id, author) }
+  }
+}
 
 pub fn Removals.new() -> Removals { Removals {} }
 

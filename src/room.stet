@@ -5,7 +5,7 @@ import ./cheers { Cheers, Tally, counts_once, is_kept_unless_quiet }
 import ./comment { Comment, Message, add_thread }
 import ./index { Index }
 import ./name { Name }
-import ./removals { Removals }
+import ./removals { Removals, brings_nothing_back }
 import ./shortlist { Shortlist }
 
 pub const max_thread_size = 100
@@ -83,6 +83,11 @@ pub type Room {
     every name: Name { @present.get(name) == (old @present).get(name) }
   }
   claim every method except [cheer, forget_some, visit_tables] { identical(@cheers, old @cheers) }
+  // A removal is for good, and only a host's order changes a mute.
+  claim every method { brings_nothing_back(old @removals, @removals) }
+  claim every method except [moderate] {
+    every name: Name { @muted_until.get(name) == (old @muted_until).get(name) }
+  }
   claim every method except [post] {
     @latest_id == old @latest_id and identical(@said_by_host, old @said_by_host)
   }
@@ -248,6 +253,27 @@ pub type Order =
 pub type Denied = not_host | unknown_comment | is_host | too_many_blocks
 
 pub fn Room.moderate(edit self, sender: Name, order: Order, now: MonotonicTime) fails Denied {
+  claim if not (old self).is_host(sender) { fails }
+  claim if fails { identical(self, old self) }
+  claim if order is :remove(id) and (old self).find(id) is some(comment) {
+    succeeds == ((old self).is_host(sender) and not comment.is_by_host)
+      and (fails or @removals.has(comment.id, comment.author))
+  }
+
+  claim if order is :mute(name, _) {
+    succeeds == ((old self).is_host(sender) and not (old self).is_host(name))
+  }
+
+  claim if succeeds and order is :mute(name, time) {
+    (every id: Int { id > @latest_id or @removals.has(id, name) })
+      and every at: MonotonicTime { @is_muted(name, at) == (at < now + time) }
+  }
+
+  claim every other: Name {
+    (order is :mute(name, _) | :unmute(name) and name == other)
+      or @muted_until.get(other) == (old @muted_until).get(other)
+  }
+
   if not @is_host(sender) { fail :not_host }
   match order {
     :remove(id) => {
@@ -287,6 +313,8 @@ pub type Forbidden = muted | blocked | removed
 // Fails if the hosts have forbidden this post or cheer.
 pub fn Room.check_speech(self, speaker: Name, text: Message, parent_id: Int?, now: MonotonicTime)
     fails Forbidden {
+  claim (fails :muted) == @is_muted(speaker, now)
+
   if @is_muted(speaker, now) { fail :muted }
   if not @is_host(speaker) and @blocks.matches(text) { fail :blocked }
   if parent_id is some(id) and @is_removed(id) { fail :removed }

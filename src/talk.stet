@@ -8,7 +8,7 @@ import server/config { Tokens }
 import server/listener { Connection }
 import server/rate
 import ./comment { Message }
-import ./feed { Feed, TooFarBehind }
+import ./feed { Feed, TooFarBehind, hides_removed }
 import ./name { Name }
 import ./pace { Pace }
 import ./protocol { Command, Greeting, Refusal }
@@ -61,6 +61,7 @@ pub fn handle_connection(edit connection: Connection, host_tokens: Tokens) {
   // It only speaks under a name that the room gave it, and that it still has.
   claim before Room.post(_, author, _, _, _) { Room.join(name: author) returned _ }
   claim before Room.cheer(_, person, _, _) { Room.join(name: person) returned _ }
+  claim before Room.moderate(_, sender, _, _) { Room.join(name: sender) returned _ }
   claim before Room.post(_, _, _, _, _) { not Room.leave called }
   claim before Room.cheer(_, _, _, _) { not Room.leave called }
 
@@ -206,6 +207,12 @@ fn Session.next_lines(edit self, now: MonotonicTime) -> List<Line> {
     identical(@feed.screen.transcript, old @feed.screen.transcript + result)
   }
 
+  claim if succeeds {
+    any Feed.read_news(_, room, _) returned _ {
+      every line in result { hides_removed(line, room.removals) }
+    }
+  }
+
   news = shared_state.read(Webcast, room => @feed.read_news(room, now))
   @feed.advance(news, now)
 }
@@ -215,6 +222,15 @@ fn Session.run(edit self, command: Command) -> Text? {
   // The pace is the one that the viewer last chose, and no command makes the screen start afresh.
   claim @feed.screen.pace == if command is :pace(chosen) { chosen } else { old @feed.screen.pace }
   claim identical(@feed.screen.transcript, old @feed.screen.transcript)
+
+  // Nothing is posted or counted, unless this command found that the hosts allow it.
+  claim before Room.post(_, author, words, answered, _) {
+    Room.check_speech(speaker: author, text: words, parent_id: answered) returned _
+  }
+
+  claim before Room.cheer(_, person, words, _) {
+    Room.check_speech(speaker: person, text: words) returned _
+  }
 
   // A post or a cheer is carried out as it was typed, or else refused.
   claim if succeeds and command is :post(typed, answered) {
