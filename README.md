@@ -33,6 +33,17 @@ Lines are UTF-8, and end in LF or CR LF. The first is `join` or `host`.
 | `pace LINES SECONDS` | Changes your pace |
 | `quit` | Leaves |
 
+Hosts have five more. They share the mutes and blocks, which outlast their connections.
+
+| Command | What it does |
+|-|-|
+| `remove ID` | Removes a viewer's comment for good. Its replies stay, and it can get no more |
+| `mute NAME SECONDS` | Removes all that a viewer has posted, and refuses their posts and cheers for 1 to 86,400 seconds |
+| `unmute NAME` | Ends a mute, and brings no comment back |
+| `block TEXT`, `unblock TEXT` | Starts or stops refusing viewers' posts and cheers that contain TEXT, and hiding such counts. There can be 200 |
+
+A new name evades a mute, and a new spelling evades a block.
+
 Each command gets one response: `ok`, which has the new id after a comment, as in `ok #12`, or
 `error CODE: advice`. An error on the first line closes the connection. `bye REASON` answers `quit`,
 and also comes when the server ends the connection. Every other line is chat:
@@ -47,6 +58,8 @@ and also comes when the server ends the connection. Every other line is chat:
 | `crowd #6 eve re #5: number 9` | Anyone else's | yes |
 | `cheer 1 x312: GOAL!` | Cheer number 1, from 312 people so far | yes |
 | `cheered 1 x313: GOAL!` | Your own cheer, with its count | no |
+| `gone #7`, `gone #7 re #5` | A removed comment's place in a thread | yes |
+| `removed #3 #6` | Comments that you've had were removed, so your client should hide them | yes |
 
 Your lines are spread evenly, so `10 20` gives one every two seconds. Friends, replies to you,
 cheers and the crowd each get one turn in four. A turn that one of them can't use goes to another,
@@ -63,17 +76,27 @@ in order, are only tested.
   comes at least SECONDS / LINES after the one before, by the pace that you last chose. So no
   stretch of SECONDS has more than LINES lines that were made at that pace or a slower one. This is
   by the server's clock, and for one connection. That your turn does come then is only tested.
-- **A reply never comes before its parent.** That `reply ID` finds the comment with that number is
-  only tested.
+- **A reply never comes before its parent, or its parent's `gone` line.** That `reply ID` finds the
+  comment with that number is only tested.
 - **You get your own comments and the host's.** Each post of yours that's accepted is given to your
   feed, and so, whenever your connection wakes, is what the host has said since you joined, 64 at
   a time. Once you've caught up it has all been shown, apart from replies, which may wait in line. The feed only gives up, and disconnects
   you, with more than 10,000 to show, or when you still need one of the host's comments that the
   room forgot for lack of memory. Which ones it forgets is only tested, and so is the `bye` for
   over 2,020 waiting replies when memory is short.
-- **Such a reply doesn't wait for ever.** At each of your turns it's shown, or moves up the line, or
-  the first in line gets closer to being shown. Nothing sets it back between turns. That a reply
-  which was only selected for you arrives in the end is only tested.
+- **Such a reply doesn't wait for ever.** At each of your turns that doesn't go to a `removed` line,
+  it's shown, or moves up the line, or the first in line gets closer to being shown. Nothing sets it
+  back. That `removed` lines come to an end is only tested, and so is that a reply which was only
+  selected for you arrives in the end.
+- **Nobody but its author gets a removed comment's words.** Only a host can remove or mute. That
+  removes the viewer's comment, or all of the name's so far, and nothing brings one back. In lines
+  that are made from then on, it comes to everyone else only as `gone`, with no name or words, and no
+  other comment comes that way. That `remove ID` finds the right comment, that nothing else is
+  removed, and that no removal comes between reading the room and making a line, are only tested.
+- **Nothing that a muted name sends is posted or counted.** A command only posts or cheers after a
+  check that refuses a muted name. A mute lasts for its time, unless a host mutes or unmutes that
+  name again. That the check is given the right time, and that nothing comes between it and the
+  post, are only tested.
 - **The count in a cheer's line has each name once.** A cheer joins the count for its words, where a
   new name adds one and a repeat adds nothing, and it adds to no other count. It starts a new count,
   under a new number, just when nobody new has cheered those words for 15 seconds. That you're shown
@@ -85,27 +108,36 @@ in order, are only tested.
   is left to Stet's library. That nothing comes between the check and the command, that the room's
   hosts are those in `HOST_TOKENS`, that the listener has a place for them, and that a name is freed
   when its connection ends, are only tested.
-- **A comment's line has its author's name and words.** It begins with `host` just when a host wrote
-  it, and otherwise with `you` just when you did. Nothing that anyone types can put a line feed in a
-  line.
+- **A comment's line has its author's name and words, unless it's `gone`.** It begins with `host`
+  just when a host wrote it, and otherwise with `you` just when you did. Nothing that anyone types
+  can put a line feed in a line.
 
 ## What's only tested
 
-Also only tested are which comments and counts are favored, the other labels, and the limits.
+Also only tested are which comments and counts are favored, the other labels, the limits, blocks,
+and who gets a `removed` line, and when.
 
 - src/audience.tests generates webcasts with three viewers, who change pace, make friends and
   rejoin, and it fills the 500 remembered comments and the 256 places. Each viewer checks every
   line's text, label, count, parent and time, and who was favored. Each `earlier` line must get its reply.
+  The host removes, mutes and blocks, and each refusal and `removed` line is checked.
   How replies rank and share turns, and which count goes first, have only examples.
 - src/main.tests runs the real server on a simulated network, with clients that act at once.
 - test/crowd.py checks every line of 3,000 viewers on real sockets. It times each stretch of a
-  viewer's pace, to about a tenth of a second for 30 of them, and more loosely for the rest.
+  viewer's pace, to about a tenth of a second for 30 of them, and more loosely for the rest. It
+  then does the same with 1,000 removals and 200 blocks.
 - test/flood.py leaves viewers far behind the host. test/memory.py fills a small server with
   comments, cheers and viewers, and src/memory.tests measures what one viewer holds.
 - On a small server, test/waiting.py has others post while viewers wait for long threads,
   test/behind.py has 60 viewers catch up at once, and test/hosts.py lets the host into a full one.
+- test/moderation.py removes what a small server has forgotten, tells 55 viewers of 500 removals
+  each, and times 1,000 removals in a quiet audience.
 
 With 14,000 viewers and 2,000 posts a second for five minutes, the server used about 60% of one
 core and 1.4 GB. It runs on one core. The limit on open files caps the audience, and so does memory:
 it has 2,048 places for each GB of `STET_MEMORY`, which is otherwise the container's or the
 machine's. A few are kept for the hosts, and a viewer who finds the rest taken gets `bye full`.
+
+With 10,000 viewers and 2,000 posts a second for 20 seconds, 1,000 removals and 200 blocks made no
+clear difference to its CPU time. Each name that was ever muted takes about 170 bytes until the
+webcast ends.
