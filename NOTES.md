@@ -2,12 +2,10 @@
 
 ## Open questions about the spec
 
-- **What does a reply get, if the room forgot its parent before the author was muted?** We answer
-  `unknown_comment`, since `removed` would mean keeping the author of every comment for ever. A
-  comment that was removed first, by either command, and forgotten later, gets `removed`.
-- **Is an author told again, if their removed comment comes back as a parent?** That takes over 500
-  comments in between. We tell them once for each time that they get its words, so that their client
-  can hide the new line too.
+- **What does a newcomer get, if the pinned comment is a reply?** Sending it alone would break rule
+  3, and sending its thread at once would break rule 2. So it comes as the host's other replies do:
+  its thread comes first, with other viewers' comments at the newcomer's pace, and it follows at once.
+  With a long thread and a slow pace that takes a long time, and nothing is selected meanwhile.
 
 ## Rules that must always hold
 
@@ -22,6 +20,8 @@
 9. Once a host has removed a comment, nobody but its author gets its words, apart from lines that
    are already on their way. Rules 1 to 3 hold whatever is removed.
 10. Nothing that a muted name sends is posted or counted.
+11. If I join while a comment is pinned, and stay, I get it.
+12. Only a host can change what's pinned.
 
 ## Other rules
 
@@ -42,7 +42,8 @@
 - A name is 1 to 32 of a-z, 0-9 and _. Capitals are read as lower case.
 - A comment or a cheer is 1 to 500 bytes, with no control characters or marks that change the
   direction of text. A line over 1,024 bytes ends the connection.
-- A viewer gets nothing from before they joined, even the host's, except as the parent of a reply.
+- A viewer gets nothing from before they joined, even the host's, except the pinned comment and
+  the parent of a reply.
 - A comment or a count can be selected for the viewer's SECONDS plus five. Of equally favored
   comments the oldest goes first, so a busy chat can run that far behind.
 - The crowd's comments are selected from 256 places. When those are full, a comment that's 15
@@ -59,8 +60,9 @@
   Once begun, it takes every other turn of the kind that selected it, or all of them if that kind
   has nothing else. No second such thread is selected meanwhile.
 - A viewer can have 20 replies waiting for their parents. Those, any that were selected for the
-  viewer, and the whole threads of both, can come to 210 different comments. A reply to a missed
-  comment that would go over either limit gets `replies_waiting`. A host has only the first.
+  viewer, a pinned reply that they're waiting for, and the whole threads of all these, can come to
+  210 different comments. A reply to a missed comment that would go over either limit gets
+  `replies_waiting`. A host has only the first.
   Others' posting comes first, so while two selected threads have begun and hold over 110 comments,
   a reply to the longest thread is refused. That lasts five turns at most, besides `removed` lines.
 - The last 250,000 comments can be answered. A thread closes at 100 comments deep, or a million
@@ -89,6 +91,10 @@
   stay silent.
 - A removal is for good, even once the room has forgotten the comment, though `remove` then gets
   `unknown_comment`. The replies that it has stay, and can be selected.
+- A reply to a comment that the room forgot before its author was muted gets `unknown_comment`. One
+  that was removed first, by either command, and forgotten later, gets `removed`.
+- An author is told once for each time that they get a removed comment's words, so they're told
+  again if it comes back as a parent.
 - A `gone` line takes the turn that its comment would have had, and is remembered as that comment,
   also for "shown least". A selected reply that's removed once its thread has begun ends it as `gone`.
 - A removed comment keeps any of the 256 or 16 places that it has, until it gives way as others do.
@@ -107,3 +113,9 @@
   then `blocked`, then `removed`, and then the rest. Those three use none of the 50 posts in a row.
 - The hosts share the mutes and blocks, which outlast their connections. These and removals are
   never refused or forgotten for lack of memory.
+- The pin outlasts the hosts' connections, and stays after the room forgets the comment, though `pin`
+  and `reply` then get `unknown_comment` for that number. A refused `pin` leaves it as it was.
+- A newcomer gets the comment that was pinned when they joined, even if the pin changes while they
+  wait for its thread. It's first in line, and isn't one of the 20, 2,020 or 4,000 above.
+- A pinned reply keeps its thread. Once the room has forgotten a viewer's comment in it, `remove`
+  can't find that comment, so only a mute or a change of pin keeps its words from newcomers.
