@@ -101,12 +101,15 @@ pub fn Feed.new(viewer: Name, pace: Pace, room: Room) -> Feed {
   claim result.screen.viewer == viewer and result.screen.pace == pace
   claim result.host_comment_count == room.said_by_host.size
 
+  owed: List<Frozen<Comment>> = if room.pinned is some(comment) { [comment] } else { [] }
   Feed {
     screen: Screen.new(viewer, pace, room.latest_id),
+    owed,
     cheer_counts: Map.of(room.cheers.board.value, tally => (tally.id, Int(tally.count))),
     room_version: room.version(),
     removal_count: room.removals.count,
     host_comment_count: room.host_comment_count,
+    due: proof_only(owed),
   }
 }
 

@@ -41,6 +41,7 @@ pub table Refusal  | advice: Str {
   muted            | "a host has muted you"
   blocked          | "a host has blocked some of those words"
   too_many_blocks  | "there can be 200 blocks, so unblock something first"
+  not_by_host      | "only a host's comment can be pinned"
 }
 
 pub fn refusal_line(refusal: Refusal) -> Text { "error {refusal.name}: {refusal.advice}\n" }
@@ -136,6 +137,8 @@ pub fn parse_command(line: [u8]) -> Command fails Refusal {
     ["unmute", name] => :order(:unmute(parse_name(name)))
     ["block", ..] => :order(:block(parse_message(after_word(text))))
     ["unblock", ..] => :order(:unblock(parse_message(after_word(text))))
+    ["pin", id] => :order(:pin(parse_id(id)))
+    ["unpin"] => :order(:unpin)
     ["quit"] => :quit
     else => fail Refusal.bad_command
   }

@@ -49,6 +49,8 @@ pub type Room {
   // blocks can add to these.
   pub readonly blocked_counts: List<Int> = [],
   unblock_count: Size = 0,
+  // What each newcomer is given. It's kept even once the history has forgotten it.
+  pub readonly pinned: Frozen<Comment>? = none,
   pub readonly host_comment_count: Size = 0,
   // The latest of the host's comments, each under the number of those that came before it.
   host_comments: Table<Int, Frozen<Comment>> = Table(),
@@ -249,8 +251,10 @@ pub type Order =
   | unmute(Name)
   | block(Message)
   | unblock(Message)
+  | pin(id: Int)
+  | unpin
 
-pub type Denied = not_host | unknown_comment | is_host | too_many_blocks
+pub type Denied = not_host | unknown_comment | is_host | too_many_blocks | not_by_host
 
 pub fn Room.moderate(edit self, sender: Name, order: Order, now: MonotonicTime) fails Denied {
   claim if not (old self).is_host(sender) { fails }
@@ -292,6 +296,12 @@ pub fn Room.moderate(edit self, sender: Name, order: Order, now: MonotonicTime) 
       @blocks.remove(text)
       @unblock_count += 1
     }
+    :pin(id) => {
+      comment = @find(id) else fail :unknown_comment
+      if not comment.is_by_host { fail :not_by_host }
+      @pinned = comment
+    }
+    :unpin => @pinned = none
   }
 
   if order is :block(_) | :unblock(_) {

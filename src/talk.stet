@@ -264,6 +264,7 @@ fn Session.moderate(self, order: Order) fails Refusal {
       :unknown_comment => fail Refusal.unknown_comment
       :is_host => fail Refusal.is_host
       :too_many_blocks => fail Refusal.too_many_blocks
+      :not_by_host => fail Refusal.not_by_host
     }
   }
 }
