@@ -49,6 +49,8 @@ pub type Feed {
   own_comments: List<Frozen<Comment>> = [],
   // The viewer's own comments and the host's, in line to be shown.
   owed: List<Frozen<Comment>> = [],
+  // The comment that was pinned when the viewer came. It's first in that line, until it's shown.
+  pinned_id: Int?,
   // A selected reply that has reserved turns for its thread.
   promised: Frozen<Comment>? = none,
   // This shares the turns of its lane, until it needs few enough to reserve them.
@@ -105,6 +107,7 @@ pub fn Feed.new(viewer: Name, pace: Pace, room: Room) -> Feed {
   Feed {
     screen: Screen.new(viewer, pace, room.latest_id),
     owed,
+    pinned_id: room.pinned?.id,
     cheer_counts: Map.of(room.cheers.board.value, tally => (tally.id, Int(tally.count))),
     room_version: room.version(),
     removal_count: room.removals.count,
@@ -126,16 +129,25 @@ pub fn Feed.remove_friend(edit self, name: Name) { @friends.swap_remove(name) }
 
 pub fn Feed.time_to_turn(self, now: MonotonicTime) -> Duration { @screen.time_to_turn(now) }
 
+fn Feed.awaits_pin(self) -> Bool { @owed.first() is some(first) and first.id == @pinned_id }
+
+// What's in line from after the viewer came. The pin can be far older, and isn't a sign that they
+// have fallen behind.
+fn Feed.backlog(self) -> [Frozen<Comment>] {
+  if @awaits_pin() { @owed[1..] } else { @owed }
+}
+
 // A waiting reply is looked at again whenever the feed advances, and keeps its whole thread in
 // memory, even the part that was shown. So a viewer can't pile them up. Nothing more is selected
 // while one of theirs waits.
 pub fn Feed.may_answer(self, id: Int, room: Room) -> Bool {
   if @screen.has_seen(id) { return true }
-  own = @owed.filter(comment => comment.author == @screen.viewer)
+  own = @backlog().filter(comment => comment.author == @screen.viewer)
   if own.size >= max_own_waiting { return false }
   if room.is_host(@screen.viewer) { return true }  // `holds_too_much` limits the host's threads.
 
   var held = Set<Int>()
+  if @awaits_pin() { add_thread(edit held, @owed[0].value) }  // Each viewer's may be different.
   for reply in own { add_thread(edit held, reply.value) }
   for reply in @begun() { add_thread(edit held, reply.value) }
   if room.find(id) is some(parent) { add_thread(edit held, parent.value) }
@@ -174,10 +186,10 @@ pub fn Feed.holds_too_much(self, room: Room) -> Bool {
     any reply in @owed { reply.id <= room.last_shed_id }
   }
 
-  oldest = @owed.first_where(reply => reply.is_by_host) else return false
+  oldest = @backlog().first_where(reply => reply.is_by_host) else return false
   if oldest.id > room.last_shed_id { return false }
   var held = Set<Int>()
-  for reply in @owed {
+  for reply in @backlog() {
     if reply.is_by_host { add_thread(edit held, reply.value) }
   }
 
@@ -185,7 +197,9 @@ pub fn Feed.holds_too_much(self, room: Room) -> Bool {
 }
 
 // Whether more replies are in line than a viewer may have when memory is short.
-pub fn Feed.has_long_line(self) -> Bool { @owed.size > host_comments_when_short + max_own_waiting }
+pub fn Feed.has_long_line(self) -> Bool {
+  @backlog().size > host_comments_when_short + max_own_waiting
+}
 
 pub fn Feed.has_read_all(self, room: Room) -> Bool { @room_version == room.version() }
 

@@ -506,3 +506,56 @@ test "a viewer is told if their place in a thread is removed, however long ago i
   scene.order(each(Order.remove(1), Order.mute("old", 1s)))
   expect scene.turns(1) == ["removed #1"]
 }
+
+// The host pins a reply to a thread of this size, and the viewer joins afresh.
+fn Scene.join_with_pin(edit self, thread_size: Int) {
+  @order(:pin(@say("hal", re: @miss_thread(thread_size))))
+  @feed = Feed("me", @feed.screen.pace, @room)
+}
+
+test "a pinned reply that the room has forgotten arrives, and so do 2,000 more of the host's" {
+  var scene = Scene(1, 1)
+  scene.join_with_pin(99)
+  for _ in 0..2000 { scene.say("hal", re: scene.say("ann")) }
+  while scene.room.forget_some(keep: 0, scene.now) {}
+  expect scene.room.last_shed_id == 100
+  expect scene.turns(99).last() == "host #100 hal re #99"
+  expect scene.turns(2000).count(line => line.starts_with("host")) == 2000
+}
+
+test "a pinned reply doesn't make a line of waiting replies too long" {
+  var scene = Scene(1, 600)
+  scene.join_with_pin(2)
+  for _ in 0..2000 { scene.say("hal", re: 2) }
+  for _ in 0..20 { scene.say("me", re: 2) }
+  expect scene.turns(1) == ["earlier #1 old"]
+  expect not scene.feed.has_long_line()
+  scene.say("hal", re: 2)
+  expect scene.turns(1).is_empty() and scene.feed.has_long_line()
+}
+
+test "a host's own pinned reply isn't one of their 20" {
+  var scene = Scene(1, 600)
+  scene.join_with_pin(2)
+  scene.feed = Feed("hal", scene.feed.screen.pace, scene.room)
+  for _ in 0..20 {
+    expect scene.feed.may_answer(2, scene.room)
+    scene.say("hal", re: 2)
+    _ = scene.turns(1)
+  }
+
+  expect not scene.feed.may_answer(2, scene.room)
+}
+
+test "a pinned reply's thread counts toward a viewer's 210 comments, until it has come" {
+  var scene = Scene(1, 1)
+  ends = [99, 9, 10].map(size => scene.miss_thread(size))
+  scene.join_with_pin(99)
+  expect scene.feed.may_answer(ends[0], scene.room)
+  scene.say("me", re: ends[0])
+  expect scene.turns(1) == ["earlier #119 old"]
+  expect scene.feed.may_answer(ends[1], scene.room)
+  expect not scene.feed.may_answer(ends[2], scene.room)
+  expect scene.turns(98).last() == "host #218 hal re #217"
+  expect scene.feed.may_answer(ends[2], scene.room)
+}

@@ -105,9 +105,10 @@ fn Room.post_thread(edit self, parent: Int?, size: Int, text: Message, now: Mono
   last
 }
 
-// The viewer has one turn for each thread, so the replies pile up.
-fn feed_waiting_for(threads: [Missed], text: Message) -> Feed {
-  var room = Room([]), now = Clock.monotonic(), ends = List<Int>()
+// The viewer has one turn for each thread, so the replies pile up. They may have joined when the
+// longest thread was pinned, and each viewer can have been given a different one.
+fn feed_waiting_for(threads: [Missed], has_pin: Bool, text: Message) -> Feed {
+  var room = Room(["hal"]), now = Clock.monotonic(), ends = List<Int>()
   var feed = Feed("me", Pace.new(1, 1) else panic("a bad pace"), room)
   for thread in threads {
     shown = Int(thread.shown) % 98
@@ -121,6 +122,12 @@ fn feed_waiting_for(threads: [Missed], text: Message) -> Feed {
     end = room.post_thread(end, 99 - shown - Int(thread.rest) % (99 - shown), text, now)
     ends.push(end else panic("a comment was missed"))
     now += 1h
+  }
+
+  if has_pin {
+    pinned = room.post("hal", text, room.post_thread(none, 99, text, now), now)
+    room.moderate("hal", :pin(pinned.id), now)
+    feed = Feed("me", feed.screen.pace, room)
   }
 
   for i, thread in threads {
@@ -139,8 +146,9 @@ fn feed_waiting_for(threads: [Missed], text: Message) -> Feed {
 // of their own share in text, a full audience fills the room.
 test "a full audience can't fill the room with what they're waiting for" (threads: Misses) {
   set_time_limit(120s)
-  text_held = size_of(() => feed_waiting_for(threads, Message("x".repeat(500))))
-    - size_of(() => feed_waiting_for(threads, "x"))
+  has_pin = each(false, true)
+  text_held = size_of(() => feed_waiting_for(threads, has_pin, Message("x".repeat(500))))
+    - size_of(() => feed_waiting_for(threads, has_pin, "x"))
   expect text_held < talk.options.memory_per_connection / 2
 }
 
