@@ -28,11 +28,14 @@ type Step =
   | unmute(Target)
   | block(Words)
   | unblock(Words)
+  | pin(back: u8)
+  | unpin
   | wait(tenths: u8)
   // Time passes, and nobody's connection wakes.
   | stall(seconds: u8)
   // The rest reach limits that single steps wouldn't.
   | thread(Person, depth: u8, is_stale: Bool)
+  | join_pinned_thread(Watcher, depth: u8)
   | fill_memories(Watcher, u8)
   | fill_places(u8, speakers: u8)
   | fill_board
@@ -164,6 +167,20 @@ fn Show.run(edit self, step: Step) {
       @order(:unblock(Message(words.text)))
       @past.blocked.swap_remove(words.text.lower_ascii())
     }
+    :pin(back) => {
+      said = @past.said.last_items(Int(back) + 1).first() else return
+      if said.author != "hal" {
+        expect @order(:pin(said.id)) fails :not_by_host
+        return
+      }
+
+      @order(:pin(said.id))
+      @past.pinned = said.id
+    }
+    :unpin => {
+      @order(:unpin)
+      @past.pinned = none
+    }
     :wait(tenths) => @wait(Int(tenths % 50) * 100ms)
     :stall(seconds) => @now += Int(seconds % 17) * 1s
     :thread(person, depth, is_stale) => {
@@ -173,6 +190,9 @@ fn Show.run(edit self, step: Step) {
       for _ in 0..depth % 20 { @post("eve", @past.said.size) }
       if is_stale { @now += 1m }
       @post(person.name, @past.said.size)
+    }
+    :join_pinned_thread(watcher, depth) => {
+      for next in [Step.thread(:hal, depth, false), :pin(0), :rejoin(watcher)] { @run(next) }
     }
     :fill_memories(watcher, extra) => {
       for _ in 0..495 + Int(extra % 10) { @post(watcher.name) }

@@ -19,6 +19,7 @@ pub data Past {
   removed: Set<Int> = Set(),
   muted_until: Map<Text, MonotonicTime> = Map(),
   blocked: Set<Text> = Set(),  // In lower case.
+  pinned: Int? = none,
 }
 
 fn Past.is_blocked(self, text: Str) -> Bool {
@@ -56,6 +57,8 @@ pub type Viewer {
   came_after: Int,
   // And when they last woke.
   woke_after: Int = 0,
+  // What was pinned when they came, until they get it.
+  awaited_pin: Said?,
   // The comments that they've been shown, in order, and where each last was in that list.
   shown: List<Said> = [],
   shown_at: Map<Int, Int> = Map(),
@@ -74,7 +77,8 @@ fn pace_of(lines: Int, seconds: Int) -> Pace { Pace.new(lines, seconds) else pan
 
 pub fn Viewer.new(name: Str, lines: Int, seconds: Int, room: Room, past: Past) -> Viewer {
   feed = Feed(Name(name), pace_of(lines, seconds), room)
-  Viewer { name: Name(name), feed, lines, seconds, came_after: past.said.size }
+  awaited_pin = past.pinned.map(id => past.said[id - 1])
+  Viewer { name: Name(name), feed, lines, seconds, came_after: past.said.size, awaited_pin }
 }
 
 pub fn Viewer.set_pace(edit self, lines: Int, seconds: Int) {
@@ -93,6 +97,10 @@ pub fn Viewer.wake(edit self, room: Room, past: Past, now: MonotonicTime) {
   // What they're owed comes at once, unless it's a reply.
   for said in past.said[max(@came_after, @woke_after)..] {
     if @is_owed(said) and said.parent is none { expect @shown_at.has(said.id) }
+  }
+
+  if @awaited_pin is some(said) {
+    expect said.parent is not none and @paced_at.last() is not none
   }
 
   @woke_after = past.said.size
@@ -220,12 +228,15 @@ fn Viewer.judge_comment(edit self, line: Str, label: Str, said: Said, past: Past
 
   if said.parent is some(id) { expect @shown_at.has(id) }
 
-  // Only a reply brings back a comment from before they came, or one that has scrolled away.
+  // Only the pin or a reply brings a comment from before they came, and only a reply brings back
+  // one that has scrolled away.
   if said.id <= @came_after or @shown_at.has(said.id) {
     expect label is "earlier" | "gone" | "host" | "you"
   }
 
-  if label == "earlier" or said.id <= @came_after or @shown_at.has(said.id) {
+  if said.id == @awaited_pin?.id {
+    @awaited_pin = none
+  } else if label == "earlier" or said.id <= @came_after or @shown_at.has(said.id) {
     expect past.answered.has(said.id)
   }
 
@@ -245,7 +256,10 @@ fn Viewer.label_of(self, said: Said, past: Past) -> Str {
   if said.parent is some(id) and past.said[id - 1].author == @name { "answer" } else { "crowd" }
 }
 
-// Their own comments and the host's that they haven't been shown yet.
+// The pinned comment, their own and the host's, that they haven't been shown yet.
 pub fn Viewer.missing(self, past: Past) -> List<Said> {
-  past.said[@came_after..].filter(said => @is_owed(said) and not @shown_at.has(said.id))
+  var missing =
+    past.said[@came_after..].filter(said => @is_owed(said) and not @shown_at.has(said.id))
+  if @awaited_pin is some(said) { missing.push(said) }
+  missing
 }
