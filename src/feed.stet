@@ -102,6 +102,7 @@ pub data TooFarBehind {}
 pub fn Feed.new(viewer: Name, pace: Pace, room: Room) -> Feed {
   claim result.screen.viewer == viewer and result.screen.pace == pace
   claim result.host_comment_count == room.said_by_host.size
+  claim result.starts_with_pin(room)
 
   owed: List<Frozen<Comment>> = if room.pinned is some(comment) { [comment] } else { [] }
   Feed {
@@ -114,6 +115,13 @@ pub fn Feed.new(viewer: Name, pace: Pace, room: Room) -> Feed {
     host_comment_count: room.host_comment_count,
     due: proof_only(owed),
   }
+}
+
+// The pinned comment is all that's due and in line, and no line has been made yet.
+pub spec fn Feed.starts_with_pin(self, room: Room) -> Bool {
+  @screen.transcript.is_empty()
+    and identical(@owed, @due)
+    and identical(@due, if room.pinned is some(comment) { [comment] } else { [] })
 }
 
 pub fn Feed.set_pace(edit self, pace: Pace) { @screen.set_pace(pace) }
@@ -183,7 +191,7 @@ pub fn Feed.has_read_host(self, room: Room) -> Bool {
 // the room would.
 pub fn Feed.holds_too_much(self, room: Room) -> Bool {
   claim if result {
-    any reply in @owed { reply.id <= room.last_shed_id }
+    any reply in @backlog() { reply.id <= room.last_shed_id }
   }
 
   oldest = @backlog().first_where(reply => reply.is_by_host) else return false
@@ -227,8 +235,10 @@ type Selection = comment(Frozen<Comment>) | cheer(Tally) | long_thread
 pub fn Feed.read_news(self, room: Room, now: MonotonicTime) -> News fails TooFarBehind {
   claim if succeeds { identical(result.from_host, @next_batch(room)) }
   claim if succeeds { identical(result.removals, room.removals) }
+
+  // The backlog leaves out the pinned comment, which the room may have forgotten.
   spec needs_nothing_shed = @host_comment_count >= room.shed_count
-    and every reply in @owed { reply.id > room.last_shed_id }
+    and every reply in @backlog() { reply.id > room.last_shed_id }
   claim if @unread(room).size <= 10_000 and needs_nothing_shed { succeeds }
 
   if @holds_too_much(room) { fail TooFarBehind {} }

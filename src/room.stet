@@ -90,12 +90,16 @@ pub type Room {
   claim every method except [moderate] {
     every name: Name { @muted_until.get(name) == (old @muted_until).get(name) }
   }
+  // Only a host's order changes the pin, and only to a host's comment.
+  claim every method except [moderate] { identical(@pinned, old @pinned) }
+  claim if @pinned is some(comment) { comment.is_by_host }
   claim every method except [post] {
     @latest_id == old @latest_id and identical(@said_by_host, old @said_by_host)
   }
 
 pub fn Room.new(hosts: [Name], history_size: Int = 250_000, places: Int = Int.max_value()) -> Room {
   claim every name: Name { result.is_host(name) == hosts.has(name) }
+  claim result.pinned is none
 
   Room { hosts: Frozen.of(copy hosts), history_size, places }
 }
@@ -277,6 +281,14 @@ pub fn Room.moderate(edit self, sender: Name, order: Order, now: MonotonicTime) 
     (order is :mute(name, _) | :unmute(name) and name == other)
       or @muted_until.get(other) == (old @muted_until).get(other)
   }
+
+  claim if order is :pin(id) {
+    succeeds == ((old self).is_host(sender) and (old self).find(id)?.is_by_host == true)
+      and (fails or identical(@pinned, (old self).find(id)))
+  }
+
+  claim if order is :unpin and (old self).is_host(sender) { succeeds and @pinned is none }
+  claim order is :pin(_) | :unpin or identical(@pinned, old @pinned)
 
   if not @is_host(sender) { fail :not_host }
   match order {

@@ -147,6 +147,11 @@ fn admit(connection: Connection, greeting: Greeting, host_tokens: Tokens) -> Ses
 fn take_seat(name: Name, pace: Pace, has_token: Bool) -> Session fails Unwelcome {
   claim if succeeds { result.seat.name == name and result.feed.screen.pace == pace }
 
+  // The newcomer is owed what was pinned in the room that they joined.
+  claim if succeeds {
+    any Room.join(room, _, _) returned _ { result.feed.starts_with_pin(room) }
+  }
+
   (number, feed) = shared_state.change(Webcast, (room, tx) => {
     tx.wake_all(anyone_joined)
     if has_token {
