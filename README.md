@@ -33,7 +33,7 @@ Lines are UTF-8, and end in LF or CR LF. The first is `join` or `host`.
 | `pace LINES SECONDS` | Changes your pace |
 | `quit` | Leaves |
 
-Hosts have five more. They share the mutes and blocks, which outlast their connections.
+Hosts have seven more. They share the mutes, the blocks and the pin, which outlast their connections.
 
 | Command | What it does |
 |-|-|
@@ -41,8 +41,13 @@ Hosts have five more. They share the mutes and blocks, which outlast their conne
 | `mute NAME SECONDS` | Removes all that a viewer has posted, and refuses their posts and cheers for 1 to 86,400 seconds |
 | `unmute NAME` | Ends a mute, and brings no comment back |
 | `block TEXT`, `unblock TEXT` | Starts or stops refusing viewers' posts and cheers that contain TEXT, and hiding such counts. There can be 200 |
+| `pin ID` | Pins any host's comment for newcomers, in place of the one that was pinned |
+| `unpin` | Leaves nothing pinned |
 
 A new name evades a mute, and a new spelling evades a block.
+
+Everyone who joins or reconnects gets the pinned comment as its usual `host` line, and those who are
+already here get nothing. If it's a reply, its thread comes first, at the newcomer's pace.
 
 Each command gets one response: `ok`, which has the new id after a comment, as in `ok #12`, or
 `error CODE: advice`. An error on the first line closes the connection. `bye REASON` answers `quit`,
@@ -88,6 +93,12 @@ in order, are only tested.
   it's shown, or moves up the line, or the first in line gets closer to being shown. Nothing sets it
   back. That `removed` lines come to an end is only tested, and so is that a reply which was only
   selected for you arrives in the end.
+- **You get the comment that was pinned when you joined.** Your feed starts with it in line, so the
+  two rules above hold of it, as of the host's other comments. That you aren't disconnected just
+  because the room has forgotten it is only tested.
+- **Only a host can change what's pinned.** A host's `pin` pins the comment that's found, just when a
+  host wrote it, and their `unpin` leaves nothing pinned. Nothing else changes the pin, not even a
+  refused command or a lack of memory. That `pin ID` finds the right comment is only tested.
 - **Nobody but its author gets a removed comment's words.** Only a host can remove or mute. That
   removes the viewer's comment, or all of the name's so far, and nothing brings one back. In lines
   that are made from then on, it comes to everyone else only as `gone`, with no name or words, and no
@@ -120,7 +131,7 @@ and who gets a `removed` line, and when.
 - src/audience.tests generates webcasts with three viewers, who change pace, make friends and
   rejoin, and it fills the 500 remembered comments and the 256 places. Each viewer checks every
   line's text, label, count, parent and time, and who was favored. Each `earlier` line must get its reply.
-  The host removes, mutes and blocks, and each refusal and `removed` line is checked.
+  The host removes, mutes, blocks and pins, and each refusal, `removed` line and pin is checked.
   How replies rank and share turns, and which count goes first, have only examples.
 - src/main.tests runs the real server on a simulated network, with clients that act at once.
 - test/crowd.py checks every line of 3,000 viewers on real sockets. It times each stretch of a
@@ -132,6 +143,8 @@ and who gets a `removed` line, and when.
   test/behind.py has 60 viewers catch up at once, and test/hosts.py lets the host into a full one.
 - test/moderation.py removes what a small server has forgotten, tells 55 viewers of 500 removals
   each, and times 1,000 removals in a quiet audience.
+- test/pins.py has a small server forget the pinned comment, and then gives 60 newcomers the longest
+  pinned thread.
 
 With 14,000 viewers and 2,000 posts a second for five minutes, the server used about 60% of one
 core and 1.4 GB. It runs on one core. The limit on open files caps the audience, and so does memory:
