@@ -73,52 +73,56 @@ you've been shown least goes first. NOTES.md has the finer rules and the limits.
 
 ## What's proved
 
-The proofs run from a parsed command to the text of each line. Parsing commands, reading the clock,
-waking a connection when it has something to show, and writing its lines to the socket, promptly and
-in order, are only tested.
+The proofs start at a parsed command, and end at the text of each line of chat. These steps are only
+tested, and the rules below rely on them:
+
+- Parsing a command, reading the clock, and finding the comment that an ID names.
+- Passing a host's command, such as `remove`, `mute` or `pin`, to the room. What the room then does
+  is proved.
+- Acting on a check before anything else can happen, so that no removal, mute or newer connection
+  comes in between.
+- Waking a connection when it has something to show, and writing its lines promptly and in order.
+
+The rules:
 
 - **Your pace is kept, even when you change it.** Apart from your own and the host's, each line
   comes at least SECONDS / LINES after the one before, by the pace that you last chose. So no
   stretch of SECONDS has more than LINES lines that were made at that pace or a slower one. This is
   by the server's clock, and for one connection. That your turn does come then is only tested.
-- **A reply never comes before its parent, or its parent's `gone` line.** That `reply ID` finds the
-  comment with that number is only tested.
-- **You get your own comments and the host's.** Each post of yours that's accepted is given to your
-  feed, and so, whenever your connection wakes, is what the host has said since you joined, 64 at
-  a time. Once you've caught up it has all been shown, apart from replies, which may wait in line. The feed only gives up, and disconnects
-  you, with more than 10,000 to show, or when you still need one of the host's comments that the
-  room forgot for lack of memory. Which ones it forgets is only tested, and so is the `bye` for
-  over 2,020 waiting replies when memory is short.
-- **Such a reply doesn't wait for ever.** At each of your turns that doesn't go to a `removed` line,
-  it's shown, or moves up the line, or the first in line gets closer to being shown. Nothing sets it
-  back. That `removed` lines come to an end is only tested, and so is that a reply which was only
-  selected for you arrives in the end.
-- **You get the comment that was pinned when you joined.** Your feed starts with it in line, so the
-  two rules above hold of it, as of the host's other comments. That you aren't disconnected just
-  because the room has forgotten it is only tested.
-- **Only a host can change what's pinned.** A host's `pin` pins the comment that's found, just when a
-  host wrote it, and their `unpin` leaves nothing pinned. Nothing else changes the pin, not even a
-  refused command or a lack of memory. That `pin ID` finds the right comment is only tested.
-- **Nobody but its author gets a removed comment's words.** Only a host can remove or mute. That
-  removes the viewer's comment, or all of the name's so far, and nothing brings one back. In lines
-  that are made from then on, it comes to everyone else only as `gone`, with no name or words, and no
-  other comment comes that way. That `remove ID` finds the right comment, that nothing else is
-  removed, and that no removal comes between reading the room and making a line, are only tested.
-- **Nothing that a muted name sends is posted or counted.** A command only posts or cheers after a
-  check that refuses a muted name. A mute lasts for its time, unless a host mutes or unmutes that
-  name again. That the check is given the right time, and that nothing comes between it and the
-  post, are only tested.
+- **A reply never comes before its parent, or its parent's `gone` line.**
+- **You get your own comments and the host's, unless you're disconnected.** That's each post of yours
+  that's accepted, and all that the host has said since you joined. Once you've caught up it has all
+  been shown, apart from replies, which may wait in line. Having up to 10,000 to be shown doesn't
+  disconnect you, unless the server has run short of memory. When it counts as short, and who is
+  disconnected then, aren't proved. NOTES.md has those limits.
+- **A reply of yours or the host's doesn't wait for ever.** At each of your turns that doesn't go to a
+  `removed` line, it's shown, or moves up the line, or the first in line gets closer to being shown.
+  Nothing sets it back. That `removed` lines come to an end is only tested, and so is that a reply
+  which was only selected for you arrives in the end.
+- **You get the comment that was pinned when you joined.** It starts first in your line, so the two
+  rules above hold of it. That you aren't disconnected just because the room has forgotten it is
+  only tested.
+- **Only a host can change what's pinned, and only a host's comment can be pinned.** `pin` replaces
+  the pin, and `unpin` leaves nothing pinned. Nothing else changes it, not even a refused command or
+  a lack of memory.
+- **Nobody but its author gets a removed comment's words.** The author is whoever has that name now.
+  Only a host can remove a comment, or mute a name, which removes all of its comments so far, but not
+  its cheers. Nothing brings a comment back. In lines that are made from then on, it comes to everyone
+  else only as `gone`, with no name or words, and no other comment comes that way. That nothing else
+  is removed is only tested.
+- **Nothing that a muted name sends is posted or counted.** A mute lasts for its time, unless a host
+  mutes or unmutes that name again.
 - **The count in a cheer's line has each name once.** A cheer joins the count for its words, where a
-  new name adds one and a repeat adds nothing, and it adds to no other count. It starts a new count,
-  under a new number, just when nobody new has cheered those words for 15 seconds. That you're shown
-  your own cheer, and the latest total, is only tested.
+  new name adds one and a repeat adds nothing, and it adds to no other count. A count stays open for
+  at least 15 seconds after its last new name. Once nobody has cheered those words for 15 seconds,
+  they start a new count, under a new number. That a repeat doesn't keep a count open is only tested,
+  and so is that you're shown your own cheer, and the latest total.
 - **Nobody speaks as the host, or as someone else who is here.** A connection only posts or cheers
-  under a name that the room gave it. The room gives a viewer a name just when it's free and there's a
-  place, and a host's name just for that host's token, whoever has it. A command is only run after a
-  check that its connection still has the name, and a replaced one can't free it. Checking the token
-  is left to Stet's library. That nothing comes between the check and the command, that the room's
-  hosts are those in `HOST_TOKENS`, that the listener has a place for them, and that a name is freed
-  when its connection ends, are only tested.
+  under a name that the room gave it. A viewer gets a name just when it's free and there's a place.
+  A host's name is only given for that host's token, which Stet's library checks, and the older
+  connection can't then free it. It's only tested that the older connection stops speaking, that the
+  hosts are those in `HOST_TOKENS`, that there's a place for them, and that a name is freed when its
+  connection ends.
 - **A comment's line has its author's name and words, unless it's `gone`.** It begins with `host`
   just when a host wrote it, and otherwise with `you` just when you did. Nothing that anyone types
   can put a line feed in a line.
