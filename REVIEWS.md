@@ -79,3 +79,76 @@ says that these parts aren't proved. The tests in src/ catch the first three, an
 - A connection never notices that it has been replaced.
 - A repeated cheer restarts its count's 15 seconds.
 - A viewer is disconnected because their own waiting reply is older than a forgotten host's comment.
+
+## 2027-01-07, a second review, at 6b5b605
+
+Two more bugs, both seen on real sockets with the built server. The code hasn't changed since the
+review above, and I didn't try its findings again.
+
+### Bugs, worst first
+
+**1. A viewer who waits for many of the host's replies gets the same lines over and over, as fast as
+the server can send them, and no responses.**
+
+- Input, with no `STET_MEMORY`. hal, the host, joins at `100 1`, and ann at `10 20`. She keeps reading.
+  1. 600 times: hal says `question N`, a viewer with a new name replies `my guess`, and hal, once he
+     has been shown that, replies `right` to it.
+  2. ann sends `say hello`.
+- Right answer: `ok` and her own line at once. She gets each question, and then a guess and its
+  `right` every two seconds. NOTES.md lets a forgotten parent be shown again for its reply, which is
+  a few hundred lines here, and lets thousands of the host's replies wait. The spec asks for "a
+  readable selection".
+- What it did: she got 63 million lines, with `host #901 hal: question 300` among them 109,533 times.
+  Her `say` wasn't answered for 63 seconds, and the server used its whole core for her alone.
+- It goes on while more than about 565 such replies wait, so it lasts longer at a slower pace. At
+  `1 60` it was still going after 65 seconds, and `quit` got no answer either. It starts gently: at
+  `1 600` and 520 rounds, her `say` brought 18 of the old questions again. At 500 it brought none.
+- Only 60 replies are needed if each question is a thread of ten of hal's own comments.
+- With 1,000 viewers at `10 20` and 700 rounds, the server went on sending a million lines a second
+  after everyone had stopped posting. With viewers asking the questions in place of hal, it sent 700
+  a second, and used 3% of a core.
+
+**2. The server starts with a host's token that can never be used.** This one is small.
+
+- Input: `HOST_TOKENS='hal:correct horse battery staple'`, and then
+  `host correct horse battery staple 100 1`.
+- Right answer: `ok joined as hal`, by rule 7, or else a refusal to start, as for a host's name that
+  a line couldn't carry. README.md and NOTES.md put no limit on a token.
+- What it did: it started with no warning, and answered
+  `error bad_greeting: begin with: join NAME LINES SECONDS`. The webcast has no host until a restart,
+  which loses everything.
+
+### For the owner to decide
+
+README.md or NOTES.md allows each of these, but it could hurt a user. I saw the first three.
+
+- **Should a friend's only comment go stale while the crowd is shown?** ann is at `1 20` in a busy
+  room, and her friend bob speaks 45 seconds after she joins, and then every 40. She got ten `crowd`
+  lines, and none of his four. Friends' turns come 40 seconds apart, and a comment lasts 25. When he
+  began at 23 seconds she got them all.
+- **Should a stranger be able to keep a host out of a full server?** With 32M, the viewers' places
+  taken and hana here, someone opens three connections, sends nothing, and renews them every three
+  seconds. hal got `bye full` on all 52 tries in 40 seconds. NOTES.md says "for a few seconds", which
+  is true only of each connection.
+- **Should words that look the same to a person match?** `block ☠️`, which ends in U+FE0F, lets `☠`
+  through, and `❤️` and `❤` get separate counts. In Turkish, `block şampiyon` lets `ŞAMPİYON` through,
+  and those two get separate counts, though they differ only in case.
+- **Is there meant to be no limit for each address, as NOTES.md says?** By
+  `stet doc listener.Options.max_per_address`, an Internet address may hold only half the places once
+  three quarters are taken. That would include a TLS proxy on a public address. It can't be seen on
+  loopback.
+
+### What I tried that was right
+
+- 420,000 names that each join one cheer, post and reply. That passes the 250,000 remembered
+  comments, and the cost of a post stayed level, also once that count had ended.
+- Eight viewers who send 1.6 million commands, up to 200 at a time and cut at random bytes, while the
+  host posts in bursts. Each command got a response.
+- 200 viewers who keep reading while the host pastes 15,000 comments. None was disconnected.
+- A full audience at 32M and 256M, each with 500 friends, 500 remembered authors and three waiting
+  threads. Others could still post. So they could while a viewer who had stopped reading waited for
+  260 of the host's replies, with 8,000 comments in their threads.
+- On a full server: a viewer who types a letter a second, and a host who joins while viewers who
+  were refused, or have quit, keep sending.
+- Blocks of invisible characters, lone accents, Korean and Japanese, and cheers of different flags.
+- A shutdown straight after the host's last words. All 14,000 viewers got them, and `bye shutdown`.
