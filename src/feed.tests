@@ -162,6 +162,20 @@ test "a reply arrives even if the viewer's memory fills up between their turns" 
   expect thread == ["earlier #1 old", "earlier #2 old re #1", "earlier #3 old re #2", reply]
 }
 
+test "a selected reply that the host's reply brings along doesn't come again" {
+  var scene = Scene(1, 1)
+  size = each(1, max_context + 2)
+  selected = scene.say("ann", re: scene.miss_thread(size))
+  expect scene.turns(1) == ["earlier #1 old"]
+  scene.say("hal", re: selected)
+  expect scene.turns(size - 1).size == size - 1
+
+  // It then scrolls out of memory before the viewer has caught up.
+  for _ in 0..2 * screen.remembered_comments { scene.say("hal") }
+  expect scene.turns(20).filter(line => not line.starts_with("host"))
+    == ["earlier #{selected} ann re #{size}"]
+}
+
 test "a viewer who is owed too many replies is told so" {
   var scene = Scene(1, 600)
   missed = scene.miss_thread(2)

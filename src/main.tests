@@ -778,3 +778,68 @@ test "whoever joins as the hosts change the pin gets one pinned comment, and not
     }
   })
 }
+
+// Like `send`, for a test in which much has to happen between a viewer's turns.
+fn send_quickly(connection: Str, text: Str) -> Text {
+  write_bytes_until(connection, text, 10ms, _ => false).bytes().utf8_lossy()
+}
+
+// Each question is a thread of `depth` of hal's comments. Someone new guesses at it, and hal
+// replies to the guess. Returns what ann gets meanwhile.
+fn hold_quiz(questions: Int, depth: Int) -> Text {
+  var heard = "", id = 0
+  for number in 0..questions {
+    rest = List.filled_by(depth - 1, i => "reply {id + i + 1} question {number}\n")
+    _ = send_quickly("hal", "say question {number}\n" + rest.join(""))
+    id += depth
+    _ = send_quickly("guesser", "join p{number} 1 600\nreply {id} my guess\nquit\n")
+    close("guesser")
+    expect send_quickly("hal", "reply {id + 1} right\n").contains("ok #{id + 2}\n")
+    id += 2
+    heard.add(send_quickly("ann", ""))
+  }
+
+  heard
+}
+
+fn has_no_comment_thrice(heard: Str) -> Bool {
+  var times = Map<Text, Int>()
+  for line in heard.lines() {
+    if line.contains(": ") { times.increment(line.words().list()[1]) }
+  }
+
+  times.all((_, count) => count <= 2)
+}
+
+test "a viewer who waits for 600 of the host's answers gets each, and a response at once" {
+  set_time_limit(120s)
+  with_server(() => {
+    join_as_host()
+    join("ann", "10 20")
+    var heard = hold_quiz(600, depth: 1)
+    expect has_no_comment_thrice(heard)
+    heard.add(send("ann", "say hello\n"))
+    expect heard.contains("ok #1801\nyou #1801 ann: hello\n")
+
+    heard.add(send("ann", "pace 100 1\n"))
+    heard.add(listen("ann", 10s))
+    expect has_no_comment_thrice(heard) and heard.count(": right\n") == 600
+    for number in 0..600 {
+      guess = 3 * number + 2
+      (before, after) = heard.cut_text("host #{guess + 1} hal re #{guess}: right\n")
+      expect after is not none
+        and before.contains(" #{guess} p{number} re #{guess - 1}: my guess\n")
+    }
+  })
+}
+
+test "a viewer who waits for answers in 70 of the host's threads gets responses at once" {
+  with_server(() => {
+    join_as_host()
+    join("ann", "1 600")
+    heard = hold_quiz(70, depth: 10)
+    expect has_no_comment_thrice(heard)
+    expect send("ann", "say hello\n") == "ok #841\nyou #841 ann: hello\n"
+    expect send("ann", "quit\n") == "bye quit\n"
+  })
+}
