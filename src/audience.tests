@@ -35,6 +35,7 @@ type Step =
   | stall(seconds: u8)
   // The rest reach limits that single steps wouldn't.
   | thread(Person, depth: u8, is_stale: Bool)
+  | quiz(asker: Watcher, depth: u8, questions: u8)
   | join_pinned_thread(Watcher, depth: u8)
   | fill_memories(Watcher, u8)
   | fill_places(u8, speakers: u8)
@@ -191,6 +192,14 @@ fn Show.run(edit self, step: Step) {
       if is_stale { @now += 1m }
       @post(person.name, @past.said.size)
     }
+    // Each question is a thread of the asker's. eve guesses at it, and hal answers her.
+    :quiz(asker, depth, questions) => for _ in 0..=questions % 8 {
+      for next in [Step.unmute(:eve), :unblock(:in_some_comments)] { @run(next) }
+      if not @may_speak(asker.name, "text", none) { return }
+      @post(asker.name)
+      for _ in 0..depth % 50 { @post(asker.name, @past.said.size) }
+      for author in ["eve", "hal"] { @post(author, @past.said.size) }
+    }
     :join_pinned_thread(watcher, depth) => {
       for next in [Step.thread(:hal, depth, false), :pin(0), :rejoin(watcher)] { @run(next) }
     }
@@ -210,9 +219,9 @@ fn watch(steps: [Step]) {
   for step in steps { show.run(step) }
 
   // Everything that's owed arrives, as does the reply for each `earlier` line, and then the lines
-  // stop. Forty threads of 21 comments take each of the three viewers 840 turns.
+  // stop. Forty quizzes of 408 comments take each of the three viewers 16,320 turns.
   show.wake()
-  for _ in 0..3000 { show.wait(show.next_turn() else break) }
+  for _ in 0..50_000 { show.wait(show.next_turn() else break) }
   expect show.next_turn() is none
   for each in show.viewers {
     expect each.missing(show.past).is_empty() and each.unanswered.is_empty()
@@ -239,6 +248,12 @@ test "words that a viewer had long ago come back as gone, with no removed line" 
 test "a place in a thread that's kept beyond the last 500 doesn't count as shown" {
   var steps: List<Step> = [:thread(:dee, 6, true), :fill_memories(:bob, 0), :fill_memories(:hal, 5)]
   steps.extend([:thread(:dee, 5, false), :say(:ann)])
+  watch(steps)
+}
+
+test "a question doesn't come again each time that it scrolls away, while its answer waits" {
+  var steps: List<Step> = [:join_pinned_thread(:bob, 0), :quiz(:hal, 0, 1)]
+  steps.extend([:fill_memories(:hal, 0), :fill_memories(:bob, 0), :fill_memories(:hal, 0)])
   watch(steps)
 }
 

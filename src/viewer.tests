@@ -57,6 +57,8 @@ pub type Viewer {
   came_after: Int,
   // And when they last woke.
   woke_after: Int = 0,
+  // Their own comments and the host's, that they hadn't been shown then.
+  awaited: List<Said> = [],
   // What was pinned when they came, until they get it.
   awaited_pin: Said?,
   // The comments that they've been shown, in order, and where each last was in that list.
@@ -65,7 +67,7 @@ pub type Viewer {
   // Those whose words their client hasn't been told to hide.
   showing: Set<Int> = Set(),
   counts_shown: Map<Int, Int> = Map(),
-  // The comments that came as `earlier`, and that no reply has followed yet.
+  // The comments that came as `earlier`, or came again, and that no reply has followed yet.
   pub unanswered: Set<Int> = Set(),
   // The last paced line before their pace changed, and all of those since.
   paced_at: List<MonotonicTime> = [],
@@ -94,16 +96,22 @@ pub fn Viewer.wake(edit self, room: Room, past: Past, now: MonotonicTime) {
     if not @feed.is_catching_up { break }
   }
 
-  // What they're owed comes at once, unless it's a reply.
-  for said in past.said[max(@came_after, @woke_after)..] {
-    if @is_owed(said) and said.parent is none { expect @shown_at.has(said.id) }
-  }
+  // What they're owed comes at once, unless its thread needs a turn.
+  @awaited.append(past.said[max(@came_after, @woke_after)..].filter(said => @is_owed(said)))
+  @awaited.retain(said => not @shown_at.has(said.id))
+  for said in @awaited { expect @needs_turn(said, past) }
 
   if @awaited_pin is some(said) {
     expect said.parent is not none and @paced_at.last() is not none
   }
 
   @woke_after = past.said.size
+}
+
+fn Viewer.needs_turn(self, said: Said, past: Past) -> Bool {
+  if @shown_at.get(said.id) is some(at) and @shown.size - at <= 500 { return false }
+  if not @is_owed(said) { return true }
+  said.parent is some(id) and @needs_turn(past.said[id - 1], past)
 }
 
 // Who is favored goes by what the viewer remembers then, which an earlier batch may have changed.
@@ -241,8 +249,10 @@ fn Viewer.judge_comment(edit self, line: Str, label: Str, said: Said, past: Past
   }
 
   if @shown_at.get(said.id) is some(last) { expect @shown.size - last > 500 }
+
+  // A comment comes again just once for each reply that needs it.
   if said.parent is some(id) { @unanswered.swap_remove(id) }
-  if label == "earlier" { @unanswered.add(said.id) }
+  if label == "earlier" or @shown_at.has(said.id) { expect @unanswered.add(said.id) }
   @shown_at[said.id] = @shown.size
   @shown.push(said)
 }
