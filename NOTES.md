@@ -22,6 +22,7 @@
 10. Nothing that a muted name sends is posted or counted.
 11. If I join while a comment is pinned, and stay, I get it.
 12. Only a host can change what's pinned.
+13. In one connection, I'm never shown a comment again, except once for each reply that needs it.
 
 ## Other rules
 
@@ -30,7 +31,8 @@
 - "Rarely shown" is counted for each viewer, from what that viewer has been shown.
 - If the host answers a comment that a viewer missed, the reply waits for its parent's turn, and
   follows it at once. The host's other comments don't wait behind it. A viewer's own replies work
-  the same way.
+  the same way. While a reply waits behind another, none of its thread comes, not even the host's
+  comments in it or the viewer's own.
 - Responses to a viewer's own commands don't count against their pace.
 - A host's token takes the name at once. The older connection gets `bye replaced`, nothing more that
   it sends is carried out, and the new one starts as any newcomer does. If the older one has stopped
@@ -85,6 +87,7 @@
 - When a third of the memory limit is in use, a viewer with over 2,020 replies waiting, which is
   2,000 of the host's and 20 of their own, gets `bye too_far_behind`.
 - A viewer who is catching up with the host gets nothing selected, and no responses, until they have.
+  One who is only waiting for turns gets responses at once.
 - A viewer who is more than 10,000 of the host's comments behind gets `bye too_far_behind`, and
   isn't left with a gap. One who accepts no data for a minute is disconnected. So is a client
   that's silent for a minute before it has joined, or partway through a line. A viewer may otherwise

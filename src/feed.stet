@@ -518,9 +518,11 @@ fn Feed.show_owed(edit self, removals: Removals, now: MonotonicTime) -> List<Lin
     }
 
     spec before = @screen
-    if lines.size >= batch_size or not @show_thread(comment, removals, now, edit lines) {
-      waiting.push(comment)
-    }
+
+    // Only the first in line has its place kept, so no other begins a thread that it can't finish.
+    has_to_wait = lines.size >= batch_size
+      or (not waiting.is_empty() and @screen.last_paced_missing(comment.value) is not none)
+    if has_to_wait or not @show_thread(comment, removals, now, edit lines) { waiting.push(comment) }
 
     prove @screen.missing_count(@owed[0].value) <= before.missing_count(@owed[0].value) by {
       showing_helps(before, @screen, @owed[0].value)
@@ -570,6 +572,9 @@ fn Feed.forget_old(edit self, board: [Tally]) {
     @screen.missing_count(first.value) <= (old @screen).missing_count(first.value)
   }
 
+  // An owed reply may have brought a selected one along, which mustn't come again once forgotten.
+  if @promised is some(reply) and @screen.has_seen(reply.id) { @promised = none }
+  if @long_thread is some(thread) and @screen.has_seen(thread.reply.id) { @long_thread = none }
   @screen.forget_old(awaited: @owed.first_items(1) + @begun())
 
   // A fold only returns to the board with a higher count, so no count is selected twice.
