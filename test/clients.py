@@ -46,8 +46,16 @@ def visit(name, line, times=1):
     return responses
 
 
+def cpu_seconds():
+    """Returns the CPU time that the server has used."""
+    with open(f"/proc/{server.pid}/stat") as stat:
+        user, system = stat.read().rpartition(")")[2].split()[11:13]
+    return (int(user) + int(system)) / os.sysconf("SC_CLK_TCK")
+
+
 def run(check, memory):
     """Runs the check on a fresh server."""
+    global server
     server = subprocess.Popen(
         [os.environ["PROGRAM"], "--listen", f"127.0.0.1:{os.environ['PORT']}"],
         env={**os.environ, "HOST_TOKENS": f"hal:{TOKEN}", "STET_MEMORY": memory},
