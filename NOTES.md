@@ -81,9 +81,10 @@
   tenth of its comments. A viewer's post then gets `try_later`, and the host's goes ahead.
 - What the room forgets can't be selected. It keeps the host's last 2,000 comments even so, or as
   many as come to 4,000 with their threads. A viewer who hasn't had one that it forgot gets
-  `bye too_far_behind`, and so does one who waits for such a reply while their waiting replies of
-  the host's come to over 4,000 comments. Posting comes first, so with long threads that can happen
-  at fewer than 2,000. It never does for 2,000 comments, or 2,000 replies to single comments.
+  `bye too_far_behind`, and so does one who waits for such a reply, if their waiting replies of the
+  host's come to over 4,000 comments when it forgets more. Posting comes first, so with long threads
+  that can happen at fewer than 2,000. It never does for 2,000 comments, or 2,000 replies to single
+  comments.
 - When a third of the memory limit is in use, a viewer with over 2,020 replies waiting, which is
   2,000 of the host's and 20 of their own, gets `bye too_far_behind`.
 - A viewer who is catching up with the host gets nothing selected, and no responses, until they have.

@@ -3,6 +3,7 @@
 import ./cheers { Tally, board_size }
 import ./comment { Comment, add_thread }
 import ./name { Name }
+import ./owed { Owed }
 import ./pace { Pace }
 import ./removals { Removals }
 import ./room { Room, host_comments_when_short, max_held_when_short }
@@ -47,8 +48,9 @@ pub type Feed {
   place_in_rota: Size = 0,
   // What the viewer has posted since the feed last advanced.
   own_comments: List<Frozen<Comment>> = [],
-  // The viewer's own comments and the host's, in line to be shown.
-  owed: List<Frozen<Comment>> = [],
+  owed: Owed,
+  // Those in that line that the viewer has posted.
+  own_in_line: List<Frozen<Comment>> = [],
   // The comment that was pinned when the viewer came. It's first in that line, until it's shown.
   pinned_id: Int?,
   // A selected reply that has reserved turns for its thread.
@@ -61,6 +63,7 @@ pub type Feed {
   // How far the feed has read in the room.
   room_version: Int,
   removal_count: Size,
+  shed_count: Size,
   pub readonly host_comment_count: Size,
   // The last batch may have left something out, so the feed has to advance again straight away.
   pub readonly is_catching_up: Bool = false,
@@ -70,7 +73,7 @@ pub type Feed {
   // None of them is ever lost.
   claim every comment in @due {
     carries(@screen.transcript, comment.id)
-      or has_id(@owed, comment.id)
+      or has_id(@owed.comments(), comment.id)
       or has_id(@own_comments, comment.id)
   }
   claim every method { @screen.viewer == old @screen.viewer }
@@ -79,6 +82,8 @@ pub type Feed {
     advance,
     read_removals,
     show_owed,
+    show_first_in_line,
+    show_ready,
     show_others,
     show_selected,
     show_cheer,
@@ -89,7 +94,9 @@ pub type Feed {
   claim every method except [advance] {
     @host_comment_count == old @host_comment_count and @is_catching_up == old @is_catching_up
   }
-  claim every method except [advance, show_owed] { identical(@owed, old @owed) }
+  claim every method except [advance, show_owed, show_first_in_line, show_ready] {
+    identical(@owed.comments(), old @owed.comments())
+  }
   claim every method except [advance, forget_old] { forgets_nothing(old @screen, @screen) }
 
 spec fn has_id(comments: [Frozen<Comment>], id: Int) -> Bool {
@@ -104,23 +111,25 @@ pub fn Feed.new(viewer: Name, pace: Pace, room: Room) -> Feed {
   claim result.host_comment_count == room.said_by_host.size
   claim result.starts_with_pin(room)
 
-  owed: List<Frozen<Comment>> = if room.pinned is some(comment) { [comment] } else { [] }
+  var owed = Owed()
+  if room.pinned is some(comment) { owed.append([comment]) }
   Feed {
     screen: Screen.new(viewer, pace, room.latest_id),
+    due: proof_only(owed.comments()),
     owed,
     pinned_id: room.pinned?.id,
     cheer_counts: Map.of(room.cheers.board.value, tally => (tally.id, Int(tally.count))),
     room_version: room.version(),
     removal_count: room.removals.count,
+    shed_count: room.shed_count,
     host_comment_count: room.host_comment_count,
-    due: proof_only(owed),
   }
 }
 
 // The pinned comment is all that's due and in line, and no line has been made yet.
 pub spec fn Feed.starts_with_pin(self, room: Room) -> Bool {
   @screen.transcript.is_empty()
-    and identical(@owed, @due)
+    and identical(@owed.comments(), @due)
     and identical(@due, if room.pinned is some(comment) { [comment] } else { [] })
 }
 
@@ -137,26 +146,27 @@ pub fn Feed.remove_friend(edit self, name: Name) { @friends.swap_remove(name) }
 
 pub fn Feed.time_to_turn(self, now: MonotonicTime) -> Duration { @screen.time_to_turn(now) }
 
-fn Feed.awaits_pin(self) -> Bool { @owed.first() is some(first) and first.id == @pinned_id }
+fn Feed.awaits_pin(self) -> Bool { @owed.line.first() is some(first) and first.id == @pinned_id }
 
 // What's in line from after the viewer came. The pin can be far older, and isn't a sign that they
 // have fallen behind.
-fn Feed.backlog(self) -> [Frozen<Comment>] {
-  if @awaits_pin() { @owed[1..] } else { @owed }
+spec fn Feed.backlog(self) -> [Frozen<Comment>] { @owed.comments()[@backlog_start()..] }
+
+fn Feed.backlog_start(self) -> Size {
+  if @awaits_pin() { 1 } else { 0 }
 }
 
-// A waiting reply is looked at again whenever the feed advances, and keeps its whole thread in
-// memory, even the part that was shown. So a viewer can't pile them up. Nothing more is selected
-// while one of theirs waits.
+// A waiting reply keeps its whole thread in memory, even the part that was shown. So a viewer can't
+// pile them up. Nothing more is selected while one of theirs waits.
 pub fn Feed.may_answer(self, id: Int, room: Room) -> Bool {
   if @screen.has_seen(id) { return true }
-  own = @backlog().filter(comment => comment.author == @screen.viewer)
-  if own.size >= max_own_waiting { return false }
+  if @own_in_line.size >= max_own_waiting { return false }
   if room.is_host(@screen.viewer) { return true }  // `holds_too_much` limits the host's threads.
 
+  // The pin counts too, since each viewer's may be different.
   var held = Set<Int>()
-  if @awaits_pin() { add_thread(edit held, @owed[0].value) }  // Each viewer's may be different.
-  for reply in own { add_thread(edit held, reply.value) }
+  if @awaits_pin() { add_thread(edit held, @owed.line[0].value) }
+  for reply in @own_in_line { add_thread(edit held, reply.value) }
   for reply in @begun() { add_thread(edit held, reply.value) }
   if room.find(id) is some(parent) { add_thread(edit held, parent.value) }
   held.size < max_held
@@ -188,17 +198,19 @@ pub fn Feed.has_read_host(self, room: Room) -> Bool {
 }
 
 // Whether the feed keeps replies of the host's that the room had no memory for, and holds more than
-// the room would.
+// the room would. Counting them is slow, so it waits until the room has shed more.
 pub fn Feed.holds_too_much(self, room: Room) -> Bool {
   claim if result {
     any reply in @backlog() { reply.id <= room.last_shed_id }
   }
 
-  oldest = @backlog().first_where(reply => reply.is_by_host) else return false
-  if oldest.id > room.last_shed_id { return false }
+  if @shed_count == room.shed_count { return false }
   var held = Set<Int>()
-  for reply in @backlog() {
-    if reply.is_by_host { add_thread(edit held, reply.value) }
+  for place in @backlog_start()..@owed.line.size {
+    reply = @owed.line[place]
+    if not reply.is_by_host { continue }
+    if held.is_empty() and reply.id > room.last_shed_id { return false }
+    add_thread(edit held, reply.value)
   }
 
   held.size > max_held_when_short
@@ -206,7 +218,7 @@ pub fn Feed.holds_too_much(self, room: Room) -> Bool {
 
 // Whether more replies are in line than a viewer may have when memory is short.
 pub fn Feed.has_long_line(self) -> Bool {
-  @backlog().size > host_comments_when_short + max_own_waiting
+  @owed.line.size - @backlog_start() > host_comments_when_short + max_own_waiting
 }
 
 pub fn Feed.has_read_all(self, room: Room) -> Bool { @room_version == room.version() }
@@ -224,6 +236,7 @@ pub spec fn Feed.next_batch(self, room: Room) -> [Frozen<Comment>] {
 // removal, and make the room copy its tables.
 pub type News {
   room_version: Int,
+  shed_count: Size,
   board: Frozen<List<Tally>>,
   from_host: List<Frozen<Comment>>,
   removals: Removals,
@@ -244,6 +257,7 @@ pub fn Feed.read_news(self, room: Room, now: MonotonicTime) -> News fails TooFar
   if @holds_too_much(room) { fail TooFarBehind {} }
   News {
     room_version: room.version(),
+    shed_count: room.shed_count,
     board: room.cheers.board,
     from_host: room.host_comments_after(@host_comment_count, batch_size) else fail TooFarBehind {},
     removals: room.removals,
@@ -329,10 +343,11 @@ pub fn Feed.advance(edit self, take news: News, now: MonotonicTime) -> List<Line
     fails TooFarBehind {
   // Nothing that is owed gets lost, as the type claims. Once it has caught up, only a reply waits.
   claim if succeeds and not @is_catching_up {
-    every comment in old @owed + old @own_comments + (old news).from_host {
+    every comment in old @owed.comments() + old @own_comments + (old news).from_host {
       (old @screen).has_seen(comment.id)
         or carries(result, comment.id)
-        or (may_wait(comment.value, @screen.viewer) and @owed.any(kept => kept.id == comment.id))
+        or (may_wait(comment.value, @screen.viewer)
+          and @owed.comments().any(kept => kept.id == comment.id))
     }
   }
 
@@ -343,7 +358,7 @@ pub fn Feed.advance(edit self, take news: News, now: MonotonicTime) -> List<Line
 
   claim if succeeds and (old news).from_host.size >= batch_size { @is_catching_up }
 
-  claim if old @owed.size + old @own_comments.size + (old news).from_host.size <= max_owed {
+  claim if old @owed.line.size + old @own_comments.size + (old news).from_host.size <= max_owed {
     succeeds
   }
 
@@ -351,12 +366,12 @@ pub fn Feed.advance(edit self, take news: News, now: MonotonicTime) -> List<Line
   // doesn't go to a `removed` line.
   claim if succeeds {
     spec has_turn = (old @screen).has_turn(now) and result.first()?.content is not some(:removed(_))
-    every place in 0..old @owed.size { gains_ground(old self, self, place, has_turn) }
+    every place in 0..old @owed.line.size { gains_ground(old self, self, place, has_turn) }
   }
 
   // Nor does it wait while the viewer has a turn.
   claim if succeeds {
-    @owed.is_empty() or not @screen.has_turn(now) or @is_catching_up
+    @owed.line.is_empty() or not @screen.has_turn(now) or @is_catching_up
   }
 
   claim identical(@due, old @due + (old news).from_host)
@@ -376,6 +391,7 @@ pub fn Feed.advance(edit self, take news: News, now: MonotonicTime) -> List<Line
   }
 
   @room_version = news.room_version
+  @shed_count = news.shed_count
   @host_comment_count += news.from_host.size
   @due = proof_only(@due + news.from_host)
   is_behind = news.from_host.size >= batch_size
@@ -385,11 +401,12 @@ pub fn Feed.advance(edit self, take news: News, now: MonotonicTime) -> List<Line
   own: List<Frozen<Comment>> = if is_early { [] } else { replace(edit @own_comments, []) }
   var arrivals = own + news.from_host
   arrivals.sort_by(comment => comment.id)  // The viewer may have posted since the host did.
+  @own_in_line.append(arrivals.filter(comment => comment.author == @screen.viewer))
   @owed.append(arrivals)
 
   removed_lines = @read_removals(news.removals, now)
   owed_lines = @show_owed(news.removals, now)
-  if @owed.size > max_owed { fail TooFarBehind {} }
+  if @owed.line.size > max_owed { fail TooFarBehind {} }
 
   spec served = @screen
   @is_catching_up = is_behind or owed_lines.size >= batch_size
@@ -399,8 +416,8 @@ pub fn Feed.advance(edit self, take news: News, now: MonotonicTime) -> List<Line
     @show_others(news.selected, news.removals, now)
   }
 
-  if @owed.size > 0 {
-    proof showing_helps(served, @screen, @owed[0].value)
+  if @owed.line.size > 0 {
+    proof showing_helps(served, @screen, @owed.comments()[0].value)
   }
 
   @forget_old(news.board.value)
@@ -426,10 +443,11 @@ fn Feed.read_removals(edit self, removals: Removals, now: MonotonicTime) -> List
     result[0].content is :removed(_)
   }
 
-  claim if @owed.size > 0 {
-    @screen.missing_count(@owed[0].value) <= (old @screen).missing_count(@owed[0].value)
+  claim if @owed.line.size > 0 {
+    @screen.missing_count(@owed.comments()[0].value)
+      <= (old @screen).missing_count(@owed.comments()[0].value)
   } by {
-    showing_helps(old @screen, @screen, @owed[0].value)
+    showing_helps(old @screen, @screen, @owed.comments()[0].value)
   }
 
   @screen.note_removals(removals, @removal_count)
@@ -468,12 +486,12 @@ fn Feed.show_others(
 // The comment at this place in line was shown, or it moved up. Or else it kept its place, and the
 // first in line needs no more earlier comments than it did, and fewer if the viewer had a turn.
 spec fn gains_ground(before: Feed, after: Feed, place: Int, has_turn: Bool) -> Bool {
-  comment = before.owed.get(place) else return true
-  first = before.owed[0]
+  comment = before.owed.comments().get(place) else return true
+  first = before.owed.comments()[0]
   carries(after.screen.transcript, comment.id)
-    or has_id(after.owed[..min(place, after.owed.size)], comment.id)
-    or (after.owed.get(place)?.id == comment.id
-      and identical(after.owed[0], first)
+    or has_id(after.owed.comments()[..min(place, after.owed.line.size)], comment.id)
+    or (after.owed.comments().get(place)?.id == comment.id
+      and identical(after.owed.comments()[0], first)
       and is_closer(before.screen, after.screen, first.value, has_turn))
 }
 
@@ -483,54 +501,100 @@ spec fn is_closer(before: Screen, after: Screen, reply: Comment, has_turn: Bool)
 
 fn Feed.show_owed(edit self, removals: Removals, now: MonotonicTime) -> List<Line> {
   spec has_turn = (old @screen).has_turn(now)
-  claim every place in 0..old @owed.size { gains_ground(old self, self, place, has_turn) }
-  claim @owed.is_empty() or not @screen.has_turn(now) or result.size >= batch_size
-  claim every comment in old @owed {
+  claim every place in 0..old @owed.line.size { gains_ground(old self, self, place, has_turn) }
+  claim @owed.line.is_empty() or not @screen.has_turn(now) or result.size >= batch_size
+  claim every comment in old @owed.comments() {
     (old @screen).has_seen(comment.id)
       or carries(result, comment.id)
       or ((may_wait(comment.value, @screen.viewer) or result.size >= batch_size)
-        and @owed.any(kept => kept.id == comment.id))
+        and @owed.comments().any(kept => kept.id == comment.id))
   }
 
-  claim @owed.size <= old @owed.size and @screen.viewer == old @screen.viewer
+  claim @owed.line.size <= old @owed.line.size and @screen.viewer == old @screen.viewer
   claim records(old @screen, [], @screen, result, removals, now)
 
-  var lines = List<Line>(), waiting = List<Frozen<Comment>>()
-  for at, comment in copy @owed {
-    invariant waiting.size <= at and (at > 0 or (identical(self, old self) and lines.is_empty()))
-    invariant waiting.is_empty() or not @screen.has_turn(now) or lines.size >= batch_size
-    invariant waiting.is_empty()
-      or (identical(waiting[0], @owed[0])
-        and is_closer(old @screen, @screen, @owed[0].value, has_turn))
-      or (waiting.size < at and every place in 0..at {
-        carries(@screen.transcript, @owed[place].id)
-          or has_id(waiting[..min(place, waiting.size)], @owed[place].id)
-      })
+  var lines = @show_first_in_line(removals, now)
+  for line in lines {
+    if line.content is :comment(comment, :earlier | :gone) { @owed.note_shown(comment.id) }
+  }
 
-    invariant every place in 0..at {
-      carries(@screen.transcript, @owed[place].id)
-        or has_id(waiting[..min(place + 1, waiting.size)], @owed[place].id)
-    }
-
+  while lines.size < batch_size and @owed.next_place() is some(place) {
+    invariant every at in 0..old @owed.line.size { gains_ground(old self, self, at, has_turn) }
+    invariant @owed.line.is_empty() or not @screen.has_turn(now) or lines.size >= batch_size
+    invariant @owed.line.size <= old @owed.line.size
     invariant records(old @screen, [], @screen, lines, removals, now)
-    invariant every id: Int {
-      if @screen.has_seen(id) { (old @screen).has_seen(id) or carries(lines, id) }
+    invariant only_shows(old @screen, [], @screen, lines)
+    invariant every comment in old @owed.comments() {
+      @screen.has_seen(comment.id) or any kept in @owed.comments() { identical(kept, comment) }
     }
-
-    spec before = @screen
 
     // Only the first in line has its place kept, so no other begins a thread that it can't finish.
-    has_to_wait = lines.size >= batch_size
-      or (not waiting.is_empty() and @screen.last_paced_missing(comment.value) is not none)
-    if has_to_wait or not @show_thread(comment, removals, now, edit lines) { waiting.push(comment) }
-
-    prove @screen.missing_count(@owed[0].value) <= before.missing_count(@owed[0].value) by {
-      showing_helps(before, @screen, @owed[0].value)
+    if @screen.last_paced_missing(@owed.line[place].value) is some(id) {
+      @owed.set_aside(place, until_shown: id)
+    } else {
+      @show_ready(place, removals, now, edit lines)
     }
   }
 
-  @owed = waiting
   lines
+}
+
+// Shows comments from the front of the line, until one has to wait for a turn.
+fn Feed.show_first_in_line(edit self, removals: Removals, now: MonotonicTime) -> List<Line> {
+  claim only_front_left(old self, self)
+  claim if @owed.line.size == old @owed.line.size and @owed.line.size > 0 {
+    is_closer(old @screen, @screen, @owed.comments()[0].value, (old @screen).has_turn(now))
+  }
+
+  claim @owed.line.is_empty() or not @screen.has_turn(now) or result.size >= batch_size
+  claim records(old @screen, [], @screen, result, removals, now)
+  claim only_shows(old @screen, [], @screen, result)
+
+  var lines = List<Line>()
+  while lines.size < batch_size and @owed.line.first() is some(first) {
+    invariant only_front_left(old self, self)
+    invariant @owed.line.size < old @owed.line.size
+      or (identical(self, old self) and lines.is_empty())
+    invariant records(old @screen, [], @screen, lines, removals, now)
+    invariant only_shows(old @screen, [], @screen, lines)
+
+    if not @show_thread(first, removals, now, edit lines) { break }
+    @owed.remove(0)
+  }
+
+  lines
+}
+
+// All that has left the line was at its front, and has been shown.
+spec fn only_front_left(before: Feed, after: Feed) -> Bool {
+  count = before.owed.line.size - after.owed.line.size
+  count >= 0
+    and identical(after.owed.comments(), before.owed.comments()[count..])
+    and every place in 0..count { after.screen.has_seen(before.owed.comments()[place].id) }
+}
+
+// Shows the comment at this place in line, whose thread needs no turn.
+fn Feed.show_ready(
+  edit self,
+  place: Size,
+  removals: Removals,
+  now: MonotonicTime,
+  edit lines: List<Line>,
+) {
+  claim identical(@owed.comments(), (old @owed.comments()).without(place))
+  claim @screen.has_seen((old @owed.comments())[place].id)
+  claim (old @screen).has_turn(now) or not @screen.has_turn(now)
+  claim records(old @screen, old lines, @screen, lines, removals, now)
+  claim only_shows(old @screen, old lines, @screen, lines)
+  claim if old @owed.line.size > 0 {
+    spec first = (old @owed.comments())[0].value
+    @screen.missing_count(first) <= (old @screen).missing_count(first)
+  } by {
+    showing_helps(old @screen, @screen, (old @owed.comments())[0].value)
+  }
+
+  if not @show_thread(@owed.line[place], removals, now, edit lines) { panic("it needs no turn") }
+  @owed.remove(place)
 }
 
 // Nothing was forgotten or taken out of the lines, and whatever is newly seen is in them.
@@ -568,14 +632,18 @@ spec fn may_wait(comment: Comment, viewer: Name) -> Bool {
 
 fn Feed.forget_old(edit self, board: [Tally]) {
   claim identical(@screen.transcript, old @screen.transcript)
-  claim if @owed.first() is some(first) {
+  claim if @owed.line.first() is some(first) {
     @screen.missing_count(first.value) <= (old @screen).missing_count(first.value)
   }
+
+  @own_in_line.retain(comment => not @screen.has_seen(comment.id))
 
   // An owed reply may have brought a selected one along, which mustn't come again once forgotten.
   if @promised is some(reply) and @screen.has_seen(reply.id) { @promised = none }
   if @long_thread is some(thread) and @screen.has_seen(thread.reply.id) { @long_thread = none }
-  @screen.forget_old(awaited: @owed.first_items(1) + @begun())
+  var awaited = @begun()
+  if @owed.line.first() is some(first) { awaited.push(first) }
+  @screen.forget_old(awaited)
 
   // A fold only returns to the board with a higher count, so no count is selected twice.
   if @cheer_counts.size > 2 * board_size {

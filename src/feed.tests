@@ -131,6 +131,18 @@ test "the host's reply waits for its parent's turn, and their other comments don
   expect scene.turns(2) == ["crowd #3 bob"]
 }
 
+test "replies that wait for the same comment all follow it, and no others do" {
+  var scene = Scene(1, 1)
+  (first, shared) = (scene.miss_thread(1), scene.miss_thread(1))
+  for _ in 1..65_535 { scene.say("hal") }
+  scene.feed = Feed("me", scene.feed.screen.pace, scene.room)
+  other = scene.miss_thread(1)  // It has the same tag as `shared`.
+  for parent in [first, shared, other, shared] { scene.say("hal", re: parent) }
+  expect scene.turns(1) == ["earlier #1 old", "host #65538 hal re #1"]
+  expect scene.turns(1) == ["earlier #2 old", "host #65539 hal re #2", "host #65541 hal re #2"]
+  expect scene.turns(1) == ["earlier #65537 old", "host #65540 hal re #65537"]
+}
+
 test "the host's reply arrives however long its thread is" {
   var scene = Scene(1, 1)
   scene.say("hal", re: scene.miss_thread(room.max_thread_size - 1))

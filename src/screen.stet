@@ -195,8 +195,6 @@ pub fn Screen.first_missing(self, comment: Frozen<Comment>) -> Frozen<Comment> {
 // Returns the id of the last comment that needs a turn, of those that the viewer is missing in this
 // one's thread. Once that has been shown, the rest can follow at once.
 pub fn Screen.last_paced_missing(self, comment: Comment) -> Int? {
-  claim if comment.parent is none and @is_unpaced(comment) { result is none }
-
   if @has_seen(comment.id) { return none }
   if not @is_unpaced(comment) { return comment.id }
   @last_paced_missing((try comment.parent).value)
