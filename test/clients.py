@@ -9,6 +9,8 @@ BURST = 50  # What one name may post in a row.
 
 
 class Client:
+    goodbye = None  # Why the server ended the connection, if a script has noted that.
+
     def __init__(self, greeting):
         address = ("127.0.0.1", int(os.environ["PORT"]))
         self.socket = socket.create_connection(address, timeout=60)
