@@ -1,0 +1,130 @@
+#!/usr/bin/env python3
+"""Each way that a full audience can keep comments in memory, on the smallest server. In all of them,
+every post must be accepted within 50 tries. Each returns the viewers who mustn't have to give way.
+
+mixes.py [MEGABYTES], with the server's path in PROGRAM and a port in PORT.
+"""
+import sys
+import time
+
+from clients import TEXT, TOKEN, joined, run
+from seats import count_gone, fill_seats, names, post, post_thread, reply_to_threads
+
+
+def new_host():
+    return joined(f"host {TOKEN} 1 600")
+
+
+def post_as_host(host, line):
+    return int(host.ask(line)[0].removeprefix("ok #"))
+
+
+def answer(count, thread_size=1):
+    """The host replies to new threads, and starts afresh whenever 20 of those may be waiting."""
+    for number in range(count):
+        if number % 20 == 0:
+            host = new_host()
+        post_as_host(host, f"reply {post_thread(thread_size)} {TEXT}")
+
+
+def the_hosts_replies(viewers):
+    answer(2000)
+    return viewers
+
+
+def the_hosts_replies_to_threads(viewers):
+    answer(2000, thread_size=5)
+    return []
+
+
+def twenty_replies_of_their_own(viewers):
+    reply_to_threads(viewers, [1] * 20)
+    answer(2000)
+    return viewers
+
+
+def threads_of_their_own(sizes):
+    def mix(viewers):
+        reply_to_threads(viewers[1:], sizes)
+        answer(2000)
+        return viewers[:1]
+
+    mix.__name__ = f"threads_of_their_own({sizes})"
+    return mix
+
+
+def different_pins(viewers):
+    for place, viewer in enumerate(viewers):
+        assert viewer.ask("quit") == ["bye quit\n"]
+        host = new_host()
+        assert host.ask(f"pin {post_as_host(host, f'reply {post_thread(99)} {TEXT}')}") == ["ok\n"]
+        viewers[place] = joined(f"join {next(names)} 1 600")
+    answer(1900)
+    return viewers[-1:]
+
+
+def replies_that_the_room_has_shed(viewers):
+    """The room keeps 4,000 other comments, as the host ends 20 long threads of their own."""
+    answer(2000)
+    host, ends = new_host(), [None] * 20
+    for depth in range(199):
+        for place, end in enumerate(ends):
+            command = f"reply {end}" if 0 < depth < 100 else "say"
+            ends[place] = post_as_host(host, f"{command} {TEXT}")
+        count_gone(viewers)  # This has them read what the host said.
+        post(f"say {TEXT}")
+    return []
+
+
+def viewers_who_have_stopped_reading(viewers):
+    reply_to_threads(viewers[1:], [99, 49])
+    for viewer in viewers[1:]:
+        if not viewer.goodbye:
+            viewer.socket.sendall(b"?\n" * 20_000)  # The responses are more than the network holds.
+    time.sleep(1)
+    answer(2000)
+    return viewers[:1]
+
+
+def every_limit_at_once(viewers):
+    for viewer in viewers:
+        for number in range(500):
+            assert viewer.ask(f"friend friend_{number:025}") == ["ok\n"]
+        assert viewer.ask("pace 100 1") == ["ok\n"]
+    for _ in range(6):
+        last = post_thread(99)
+        post_as_host(new_host(), f"reply {last} hi")
+        for viewer in viewers:
+            viewer.read_until(f" hal re #{last}: hi\n")
+    for viewer in viewers:
+        assert viewer.ask("pace 1 600") == ["ok\n"]
+    return threads_of_their_own([99, 99, 9])(viewers)
+
+
+def posting_goes_on(mix):
+    _, viewers = fill_seats(megabytes)
+    must_stay = mix(viewers)
+    for _ in range(500):
+        post(f"reply {post(f'say {TEXT}')} {TEXT}")
+    assert count_gone(must_stay) == 0
+
+
+megabytes = int(sys.argv[1]) if sys.argv[1:] else 16
+failures = []
+for mix in [
+    the_hosts_replies,
+    the_hosts_replies_to_threads,
+    twenty_replies_of_their_own,
+    threads_of_their_own([99]),
+    threads_of_their_own([9] * 20),
+    threads_of_their_own([99, 99, 9]),
+    different_pins,
+    replies_that_the_room_has_shed,
+    viewers_who_have_stopped_reading,
+    every_limit_at_once,
+]:
+    try:
+        run(lambda: posting_goes_on(mix), f"{megabytes}M")
+    except Exception as error:
+        failures.append(f"{mix.__name__}: {error!r}")
+assert not failures, "\n" + "\n".join(failures)
