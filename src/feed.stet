@@ -165,7 +165,7 @@ pub fn Feed.may_answer(self, id: Int, room: Room) -> Bool {
 
   // The pin counts too, since each viewer's may be different.
   var held = Set<Int>()
-  if @awaits_pin() { add_thread(edit held, @owed.line[0].value) }
+  if @awaits_pin() { add_thread(edit held, @owed.line.at(0).value) }
   for reply in @own_in_line { add_thread(edit held, reply.value) }
   for reply in @begun() { add_thread(edit held, reply.value) }
   if room.find(id) is some(parent) { add_thread(edit held, parent.value) }
@@ -205,15 +205,27 @@ pub fn Feed.holds_too_much(self, room: Room) -> Bool {
   }
 
   if @shed_count == room.shed_count { return false }
+  oldest = @oldest_of_host() else return false
+  if oldest.id > room.last_shed_id { return false }
   var held = Set<Int>()
-  for place in @backlog_start()..@owed.line.size {
-    reply = @owed.line[place]
-    if not reply.is_by_host { continue }
-    if held.is_empty() and reply.id > room.last_shed_id { return false }
-    add_thread(edit held, reply.value)
-  }
+  @owed.line.each(reply => {
+    if reply.is_by_host and reply.id != @pinned_id { add_thread(edit held, reply) }
+  })
 
   held.size > max_held_when_short
+}
+
+// Returns the first of the host's replies in the backlog.
+fn Feed.oldest_of_host(self) -> Frozen<Comment>? {
+  claim if result is some(oldest) {
+    any reply in @backlog() { reply.id == oldest.id }
+  }
+
+  for place in @backlog_start()..@owed.line.size {
+    if @owed.line.at(place).is_by_host { return @owed.line.at(place) }
+  }
+
+  none
 }
 
 // Whether more replies are in line than a viewer may have when memory is short.
@@ -371,7 +383,7 @@ pub fn Feed.advance(edit self, take news: News, now: MonotonicTime) -> List<Line
 
   // Nor does it wait while the viewer has a turn.
   claim if succeeds {
-    @owed.line.is_empty() or not @screen.has_turn(now) or @is_catching_up
+    @owed.line.size == 0 or not @screen.has_turn(now) or @is_catching_up
   }
 
   claim identical(@due, old @due + (old news).from_host)
@@ -502,7 +514,7 @@ spec fn is_closer(before: Screen, after: Screen, reply: Comment, has_turn: Bool)
 fn Feed.show_owed(edit self, removals: Removals, now: MonotonicTime) -> List<Line> {
   spec has_turn = (old @screen).has_turn(now)
   claim every place in 0..old @owed.line.size { gains_ground(old self, self, place, has_turn) }
-  claim @owed.line.is_empty() or not @screen.has_turn(now) or result.size >= batch_size
+  claim @owed.line.size == 0 or not @screen.has_turn(now) or result.size >= batch_size
   claim every comment in old @owed.comments() {
     (old @screen).has_seen(comment.id)
       or carries(result, comment.id)
@@ -520,7 +532,7 @@ fn Feed.show_owed(edit self, removals: Removals, now: MonotonicTime) -> List<Lin
 
   while lines.size < batch_size and @owed.next_place() is some(place) {
     invariant every at in 0..old @owed.line.size { gains_ground(old self, self, at, has_turn) }
-    invariant @owed.line.is_empty() or not @screen.has_turn(now) or lines.size >= batch_size
+    invariant @owed.line.size == 0 or not @screen.has_turn(now) or lines.size >= batch_size
     invariant @owed.line.size <= old @owed.line.size
     invariant records(old @screen, [], @screen, lines, removals, now)
     invariant only_shows(old @screen, [], @screen, lines)
@@ -529,7 +541,7 @@ fn Feed.show_owed(edit self, removals: Removals, now: MonotonicTime) -> List<Lin
     }
 
     // Only the first in line has its place kept, so no other begins a thread that it can't finish.
-    if @screen.last_paced_missing(@owed.line[place].value) is some(id) {
+    if @screen.last_paced_missing(@owed.line.at(place).value) is some(id) {
       @owed.set_aside(place, until_shown: id)
     } else {
       @show_ready(place, removals, now, edit lines)
@@ -546,7 +558,7 @@ fn Feed.show_first_in_line(edit self, removals: Removals, now: MonotonicTime) ->
     is_closer(old @screen, @screen, @owed.comments()[0].value, (old @screen).has_turn(now))
   }
 
-  claim @owed.line.is_empty() or not @screen.has_turn(now) or result.size >= batch_size
+  claim @owed.line.size == 0 or not @screen.has_turn(now) or result.size >= batch_size
   claim records(old @screen, [], @screen, result, removals, now)
   claim only_shows(old @screen, [], @screen, result)
 
@@ -593,7 +605,7 @@ fn Feed.show_ready(
     showing_helps(old @screen, @screen, (old @owed.comments())[0].value)
   }
 
-  if not @show_thread(@owed.line[place], removals, now, edit lines) { panic("it needs no turn") }
+  if not @show_thread(@owed.line.at(place), removals, now, edit lines) { panic("it needs no turn") }
   @owed.remove(place)
 }
 

@@ -1,11 +1,12 @@
 // A viewer's own comments and the host's, in line to be shown. Thousands of replies can be waiting,
 // so each is set aside until the comment that it needs has been shown.
 import ./comment { Comment }
+import ./packed { Packed }
 
 const no_tag = 0
 
 pub type Owed {
-  pub readonly line: Deque<Frozen<Comment>> = Deque(),
+  pub readonly line: Packed = Packed(),
   // For each of those, the tag of the comment that it's set aside for. A Map from ids wouldn't fit
   // in a viewer's memory, and even 10,000 tags take less time to search than a line does to send.
   tags: List<u16> = [],
@@ -26,27 +27,15 @@ pub fn Owed.new() -> Owed { Owed {} }
 
 pub spec fn Owed.comments(self) -> [Frozen<Comment>] { @line.items() }
 
-pub fn Owed.append(edit self, take comments: List<Frozen<Comment>>) {
-  claim identical(@comments(), old @comments() + old comments)
-
-  for at, comment in take comments {
-    invariant identical(@comments(), old @comments() + (old comments)[..at])
-
-    @line.push_back(comment)
-    @tags.push(no_tag)
-  }
+pub fn Owed.append(edit self, comments: [Frozen<Comment>]) {
+  @line.append(comments)
+  @tags.grow_by(comments.size, no_tag)
 }
 
 pub fn Owed.remove(edit self, place: Size) {
   @line.remove(place)
   @tags.remove(place)
   if place < @looked_at { @looked_at -= 1 }
-
-  // A line that was once long gives its memory back, at each power of two.
-  if (@line.size & (@line.size - 1)) == 0 {
-    @line.shrink_to_fit()
-    @tags.shrink_to_fit()
-  }
 }
 
 // Returns the first place in line that isn't set aside.
@@ -60,7 +49,7 @@ pub fn Owed.next_place(edit self) -> Size? {
 }
 
 pub fn Owed.set_aside(edit self, place: Size, until_shown: Int) {
-  require @line[place].parent is not none
+  require @line.at(place).parent is not none
 
   @tags[place] = tag_of(until_shown)
 }
