@@ -67,6 +67,10 @@
   `replies_waiting`. A host has only the first.
   Others' posting comes first, so while two selected threads have begun and hold over 110 comments,
   a reply to the longest thread is refused. That lasts five turns at most, besides `removed` lines.
+- Once a lack of memory has left the room with under 840 comments, that 210 falls to a quarter of
+  what it remembers, though never below 40. It rises again as the room does. Whenever the room
+  forgets more, a viewer who is over it gets `bye too_far_behind`. A host doesn't, and for this the
+  comment that's still pinned isn't counted.
 - The last 250,000 comments can be answered. A thread closes at 100 comments deep, or a million
   comments after it began.
 - Only `cheer` is folded, and never `say`. Cheers are the same if they differ only in case or
@@ -78,13 +82,17 @@
 - The host's cheer is shown as a comment, and isn't counted.
 - A name can post or cheer 50 times in a row, and then five times a second. The host has no limit.
 - When comments and cheers take 40% of the memory limit, a post makes the server forget the oldest
-  tenth of its comments. A viewer's post then gets `try_later`, and the host's goes ahead.
+  tenth of its comments, and more tenths if that's not enough, down to 1,000. A viewer's post then
+  gets `try_later`, and the host's goes ahead. What viewers wait for can't be forgotten, so a room
+  with 1,000 comments or fewer goes on to 50%, and one with 100 or fewer to 70%. With over 1,000 open
+  counts, it's always 40%.
 - What the room forgets can't be selected. It keeps the host's last 2,000 comments even so, or as
   many as come to 4,000 with their threads. A viewer who hasn't had one that it forgot gets
   `bye too_far_behind`, and so does one who waits for such a reply, if their waiting replies of the
   host's come to over 4,000 comments when it forgets more. Posting comes first, so with long threads
-  that can happen at fewer than 2,000. It never does for 2,000 comments, or 2,000 replies to single
-  comments.
+  that can happen at fewer than 2,000. It never does for the host's last 2,000, if they're comments or
+  replies to single comments. If the room is down to 100 comments, all who wait for a reply that it
+  forgot have to go.
 - When a third of the memory limit is in use, a viewer with over 2,020 replies waiting, which is
   2,000 of the host's and 20 of their own, gets `bye too_far_behind`.
 - A viewer who is catching up with the host gets nothing selected, and no responses, until they have.

@@ -88,7 +88,7 @@ pub fn Cheers.visit_tables(edit self, edit visitor: Visitor) {
   @by_age.visit(edit visitor)
 }
 
-pub spec fn Cheers.size(self) -> Size { @folds.size() }
+pub fn Cheers.size(self) -> Size { @folds.size() }
 
 pub fn Cheers.add(edit self, person: Name, text: Message, now: MonotonicTime) -> Tally {
   claim result.by == person

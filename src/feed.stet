@@ -23,10 +23,6 @@ pub const max_owed = 10_000
 pub const max_own_waiting = 20
 pub const max_friends = 500
 
-// How many comments a viewer's waiting replies may keep in memory, with their threads. It's enough
-// for two of the longest threads and a short one, and a full audience's still fit in the room.
-const max_held = 210
-
 // Where a line can come from. Answers are replies to the viewer.
 type Lane = friends | answers | crowd | cheers
 
@@ -63,7 +59,7 @@ pub type Feed {
   // How far the feed has read in the room.
   room_version: Int,
   removal_count: Size,
-  shed_count: Size,
+  shortage_version: Int,
   pub readonly host_comment_count: Size,
   // The last batch may have left something out, so the feed has to advance again straight away.
   pub readonly is_catching_up: Bool = false,
@@ -121,7 +117,7 @@ pub fn Feed.new(viewer: Name, pace: Pace, room: Room) -> Feed {
     cheer_counts: Map.of(room.cheers.board.value, tally => (tally.id, Int(tally.count))),
     room_version: room.version(),
     removal_count: room.removals.count,
-    shed_count: room.shed_count,
+    shortage_version: room.shortage_version(),
     host_comment_count: room.host_comment_count,
   }
 }
@@ -164,12 +160,17 @@ pub fn Feed.may_answer(self, id: Int, room: Room) -> Bool {
   if room.is_host(@screen.viewer) { return true }  // `holds_too_much` limits the host's threads.
 
   // The pin counts too, since each viewer's may be different.
-  var held = Set<Int>()
-  if @awaits_pin() { add_thread(edit held, @owed.line.at(0).value) }
-  for reply in @own_in_line { add_thread(edit held, reply.value) }
-  for reply in @begun() { add_thread(edit held, reply.value) }
+  var held = @own_threads(with_pin: true)
   if room.find(id) is some(parent) { add_thread(edit held, parent.value) }
-  held.size < max_held
+  held.size < room.viewer_limit()
+}
+
+// The ids of the comments that this viewer waits for, and others may not.
+fn Feed.own_threads(self, with_pin: Bool) -> Set<Int> {
+  var held = Set<Int>()
+  if with_pin and @awaits_pin() { add_thread(edit held, @owed.line.at(0).value) }
+  for reply in @own_in_line + @begun() { add_thread(edit held, reply.value) }
+  held
 }
 
 // The selected replies whose threads have begun.
@@ -197,16 +198,38 @@ pub fn Feed.has_read_host(self, room: Room) -> Bool {
   @host_comment_count == room.host_comment_count
 }
 
-// Whether the feed keeps replies of the host's that the room had no memory for, and holds more than
-// the room would. Counting them is slow, so it waits until the room has shed more.
+// The viewer waits for something besides the host's replies and the room's pin.
+spec fn Feed.has_own_threads(self, room: Room) -> Bool {
+  @own_in_line.size > 0
+    or @promised is not none
+    or @long_thread is not none
+    or (@awaits_pin() and @pinned_id != room.pinned?.id)
+}
+
+// Whether the viewer has to give way. Counting is slow, so it waits until memory is short again.
 pub fn Feed.holds_too_much(self, room: Room) -> Bool {
   claim if result {
-    any reply in @backlog() { reply.id <= room.last_shed_id }
+    (room.is_squeezed() and @has_own_threads(room))
+      or any reply in @backlog() { reply.id <= room.last_shed_id }
   }
 
-  if @shed_count == room.shed_count { return false }
+  @shortage_version != room.shortage_version()
+    and (@holds_too_many_threads(room) or @holds_too_much_of_host(room))
+}
+
+fn Feed.holds_too_many_threads(self, room: Room) -> Bool {
+  if not room.is_squeezed() or room.is_host(@screen.viewer) { return false }
+
+  // The room keeps its own pin in any case.
+  @own_threads(with_pin: @pinned_id != room.pinned?.id).size > room.viewer_limit()
+}
+
+// Whether the feed keeps replies of the host's that the room had no memory for, and holds more than
+// the room would.
+fn Feed.holds_too_much_of_host(self, room: Room) -> Bool {
   oldest = @oldest_of_host() else return false
   if oldest.id > room.last_shed_id { return false }
+  if room.is_exhausted() { return true }
   var held = Set<Int>()
   @owed.line.each(reply => {
     if reply.is_by_host and reply.id != @pinned_id { add_thread(edit held, reply) }
@@ -248,7 +271,7 @@ pub spec fn Feed.next_batch(self, room: Room) -> [Frozen<Comment>] {
 // removal, and make the room copy its tables.
 pub type News {
   room_version: Int,
-  shed_count: Size,
+  shortage_version: Int,
   board: Frozen<List<Tally>>,
   from_host: List<Frozen<Comment>>,
   removals: Removals,
@@ -264,12 +287,14 @@ pub fn Feed.read_news(self, room: Room, now: MonotonicTime) -> News fails TooFar
   // The backlog leaves out the pinned comment, which the room may have forgotten.
   spec needs_nothing_shed = @host_comment_count >= room.shed_count
     and every reply in @backlog() { reply.id > room.last_shed_id }
-  claim if @unread(room).size <= 10_000 and needs_nothing_shed { succeeds }
+  claim if @unread(room).size <= 10_000 and needs_nothing_shed {
+    succeeds or (room.is_squeezed() and @has_own_threads(room))
+  }
 
   if @holds_too_much(room) { fail TooFarBehind {} }
   News {
     room_version: room.version(),
-    shed_count: room.shed_count,
+    shortage_version: room.shortage_version(),
     board: room.cheers.board,
     from_host: room.host_comments_after(@host_comment_count, batch_size) else fail TooFarBehind {},
     removals: room.removals,
@@ -403,7 +428,7 @@ pub fn Feed.advance(edit self, take news: News, now: MonotonicTime) -> List<Line
   }
 
   @room_version = news.room_version
-  @shed_count = news.shed_count
+  @shortage_version = news.shortage_version
   @host_comment_count += news.from_host.size
   @due = proof_only(@due + news.from_host)
   is_behind = news.from_host.size >= batch_size

@@ -585,3 +585,91 @@ test "a pinned reply's thread counts toward a viewer's 210 comments, until it ha
   expect scene.turns(98).last() == "host #218 hal re #217"
   expect scene.feed.may_answer(ends[2], scene.room)
 }
+
+// Others post, and then the room forgets all but this many comments, for lack of memory.
+fn Scene.run_short(edit self, keep: Size) {
+  for _ in 0..=keep { @say("crowd") }
+  while @room.forget_some(keep, @now) {}
+}
+
+// The viewer waits with three replies of their own, which come to this many with their threads.
+fn Scene.wait_for_own_threads(edit self, size: Int) {
+  for count in [size / 3, size / 3, size - 2 * (size / 3)] {
+    @say("me", re: @miss_thread(count - 1))
+  }
+
+  _ = @after(0s)
+}
+
+test "when memory is short, a viewer may hold a quarter of what the room remembers, or else 40" {
+  (keep, limit) = each((0, 40), (163, 40), (164, 41), (400, 100), (839, 209))
+  var within = Scene(1, 600), over = Scene(1, 600)
+  within.wait_for_own_threads(limit)
+  within.run_short(keep)
+  expect within.after(0s).is_empty()
+  over.wait_for_own_threads(limit + 1)
+  over.run_short(keep)
+  expect over.after(0s) fails TooFarBehind {}
+}
+
+test "a reply over that limit is refused, until the room remembers more" {
+  var scene = Scene(1, 600)
+  scene.run_short(keep: 0)
+  (short, long) = (scene.miss_thread(39), scene.miss_thread(40))
+  expect scene.feed.may_answer(short, scene.room) and not scene.feed.may_answer(long, scene.room)
+  for _ in 0..100 { scene.say("crowd") }
+  expect scene.feed.may_answer(long, scene.room)
+}
+
+test "a selected thread only has to give way if memory is short again once it has begun" {
+  var scene = Scene(1, 1)
+  scene.run_short(keep: 0)
+  expect scene.turns(1).is_empty()
+  scene.say("ann", re: scene.miss_thread(50))
+  expect scene.turns(2).size == 2
+  scene.run_short(keep: 0)
+  expect scene.turns(1) fails TooFarBehind {}
+}
+
+test "a host doesn't give way for a selected thread" {
+  var scene = Scene(1, 1)
+  scene.feed = Feed("hal", scene.feed.screen.pace, scene.room)
+  reply = scene.say("ann", re: scene.miss_thread(50))
+  expect scene.turns(1).size == 1
+  scene.run_short(keep: 0)
+  expect scene.turns(50).last() == "crowd #{reply} ann re #50"
+}
+
+test "a pinned thread only has to give way once it's no longer pinned" {
+  var scene = Scene(1, 600)
+  scene.join_with_pin(99)
+  scene.run_short(keep: 0)
+  expect scene.turns(1) == ["earlier #1 old"]
+  scene.order(:unpin)
+  scene.run_short(keep: 0)
+  expect scene.turns(1) fails TooFarBehind {}
+}
+
+test "a reply of the host's that the room has shed can wait, until it remembers only 100 comments" {
+  var scene = Scene(1, 600)
+  scene.say("hal", re: scene.miss_thread(2))
+  for _ in 0..host_comments_when_short { scene.say("hal") }
+  _ = scene.after(0s)
+  scene.run_short(keep: 101)
+  expect scene.room.last_shed_id == 3 and scene.after(0s).is_empty()
+  scene.run_short(keep: 100)
+  expect scene.after(0s) fails TooFarBehind {}
+}
+
+test "a viewer's own reply can wait, though it's older than the host's comments that were shed" {
+  var scene = Scene(1, 600)
+  missed = scene.miss_thread(1)
+  scene.say("cy")
+  expect scene.turns(1) == ["crowd #2 cy"]
+  scene.say("me", re: missed)
+  for _ in 0..3000 { scene.say("hal") }
+  expect scene.turns(1).size == 3000
+  scene.run_short(keep: each(0, 1000))
+  expect scene.room.last_shed_id > 3
+  expect scene.after(600s) == ["earlier #1 old: hi", "you #3 me re #1: hi"]
+}

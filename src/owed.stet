@@ -35,6 +35,7 @@ pub fn Owed.append(edit self, comments: [Frozen<Comment>]) {
 pub fn Owed.remove(edit self, place: Size) {
   @line.remove(place)
   @tags.remove(place)
+  if @tags.is_empty() { @tags.shrink_to_fit() }
   if place < @looked_at { @looked_at -= 1 }
 }
 

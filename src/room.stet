@@ -16,6 +16,15 @@ pub const kept_host_comments = 10_000
 pub const host_comments_when_short = 2_000
 pub const max_held_when_short = 4_000
 
+// How many comments a viewer's waiting replies may keep in memory, with their threads. It's enough
+// for two of the longest threads and a short one, and always for 20 replies to single comments.
+const max_held_by_viewer = 210
+const min_held_by_viewer = 40
+
+// A room that remembers no more comments than these may take more of the memory limit.
+pub const few_comments = 1_000
+const fewest_comments = 100
+
 const max_forgotten_comments = 50
 
 // Besides each host's own place, one is kept for a newcomer to say who they are, and one for a
@@ -37,6 +46,8 @@ pub type Room {
   pub readonly latest_id: Int = 0,
   // The latest `history_size` comments, which are the ones that can be answered.
   history: Queue<Frozen<Comment>> = Queue(),
+  // How many of them it has had to forget early, for lack of memory.
+  forgotten_count: Size = 0,
   pub readonly by_author: Index = Index(),
   // Replies, under the name of the person who was answered.
   pub readonly answers_to: Index = Index(),
@@ -351,6 +362,32 @@ pub fn Room.audience_size(self) -> Size { @present.size() }
 
 pub fn Room.comment_count(self) -> Size { @history.size() }
 
+// How many tenths of the memory limit may be in use before the room has to forget. The listener
+// lets in viewers for half of it, so that's usually four. But forgetting doesn't free what viewers
+// hold, or any page of memory that they hold a part of, so a room that has little left may go
+// further.
+pub fn Room.tenths_of_memory(self) -> Int {
+  if @history.size() > few_comments or @cheers.size() > few_comments { return 4 }
+  if @history.size() > fewest_comments { 5 } else { 7 }
+}
+
+// This goes up whenever the room forgets comments for lack of memory.
+pub fn Room.shortage_version(self) -> Int { @forgotten_count + @shed_count }
+
+// The more comments that viewers hold, the fewer the room can remember. Their limit falls with
+// that, so those who hold most are the first to give way.
+pub fn Room.viewer_limit(self) -> Int {
+  if @forgotten_count == 0 { return max_held_by_viewer }
+  (@history.size() / 4).clamp(min_held_by_viewer, max_held_by_viewer)
+}
+
+pub fn Room.is_squeezed(self) -> Bool { @viewer_limit() < max_held_by_viewer }
+
+// The room has had to forget nearly everything, even after that limit fell as far as it can.
+pub fn Room.is_exhausted(self) -> Bool {
+  @forgotten_count > 0 and @history.size() <= fewest_comments
+}
+
 // Forgets a few of the comments before the latest `keep`, even the host's, and of the cheers that
 // have ended. Returns whether there may be more.
 pub fn Room.forget_some(edit self, keep: Size, now: MonotonicTime) -> Bool {
@@ -360,6 +397,7 @@ pub fn Room.forget_some(edit self, keep: Size, now: MonotonicTime) -> Bool {
     invariant @history.size() >= old @history.size() - count
 
     @forget_oldest()
+    @forgotten_count += 1
   }
 
   @cheers.forget_some_ended(now) or @history.size() > keep or @shed_host_comments()

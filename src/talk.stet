@@ -12,7 +12,7 @@ import ./feed { Feed, TooFarBehind, hides_removed }
 import ./name { Name }
 import ./pace { Pace }
 import ./protocol { Command, Greeting, Refusal }
-import ./room { Denied, Forbidden, Order, Room, Unanswerable, Unwelcome, Webcast }
+import ./room { Denied, Forbidden, Order, Room, Unanswerable, Unwelcome, Webcast, few_comments }
 import ./screen { Line }
 
 const max_line_size = 1024
@@ -312,11 +312,10 @@ fn Session.spend_quota(self) fails Refusal {
   }
 }
 
-// The listener lets in viewers for half of the memory limit, so the room stops at 40% of it, and
-// not at the library's 70%.
 fn is_memory_short() -> Bool {
   limit = runtime.read(:memory_limit) else return false
-  not config.has_memory_for_growth(limit / 10 * 3)
+  tenths = shared_state.read(Webcast, room => room.tenths_of_memory())
+  not config.has_memory_for_growth(limit / 10 * (7 - tenths))  // The library stops at seven.
 }
 
 // Long lines of waiting replies take memory that counts as the room's. So they give way at a third
@@ -327,14 +326,26 @@ fn Session.has_to_give_way(self) -> Bool {
   runtime.read(:memory) is some(used) and used > limit / 3
 }
 
-// Forgets the oldest tenth of the room's comments, and the cheers that have ended.
+// What viewers hold isn't freed, so a tenth may not be enough. The last few comments do go a tenth
+// at a time, so that those who hold most can give way before the next post.
 fn free_memory() {
+  forget_a_tenth()
+  while is_memory_short()
+      and shared_state.read(Webcast, room => room.comment_count()) > few_comments {
+    forget_a_tenth()
+  }
+}
+
+// Forgets the oldest tenth of the room's comments, and the cheers that have ended.
+fn forget_a_tenth() {
   count = shared_state.read(Webcast, room => room.comment_count())
   now = Clock.monotonic()
   while shared_state.change(Webcast, (room, tx) => {
-    shed_count = room.shed_count
+    version = room.shortage_version()
     has_more = room.forget_some(count - count / 10, now)
-    if room.shed_count != shed_count { tx.wake_all(host_spoke) }  // Viewers may have to give way.
+
+    // Viewers may have to give way.
+    if room.shortage_version() != version { tx.wake_all(host_spoke) }
     has_more
   }) {}
 }

@@ -47,7 +47,7 @@ fn Wait.new(count: Int, questions: Questions, is_shed: Bool) -> Wait {
 
   for _ in 0..host_comments_when_short { wait.post("hal") }
   wait.catch_up()
-  while is_shed and wait.room.forget_some(keep: 0, wait.now) {}
+  while is_shed and wait.room.forget_some(keep: 1000, wait.now) {}
   wait.catch_up()
   wait
 }

@@ -57,7 +57,7 @@ def reply_to_threads(viewers, sizes):
 
 
 def count_gone(viewers):
-    return sum(ask(viewer, "friend hal") != "ok\n" for viewer in viewers)
+    return sum(ask(viewer, "unfriend hal") != "ok\n" for viewer in viewers)
 
 
 def answer_new_comments(host, count):
