@@ -843,3 +843,48 @@ test "a viewer who waits for answers in 70 of the host's threads gets responses 
     expect send("ann", "quit\n") == "bye quit\n"
   })
 }
+
+test "at a slow pace in a busy room, a viewer gets a friend's comments, and replies to their own" {
+  (setup, command, label) = each(("friend bob", "say", "friend"), ("say hi", "reply 1", "answer"))
+  with_server(() => {
+    join("bob", "1 600")
+    start = Clock.monotonic()
+    join("ann", "1 20")
+    var heard = send("ann", "{setup}\n")
+    for second in 1..=250 {
+      wait(start + second * 1s - Clock.monotonic())
+      _ = send("other", "join p{second} 1 600\nsay noise\nquit\n")
+      close("other")
+      if second is 45 | 85 | 125 | 165 { _ = send("bob", "{command} hello\n") }
+      heard.add(receive("ann"))
+    }
+
+    expect heard.lines().count(line => line.starts_with(label) and line.ends_with("hello")) == 4
+  })
+}
+
+test "a friend's comment outlasts four of the host's answers and five seconds, and no more" {
+  (count, is_friend, gets_it) = each((7, true, true), (12, true, false), (7, false, false))
+  with_hosts_and(["bob"], () => {
+    for i in 1..=count {
+      expect ask("p{i}", "join p{i} 1 600\nsay hi").ends_with("ok #{i}")
+    }
+
+    join("ann", "1 1")
+    if is_friend { expect ask("ann", "friend bob") == "ok" }
+    start = Clock.monotonic()
+    _ = send("hal", List.filled_by(count, i => "reply {i + 1} yes\n").join(""))
+    expect ask("bob", "say hello") == "ok #{2 * count + 1}"
+    for i in 1..=count {
+      lines = "earlier #{i} p{i}: hi\nhost #{count + i} hal re #{i}: yes\n"
+      if i == 1 {
+        expect receive("ann") == lines
+      } else {
+        expect_at("ann", start, (i - 1) * 1s, lines)
+      }
+    }
+
+    if gets_it { expect_at("ann", start, 7s, "friend #15 bob: hello\n") }
+    expect listen("ann", 1m) == ""
+  })
+}
