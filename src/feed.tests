@@ -400,6 +400,47 @@ test "friends, answers and cheers each get one turn in four, whoever else speaks
   }
 }
 
+// Everyone else keeps the viewer's other turns busy, with new people before each.
+data Busy { has_friends: Bool, has_answers: Bool, has_cheers: Bool }
+
+test "at any pace, a lone friend or answer is heard, whenever it comes and whoever else speaks" (
+  speed: u8,
+  period: u16,
+  moment: u8,
+  busy: Busy,
+) {
+  var scene = Scene(Int(speed % 6) + 1, Int(period % 600) + 1), lines = List<Text>()
+  is_friend = each(true, false)
+  for name in ["fay", "flo"] { expect scene.feed.add_friend(Name(name)) }
+  question = scene.say("me")
+
+  // They speak just after one of the viewer's turns, so they have the longest wait.
+  for turn in 0..Int(moment % 8) + 5 {
+    scene.say("p{turn}")
+    if busy.has_friends and not is_friend { scene.say("flo") }
+    if busy.has_answers and is_friend { scene.say("a{turn}", re: question) }
+    if busy.has_cheers { scene.cheer("c{turn}", "goal") }
+    lines.extend(scene.after(scene.feed.time_to_turn(scene.now)))
+    if turn == moment % 8 {
+      scene.say(if is_friend { "fay" } else { "bob" }, re: if is_friend { none } else { question })
+    }
+  }
+
+  expect lines.count(line => line.contains(" fay") or line.contains(" bob")) == 1
+}
+
+test "a friend's comment or an answer lasts for four turns, if that's longer than the period" {
+  (lines, seconds, favored) = each((1, 20, 85s), (3, 600, 805s), (4, 8, 13s), (10, 20, 25s))
+  (author, is_late) = (each("fay", "bob", "cy"), each(false, true))
+  var scene = Scene(lines, seconds)
+  expect scene.feed.add_friend("fay")
+  question = scene.say("me")
+  _ = scene.after(0s)
+  scene.say(author, re: if author == "bob" { question } else { none })
+  lasts = if author == "cy" { (seconds + 5) * 1s } else { favored }
+  expect scene.after(lasts + if is_late { 1ms } else { 0s }).is_empty() == is_late
+}
+
 type Person = me | hal | fay | ann | bob
 type Step = say(Person) | reply(Person, u8) | cheer(Person, Bool) | wait(u8)
 

@@ -184,7 +184,7 @@ fn Viewer.rivals(self, past: Past, now: MonotonicTime) -> List<Rival> {
   var rivals = List<Rival>()
   for id in placed.union(from_friends) {
     said = past.said[id - 1]
-    if id <= too_old or now - said.at > (@seconds + 5) * 1s { continue }
+    if id <= too_old or @is_stale(said, now) { continue }
     if @is_owed(said) or @shown_at.has(id) or said.parent is not none { continue }
     if past.removed.has(id) { continue }
     rank = (times_shown.get(said.author) else 0, id)
@@ -192,6 +192,13 @@ fn Viewer.rivals(self, past: Past, now: MonotonicTime) -> List<Rival> {
   }
 
   rivals
+}
+
+// A friend's comment also lasts for four turns, each of a whole number of microseconds.
+fn Viewer.is_stale(self, said: Said, now: MonotonicTime) -> Bool {
+  age = now - said.at - 5s
+  turn = (@seconds * 1_000_000).ceil_div(@lines) * 1us
+  age > @seconds * 1s and (age > turn * 4 or not @friends.has(said.author))
 }
 
 fn Viewer.judge_choice(edit self, label: Str, number: Int, rivals: [Rival], past: Past) {
