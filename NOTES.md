@@ -46,8 +46,9 @@
   direction of text. A line over 1,024 bytes ends the connection.
 - A viewer gets nothing from before they joined, even the host's, except the pinned comment and
   the parent of a reply.
-- A comment or a count can be selected for the viewer's SECONDS plus five. Of equally favored
-  comments the oldest goes first, so a busy chat can run that far behind.
+- The crowd's comment or a count can be selected for the viewer's SECONDS plus five. A friend's
+  comment, or a reply to the viewer, lasts for five seconds plus the longer of SECONDS and four turns.
+  Of equally favored comments the oldest goes first, so a busy chat can run that far behind.
 - The crowd's comments are selected from 256 places. When those are full, a comment that's 15
   seconds old gives up its place, or else the oldest by whoever has most. The last 16 comments of
   each friend, and the last 16 replies to the viewer, don't need a place.

@@ -9,7 +9,7 @@ import ./removals { Removals }
 import ./room { Room, host_comments_when_short, max_held_when_short }
 import ./screen { Line, Reason, Screen, carries, forgets_nothing, showing_helps }
 
-// A comment can be selected for one period of the viewer's pace, and this much longer.
+// A comment can be selected for at least one period of the viewer's pace, and this much longer.
 const grace = 5s
 
 // A selected reply reserves the viewer's next turns, if it needs no more earlier comments than
@@ -326,6 +326,15 @@ fn Feed.fresh_since(self, now: MonotonicTime) -> MonotonicTime {
   now - @screen.pace.period() - grace
 }
 
+// A friend's comment or an answer lasts until its lane is sure to have had a turn.
+fn Feed.favored_since(self, now: MonotonicTime) -> MonotonicTime {
+  min(@fresh_since(now), now - @screen.pace.gap() * rota.size - grace)
+}
+
+fn Feed.is_answer(self, comment: Comment) -> Bool {
+  comment.parent is some(parent) and parent.author == @screen.viewer
+}
+
 // Returns the fresh tally that has grown most since the viewer saw it.
 fn Feed.best_cheer(self, room: Room, now: MonotonicTime) -> Tally? {
   var best: Tally? = none, most_growth = 0
@@ -358,10 +367,14 @@ fn Feed.best_of(
   room: Room,
   now: MonotonicTime,
 ) -> Frozen<Comment>? {
-  since = @fresh_since(now)
+  (since, favored_since) = (@fresh_since(now), @favored_since(now))
   var best: Frozen<Comment>? = none, best_rank = (true, Int.max_value())
   for comment in comments {
-    if comment.at < since or @screen.is_unpaced(comment.value) { continue }
+    if comment.at < favored_since or @screen.is_unpaced(comment.value) { continue }
+    if comment.at < since and not (@friends.has(comment.author) or @is_answer(comment.value)) {
+      continue
+    }
+
     if not @screen.is_news(comment.value) { continue }
     is_long = not @screen.misses_at_most(comment.value, max_context)
     if is_long and @long_thread is not none { continue }
@@ -770,5 +783,5 @@ fn Feed.reason(self, comment: Comment, is_removed: Bool, is_context: Bool) -> Re
   if is_removed { return :gone }
   if is_context { return :earlier }
   if @friends.has(comment.author) { return :friend }
-  if comment.parent is some(parent) and parent.author == @screen.viewer { :answer } else { :crowd }
+  if @is_answer(comment) { :answer } else { :crowd }
 }
