@@ -888,3 +888,30 @@ test "a friend's comment outlasts four of the host's answers and five seconds, a
     expect listen("ann", 1m) == ""
   })
 }
+
+// The server stops before it listens, and says whose token is at fault, without showing it.
+fn expect_no_start(tokens: Str, secret: Str) {
+  scenarios.run(main, autostart: false, settings: ["HOST_TOKENS={tokens}"], () => {
+    ended = scenarios.run_command("--listen 127.0.0.1:8090")
+    expect ended.exit_code == 2 and ended.stdout == ""
+    expect ended.stderr.contains("hal") and not ended.stderr.contains("hana")
+    expect ended.stderr.contains("1,000 bytes") and not ended.stderr.contains(secret)
+  })
+}
+
+// The longest pace makes the longest greeting.
+fn expect_host_gets_in(tokens: Str, secret: Str) {
+  scenarios.run(main, settings: ["HOST_TOKENS={tokens}", "--listen", "127.0.0.1:8090"], () => {
+    expect send("hal", "host {secret} 60000 600\r\n") == "ok joined as hal\n"
+  })
+}
+
+test "the server doesn't start with a token that has a space" {
+  expect_no_start("hana:fedcba9876543210,hal:correct horse battery staple", "horse")
+}
+
+test "a token can be 1,000 bytes, and no more" {
+  longest = "x".repeat(1000)
+  expect_host_gets_in("hal:{longest}", longest)
+  expect_no_start("hal:{longest}x", "xx")
+}
