@@ -1,4 +1,5 @@
 // These tests run the real main on a simulated network and clock.
+import json
 import net
 import tasks
 import server/scenarios { checkpoint, close, send_sigterm, wait, write_bytes, write_bytes_until }
@@ -914,4 +915,48 @@ test "a token can be 1,000 bytes, and no more" {
   longest = "x".repeat(1000)
   expect_host_gets_in("hal:{longest}", longest)
   expect_no_start("hal:{longest}x", "xx")
+}
+
+table Piece | text: Str | is_space: Bool {
+  letter    | "x"       | false
+  colon     | ":"       | false
+  brace     | "\{"      | false
+  backslash | "\\"      | false
+  accent    | "é"       | false
+  no_break  | "\u{a0}"  | false
+  space     | " "       | true
+  tab       | "\t"      | true
+  line_feed | "\n"      | true
+}
+
+type Pieces = List<Piece> where it.size <= 4
+
+test "every token that the server starts with gets its host in" (
+  before: Pieces,
+  after: Pieces,
+  is_long: Bool,
+  is_json: Bool,
+) {
+  middle = "secret".pad_end(if is_long { 997 } else { 16 }, '0')
+  secret =
+    before.map(piece => piece.text).join("") + middle + after.map(piece => piece.text).join("")
+  tokens = if is_json {
+    json.object().put(token, "hana").put(secret, "hal").finish().text()
+  } else {
+    "hana:{token},hal:{secret}"
+  }
+
+  if secret.size > 1000 or (before + after).any(piece => piece.is_space) {
+    expect_no_start(tokens, "secret")
+  } else {
+    expect_host_gets_in(tokens, secret)
+  }
+}
+
+// No line of UTF-8 could carry it.
+test "the server doesn't start with half a character in a token" {
+  scenarios.run(main, autostart: false, settings: [`HOST_TOKENS={"secret\ud800":"hal"}`], () => {
+    ended = scenarios.run_command("--listen 127.0.0.1:8090")
+    expect ended.exit_code == 2 and not ended.stderr.contains("secret")
+  })
 }
