@@ -23,6 +23,7 @@
 11. If I join while a comment is pinned, and stay, I get it.
 12. Only a host can change what's pinned.
 13. In one connection, I'm never shown a comment again, except once for each reply that needs it.
+14. Every token that the server starts with gets its host in.
 
 ## Other rules
 

@@ -8,9 +8,11 @@ keeping conversations intact.
     stet build
     HOST_TOKENS=hal:$(openssl rand -hex 16 | tee tmp/token) tmp/main --listen 127.0.0.1:9000
 
-`HOST_TOKENS` has a `name:token` pair for each host, with commas between them. One process serves
-one webcast, and keeps it in memory only. The connection is plain TCP, so put a TLS proxy in front
-if a token will cross a network that you don't trust.
+`HOST_TOKENS` has a `name:token` pair for each host, with commas between them. A token can have no
+spaces, and at most 1,000 bytes. Otherwise the server names that host, and exits with 2.
+
+One process serves one webcast, and keeps it in memory only. The connection is plain TCP, so put a
+TLS proxy in front if a token will cross a network that you don't trust.
 
 Connect with any client that sends lines, such as `nc` or `telnet`. In bash:
 

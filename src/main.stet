@@ -5,10 +5,9 @@
 import cli
 import net
 import tasks
-import server/config
 import server/listener
 import ./comment { Comment }
-import ./name { Name }
+import ./hosts { host_name, read_tokens }
 import ./room { Room, Webcast }
 import ./talk
 
@@ -26,9 +25,9 @@ data Options is cli.Cli {
 
 fn main() {
   Options { listen: address } = cli.read<Options>("webcast-chat")
-  host_tokens = config.tokens_from_env("HOST_TOKENS")
-  hosts = host_tokens.names().map(name => host_name(name))
-  with Webcast = room.new(hosts, places: talk.options.effective_max_connections()) {
+  host_tokens = read_tokens()
+  names = host_tokens.names().map(name => host_name(name))
+  with Webcast = room.new(names, places: talk.options.effective_max_connections()) {
     has_listened = listener.serve(
       address.host,
       address.port,
@@ -40,8 +39,4 @@ fn main() {
     )
     if not has_listened { tasks.quit(1) }
   }
-}
-
-fn host_name(name: Str) -> Name {
-  Name.of(name) else fail config.exit_error(2, "a name in HOST_TOKENS is 1 to 32 of a-z, 0-9 and _")
 }
