@@ -2,10 +2,7 @@
 
 ## Open questions about the spec
 
-- **What does a newcomer get, if the pinned comment is a reply?** Sending it alone would break rule
-  3, and sending its thread at once would break rule 2. So it comes as the host's other replies do:
-  its thread comes first, with other viewers' comments at the newcomer's pace, and it follows at once.
-  With a long thread and a slow pace that takes a long time, and nothing is selected meanwhile.
+None.
 
 ## Rules that must always hold
 
@@ -27,8 +24,12 @@
 
 ## Other rules
 
-- A person is a name, with no accounts and no limit for each address. Someone who joins under two
-  names is two people, and a viewer's name that was given up can be taken by anyone.
+- A person is a name, with no accounts. Someone who joins under two names is two people, and a
+  viewer's name that was given up can be taken by anyone.
+- One Internet address, or one IPv6 /48, can take places freely until three quarters of them are
+  taken. From then on it gets `bye full` if it holds half, and the last eighth are only for addresses
+  that hold fewer than eight. That goes for hosts too, and for a proxy on a public address. An address
+  on this machine or a private network can hold them all.
 - "Rarely shown" is counted for each viewer, from what that viewer has been shown.
 - If the host answers a comment that a viewer missed, the reply waits for its parent's turn, and
   follows it at once. The host's other comments don't wait behind it. A viewer's own replies work
@@ -39,8 +40,9 @@
   it sends is carried out, and the new one starts as any newcomer does. If the older one has stopped
   reading, and the server has no other place free, it's closed without the `bye`.
 - Of the server's places, one is kept for each host, and two more. A viewer who finds the rest taken
-  gets `bye full` in answer to `join`. Connections that send no first line can still take the kept
-  places for a few seconds.
+  gets `bye full` in answer to `join`. A connection that sends no first line can still take a kept
+  place for a few seconds. Someone who keeps renewing such connections can keep a host out of a full
+  server for as long as they go on.
 - A pace has 1 to 600 seconds, and at most 100 lines for each. A new pace counts from the last line.
 - A name is 1 to 32 of a-z, 0-9 and _. Capitals are read as lower case.
 - A comment or a cheer is 1 to 500 bytes, with no control characters or marks that change the
@@ -123,12 +125,15 @@
 - A block matches anywhere, even inside a word, ignoring case and Unicode form. Accents count, as in
   cheers, so `cafe` doesn't block `café`. There can be 200 different blocks. Older comments stay, and
   a count that's still fresh can be selected again once it's unblocked.
+- Words that only look alike don't match, in blocks or in cheers. An emoji with U+FE0F differs from
+  one without, and Turkish `İ` isn't a capital of `i`.
 - A malformed command gets its error first, even before `not_host`. For a post, `muted` comes next,
   then `blocked`, then `removed`, and then the rest. Those three use none of the 50 posts in a row.
 - The hosts share the mutes and blocks, which outlast their connections. These and removals are
   never refused or forgotten for lack of memory.
 - The pin outlasts the hosts' connections, and stays after the room forgets the comment, though `pin`
   and `reply` then get `unknown_comment` for that number. A refused `pin` leaves it as it was.
+- A pinned reply comes after its thread, at the newcomer's pace, and nothing is selected meanwhile.
 - A newcomer gets the comment that was pinned when they joined, even if the pin changes while they
   wait for its thread. It's first in line, and isn't one of the 20, 2,020 or 4,000 above.
 - A pinned reply keeps its thread. Once the room has forgotten a viewer's comment in it, `remove`
