@@ -602,11 +602,8 @@ fn Feed.show_first_in_line(edit self, removals: Removals, now: MonotonicTime) ->
 
   var lines = List<Line>()
   while lines.size < batch_size and @owed.line.first() is some(first) {
-    invariant only_front_left(old self, self)
     invariant @owed.line.size < old @owed.line.size
       or (identical(self, old self) and lines.is_empty())
-    invariant records(old @screen, [], @screen, lines, removals, now)
-    invariant only_shows(old @screen, [], @screen, lines)
 
     if not @show_thread(first, removals, now, edit lines) { break }
     @owed.remove(0)

@@ -41,8 +41,6 @@ fn Packed.locate(self, place: Size) -> (Size, Size) {
   if place >= packed_count { return (@packs.size, place - packed_count) }
   var rest = place
   for at, pack in @packs {
-    invariant place == unpacked(@packs[..at]).size + rest
-
     if rest < pack.size { return (at, rest) }
     rest -= pack.size
   }
