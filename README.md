@@ -132,14 +132,20 @@ The rules:
 ## What's only tested
 
 Also only tested are which comments and counts are favored, the other labels, the limits, blocks,
-and who gets a `removed` line, and when.
+and who gets a `removed` line, and when. So are these: that a comment only comes again for a reply
+that needs it, that a waiting reply follows its parent at once, that waiting viewers don't stop others
+from posting, and that every token that the server starts with gets its host in.
 
 - src/audience.tests generates webcasts with three viewers, who change pace, make friends and
   rejoin, and it fills the 500 remembered comments and the 256 places. Each viewer checks every
-  line's text, label, count, parent and time, and who was favored. Each `earlier` line must get its reply.
+  line's text, label, count, parent and time, and who was favored. Each `earlier` line must get its reply,
+  and so must a comment that comes again.
   The host removes, mutes, blocks and pins, and each refusal, `removed` line and pin is checked.
   How replies rank and share turns, and which count goes first, have only examples.
-- src/main.tests runs the real server on a simulated network, with clients that act at once.
+- src/main.tests runs the real server on a simulated network, with clients that act at once. It
+  also starts it with generated tokens.
+- src/work.tests counts a viewer's work with few replies waiting and with many, and test/answers.py
+  times 2,000 of the host's replies.
 - test/crowd.py checks every line of 3,000 viewers on real sockets. It times each stretch of a
   viewer's pace, to about a tenth of a second for 30 of them, and more loosely for the rest. It
   then does the same with 1,000 removals and 200 blocks.
@@ -147,6 +153,8 @@ and who gets a `removed` line, and when.
   comments, cheers and viewers, and src/memory.tests measures what one viewer holds.
 - On a small server, test/waiting.py has others post while viewers wait for long threads,
   test/behind.py has 60 viewers catch up at once, and test/hosts.py lets the host into a full one.
+- test/limits.py has a full audience reach all of its limits together, and slow/limits.sh does so on
+  larger servers. test/mixes.py tries ten ways for an audience to hold memory, on the smallest.
 - test/moderation.py removes what a small server has forgotten, tells 55 viewers of 500 removals
   each, and times 1,000 removals in a quiet audience.
 - test/pins.py has a small server forget the pinned comment, and then gives 60 newcomers the longest
@@ -156,6 +164,9 @@ With 14,000 viewers and 2,000 posts a second for five minutes, the server used a
 core and 1.4 GB. It runs on one core. The limit on open files caps the audience, and so does memory:
 it has 2,048 places for each GB of `STET_MEMORY`, which is otherwise the container's or the
 machine's. A few are kept for the hosts, and a viewer who finds the rest taken gets `bye full`.
+
+A host's reply takes about 2 microseconds for each viewer who has to wait for it, and about 10 more
+when its turn comes, whether 100 replies are waiting or 10,000.
 
 With 10,000 viewers and 2,000 posts a second for 20 seconds, 1,000 removals and 200 blocks made no
 clear difference to its CPU time. Each name that was ever muted takes about 170 bytes until the
