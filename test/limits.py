@@ -11,7 +11,9 @@ from seats import answer_new_comments, ask, count_gone, fill_seats, names, reply
 
 def posting_goes_on(megabytes, threads):
     host, [ann, *others] = fill_seats(megabytes)
-    reply_to_threads(others, threads)
+    for viewer in others:
+        reply_to_threads([viewer], threads)
+        assert ask(host, "unfriend ann") == "ok\n"  # The host has to keep reading.
     answer_new_comments(host, 2000)
 
     # ann holds nothing of her own, so it's the others who give way.
