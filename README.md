@@ -138,10 +138,10 @@ from posting, and that every token that the server starts with gets its host in.
 
 - src/audience.tests generates webcasts with three viewers, who change pace, make friends and
   rejoin, and it fills the 500 remembered comments and the 256 places. Each viewer checks every
-  line's text, label, count, parent and time, and who was favored. Each `earlier` line must get its reply,
-  and so must a comment that comes again.
-  The host removes, mutes, blocks and pins, and each refusal, `removed` line and pin is checked.
-  How replies rank and share turns, and which count goes first, have only examples.
+  line's text, label, count, parent and time, and who was favored. Each `earlier` line must get its
+  reply, and so must a comment that comes again. The host removes, mutes, blocks and pins, and each
+  refusal, `removed` line and pin is checked. How replies rank and share turns, and which count goes
+  first, have only examples.
 - src/main.tests runs the real server on a simulated network, with clients that act at once. It
   also starts it with generated tokens.
 - src/work.tests counts a viewer's work with few replies waiting and with many, and test/answers.py
@@ -154,7 +154,7 @@ from posting, and that every token that the server starts with gets its host in.
 - On a small server, test/waiting.py has others post while viewers wait for long threads,
   test/behind.py has 60 viewers catch up at once, and test/hosts.py lets the host into a full one.
 - test/limits.py has a full audience reach all of its limits together, and slow/limits.sh does so on
-  larger servers. test/mixes.py tries ten ways for an audience to hold memory, on the smallest.
+  larger servers. test/mixes.py tries eleven ways for an audience to hold memory, on the smallest.
 - test/moderation.py removes what a small server has forgotten, tells 55 viewers of 500 removals
   each, and times 1,000 removals in a quiet audience.
 - test/pins.py has a small server forget the pinned comment, and then gives 60 newcomers the longest

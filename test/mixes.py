@@ -86,6 +86,14 @@ def viewers_who_have_stopped_reading(viewers):
     return viewers[:1]
 
 
+def one_who_stops_reading_with_the_room_full(viewers):
+    answer(3 * megabytes, thread_size=99)  # Memory is nearly short, so nobody has given way yet.
+    viewers[0].socket.sendall(b"?\n" * 20_000)
+    time.sleep(1)
+    answer(2000)
+    return []
+
+
 def every_limit_at_once(viewers):
     for viewer in viewers:
         for number in range(500):
@@ -121,6 +129,7 @@ for mix in [
     different_pins,
     replies_that_the_room_has_shed,
     viewers_who_have_stopped_reading,
+    one_who_stops_reading_with_the_room_full,
     every_limit_at_once,
 ]:
     try:
