@@ -960,3 +960,125 @@ test "the server doesn't start with half a character in a token" {
     expect ended.exit_code == 2 and not ended.stderr.contains("secret")
   })
 }
+
+test "while a reply waits behind another, not even the host's comment in its thread comes" {
+  with_hosts_and(["bob", "cy", "dee"], () => {
+    expect ask("bob", "say one") == "ok #1"
+    expect ask("cy", "reply 1 two") == "ok #2"
+    expect ask("hal", "say quiz") == "ok #3"
+    expect ask("dee", "reply 3 guess") == "ok #4"
+    join("ann", "1 2")
+    start = Clock.monotonic()
+    expect ask("hal", "reply 2 yes\nreply 4 right\nsay hello") == "ok #5, ok #6, ok #7"
+    expect receive("ann") == "earlier #1 bob: one\nhost #7 hal: hello\n"
+    second = "earlier #2 cy re #1: two\nhost #5 hal re #2: yes\nhost #3 hal: quiz\n"
+    expect_at("ann", start, 2s, second)
+    expect_at("ann", start, 4s, "earlier #4 dee re #3: guess\nhost #6 hal re #4: right\n")
+    expect listen("ann", 1m) == ""
+  })
+}
+
+test "only the last 16 replies to a viewer outlast their places among the crowd's" {
+  with_server(() => {
+    join_as_host()
+    join("ann", "1 600")
+    join("cy")
+    expect ask("ann", "say hi") == "ok #1"
+    expect ask("cy", "say hi") == "ok #2"
+    expect receive("ann") == "crowd #2 cy: hi\n"
+    for id in 3..=278 {
+      command = if id <= 22 { "reply 1" } else { "say" }
+      heard = send_quickly("other", "join p{id} 1 600\n{command} hi\nquit\n")
+      expect heard.contains("ok #{id}\n")
+      close("other")
+    }
+
+    lines = (send("ann", "pace 60000 600\n") + listen("ann", 20m)).lines().map(line => copy line)
+    expect lines.size == 1 + 16 + 256 and lines[0] == "ok"
+    expect lines.filter(line => line.starts_with("answer"))
+      == List.filled_by(16, i => "answer #{i + 7} p{i + 7} re #1: hi")
+    expect lines.filter(line => line.starts_with("crowd"))
+      == List.filled_by(256, i => "crowd #{i + 23} p{i + 23}: hi")
+  })
+}
+
+test "whoever has an author's name now gets their removed words, and is told" {
+  with_hosts_and(["bob", "cy"], () => {
+    expect ask("bob", "say rude\nquit") == "ok #1"
+    close("bob")
+    expect ask("cy", "reply 1 stop") == "ok #2"
+    expect ask("hal", "remove 1") == "ok"
+    for name in ["bob", "ann"] { join(name) }
+    expect ask("hal", "reply 2 agreed") == "ok #3"
+    rest = "earlier #2 cy re #1: stop\nhost #3 hal re #2: agreed\n"
+    expect listen("bob", 1m) == "you #1 bob: rude\nremoved #1\n{rest}"
+    expect listen("ann", 1m) == "gone #1\n{rest}"
+  })
+}
+
+test "words that only look alike don't match, in cheers or in blocks" {
+  (marked_heart, bare_heart) = ("\u{2764}\u{fe0f}", "\u{2764}")
+  with_hosts_and(["ann", "bob"], () => {
+    expect send("ann", "cheer {marked_heart}\n") == "ok\ncheered 1 x1: {marked_heart}\n"
+    expect receive("bob") == "cheer 1 x1: {marked_heart}\n"
+    expect send("bob", "cheer {bare_heart}\n") == "ok\ncheered 2 x1: {bare_heart}\n"
+    expect ask("hal", "block {marked_heart}\nblock sinir") == "ok, ok"
+    expect ask("ann", "say {marked_heart}\nsay SINIR") == "error blocked, error blocked"
+    expect ask("ann", "say {bare_heart}\nsay S\u{130}N\u{130}R") == "ok #1, ok #2"
+  })
+}
+
+test "a line can be 1,024 bytes before its ending, and no more" {
+  ending = each("\n", "\r\n")
+  with_server(() => {
+    join("ann")
+    expect send("ann", "say hi".pad_end(1024) + ending) == "ok #1\nyou #1 ann: hi\n"
+    goodbye = write_bytes_until("ann", "say hi".pad_end(1025) + ending, 5s, _ => false)
+    expect goodbye.bytes() == "bye line_too_long\n".bytes and goodbye.is_closed()
+  })
+}
+
+test "a client that closes its sending side has its whole lines carried out, and frees its name" {
+  with_server(() => {
+    client = net.connect("127.0.0.1", scenarios.port)
+    client.add("join ann 1 1\nsay one\nsay two")
+    Net.shutdown(client)
+    var heard = List<u8>()
+    while client.next() is some(bytes) { heard.append(bytes) }
+    expect heard.utf8_lossy() == "ok joined as ann\nok #1\nyou #1 ann: one\n"
+    join("ann")
+    expect ask("ann", "say three") == "ok #2"
+  })
+}
+
+test "the server doesn't start without HOST_TOKENS, or with one token for two hosts" {
+  settings: List<Text> = if each(true, false) {
+    []
+  } else {
+    ["HOST_TOKENS=hal:{token},hana:{token}"]
+  }
+
+  scenarios.run(main, autostart: false, settings: settings.map(setting => setting[..]), () => {
+    ended = scenarios.run_command("--listen 127.0.0.1:8090")
+    expect ended.exit_code == 2 and ended.stdout == ""
+    expect ended.stderr.contains("HOST_TOKENS") and not ended.stderr.contains(token)
+  })
+}
+
+test "a host can have two tokens, and either replaces the other's connection" {
+  settings = ["HOST_TOKENS=hal:{token},hal:{token}4", "--listen", "127.0.0.1:8090"]
+  scenarios.run(main, settings: settings, () => {
+    join_as_host()
+    expect send("second", "host {token}4 100 1\n") == "ok joined as hal\n"
+    expect receive("hal") == "bye replaced\n"
+  })
+}
+
+test "with no tokens there's no host" {
+  scenarios.run(main, settings: ["HOST_TOKENS=\{}", "--listen", "127.0.0.1:8090"], () => {
+    join("hal", "1 1")
+    expect send("hal", "say hi\n") == "ok #1\nyou #1 hal: hi\n"
+    expect ask("hal", "unpin") == "error not_host"
+    expect ask("other", "host {token} 100 1") == "error bad_token"
+  })
+}
