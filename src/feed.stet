@@ -3,7 +3,7 @@
 import ./cheers { Tally, board_size }
 import ./comment { Comment, add_thread }
 import ./name { Name }
-import ./owed { Owed }
+import ./owed { Owed, max_owed, max_own_waiting }
 import ./pace { Pace }
 import ./removals { Removals }
 import ./room { Room, host_comments_when_short, max_held_when_short }
@@ -19,8 +19,6 @@ const max_context = 5
 // A viewer who is behind gets about this many lines at a time, since all at once takes megabytes.
 pub const batch_size = 64
 
-pub const max_owed = 10_000
-pub const max_own_waiting = 20
 pub const max_friends = 500
 
 // Where a line can come from. Answers are replies to the viewer.
@@ -45,10 +43,6 @@ pub type Feed {
   // What the viewer has posted since the feed last advanced.
   own_comments: List<Frozen<Comment>> = [],
   owed: Owed,
-  // Those in that line that the viewer has posted.
-  own_in_line: List<Frozen<Comment>> = [],
-  // The comment that was pinned when the viewer came. It's first in that line, until it's shown.
-  pinned_id: Int?,
   // A selected reply that has reserved turns for its thread.
   promised: Frozen<Comment>? = none,
   // This shares the turns of its lane, until it needs few enough to reserve them.
@@ -78,7 +72,7 @@ pub type Feed {
     advance,
     read_removals,
     show_owed,
-    show_first_in_line,
+    show_front_of_queue,
     show_ready,
     show_others,
     show_selected,
@@ -90,7 +84,7 @@ pub type Feed {
   claim every method except [advance] {
     @host_comment_count == old @host_comment_count and @is_catching_up == old @is_catching_up
   }
-  claim every method except [advance, show_owed, show_first_in_line, show_ready] {
+  claim every method except [advance, show_owed, show_front_of_queue, show_ready] {
     identical(@owed.comments(), old @owed.comments())
   }
   claim every method except [advance, forget_old] { forgets_nothing(old @screen, @screen) }
@@ -107,13 +101,11 @@ pub fn Feed.new(viewer: Name, pace: Pace, room: Room) -> Feed {
   claim result.host_comment_count == room.said_by_host.size
   claim result.starts_with_pin(room)
 
-  var owed = Owed()
-  if room.pinned is some(comment) { owed.append([comment]) }
+  owed = Owed(room.pinned)
   Feed {
     screen: Screen.new(viewer, pace, room.latest_id),
     due: proof_only(owed.comments()),
     owed,
-    pinned_id: room.pinned?.id,
     cheer_counts: Map.of(room.cheers.board.value, tally => (tally.id, Int(tally.count))),
     room_version: room.version(),
     removal_count: room.removals.count,
@@ -122,7 +114,7 @@ pub fn Feed.new(viewer: Name, pace: Pace, room: Room) -> Feed {
   }
 }
 
-// The pinned comment is all that's due and in line, and no line has been made yet.
+// The pinned comment is all that's due and queued, and no line has been made yet.
 pub spec fn Feed.starts_with_pin(self, room: Room) -> Bool {
   @screen.transcript.is_empty()
     and identical(@owed.comments(), @due)
@@ -142,21 +134,11 @@ pub fn Feed.remove_friend(edit self, name: Name) { @friends.swap_remove(name) }
 
 pub fn Feed.time_to_turn(self, now: MonotonicTime) -> Duration { @screen.time_to_turn(now) }
 
-fn Feed.awaits_pin(self) -> Bool { @owed.line.first() is some(first) and first.id == @pinned_id }
-
-// What's in line from after the viewer came. The pin can be far older, and isn't a sign that they
-// have fallen behind.
-spec fn Feed.backlog(self) -> [Frozen<Comment>] { @owed.comments()[@backlog_start()..] }
-
-fn Feed.backlog_start(self) -> Size {
-  if @awaits_pin() { 1 } else { 0 }
-}
-
 // A waiting reply keeps its whole thread in memory, even the part that was shown. So a viewer can't
 // pile them up. Nothing more is selected while one of theirs waits.
 pub fn Feed.may_answer(self, id: Int, room: Room) -> Bool {
   if @screen.has_seen(id) { return true }
-  if @own_in_line.size >= max_own_waiting { return false }
+  if @owed.own.size >= max_own_waiting { return false }
   if room.is_host(@screen.viewer) { return true }  // `holds_too_much` limits the host's threads.
 
   // The pin counts too, since each viewer's may be different.
@@ -168,8 +150,8 @@ pub fn Feed.may_answer(self, id: Int, room: Room) -> Bool {
 // The ids of the comments that this viewer waits for, and others may not.
 fn Feed.own_threads(self, with_pin: Bool) -> Set<Int> {
   var held = Set<Int>()
-  if with_pin and @awaits_pin() { add_thread(edit held, @owed.line.at(0).value) }
-  for reply in @own_in_line + @begun() { add_thread(edit held, reply.value) }
+  if with_pin and @owed.awaited_pin() is some(pin) { add_thread(edit held, pin.value) }
+  for reply in @owed.own + @begun() { add_thread(edit held, reply.value) }
   held
 }
 
@@ -200,17 +182,17 @@ pub fn Feed.has_read_host(self, room: Room) -> Bool {
 
 // The viewer waits for something besides the host's replies and the room's pin.
 spec fn Feed.has_own_threads(self, room: Room) -> Bool {
-  @own_in_line.size > 0
+  @owed.own.size > 0
     or @promised is not none
     or @long_thread is not none
-    or (@awaits_pin() and @pinned_id != room.pinned?.id)
+    or (@owed.awaited_pin() is some(pin) and pin.id != room.pinned?.id)
 }
 
 // Whether the viewer has to give way. Counting is slow, so it waits until memory is short again.
 pub fn Feed.holds_too_much(self, room: Room) -> Bool {
   claim if result {
     (room.is_squeezed() and @has_own_threads(room))
-      or any reply in @backlog() { reply.id <= room.last_shed_id }
+      or any reply in @owed.backlog() { reply.id <= room.last_shed_id }
   }
 
   @shortage_version != room.shortage_version()
@@ -221,39 +203,20 @@ fn Feed.holds_too_many_threads(self, room: Room) -> Bool {
   if not room.is_squeezed() or room.is_host(@screen.viewer) { return false }
 
   // The room keeps its own pin in any case.
-  @own_threads(with_pin: @pinned_id != room.pinned?.id).size > room.viewer_limit()
+  @own_threads(with_pin: @owed.awaited_pin()?.id != room.pinned?.id).size > room.viewer_limit()
 }
 
 // Whether the feed keeps replies of the host's that the room had no memory for, and holds more than
 // the room would.
 fn Feed.holds_too_much_of_host(self, room: Room) -> Bool {
-  oldest = @oldest_of_host() else return false
+  oldest = @owed.oldest_of_host() else return false
   if oldest.id > room.last_shed_id { return false }
-  if room.is_exhausted() { return true }
-  var held = Set<Int>()
-  @owed.line.each(reply => {
-    if reply.is_by_host and reply.id != @pinned_id { add_thread(edit held, reply) }
-  })
-
-  held.size > max_held_when_short
+  room.is_exhausted() or @owed.held_for_host() > max_held_when_short
 }
 
-// Returns the first of the host's replies in the backlog.
-fn Feed.oldest_of_host(self) -> Frozen<Comment>? {
-  claim if result is some(oldest) {
-    any reply in @backlog() { reply.id == oldest.id }
-  }
-
-  for place in @backlog_start()..@owed.line.size {
-    if @owed.line.at(place).is_by_host { return @owed.line.at(place) }
-  }
-
-  none
-}
-
-// Whether more replies are in line than a viewer may have when memory is short.
-pub fn Feed.has_long_line(self) -> Bool {
-  @owed.line.size - @backlog_start() > host_comments_when_short + max_own_waiting
+// Whether more replies are queued than a viewer may have when memory is short.
+pub fn Feed.has_long_queue(self) -> Bool {
+  @owed.backlog_size() > host_comments_when_short + max_own_waiting
 }
 
 pub fn Feed.has_read_all(self, room: Room) -> Bool { @room_version == room.version() }
@@ -286,7 +249,7 @@ pub fn Feed.read_news(self, room: Room, now: MonotonicTime) -> News fails TooFar
 
   // The backlog leaves out the pinned comment, which the room may have forgotten.
   spec needs_nothing_shed = @host_comment_count >= room.shed_count
-    and every reply in @backlog() { reply.id > room.last_shed_id }
+    and every reply in @owed.backlog() { reply.id > room.last_shed_id }
   claim if @unread(room).size <= 10_000 and needs_nothing_shed {
     succeeds or (room.is_squeezed() and @has_own_threads(room))
   }
@@ -408,7 +371,7 @@ pub fn Feed.advance(edit self, take news: News, now: MonotonicTime) -> List<Line
 
   claim if succeeds and (old news).from_host.size >= batch_size { @is_catching_up }
 
-  claim if old @owed.line.size + old @own_comments.size + (old news).from_host.size <= max_owed {
+  claim if old @owed.size() + old @own_comments.size + (old news).from_host.size <= max_owed {
     succeeds
   }
 
@@ -416,12 +379,12 @@ pub fn Feed.advance(edit self, take news: News, now: MonotonicTime) -> List<Line
   // doesn't go to a `removed` line.
   claim if succeeds {
     spec has_turn = (old @screen).has_turn(now) and result.first()?.content is not some(:removed(_))
-    every place in 0..old @owed.line.size { gains_ground(old self, self, place, has_turn) }
+    every place in 0..old @owed.size() { gains_ground(old self, self, place, has_turn) }
   }
 
   // Nor does it wait while the viewer has a turn.
   claim if succeeds {
-    @owed.line.size == 0 or not @screen.has_turn(now) or @is_catching_up
+    @owed.size() == 0 or not @screen.has_turn(now) or @is_catching_up
   }
 
   claim identical(@due, old @due + (old news).from_host)
@@ -451,12 +414,11 @@ pub fn Feed.advance(edit self, take news: News, now: MonotonicTime) -> List<Line
   own: List<Frozen<Comment>> = if is_early { [] } else { replace(edit @own_comments, []) }
   var arrivals = own + news.from_host
   arrivals.sort_by(comment => comment.id)  // The viewer may have posted since the host did.
-  @own_in_line.append(arrivals.filter(comment => comment.author == @screen.viewer))
-  @owed.append(arrivals)
+  @owed.append(arrivals, @screen.viewer)
 
   removed_lines = @read_removals(news.removals, now)
   owed_lines = @show_owed(news.removals, now)
-  if @owed.line.size > max_owed { fail TooFarBehind {} }
+  if @owed.size() > max_owed { fail TooFarBehind {} }
 
   spec served = @screen
   @is_catching_up = is_behind or owed_lines.size >= batch_size
@@ -466,7 +428,7 @@ pub fn Feed.advance(edit self, take news: News, now: MonotonicTime) -> List<Line
     @show_others(news.selected, news.removals, now)
   }
 
-  if @owed.line.size > 0 {
+  if @owed.size() > 0 {
     proof showing_helps(served, @screen, @owed.comments()[0].value)
   }
 
@@ -493,7 +455,7 @@ fn Feed.read_removals(edit self, removals: Removals, now: MonotonicTime) -> List
     result[0].content is :removed(_)
   }
 
-  claim if @owed.line.size > 0 {
+  claim if @owed.size() > 0 {
     @screen.missing_count(@owed.comments()[0].value)
       <= (old @screen).missing_count(@owed.comments()[0].value)
   } by {
@@ -533,13 +495,14 @@ fn Feed.show_others(
   lines
 }
 
-// The comment at this place in line was shown, or it moved up. Or else it kept its place, and the
-// first in line needs no more earlier comments than it did, and fewer if the viewer had a turn.
+// The comment at this place in the queue was shown, or it moved up. Or else it kept its place, and
+// the first in the queue needs no more earlier comments than it did, and fewer if the viewer had a
+// turn.
 spec fn gains_ground(before: Feed, after: Feed, place: Int, has_turn: Bool) -> Bool {
   comment = before.owed.comments().get(place) else return true
   first = before.owed.comments()[0]
   carries(after.screen.transcript, comment.id)
-    or has_id(after.owed.comments()[..min(place, after.owed.line.size)], comment.id)
+    or has_id(after.owed.comments()[..min(place, after.owed.size())], comment.id)
     or (after.owed.comments().get(place)?.id == comment.id
       and identical(after.owed.comments()[0], first)
       and is_closer(before.screen, after.screen, first.value, has_turn))
@@ -551,8 +514,8 @@ spec fn is_closer(before: Screen, after: Screen, reply: Comment, has_turn: Bool)
 
 fn Feed.show_owed(edit self, removals: Removals, now: MonotonicTime) -> List<Line> {
   spec has_turn = (old @screen).has_turn(now)
-  claim every place in 0..old @owed.line.size { gains_ground(old self, self, place, has_turn) }
-  claim @owed.line.size == 0 or not @screen.has_turn(now) or result.size >= batch_size
+  claim every place in 0..old @owed.size() { gains_ground(old self, self, place, has_turn) }
+  claim @owed.size() == 0 or not @screen.has_turn(now) or result.size >= batch_size
   claim every comment in old @owed.comments() {
     (old @screen).has_seen(comment.id)
       or carries(result, comment.id)
@@ -560,26 +523,27 @@ fn Feed.show_owed(edit self, removals: Removals, now: MonotonicTime) -> List<Lin
         and @owed.comments().any(kept => kept.id == comment.id))
   }
 
-  claim @owed.line.size <= old @owed.line.size and @screen.viewer == old @screen.viewer
+  claim @owed.size() <= old @owed.size() and @screen.viewer == old @screen.viewer
   claim records(old @screen, [], @screen, result, removals, now)
 
-  var lines = @show_first_in_line(removals, now)
+  var lines = @show_front_of_queue(removals, now)
   for line in lines {
     if line.content is :comment(comment, :earlier | :gone) { @owed.note_shown(comment.id) }
   }
 
   while lines.size < batch_size and @owed.next_place() is some(place) {
-    invariant every at in 0..old @owed.line.size { gains_ground(old self, self, at, has_turn) }
-    invariant @owed.line.size == 0 or not @screen.has_turn(now) or lines.size >= batch_size
-    invariant @owed.line.size <= old @owed.line.size
+    invariant every at in 0..old @owed.size() { gains_ground(old self, self, at, has_turn) }
+    invariant @owed.size() == 0 or not @screen.has_turn(now) or lines.size >= batch_size
+    invariant @owed.size() <= old @owed.size()
     invariant records(old @screen, [], @screen, lines, removals, now)
     invariant only_shows(old @screen, [], @screen, lines)
     invariant every comment in old @owed.comments() {
       @screen.has_seen(comment.id) or any kept in @owed.comments() { identical(kept, comment) }
     }
 
-    // Only the first in line has its place kept, so no other begins a thread that it can't finish.
-    if @screen.last_paced_missing(@owed.line.at(place).value) is some(id) {
+    // Only the first in the queue has its place kept, so no other begins a thread that it can't
+    // finish.
+    if @screen.last_paced_missing(@owed.at(place).value) is some(id) {
       @owed.set_aside(place, until_shown: id)
     } else {
       @show_ready(place, removals, now, edit lines)
@@ -589,21 +553,20 @@ fn Feed.show_owed(edit self, removals: Removals, now: MonotonicTime) -> List<Lin
   lines
 }
 
-// Shows comments from the front of the line, until one has to wait for a turn.
-fn Feed.show_first_in_line(edit self, removals: Removals, now: MonotonicTime) -> List<Line> {
+// Shows comments from the front of the queue, until one has to wait for a turn.
+fn Feed.show_front_of_queue(edit self, removals: Removals, now: MonotonicTime) -> List<Line> {
   claim only_front_left(old self, self)
-  claim if @owed.line.size == old @owed.line.size and @owed.line.size > 0 {
+  claim if @owed.size() == old @owed.size() and @owed.size() > 0 {
     is_closer(old @screen, @screen, @owed.comments()[0].value, (old @screen).has_turn(now))
   }
 
-  claim @owed.line.size == 0 or not @screen.has_turn(now) or result.size >= batch_size
+  claim @owed.size() == 0 or not @screen.has_turn(now) or result.size >= batch_size
   claim records(old @screen, [], @screen, result, removals, now)
   claim only_shows(old @screen, [], @screen, result)
 
   var lines = List<Line>()
-  while lines.size < batch_size and @owed.line.first() is some(first) {
-    invariant @owed.line.size < old @owed.line.size
-      or (identical(self, old self) and lines.is_empty())
+  while lines.size < batch_size and @owed.first() is some(first) {
+    invariant @owed.size() < old @owed.size() or (identical(self, old self) and lines.is_empty())
 
     if not @show_thread(first, removals, now, edit lines) { break }
     @owed.remove(0)
@@ -612,15 +575,15 @@ fn Feed.show_first_in_line(edit self, removals: Removals, now: MonotonicTime) ->
   lines
 }
 
-// All that has left the line was at its front, and has been shown.
+// All that has left the queue was at its front, and has been shown.
 spec fn only_front_left(before: Feed, after: Feed) -> Bool {
-  count = before.owed.line.size - after.owed.line.size
+  count = before.owed.size() - after.owed.size()
   count >= 0
     and identical(after.owed.comments(), before.owed.comments()[count..])
     and every place in 0..count { after.screen.has_seen(before.owed.comments()[place].id) }
 }
 
-// Shows the comment at this place in line, whose thread needs no turn.
+// Shows the comment at this place in the queue, whose thread needs no turn.
 fn Feed.show_ready(
   edit self,
   place: Size,
@@ -633,14 +596,14 @@ fn Feed.show_ready(
   claim (old @screen).has_turn(now) or not @screen.has_turn(now)
   claim records(old @screen, old lines, @screen, lines, removals, now)
   claim only_shows(old @screen, old lines, @screen, lines)
-  claim if old @owed.line.size > 0 {
+  claim if old @owed.size() > 0 {
     spec first = (old @owed.comments())[0].value
     @screen.missing_count(first) <= (old @screen).missing_count(first)
   } by {
     showing_helps(old @screen, @screen, (old @owed.comments())[0].value)
   }
 
-  if not @show_thread(@owed.line.at(place), removals, now, edit lines) { panic("it needs no turn") }
+  if not @show_thread(@owed.at(place), removals, now, edit lines) { panic("it needs no turn") }
   @owed.remove(place)
 }
 
@@ -679,17 +642,17 @@ spec fn may_wait(comment: Comment, viewer: Name) -> Bool {
 
 fn Feed.forget_old(edit self, board: [Tally]) {
   claim identical(@screen.transcript, old @screen.transcript)
-  claim if @owed.line.first() is some(first) {
+  claim if @owed.first() is some(first) {
     @screen.missing_count(first.value) <= (old @screen).missing_count(first.value)
   }
 
-  @own_in_line.retain(comment => not @screen.has_seen(comment.id))
+  @owed.retire_own(@screen)
 
   // An owed reply may have brought a selected one along, which mustn't come again once forgotten.
   if @promised is some(reply) and @screen.has_seen(reply.id) { @promised = none }
   if @long_thread is some(thread) and @screen.has_seen(thread.reply.id) { @long_thread = none }
   var awaited = @begun()
-  if @owed.line.first() is some(first) { awaited.push(first) }
+  if @owed.first() is some(first) { awaited.push(first) }
   @screen.forget_old(awaited)
 
   // A fold only returns to the board with a higher count, so no count is selected twice.

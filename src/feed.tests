@@ -590,15 +590,15 @@ test "a pinned reply that the room has forgotten arrives, and so do 2,000 more o
   expect scene.turns(2000).count(line => line.starts_with("host")) == 2000
 }
 
-test "a pinned reply doesn't make a line of waiting replies too long" {
+test "a pinned reply doesn't make a queue of waiting replies too long" {
   var scene = Scene(1, 600)
   scene.join_with_pin(2)
   for _ in 0..2000 { scene.say("hal", re: 2) }
   for _ in 0..20 { scene.say("me", re: 2) }
   expect scene.turns(1) == ["earlier #1 old"]
-  expect not scene.feed.has_long_line()
+  expect not scene.feed.has_long_queue()
   scene.say("hal", re: 2)
-  expect scene.turns(1).is_empty() and scene.feed.has_long_line()
+  expect scene.turns(1).is_empty() and scene.feed.has_long_queue()
 }
 
 test "a host's own pinned reply isn't one of their 20" {

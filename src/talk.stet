@@ -318,10 +318,10 @@ fn is_memory_short() -> Bool {
   not config.has_memory_for_growth(limit / 10 * (7 - tenths))  // The library stops at seven.
 }
 
-// Long lines of waiting replies take memory that counts as the room's. So they give way at a third
+// Long queues of waiting replies take memory that counts as the room's. So they give way at a third
 // of the limit, before they could leave the room short.
 fn Session.has_to_give_way(self) -> Bool {
-  if not @feed.has_long_line() { return false }
+  if not @feed.has_long_queue() { return false }
   limit = runtime.read(:memory_limit) else return false
   runtime.read(:memory) is some(used) and used > limit / 3
 }
