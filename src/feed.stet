@@ -33,8 +33,9 @@ const rota: [[Lane; 4]; 4] = [
   [:cheers, :crowd, :friends, :answers],
 ]
 
-// A selected reply that needed more earlier comments than `max_context`, and has had the first.
-data LongThread { reply: Frozen<Comment>, lane: Lane, had_last_turn: Bool }
+// A selected reply whose thread has begun. It shares the turns of its lane, until it needs few
+// enough earlier comments to reserve them.
+data Begun { reply: Frozen<Comment>, lane: Lane, had_last_turn: Bool }
 
 pub type Feed {
   pub readonly screen: Screen,
@@ -43,10 +44,9 @@ pub type Feed {
   // What the viewer has posted since the feed last advanced.
   own_comments: List<Frozen<Comment>> = [],
   owed: Owed,
-  // A selected reply that has reserved turns for its thread.
-  promised: Frozen<Comment>? = none,
-  // This shares the turns of its lane, until it needs few enough to reserve them.
-  long_thread: LongThread? = none,
+  // Newest first. Nothing is selected while one reserves turns, and no long thread while one
+  // shares them, so there are two at most.
+  begun: List<Begun> = [],
   own_cheers: List<Tally> = [],
   // The last count that the viewer was shown of each fold, or its count when they came.
   cheer_counts: Map<Int, Int>,
@@ -151,17 +151,11 @@ pub fn Feed.may_answer(self, id: Int, room: Room) -> Bool {
 fn Feed.own_threads(self, with_pin: Bool) -> Set<Int> {
   var held = Set<Int>()
   if with_pin and @owed.awaited_pin() is some(pin) { add_thread(edit held, pin.value) }
-  for reply in @owed.own + @begun() { add_thread(edit held, reply.value) }
+  for reply in @owed.own + @begun_replies() { add_thread(edit held, reply.value) }
   held
 }
 
-// The selected replies whose threads have begun.
-fn Feed.begun(self) -> List<Frozen<Comment>> {
-  var replies = List<Frozen<Comment>>()
-  if @promised is some(reply) { replies.push(reply) }
-  if @long_thread is some(thread) { replies.push(thread.reply) }
-  replies
-}
+fn Feed.begun_replies(self) -> List<Frozen<Comment>> { @begun.map(thread => thread.reply) }
 
 pub fn Feed.add_own(edit self, comment: Frozen<Comment>) {
   claim identical(@due, old @due + if comment.is_by_host { [] } else { [comment] })
@@ -183,8 +177,7 @@ pub fn Feed.has_read_host(self, room: Room) -> Bool {
 // The viewer waits for something besides the host's replies and the room's pin.
 spec fn Feed.has_own_threads(self, room: Room) -> Bool {
   @owed.own.size > 0
-    or @promised is not none
-    or @long_thread is not none
+    or @begun.size > 0
     or (@owed.awaited_pin() is some(pin) and pin.id != room.pinned?.id)
 }
 
@@ -241,7 +234,7 @@ pub type News {
   selected: (Lane, Selection)?,
 }
 
-type Selection = comment(Frozen<Comment>) | cheer(Tally) | long_thread
+type Selection = comment(Frozen<Comment>) | cheer(Tally) | more_of(reply: Frozen<Comment>)
 
 pub fn Feed.read_news(self, room: Room, now: MonotonicTime) -> News fails TooFarBehind {
   claim if succeeds { identical(result.from_host, @next_batch(room)) }
@@ -275,8 +268,8 @@ fn Feed.select(self, room: Room, now: MonotonicTime) -> (Lane, Selection)? {
       :cheers => @best_cheer(room, now).map(tally => Selection.cheer(tally))
     }
 
-    if @long_thread is some(thread) and thread.lane == lane {
-      if best is none or not thread.had_last_turn { return (lane, Selection.long_thread) }
+    if @begun.first_where(each => each.lane == lane) is some(thread) {
+      if best is none or not thread.had_last_turn { return (lane, Selection.more_of(thread.reply)) }
     }
 
     if best is some(selection) { return (lane, selection) }
@@ -340,7 +333,7 @@ fn Feed.best_of(
 
     if not @screen.is_news(comment.value) { continue }
     is_long = not @screen.misses_at_most(comment.value, max_context)
-    if is_long and @long_thread is not none { continue }
+    if is_long and not @begun.is_empty() { continue }
     rank = (is_long, @screen.times_shown(comment.author))
     if rank >= best_rank or room.removals.has(comment.id, comment.author) { continue }
     if rank == (false, 0) { return comment }  // In a large crowd, this ends the search early.
@@ -432,6 +425,7 @@ pub fn Feed.advance(edit self, take news: News, now: MonotonicTime) -> List<Line
     proof showing_helps(served, @screen, @owed.comments()[0].value)
   }
 
+  @retire_seen_replies()
   @forget_old(news.board.value)
   removed_lines + owed_lines + other_lines
 }
@@ -480,12 +474,10 @@ fn Feed.show_others(
 
   var lines = List<Line>()
   for tally in replace(edit @own_cheers, []) { @show_cheer(tally, now, edit lines) }
-  if @promised is some(reply) and @show_thread(reply, removals, now, edit lines) {
-    @promised = none
-  }
-
-  if @long_thread is some(thread) and @screen.misses_at_most(thread.reply.value, max_context) {
-    if @show_thread(thread.reply, removals, now, edit lines) { @long_thread = none }
+  for reply in @begun_replies() {
+    if @screen.misses_at_most(reply.value, max_context) {
+      _ = @show_thread(reply, removals, now, edit lines)
+    }
   }
 
   if @screen.has_turn(now) and selected is some((lane, selection)) {
@@ -640,18 +632,20 @@ spec fn may_wait(comment: Comment, viewer: Name) -> Bool {
   comment.parent is not none or not (comment.is_by_host or comment.author == viewer)
 }
 
+// A reply may have come in another's thread. Call this before the screen forgets that it was seen,
+// or it would come again.
+fn Feed.retire_seen_replies(edit self) {
+  @owed.retire_own(@screen)
+  @begun.retain(thread => not @screen.has_seen(thread.reply.id))
+}
+
 fn Feed.forget_old(edit self, board: [Tally]) {
   claim identical(@screen.transcript, old @screen.transcript)
   claim if @owed.first() is some(first) {
     @screen.missing_count(first.value) <= (old @screen).missing_count(first.value)
   }
 
-  @owed.retire_own(@screen)
-
-  // An owed reply may have brought a selected one along, which mustn't come again once forgotten.
-  if @promised is some(reply) and @screen.has_seen(reply.id) { @promised = none }
-  if @long_thread is some(thread) and @screen.has_seen(thread.reply.id) { @long_thread = none }
-  var awaited = @begun()
+  var awaited = @begun_replies()
   if @owed.first() is some(first) { awaited.push(first) }
   @screen.forget_old(awaited)
 
@@ -670,24 +664,15 @@ fn Feed.show_selected(
   edit lines: List<Line>,
 ) {
   @place_in_rota = (@place_in_rota + 1) % rota.size
-  if edit @long_thread is some(thread) and thread.lane == lane {
-    thread.had_last_turn = selection is :long_thread
+  for edit thread in @begun {
+    if thread.lane == lane { thread.had_last_turn = selection is :more_of(_) }
   }
 
   match selection {
     :cheer(tally) => @show_cheer(tally, now, edit lines)
-    :long_thread => if @long_thread is some(thread)
-        and @show_thread(thread.reply, removals, now, edit lines) {
-      @long_thread = none
-    }
-    :comment(comment) => {
-      is_short = @screen.misses_at_most(comment.value, max_context)
-      if @show_thread(comment, removals, now, edit lines) { return }
-      if is_short {
-        @promised = comment
-      } else {
-        @long_thread = LongThread { reply: comment, lane, had_last_turn: true }
-      }
+    :more_of(reply) => _ = @show_thread(reply, removals, now, edit lines)
+    :comment(comment) => if not @show_thread(comment, removals, now, edit lines) {
+      @begun.insert(0, Begun { reply: comment, lane, had_last_turn: true })
     }
   }
 }
