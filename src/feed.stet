@@ -1,6 +1,6 @@
 // Selects one viewer's lines. Each viewer pulls from the room at their own pace, so posting a
 // comment costs the same however large the audience is.
-import ./cheers { Tally, board_size }
+import ./cheers { Tally }
 import ./comment { Comment, add_thread }
 import ./name { Name }
 import ./owed { Owed, max_owed, max_own_waiting }
@@ -8,48 +8,18 @@ import ./pace { Pace }
 import ./removals { Removals }
 import ./room { Room, host_comments_when_short, max_held_when_short }
 import ./screen { Line, Reason, Screen, carries, forgets_nothing, showing_helps }
-
-// A comment can be selected for at least one period of the viewer's pace, and this much longer.
-const grace = 5s
-
-// A selected reply reserves the viewer's next turns, if it needs no more earlier comments than
-// this.
-const max_context = 5
+import ./selector { Selection, Selector, max_context }
 
 // A viewer who is behind gets about this many lines at a time, since all at once takes megabytes.
 pub const batch_size = 64
 
-pub const max_friends = 500
-
-// Where a line can come from. Answers are replies to the viewer.
-type Lane = friends | answers | crowd | cheers
-
-// A viewer's turns go through these rows, and each takes from its first lane that has something.
-// So friends and answers can have every other line, and no lane can shut out another.
-const rota: [[Lane; 4]; 4] = [
-  [:answers, :friends, :crowd, :cheers],
-  [:crowd, :cheers, :friends, :answers],
-  [:friends, :answers, :crowd, :cheers],
-  [:cheers, :crowd, :friends, :answers],
-]
-
-// A selected reply whose thread has begun. It shares the turns of its lane, until it needs few
-// enough earlier comments to reserve them.
-data Begun { reply: Frozen<Comment>, lane: Lane, had_last_turn: Bool }
-
 pub type Feed {
   pub readonly screen: Screen,
-  friends: Set<Name> = Set(),
-  place_in_rota: Size = 0,
+  selector: Selector,
   // What the viewer has posted since the feed last advanced.
   own_comments: List<Frozen<Comment>> = [],
   owed: Owed,
-  // Newest first. Nothing is selected while one reserves turns, and no long thread while one
-  // shares them, so there are two at most.
-  begun: List<Begun> = [],
   own_cheers: List<Tally> = [],
-  // The last count that the viewer was shown of each fold, or its count when they came.
-  cheer_counts: Map<Int, Int>,
   // How far the feed has read in the room.
   room_version: Int,
   removal_count: Size,
@@ -106,7 +76,7 @@ pub fn Feed.new(viewer: Name, pace: Pace, room: Room) -> Feed {
     screen: Screen.new(viewer, pace, room.latest_id),
     due: proof_only(owed.comments()),
     owed,
-    cheer_counts: Map.of(room.cheers.board.value, tally => (tally.id, Int(tally.count))),
+    selector: Selector(room.cheers.board.value),
     room_version: room.version(),
     removal_count: room.removals.count,
     shortage_version: room.shortage_version(),
@@ -124,13 +94,9 @@ pub spec fn Feed.starts_with_pin(self, room: Room) -> Bool {
 pub fn Feed.set_pace(edit self, pace: Pace) { @screen.set_pace(pace) }
 
 // Returns false if the viewer has too many friends.
-pub fn Feed.add_friend(edit self, name: Name) -> Bool {
-  if @friends.size >= max_friends { return @friends.has(name) }
-  @friends.add(name)
-  true
-}
+pub fn Feed.add_friend(edit self, name: Name) -> Bool { @selector.add_friend(name) }
 
-pub fn Feed.remove_friend(edit self, name: Name) { @friends.swap_remove(name) }
+pub fn Feed.remove_friend(edit self, name: Name) { @selector.remove_friend(name) }
 
 pub fn Feed.time_to_turn(self, now: MonotonicTime) -> Duration { @screen.time_to_turn(now) }
 
@@ -151,11 +117,9 @@ pub fn Feed.may_answer(self, id: Int, room: Room) -> Bool {
 fn Feed.own_threads(self, with_pin: Bool) -> Set<Int> {
   var held = Set<Int>()
   if with_pin and @owed.awaited_pin() is some(pin) { add_thread(edit held, pin.value) }
-  for reply in @owed.own + @begun_replies() { add_thread(edit held, reply.value) }
+  for reply in @owed.own + @selector.begun_replies() { add_thread(edit held, reply.value) }
   held
 }
-
-fn Feed.begun_replies(self) -> List<Frozen<Comment>> { @begun.map(thread => thread.reply) }
 
 pub fn Feed.add_own(edit self, comment: Frozen<Comment>) {
   claim identical(@due, old @due + if comment.is_by_host { [] } else { [comment] })
@@ -167,7 +131,7 @@ pub fn Feed.add_own(edit self, comment: Frozen<Comment>) {
 
 pub fn Feed.add_own_cheer(edit self, tally: Tally) {
   @own_cheers.push(tally)
-  @cheer_counts[tally.id] = tally.count
+  @selector.note_cheer(tally)
 }
 
 pub fn Feed.has_read_host(self, room: Room) -> Bool {
@@ -177,7 +141,7 @@ pub fn Feed.has_read_host(self, room: Room) -> Bool {
 // The viewer waits for something besides the host's replies and the room's pin.
 spec fn Feed.has_own_threads(self, room: Room) -> Bool {
   @owed.own.size > 0
-    or @begun.size > 0
+    or @selector.has_begun()
     or (@owed.awaited_pin() is some(pin) and pin.id != room.pinned?.id)
 }
 
@@ -231,10 +195,8 @@ pub type News {
   board: Frozen<List<Tally>>,
   from_host: List<Frozen<Comment>>,
   removals: Removals,
-  selected: (Lane, Selection)?,
+  selected: Selection?,
 }
-
-type Selection = comment(Frozen<Comment>) | cheer(Tally) | more_of(reply: Frozen<Comment>)
 
 pub fn Feed.read_news(self, room: Room, now: MonotonicTime) -> News fails TooFarBehind {
   claim if succeeds { identical(result.from_host, @next_batch(room)) }
@@ -254,93 +216,8 @@ pub fn Feed.read_news(self, room: Room, now: MonotonicTime) -> News fails TooFar
     board: room.cheers.board,
     from_host: room.host_comments_after(@host_comment_count, batch_size) else fail TooFarBehind {},
     removals: room.removals,
-    selected: if @screen.has_turn(now) { @select(room, now) } else { none },
+    selected: if @screen.has_turn(now) { @selector.select(@screen, room, now) } else { none },
   }
-}
-
-fn Feed.select(self, room: Room, now: MonotonicTime) -> (Lane, Selection)? {
-  for lane in rota[@place_in_rota] {
-    best = match lane {
-      :friends => @best_by_friends(room, now).map(comment => Selection.comment(comment))
-      :answers => @best_answer(room, now).map(comment => Selection.comment(comment))
-      :crowd =>
-        @best_of(room.shortlist.comments, room, now).map(comment => Selection.comment(comment))
-      :cheers => @best_cheer(room, now).map(tally => Selection.cheer(tally))
-    }
-
-    if @begun.first_where(each => each.lane == lane) is some(thread) {
-      if best is none or not thread.had_last_turn { return (lane, Selection.more_of(thread.reply)) }
-    }
-
-    if best is some(selection) { return (lane, selection) }
-  }
-
-  none
-}
-
-fn Feed.fresh_since(self, now: MonotonicTime) -> MonotonicTime {
-  now - @screen.pace.period() - grace
-}
-
-// A friend's comment or an answer lasts until its lane is sure to have had a turn.
-fn Feed.favored_since(self, now: MonotonicTime) -> MonotonicTime {
-  min(@fresh_since(now), now - @screen.pace.gap() * rota.size - grace)
-}
-
-fn Feed.is_answer(self, comment: Comment) -> Bool {
-  comment.parent is some(parent) and parent.author == @screen.viewer
-}
-
-// Returns the fresh tally that has grown most since the viewer saw it.
-fn Feed.best_cheer(self, room: Room, now: MonotonicTime) -> Tally? {
-  var best: Tally? = none, most_growth = 0
-  for tally in room.cheers.board.value {
-    if room.blocked_counts.has(tally.id) { continue }
-    growth = tally.count - (@cheer_counts.get(tally.id) else 0)
-    if tally.at >= @fresh_since(now) and growth > most_growth {
-      (best, most_growth) = (some(tally), growth)
-    }
-  }
-
-  best
-}
-
-fn Feed.best_answer(self, room: Room, now: MonotonicTime) -> Frozen<Comment>? {
-  @best_of(room.answers_to.get(@screen.viewer), room, now)
-}
-
-fn Feed.best_by_friends(self, room: Room, now: MonotonicTime) -> Frozen<Comment>? {
-  var finalists = @friends.filter_map(name => @best_of(room.by_author.get(name), room, now))
-  finalists.sort_by(comment => comment.id)
-  @best_of(finalists, room, now)
-}
-
-// Returns the fresh comment whose author this viewer has been shown least, or the first in a tie.
-// A reply with a long thread behind it comes after all the others, and not while one has begun.
-fn Feed.best_of(
-  self,
-  comments: [Frozen<Comment>],
-  room: Room,
-  now: MonotonicTime,
-) -> Frozen<Comment>? {
-  (since, favored_since) = (@fresh_since(now), @favored_since(now))
-  var best: Frozen<Comment>? = none, best_rank = (true, Int.max_value())
-  for comment in comments {
-    if comment.at < favored_since or @screen.is_unpaced(comment.value) { continue }
-    if comment.at < since and not (@friends.has(comment.author) or @is_answer(comment.value)) {
-      continue
-    }
-
-    if not @screen.is_news(comment.value) { continue }
-    is_long = not @screen.misses_at_most(comment.value, max_context)
-    if is_long and not @begun.is_empty() { continue }
-    rank = (is_long, @screen.times_shown(comment.author))
-    if rank >= best_rank or room.removals.has(comment.id, comment.author) { continue }
-    if rank == (false, 0) { return comment }  // In a large crowd, this ends the search early.
-    (best, best_rank) = (some(comment), rank)
-  }
-
-  best
 }
 
 // Returns the lines to send now. A `removed` line has the first call on the viewer's turn, and then
@@ -465,7 +342,7 @@ fn Feed.read_removals(edit self, removals: Removals, now: MonotonicTime) -> List
 
 fn Feed.show_others(
   edit self,
-  selected: (Lane, Selection)?,
+  selected: Selection?,
   removals: Removals,
   now: MonotonicTime,
 ) -> List<Line> {
@@ -474,14 +351,14 @@ fn Feed.show_others(
 
   var lines = List<Line>()
   for tally in replace(edit @own_cheers, []) { @show_cheer(tally, now, edit lines) }
-  for reply in @begun_replies() {
+  for reply in @selector.begun_replies() {
     if @screen.misses_at_most(reply.value, max_context) {
       _ = @show_thread(reply, removals, now, edit lines)
     }
   }
 
-  if @screen.has_turn(now) and selected is some((lane, selection)) {
-    @show_selected(lane, selection, removals, now, edit lines)
+  if @screen.has_turn(now) and selected is some(selection) {
+    @show_selected(selection, removals, now, edit lines)
   }
 
   lines
@@ -636,7 +513,7 @@ spec fn may_wait(comment: Comment, viewer: Name) -> Bool {
 // or it would come again.
 fn Feed.retire_seen_replies(edit self) {
   @owed.retire_own(@screen)
-  @begun.retain(thread => not @screen.has_seen(thread.reply.id))
+  @selector.retire_begun(@screen)
 }
 
 fn Feed.forget_old(edit self, board: [Tally]) {
@@ -645,41 +522,32 @@ fn Feed.forget_old(edit self, board: [Tally]) {
     @screen.missing_count(first.value) <= (old @screen).missing_count(first.value)
   }
 
-  var awaited = @begun_replies()
+  var awaited = @selector.begun_replies()
   if @owed.first() is some(first) { awaited.push(first) }
   @screen.forget_old(awaited)
-
-  // A fold only returns to the board with a higher count, so no count is selected twice.
-  if @cheer_counts.size > 2 * board_size {
-    @cheer_counts.retain((id, _) => board.any(tally => tally.id == id))
-  }
+  @selector.forget_old_cheers(board)
 }
 
 fn Feed.show_selected(
   edit self,
-  lane: Lane,
   selection: Selection,
   removals: Removals,
   now: MonotonicTime,
   edit lines: List<Line>,
 ) {
-  @place_in_rota = (@place_in_rota + 1) % rota.size
-  for edit thread in @begun {
-    if thread.lane == lane { thread.had_last_turn = selection is :more_of(_) }
-  }
-
-  match selection {
+  @selector.note_turn(selection)
+  match selection.pick {
     :cheer(tally) => @show_cheer(tally, now, edit lines)
     :more_of(reply) => _ = @show_thread(reply, removals, now, edit lines)
     :comment(comment) => if not @show_thread(comment, removals, now, edit lines) {
-      @begun.insert(0, Begun { reply: comment, lane, had_last_turn: true })
+      @selector.note_begun(comment, selection.lane)
     }
   }
 }
 
 fn Feed.show_cheer(edit self, tally: Tally, now: MonotonicTime, edit lines: List<Line>) {
   lines.push(@screen.show_cheer(tally, now) else return)
-  @cheer_counts[tally.id] = tally.count
+  @selector.note_cheer(tally)
 }
 
 fn Feed.show_removed(edit self, now: MonotonicTime, edit lines: List<Line>) {
@@ -726,7 +594,5 @@ fn Feed.reason(self, comment: Comment, is_removed: Bool, is_context: Bool) -> Re
   if comment.is_by_host { return :host }
   if comment.author == @screen.viewer { return :you }
   if is_removed { return :gone }
-  if is_context { return :earlier }
-  if @friends.has(comment.author) { return :friend }
-  if @is_answer(comment) { :answer } else { :crowd }
+  if is_context { :earlier } else { @selector.reason(comment, @screen.viewer) }
 }

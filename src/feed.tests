@@ -2,6 +2,7 @@ import ./comment { Message }
 import ./protocol
 import ./removals { recent_removals }
 import ./room { Order, kept_host_comments }
+import ./selector { max_friends }
 import ./shortlist
 
 // A room whose host is hal, with one viewer in it, called me.
