@@ -1,29 +1,30 @@
 // Selects one viewer's lines. Each viewer pulls from the room at their own pace, so posting a
 // comment costs the same however large the audience is.
 import ./cheers { Tally }
-import ./comment { Comment, add_thread }
+import ./comment { Comment }
 import ./name { Name }
 import ./owed { Owed, max_owed, max_own_waiting }
 import ./pace { Pace }
 import ./removals { Removals }
-import ./room { Room, host_comments_when_short, max_held_when_short }
+import ./room { Room }
 import ./screen { Line, Reason, Screen, carries, forgets_nothing, showing_helps }
 import ./selector { Selection, Selector, max_context }
+import ./shortage { has_own_threads, is_squeezed }
 
 // A viewer who is behind gets about this many lines at a time, since all at once takes megabytes.
 pub const batch_size = 64
 
 pub type Feed {
   pub readonly screen: Screen,
-  selector: Selector,
+  pub readonly selector: Selector,
   // What the viewer has posted since the feed last advanced.
   own_comments: List<Frozen<Comment>> = [],
-  owed: Owed,
+  pub readonly owed: Owed,
   own_cheers: List<Tally> = [],
   // How far the feed has read in the room.
   room_version: Int,
   removal_count: Size,
-  shortage_version: Int,
+  pub readonly shortage_version: Int,
   pub readonly host_comment_count: Size,
   // The last batch may have left something out, so the feed has to advance again straight away.
   pub readonly is_catching_up: Bool = false,
@@ -104,21 +105,7 @@ pub fn Feed.time_to_turn(self, now: MonotonicTime) -> Duration { @screen.time_to
 // pile them up. Nothing more is selected while one of theirs waits.
 pub fn Feed.may_answer(self, id: Int, room: Room) -> Bool {
   if @screen.has_seen(id) { return true }
-  if @owed.own.size >= max_own_waiting { return false }
-  if room.is_host(@screen.viewer) { return true }  // `holds_too_much` limits the host's threads.
-
-  // The pin counts too, since each viewer's may be different.
-  var held = @own_threads(with_pin: true)
-  if room.find(id) is some(parent) { add_thread(edit held, parent.value) }
-  held.size < room.viewer_limit()
-}
-
-// The ids of the comments that this viewer waits for, and others may not.
-fn Feed.own_threads(self, with_pin: Bool) -> Set<Int> {
-  var held = Set<Int>()
-  if with_pin and @owed.awaited_pin() is some(pin) { add_thread(edit held, pin.value) }
-  for reply in @owed.own + @selector.begun_replies() { add_thread(edit held, reply.value) }
-  held
+  @owed.own.size < max_own_waiting and shortage.may_hold_reply(self, id, room)
 }
 
 pub fn Feed.add_own(edit self, comment: Frozen<Comment>) {
@@ -136,44 +123,6 @@ pub fn Feed.add_own_cheer(edit self, tally: Tally) {
 
 pub fn Feed.has_read_host(self, room: Room) -> Bool {
   @host_comment_count == room.host_comment_count
-}
-
-// The viewer waits for something besides the host's replies and the room's pin.
-spec fn Feed.has_own_threads(self, room: Room) -> Bool {
-  @owed.own.size > 0
-    or @selector.has_begun()
-    or (@owed.awaited_pin() is some(pin) and pin.id != room.pinned?.id)
-}
-
-// Whether the viewer has to give way. Counting is slow, so it waits until memory is short again.
-pub fn Feed.holds_too_much(self, room: Room) -> Bool {
-  claim if result {
-    (room.is_squeezed() and @has_own_threads(room))
-      or any reply in @owed.backlog() { reply.id <= room.last_shed_id }
-  }
-
-  @shortage_version != room.shortage_version()
-    and (@holds_too_many_threads(room) or @holds_too_much_of_host(room))
-}
-
-fn Feed.holds_too_many_threads(self, room: Room) -> Bool {
-  if not room.is_squeezed() or room.is_host(@screen.viewer) { return false }
-
-  // The room keeps its own pin in any case.
-  @own_threads(with_pin: @owed.awaited_pin()?.id != room.pinned?.id).size > room.viewer_limit()
-}
-
-// Whether the feed keeps replies of the host's that the room had no memory for, and holds more than
-// the room would.
-fn Feed.holds_too_much_of_host(self, room: Room) -> Bool {
-  oldest = @owed.oldest_of_host() else return false
-  if oldest.id > room.last_shed_id { return false }
-  room.is_exhausted() or @owed.held_for_host() > max_held_when_short
-}
-
-// Whether more replies are queued than a viewer may have when memory is short.
-pub fn Feed.has_long_queue(self) -> Bool {
-  @owed.backlog_size() > host_comments_when_short + max_own_waiting
 }
 
 pub fn Feed.has_read_all(self, room: Room) -> Bool { @room_version == room.version() }
@@ -206,10 +155,10 @@ pub fn Feed.read_news(self, room: Room, now: MonotonicTime) -> News fails TooFar
   spec needs_nothing_shed = @host_comment_count >= room.shed_count
     and every reply in @owed.backlog() { reply.id > room.last_shed_id }
   claim if @unread(room).size <= 10_000 and needs_nothing_shed {
-    succeeds or (room.is_squeezed() and @has_own_threads(room))
+    succeeds or (is_squeezed(room) and has_own_threads(self, room))
   }
 
-  if @holds_too_much(room) { fail TooFarBehind {} }
+  if shortage.holds_too_much(self, room) { fail TooFarBehind {} }
   News {
     room_version: room.version(),
     shortage_version: room.shortage_version(),

@@ -3,6 +3,7 @@ import ./protocol
 import ./removals { recent_removals }
 import ./room { Order, kept_host_comments }
 import ./selector { max_friends }
+import ./shortage { host_comments_when_short }
 import ./shortlist
 
 // A room whose host is hal, with one viewer in it, called me.
@@ -73,7 +74,7 @@ test "when memory is short, a viewer can still be 2,000 of the host's comments b
     scene.say("hal", re: parent)
   }
 
-  while scene.room.forget_some(keep: 0, scene.now) {}
+  while shortage.forget_some(edit scene.room, keep: 0, scene.now) {}
   if count > 2000 {
     expect scene.after(0s) fails TooFarBehind {}
   } else {
@@ -547,7 +548,7 @@ test "a mute reaches a comment that only a waiting thread still holds" {
   var scene = Scene(1, 1)
   scene.say("hal", re: scene.miss_thread(2))
   expect scene.turns(1) == ["earlier #1 old"]
-  while scene.room.forget_some(keep: 0, scene.now) {}
+  while shortage.forget_some(edit scene.room, keep: 0, scene.now) {}
   scene.order(:mute("old", 1s))
   scene.order(:unmute("old"))
   expect scene.turns(3) == ["removed #1", "gone #2 re #1", "host #3 hal re #2"]
@@ -585,7 +586,7 @@ test "a pinned reply that the room has forgotten arrives, and so do 2,000 more o
   var scene = Scene(1, 1)
   scene.join_with_pin(99)
   for _ in 0..2000 { scene.say("hal", re: scene.say("ann")) }
-  while scene.room.forget_some(keep: 0, scene.now) {}
+  while shortage.forget_some(edit scene.room, keep: 0, scene.now) {}
   expect scene.room.last_shed_id == 100
   expect scene.turns(99).last() == "host #100 hal re #99"
   expect scene.turns(2000).count(line => line.starts_with("host")) == 2000
@@ -597,9 +598,9 @@ test "a pinned reply doesn't make a queue of waiting replies too long" {
   for _ in 0..2000 { scene.say("hal", re: 2) }
   for _ in 0..20 { scene.say("me", re: 2) }
   expect scene.turns(1) == ["earlier #1 old"]
-  expect not scene.feed.has_long_queue()
+  expect not shortage.has_long_queue(scene.feed)
   scene.say("hal", re: 2)
-  expect scene.turns(1).is_empty() and scene.feed.has_long_queue()
+  expect scene.turns(1).is_empty() and shortage.has_long_queue(scene.feed)
 }
 
 test "a host's own pinned reply isn't one of their 20" {
@@ -631,7 +632,7 @@ test "a pinned reply's thread counts toward a viewer's 210 comments, until it ha
 // Others post, and then the room forgets all but this many comments, for lack of memory.
 fn Scene.run_short(edit self, keep: Size) {
   for _ in 0..=keep { @say("crowd") }
-  while @room.forget_some(keep, @now) {}
+  while shortage.forget_some(edit @room, keep, @now) {}
 }
 
 // The viewer waits with three replies of their own, which come to this many with their threads.

@@ -6,6 +6,7 @@ import ./feed { Feed }
 import ./name { Name }
 import ./pace { Pace }
 import ./room { Room }
+import ./shortage
 import ./talk
 
 const buffers = 96 << 10  // The connection itself, and output that's on its way.
@@ -203,7 +204,7 @@ fn kept_after_forgetting(threads: Threads, text: Message) -> Int {
       _ = feed.advance(feed.read_news(room, now), now)
     }
 
-    while room.forget_some(keep: 0, now) {}
+    while shortage.forget_some(edit room, keep: 0, now) {}
     _ = feed.read_news(room, now) catch _ { feed = Feed("me", feed.screen.pace, room) }
     kept = before - memory_left()
     expect feed.has_read_host(room)  // This keeps both alive while they're measured.

@@ -11,20 +11,6 @@ import ./shortlist { Shortlist }
 pub const max_thread_size = 100
 pub const kept_host_comments = 10_000
 
-// When memory is short, the room keeps only this many of those, and fewer if they'd come to more
-// than `max_held_when_short` with their threads.
-pub const host_comments_when_short = 2_000
-pub const max_held_when_short = 4_000
-
-// How many comments a viewer's waiting replies may keep in memory, with their threads. It's enough
-// for two of the longest threads and a short one, and always for 20 replies to single comments.
-const max_held_by_viewer = 210
-const min_held_by_viewer = 40
-
-// A room that remembers no more comments than these may take more of the memory limit.
-pub const few_comments = 1_000
-const fewest_comments = 100
-
 const max_forgotten_comments = 50
 
 // Besides each host's own place, one is kept for a newcomer to say who they are, and one for a
@@ -47,7 +33,7 @@ pub type Room {
   // The latest `history_size` comments, which are the ones that can be answered.
   history: Queue<Frozen<Comment>> = Queue(),
   // How many of them it has had to forget early, for lack of memory.
-  forgotten_count: Size = 0,
+  pub readonly forgotten_count: Size = 0,
   pub readonly by_author: Index = Index(),
   // Replies, under the name of the person who was answered.
   pub readonly answers_to: Index = Index(),
@@ -72,7 +58,7 @@ pub type Room {
   pub readonly said_by_host: ProofOnly<List<Frozen<Comment>>> = proof_only([]),
 }
   claim @host_comment_count == @said_by_host.size and @shed_count <= @host_comment_count
-  claim every method except [forget_some, shed_host_comments, shed_oldest_before] {
+  claim every method except [shed_host_comments, shed_oldest_before] {
     @shed_count == old @shed_count
   }
   claim every comment in @said_by_host { comment.is_by_host }
@@ -362,31 +348,8 @@ pub fn Room.audience_size(self) -> Size { @present.size() }
 
 pub fn Room.comment_count(self) -> Size { @history.size() }
 
-// How many tenths of the memory limit may be in use before the room has to forget. The listener
-// lets in viewers for half of it, so that's usually four. But forgetting doesn't free what viewers
-// hold, or any page of memory that they hold a part of, so a room that has little left may go
-// further.
-pub fn Room.tenths_of_memory(self) -> Int {
-  if @history.size() > few_comments or @cheers.size() > few_comments { return 4 }
-  if @history.size() > fewest_comments { 5 } else { 7 }
-}
-
 // This goes up whenever the room forgets comments for lack of memory.
 pub fn Room.shortage_version(self) -> Int { @forgotten_count + @shed_count }
-
-// The more comments that viewers hold, the fewer the room can remember. Their limit falls with
-// that, so those who hold most are the first to give way.
-pub fn Room.viewer_limit(self) -> Int {
-  if @forgotten_count == 0 { return max_held_by_viewer }
-  (@history.size() / 4).clamp(min_held_by_viewer, max_held_by_viewer)
-}
-
-pub fn Room.is_squeezed(self) -> Bool { @viewer_limit() < max_held_by_viewer }
-
-// The room has had to forget nearly everything, even after that limit fell as far as it can.
-pub fn Room.is_exhausted(self) -> Bool {
-  @forgotten_count > 0 and @history.size() <= fewest_comments
-}
 
 // Forgets a few of the comments before the latest `keep`, even the host's, and of the cheers that
 // have ended. Returns whether there may be more.
@@ -400,12 +363,13 @@ pub fn Room.forget_some(edit self, keep: Size, now: MonotonicTime) -> Bool {
     @forgotten_count += 1
   }
 
-  @cheers.forget_some_ended(now) or @history.size() > keep or @shed_host_comments()
+  @cheers.forget_some_ended(now) or @history.size() > keep
 }
 
 // Forgets a few of the host's comments that have left the history, and says if there may be more.
-fn Room.shed_host_comments(edit self) -> Bool {
-  end = @first_host_comment_when_short()
+// It spares the latest `keep`, or as many of those as come to `max_held` with their threads.
+pub fn Room.shed_host_comments(edit self, keep: Size, max_held: Size) -> Bool {
+  end = @first_host_comment_to_keep(keep, max_held)
   for _ in 0..max_forgotten_comments {
     if not @shed_oldest_before(end) { return false }
   }
@@ -423,12 +387,12 @@ fn Room.shed_oldest_before(edit self, end: Int) -> Bool {
   true
 }
 
-fn Room.first_host_comment_when_short(self) -> Int {
-  first = max(@shed_count, @host_comment_count - host_comments_when_short)
+fn Room.first_host_comment_to_keep(self, keep: Size, max_held: Size) -> Int {
+  first = max(@shed_count, @host_comment_count - keep)
   var held = Set<Int>()
   for number in reverse first..@host_comment_count {
     add_thread(edit held, @host_comments.at(number).value)
-    if held.size > max_held_when_short { return number + 1 }
+    if held.size > max_held { return number + 1 }
   }
 
   first

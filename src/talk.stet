@@ -1,6 +1,5 @@
 // Handles one connection: it lets the client in, and then runs its commands.
 import net
-import runtime
 import shared_state
 import tasks
 import server/auth_throttle
@@ -12,8 +11,9 @@ import ./feed { Feed, TooFarBehind, hides_removed }
 import ./name { Name }
 import ./pace { Pace }
 import ./protocol { Command, Greeting, Refusal }
-import ./room { Denied, Forbidden, Order, Room, Unanswerable, Unwelcome, Webcast, few_comments }
+import ./room { Denied, Forbidden, Order, Room, Unanswerable, Unwelcome, Webcast }
 import ./screen { Line }
+import ./shortage
 
 const max_line_size = 1024
 
@@ -114,7 +114,7 @@ fn Session.run_commands(edit self, edit connection: Connection) -> Text {
     }
 
     if not text.is_empty() { connection.send(text) }
-    if @has_to_give_way() { return "too_far_behind" }
+    if shortage.queues_too_much(@feed) { return "too_far_behind" }
     line = @wait_for_line(edit connection, now) else continue
     if @seat.is_replaced() { break }
     response = @run(protocol.parse_command(line)) catch Refusal(refusal) {
@@ -177,9 +177,9 @@ fn Session.wait_for_line(self, edit connection: Connection, now: MonotonicTime) 
     connection.wait_for_more_input_or(host_spoke, @feed.time_to_turn(now), () => {
       shared_state.read(
         Webcast,
-        room => not @feed.has_read_host(room) or @feed.holds_too_much(room),
+        room => not @feed.has_read_host(room) or shortage.holds_too_much(@feed, room),
       )
-        or @has_to_give_way()
+        or shortage.queues_too_much(@feed)
         or @seat.is_replaced()
     })
   } else {
@@ -301,53 +301,16 @@ fn Session.check_speech(self, text: Message, parent_id: Int?) fails Refusal {
   }
 }
 
-// Call this before a post or a cheer adds to the room. It never refuses the host.
 fn Session.spend_quota(self) fails Refusal {
-  is_host = @is_host()
-  if not is_host and not rate.spend(speech_quota, @seat.name, 1) { fail :slow_down }
-  if is_memory_short() {
-    // Only posting makes the room forget, so without this it would stay full for good.
-    free_memory()
-    if not is_host { fail :try_later }
-  }
+  if not @is_host() and not rate.spend(speech_quota, @seat.name, 1) { fail :slow_down }
 }
 
-fn is_memory_short() -> Bool {
-  limit = runtime.read(:memory_limit) else return false
-  tenths = shared_state.read(Webcast, room => room.tenths_of_memory())
-  not config.has_memory_for_growth(limit / 10 * (7 - tenths))  // The library stops at seven.
-}
-
-// Long queues of waiting replies take memory that counts as the room's. So they give way at a third
-// of the limit, before they could leave the room short.
-fn Session.has_to_give_way(self) -> Bool {
-  if not @feed.has_long_queue() { return false }
-  limit = runtime.read(:memory_limit) else return false
-  runtime.read(:memory) is some(used) and used > limit / 3
-}
-
-// What viewers hold isn't freed, so a tenth may not be enough. The last few comments do go a tenth
-// at a time, so that those who hold most can give way before the next post.
-fn free_memory() {
-  forget_a_tenth()
-  while is_memory_short()
-      and shared_state.read(Webcast, room => room.comment_count()) > few_comments {
-    forget_a_tenth()
-  }
-}
-
-// Forgets the oldest tenth of the room's comments, and the cheers that have ended.
-fn forget_a_tenth() {
-  count = shared_state.read(Webcast, room => room.comment_count())
-  now = Clock.monotonic()
-  while shared_state.change(Webcast, (room, tx) => {
-    version = room.shortage_version()
-    has_more = room.forget_some(count - count / 10, now)
-
-    // Viewers may have to give way.
-    if room.shortage_version() != version { tx.wake_all(host_spoke) }
-    has_more
-  }) {}
+// Call this before a post or a cheer adds to the room. Nothing else makes the room forget, so it
+// would stay full for good. It never refuses the host.
+fn Session.make_room(self) fails Refusal {
+  if not shortage.is_memory_short() { return }
+  shortage.free_memory(host_spoke)
+  if not @is_host() { fail :try_later }
 }
 
 fn Session.post(edit self, text: Message, parent_id: Int?) -> Text {
@@ -368,6 +331,7 @@ fn Session.post(edit self, text: Message, parent_id: Int?) -> Text {
   }
 
   @spend_quota()
+  @make_room()
   comment = shared_state.change(Webcast, (room, tx) => {
     tx.wake_all(anyone_spoke)
     if room.is_host(@seat.name) { tx.wake_all(host_spoke) }
@@ -391,6 +355,7 @@ fn Session.cheer(edit self, text: Message) -> Text {
   if @is_host() { return @post(text, none) }
   @check_speech(text, none)
   @spend_quota()
+  @make_room()
   tally = shared_state.change(Webcast, (room, tx) => {
     version = room.version()
     counted = room.cheer(@seat.name, text, Clock.monotonic())

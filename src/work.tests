@@ -4,7 +4,8 @@ import runtime
 import ./feed { Feed }
 import ./name { Name }
 import ./pace { Pace }
-import ./room { Room, host_comments_when_short }
+import ./room { Room }
+import ./shortage { host_comments_when_short }
 
 // What each of the host's waiting replies answers.
 type Questions = separate | all_the_same | guesses_at_one
@@ -47,7 +48,7 @@ fn Wait.new(count: Int, questions: Questions, is_shed: Bool) -> Wait {
 
   for _ in 0..host_comments_when_short { wait.post("hal") }
   wait.catch_up()
-  while is_shed and wait.room.forget_some(keep: 1000, wait.now) {}
+  while is_shed and shortage.forget_some(edit wait.room, keep: 1000, wait.now) {}
   wait.catch_up()
   wait
 }
