@@ -1,5 +1,7 @@
-// Selects one viewer's lines. Each viewer pulls from the room at their own pace, so posting a
+// Makes one viewer's lines. Each viewer pulls from the room at their own pace, so posting a
 // comment costs the same however large the audience is.
+part feed/queue, feed/showing, feed/terms
+
 import ./cheers { Tally }
 import ./comment { Comment }
 import ./name { Name }
@@ -60,10 +62,6 @@ pub type Feed {
   }
   claim every method except [advance, forget_old] { forgets_nothing(old @screen, @screen) }
 
-spec fn has_id(comments: [Frozen<Comment>], id: Int) -> Bool {
-  any comment in comments { comment.id == id }
-}
-
 // The viewer can no longer be shown all that they're owed.
 pub data TooFarBehind {}
 
@@ -83,13 +81,6 @@ pub fn Feed.new(viewer: Name, pace: Pace, room: Room) -> Feed {
     shortage_version: room.shortage_version(),
     host_comment_count: room.host_comment_count,
   }
-}
-
-// The pinned comment is all that's due and queued, and no line has been made yet.
-pub spec fn Feed.starts_with_pin(self, room: Room) -> Bool {
-  @screen.transcript.is_empty()
-    and identical(@owed.comments(), @due)
-    and identical(@due, if room.pinned is some(comment) { [comment] } else { [] })
 }
 
 pub fn Feed.set_pace(edit self, pace: Pace) { @screen.set_pace(pace) }
@@ -126,15 +117,6 @@ pub fn Feed.has_read_host(self, room: Room) -> Bool {
 }
 
 pub fn Feed.has_read_all(self, room: Room) -> Bool { @room_version == room.version() }
-
-// The host's comments since the feed last read the room.
-pub spec fn Feed.unread(self, room: Room) -> [Frozen<Comment>] {
-  room.said_by_host[min(@host_comment_count, room.said_by_host.size)..]
-}
-
-pub spec fn Feed.next_batch(self, room: Room) -> [Frozen<Comment>] {
-  @unread(room)[..min(batch_size, @unread(room).size)]
-}
 
 // What a feed takes from the room at one moment. Don't keep it over a wait: it would miss a
 // removal, and make the room copy its tables.
@@ -256,208 +238,6 @@ pub fn Feed.advance(edit self, take news: News, now: MonotonicTime) -> List<Line
   removed_lines + owed_lines + other_lines
 }
 
-// A viewer's comment comes as gone just when it's removed, unless the line is for its author.
-pub spec fn hides_removed(line: Line, removals: Removals) -> Bool {
-  :comment(comment, reason) = line.content else return true
-  (reason is :gone)
-    == (removals.has(comment.id, comment.author)
-      and comment.author != line.viewer
-      and not comment.is_by_host)
-}
-
-// Returns the `removed` line, if the viewer needs one and has a turn.
-fn Feed.read_removals(edit self, removals: Removals, now: MonotonicTime) -> List<Line> {
-  claim records(old @screen, [], @screen, result, removals, now)
-  claim every id: Int { @screen.has_seen(id) == (old @screen).has_seen(id) }
-  claim if result.is_empty() {
-    @screen.has_turn(now) == (old @screen).has_turn(now)
-  } else {
-    result[0].content is :removed(_)
-  }
-
-  claim if @owed.size() > 0 {
-    @screen.missing_count(@owed.comments()[0].value)
-      <= (old @screen).missing_count(@owed.comments()[0].value)
-  } by {
-    showing_helps(old @screen, @screen, @owed.comments()[0].value)
-  }
-
-  @screen.note_removals(removals, @removal_count)
-  @removal_count = removals.count
-  var lines = List<Line>()
-  @show_removed(now, edit lines)
-  lines
-}
-
-fn Feed.show_others(
-  edit self,
-  selected: Selection?,
-  removals: Removals,
-  now: MonotonicTime,
-) -> List<Line> {
-  claim records(old @screen, [], @screen, result, removals, now)
-  claim (old @screen).has_turn(now) or not @screen.has_turn(now)
-
-  var lines = List<Line>()
-  for tally in replace(edit @own_cheers, []) { @show_cheer(tally, now, edit lines) }
-  for reply in @selector.begun_replies() {
-    if @screen.misses_at_most(reply.value, max_context) {
-      _ = @show_thread(reply, removals, now, edit lines)
-    }
-  }
-
-  if @screen.has_turn(now) and selected is some(selection) {
-    @show_selected(selection, removals, now, edit lines)
-  }
-
-  lines
-}
-
-// The comment at this place in the queue was shown, or it moved up. Or else it kept its place, and
-// the first in the queue needs no more earlier comments than it did, and fewer if the viewer had a
-// turn.
-spec fn gains_ground(before: Feed, after: Feed, place: Int, has_turn: Bool) -> Bool {
-  comment = before.owed.comments().get(place) else return true
-  first = before.owed.comments()[0]
-  carries(after.screen.transcript, comment.id)
-    or has_id(after.owed.comments()[..min(place, after.owed.size())], comment.id)
-    or (after.owed.comments().get(place)?.id == comment.id
-      and identical(after.owed.comments()[0], first)
-      and is_closer(before.screen, after.screen, first.value, has_turn))
-}
-
-spec fn is_closer(before: Screen, after: Screen, reply: Comment, has_turn: Bool) -> Bool {
-  after.missing_count(reply) <= before.missing_count(reply) - if has_turn { 1 } else { 0 }
-}
-
-fn Feed.show_owed(edit self, removals: Removals, now: MonotonicTime) -> List<Line> {
-  spec has_turn = (old @screen).has_turn(now)
-  claim every place in 0..old @owed.size() { gains_ground(old self, self, place, has_turn) }
-  claim @owed.size() == 0 or not @screen.has_turn(now) or result.size >= batch_size
-  claim every comment in old @owed.comments() {
-    (old @screen).has_seen(comment.id)
-      or carries(result, comment.id)
-      or ((may_wait(comment.value, @screen.viewer) or result.size >= batch_size)
-        and @owed.comments().any(kept => kept.id == comment.id))
-  }
-
-  claim @owed.size() <= old @owed.size() and @screen.viewer == old @screen.viewer
-  claim records(old @screen, [], @screen, result, removals, now)
-
-  var lines = @show_front_of_queue(removals, now)
-  for line in lines {
-    if line.content is :comment(comment, :earlier | :gone) { @owed.note_shown(comment.id) }
-  }
-
-  while lines.size < batch_size and @owed.next_place() is some(place) {
-    invariant every at in 0..old @owed.size() { gains_ground(old self, self, at, has_turn) }
-    invariant @owed.size() == 0 or not @screen.has_turn(now) or lines.size >= batch_size
-    invariant @owed.size() <= old @owed.size()
-    invariant records(old @screen, [], @screen, lines, removals, now)
-    invariant only_shows(old @screen, [], @screen, lines)
-    invariant every comment in old @owed.comments() {
-      @screen.has_seen(comment.id) or any kept in @owed.comments() { identical(kept, comment) }
-    }
-
-    // Only the first in the queue has its place kept, so no other begins a thread that it can't
-    // finish.
-    if @screen.last_paced_missing(@owed.at(place).value) is some(id) {
-      @owed.set_aside(place, until_shown: id)
-    } else {
-      @show_ready(place, removals, now, edit lines)
-    }
-  }
-
-  lines
-}
-
-// Shows comments from the front of the queue, until one has to wait for a turn.
-fn Feed.show_front_of_queue(edit self, removals: Removals, now: MonotonicTime) -> List<Line> {
-  claim only_front_left(old self, self)
-  claim if @owed.size() == old @owed.size() and @owed.size() > 0 {
-    is_closer(old @screen, @screen, @owed.comments()[0].value, (old @screen).has_turn(now))
-  }
-
-  claim @owed.size() == 0 or not @screen.has_turn(now) or result.size >= batch_size
-  claim records(old @screen, [], @screen, result, removals, now)
-  claim only_shows(old @screen, [], @screen, result)
-
-  var lines = List<Line>()
-  while lines.size < batch_size and @owed.first() is some(first) {
-    invariant @owed.size() < old @owed.size() or (identical(self, old self) and lines.is_empty())
-
-    if not @show_thread(first, removals, now, edit lines) { break }
-    @owed.remove(0)
-  }
-
-  lines
-}
-
-// All that has left the queue was at its front, and has been shown.
-spec fn only_front_left(before: Feed, after: Feed) -> Bool {
-  count = before.owed.size() - after.owed.size()
-  count >= 0
-    and identical(after.owed.comments(), before.owed.comments()[count..])
-    and every place in 0..count { after.screen.has_seen(before.owed.comments()[place].id) }
-}
-
-// Shows the comment at this place in the queue, whose thread needs no turn.
-fn Feed.show_ready(
-  edit self,
-  place: Size,
-  removals: Removals,
-  now: MonotonicTime,
-  edit lines: List<Line>,
-) {
-  claim identical(@owed.comments(), (old @owed.comments()).without(place))
-  claim @screen.has_seen((old @owed.comments())[place].id)
-  claim (old @screen).has_turn(now) or not @screen.has_turn(now)
-  claim records(old @screen, old lines, @screen, lines, removals, now)
-  claim only_shows(old @screen, old lines, @screen, lines)
-  claim if old @owed.size() > 0 {
-    spec first = (old @owed.comments())[0].value
-    @screen.missing_count(first) <= (old @screen).missing_count(first)
-  } by {
-    showing_helps(old @screen, @screen, (old @owed.comments())[0].value)
-  }
-
-  if not @show_thread(@owed.at(place), removals, now, edit lines) { panic("it needs no turn") }
-  @owed.remove(place)
-}
-
-// Nothing was forgotten or taken out of the lines, and whatever is newly seen is in them.
-spec fn only_shows(before: Screen, lines_before: [Line], after: Screen, lines: [Line]) -> Bool {
-  every id: Int {
-    (after.has_seen(id) or not before.has_seen(id))
-      and (carries(lines, id) or not carries(lines_before, id))
-      and (carries(lines, id) or before.has_seen(id) or not after.has_seen(id))
-  }
-}
-
-// The transcript and the lines grew by the same lines, which were made now, at the screen's pace,
-// and which hide what's removed.
-spec fn records(
-  before: Screen,
-  lines_before: [Line],
-  after: Screen,
-  lines: [Line],
-  removals: Removals,
-  now: MonotonicTime,
-) -> Bool {
-  if lines.size < lines_before.size { return false }
-  added = lines[lines_before.size..]
-  identical(lines, lines_before + added)
-    and identical(after.transcript, before.transcript + added)
-    and after.pace == before.pace
-    and every line in added {
-      line.at == now and line.pace == before.pace and hides_removed(line, removals)
-    }
-}
-
-spec fn may_wait(comment: Comment, viewer: Name) -> Bool {
-  comment.parent is not none or not (comment.is_by_host or comment.author == viewer)
-}
-
 // A reply may have come in another's thread. Call this before the screen forgets that it was seen,
 // or it would come again.
 fn Feed.retire_seen_replies(edit self) {
@@ -475,73 +255,4 @@ fn Feed.forget_old(edit self, board: [Tally]) {
   if @owed.first() is some(first) { awaited.push(first) }
   @screen.forget_old(awaited)
   @selector.forget_old_cheers(board)
-}
-
-fn Feed.show_selected(
-  edit self,
-  selection: Selection,
-  removals: Removals,
-  now: MonotonicTime,
-  edit lines: List<Line>,
-) {
-  @selector.note_turn(selection)
-  match selection.pick {
-    :cheer(tally) => @show_cheer(tally, now, edit lines)
-    :more_of(reply) => _ = @show_thread(reply, removals, now, edit lines)
-    :comment(comment) => if not @show_thread(comment, removals, now, edit lines) {
-      @selector.note_begun(comment, selection.lane)
-    }
-  }
-}
-
-fn Feed.show_cheer(edit self, tally: Tally, now: MonotonicTime, edit lines: List<Line>) {
-  lines.push(@screen.show_cheer(tally, now) else return)
-  @selector.note_cheer(tally)
-}
-
-fn Feed.show_removed(edit self, now: MonotonicTime, edit lines: List<Line>) {
-  lines.push(@screen.show_removed(now) else return)
-}
-
-// Shows what the viewer missed of a comment's thread, and then the comment, as far as their pace
-// allows. Returns whether they have now seen it.
-fn Feed.show_thread(
-  edit self,
-  wanted: Frozen<Comment>,
-  removals: Removals,
-  now: MonotonicTime,
-  edit lines: List<Line>,
-) -> Bool {
-  claim if result { @screen.has_seen(wanted.id) } else { may_wait(wanted.value, @screen.viewer) }
-  claim @screen.viewer == old @screen.viewer
-  claim only_shows(old @screen, old lines, @screen, lines)
-  claim records(old @screen, old lines, @screen, lines, removals, now)
-  claim result or is_closer(old @screen, @screen, wanted.value, (old @screen).has_turn(now)) by {
-    showing_helps(old @screen, @screen, wanted.value)
-  }
-
-  claim if not result or not (old @screen).has_turn(now) { not @screen.has_turn(now) }
-
-  while not @screen.has_seen(wanted.id) {
-    invariant identical(@screen, old @screen)
-      or @screen.has_seen((old @screen).missing_from(wanted.value).id)
-
-    next = @screen.first_missing(wanted)
-    is_removed = removals.has(next.id, next.author)
-    reason = @reason(next.value, is_removed, is_context: next.id != wanted.id)
-    lines.push(@screen.show(next, reason, now) else return false)
-    if is_removed and reason is :you {
-      @screen.note_removed(next.id)
-      @show_removed(now, edit lines)
-    }
-  }
-
-  true
-}
-
-fn Feed.reason(self, comment: Comment, is_removed: Bool, is_context: Bool) -> Reason {
-  if comment.is_by_host { return :host }
-  if comment.author == @screen.viewer { return :you }
-  if is_removed { return :gone }
-  if is_context { :earlier } else { @selector.reason(comment, @screen.viewer) }
 }
