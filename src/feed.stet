@@ -43,7 +43,7 @@ pub type Feed {
   claim every method except [set_pace] { @screen.pace == old @screen.pace }
   claim every method except [
     advance,
-    read_removals,
+    show_removals,
     show_owed,
     show_front_of_queue,
     show_ready,
@@ -53,11 +53,12 @@ pub type Feed {
     show_removed,
     show_thread,
   ] { identical(@screen.transcript, old @screen.transcript) }
-  claim every method except [add_own, advance] { identical(@due, old @due) }
-  claim every method except [advance] {
-    @host_comment_count == old @host_comment_count and @is_catching_up == old @is_catching_up
+  claim every method except [add_own, advance, queue_arrivals] { identical(@due, old @due) }
+  claim every method except [advance, queue_arrivals] {
+    @host_comment_count == old @host_comment_count
   }
-  claim every method except [advance, show_owed, show_front_of_queue, show_ready] {
+  claim every method except [advance] { @is_catching_up == old @is_catching_up }
+  claim every method except [advance, queue_arrivals, show_owed, show_front_of_queue, show_ready] {
     identical(@owed.comments(), old @owed.comments())
   }
   claim every method except [advance, forget_old] { forgets_nothing(old @screen, @screen) }
@@ -204,25 +205,15 @@ pub fn Feed.advance(edit self, take news: News, now: MonotonicTime) -> List<Line
     every line in result { hides_removed(line, (old news).removals) }
   }
 
-  @room_version = news.room_version
-  @shortage_version = news.shortage_version
-  @host_comment_count += news.from_host.size
-  @due = proof_only(@due + news.from_host)
-  is_behind = news.from_host.size >= batch_size
+  @note_read(news)
+  @queue_arrivals(news.from_host)
 
-  // The viewer's own comments keep their place among the host's.
-  is_early = is_behind and @own_comments.any(each => each.id > news.from_host[batch_size - 1].id)
-  own: List<Frozen<Comment>> = if is_early { [] } else { replace(edit @own_comments, []) }
-  var arrivals = own + news.from_host
-  arrivals.sort_by(comment => comment.id)  // The viewer may have posted since the host did.
-  @owed.append(arrivals, @screen.viewer)
-
-  removed_lines = @read_removals(news.removals, now)
+  removed_lines = @show_removals(news.removals, now)
   owed_lines = @show_owed(news.removals, now)
   if @owed.size() > max_owed { fail TooFarBehind {} }
 
   spec served = @screen
-  @is_catching_up = is_behind or owed_lines.size >= batch_size
+  @is_catching_up = news.from_host.size >= batch_size or owed_lines.size >= batch_size
   other_lines = if @is_catching_up {
     List<Line>()
   } else {
@@ -236,6 +227,11 @@ pub fn Feed.advance(edit self, take news: News, now: MonotonicTime) -> List<Line
   @retire_seen_replies()
   @forget_old(news.board.value)
   removed_lines + owed_lines + other_lines
+}
+
+fn Feed.note_read(edit self, news: News) {
+  @room_version = news.room_version
+  @shortage_version = news.shortage_version
 }
 
 // A reply may have come in another's thread. Call this before the screen forgets that it was seen,

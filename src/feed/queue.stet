@@ -1,6 +1,24 @@
 // Runs the queue of what the viewer is owed.
 part of feed
 
+// Queues the next batch of the host's comments, with the viewer's own in their place among them.
+fn Feed.queue_arrivals(edit self, from_host: [Frozen<Comment>]) {
+  claim identical(@due, old @due + from_host)
+  claim @host_comment_count == old @host_comment_count + from_host.size
+
+  @host_comment_count += from_host.size
+  @due = proof_only(@due + from_host)
+
+  // After a full batch, more of the host's may belong before the viewer's own.
+  is_early = from_host.size >= batch_size
+    and @own_comments.any(each => each.id > from_host[batch_size - 1].id)
+  own: List<Frozen<Comment>> = if is_early { [] } else { replace(edit @own_comments, []) }
+  var arrivals = own + from_host
+  arrivals.sort_by(comment => comment.id)  // The viewer may have posted since the host did.
+  @owed.append(arrivals, @screen.viewer)
+}
+
+// Shows what the first in the queue has turns for, and then any others that need no turn.
 fn Feed.show_owed(edit self, removals: Removals, now: MonotonicTime) -> List<Line> {
   spec has_turn = (old @screen).has_turn(now)
   claim every place in 0..old @owed.size() { gains_ground(old self, self, place, has_turn) }

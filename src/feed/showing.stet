@@ -2,7 +2,7 @@
 part of feed
 
 // Returns the `removed` line, if the viewer needs one and has a turn.
-fn Feed.read_removals(edit self, removals: Removals, now: MonotonicTime) -> List<Line> {
+fn Feed.show_removals(edit self, removals: Removals, now: MonotonicTime) -> List<Line> {
   claim records(old @screen, [], @screen, result, removals, now)
   claim every id: Int { @screen.has_seen(id) == (old @screen).has_seen(id) }
   claim if result.is_empty() {
@@ -25,6 +25,8 @@ fn Feed.read_removals(edit self, removals: Removals, now: MonotonicTime) -> List
   lines
 }
 
+// Shows the viewer's own cheers. Their turn goes to a thread that has reserved it, or else to what
+// was selected.
 fn Feed.show_others(
   edit self,
   selected: Selection?,
