@@ -20,8 +20,14 @@ const max_line_size = 1024
 // Far more than a person types. It's for each name, so a script that changes names evades it.
 const speech_quota = rate.Rate { name: "speech", n: 5, per: 1s, burst: 50 }
 
-const anyone_spoke = tasks.Notify.new()
-const host_spoke = tasks.Notify.new()
+// A connection with a turn to use waits for anything new: a comment, a cheer, a removal, an unblock
+// or its host being replaced.
+const any_news = tasks.Notify.new()
+
+// One that's between turns waits only for what can't wait for its turn: a host's comment, the room
+// forgetting, or its host being replaced.
+const urgent_news = tasks.Notify.new()
+
 const anyone_joined = tasks.Notify.new()
 const host_ordered = tasks.Notify.new()
 
@@ -76,9 +82,9 @@ pub fn handle_connection(edit connection: Connection, host_tokens: Tokens) {
     }
   }
 
-  if not session.is_host() { return session.talk(edit connection) }
+  if not session.is_host() { return session.serve(edit connection) }
   (seat, name) = (session.seat.number, copy session.seat.name)
-  tasks.cancel_when(() => session.talk(edit connection), () => wait_until_in_the_way(seat, name))
+  tasks.cancel_when(() => session.serve(edit connection), () => wait_until_in_the_way(seat, name))
 }
 
 // A connection that was replaced may have stopped reading, so that its goodbye can't be sent. It
@@ -94,16 +100,17 @@ fn wait_until_in_the_way(seat: Int, name: Name) {
   })
 }
 
-fn Session.talk(edit self, edit connection: Connection) {
+// All of a session, from its welcome to its goodbye.
+fn Session.serve(edit self, edit connection: Connection) {
   connection.send("ok joined as {@seat.name}\n")
-  reason = @run_commands(edit connection)
+  reason = @exchange_lines(edit connection)
   connection.send("bye {reason}\n")
   connection.flush()  // The seat has to last for as long as this takes a place.
 }
 
-// Returns why the session has ended.
-fn Session.run_commands(edit self, edit connection: Connection) -> Text {
-  claim before Session.run(_, _) { last Seat.is_replaced(_) returned false }
+// Sends the feed's lines and answers the client's, in turn. Returns why the session has ended.
+fn Session.exchange_lines(edit self, edit connection: Connection) -> Text {
+  claim before Session.carry_out(_, _) { last Seat.is_replaced(_) returned false }
 
   while not @seat.is_replaced() {
     now = Clock.monotonic()
@@ -117,7 +124,7 @@ fn Session.run_commands(edit self, edit connection: Connection) -> Text {
     if shortage.queues_too_much(@feed) { return "too_far_behind" }
     line = @wait_for_line(edit connection, now) else continue
     if @seat.is_replaced() { break }
-    response = @run(protocol.parse_command(line)) catch Refusal(refusal) {
+    response = @carry_out(protocol.parse_command(line)) catch Refusal(refusal) {
       protocol.refusal_line(refusal)
     }
 
@@ -156,8 +163,8 @@ fn take_seat(name: Name, pace: Pace, has_token: Bool) -> Session fails Unwelcome
     tx.wake_all(anyone_joined)
     if has_token {
       // The host's older connection may be waiting for either.
-      tx.wake_all(anyone_spoke)
-      tx.wake_all(host_spoke)
+      tx.wake_all(any_news)
+      tx.wake_all(urgent_news)
     }
 
     (room.join(name, has_token), Feed.new(name, pace, room))
@@ -174,7 +181,7 @@ fn Session.wait_for_line(self, edit connection: Connection, now: MonotonicTime) 
   if listener.is_draining() { fail listener.EndReason.draining }
   if @feed.is_catching_up { return none }
   event = if @feed.time_to_turn(now) > 0s {
-    connection.wait_for_more_input_or(host_spoke, @feed.time_to_turn(now), () => {
+    connection.wait_for_more_input_or(urgent_news, @feed.time_to_turn(now), () => {
       shared_state.read(
         Webcast,
         room => not @feed.has_read_host(room) or shortage.holds_too_much(@feed, room),
@@ -183,7 +190,7 @@ fn Session.wait_for_line(self, edit connection: Connection, now: MonotonicTime) 
         or @seat.is_replaced()
     })
   } else {
-    connection.wait_for_more_input_or(anyone_spoke, forever, () => {
+    connection.wait_for_more_input_or(any_news, forever, () => {
       shared_state.read(Webcast, room => not @feed.has_read_all(room)) or @seat.is_replaced()
     })
   }
@@ -222,8 +229,8 @@ fn Session.next_lines(edit self, now: MonotonicTime) -> List<Line> {
   @feed.advance(news, now)
 }
 
-// Returns the response, or none if the viewer is leaving.
-fn Session.run(edit self, command: Command) -> Text? {
+// Carries out one command. Returns the response, or none if the viewer is leaving.
+fn Session.carry_out(edit self, command: Command) -> Text? {
   // The pace is the one that the viewer last chose, and no command makes the screen start afresh.
   claim @feed.screen.pace == if command is :pace(chosen) { chosen } else { old @feed.screen.pace }
   claim identical(@feed.screen.transcript, old @feed.screen.transcript)
@@ -282,7 +289,7 @@ pub fn announce_orders() {
     shared_state.read(Webcast, room => room.order_version() != announced)
   }) {
     announced = shared_state.read(Webcast, room => room.order_version())
-    anyone_spoke.wake_all()
+    any_news.wake_all()
     pause = shared_state.read(Webcast, room => room.audience_size()) * pause_per_viewer
     if tasks.sleep(pause) is not :woke { return }
   }
@@ -309,7 +316,7 @@ fn Session.spend_quota(self) fails Refusal {
 // would stay full for good. It never refuses the host.
 fn Session.make_room(self) fails Refusal {
   if not shortage.is_memory_short() { return }
-  shortage.free_memory(host_spoke)
+  shortage.free_memory(urgent_news)
   if not @is_host() { fail :try_later }
 }
 
@@ -333,8 +340,8 @@ fn Session.post(edit self, text: Message, parent_id: Int?) -> Text {
   @spend_quota()
   @make_room()
   comment = shared_state.change(Webcast, (room, tx) => {
-    tx.wake_all(anyone_spoke)
-    if room.is_host(@seat.name) { tx.wake_all(host_spoke) }
+    tx.wake_all(any_news)
+    if room.is_host(@seat.name) { tx.wake_all(urgent_news) }
     room.post(@seat.name, text, parent_id, Clock.monotonic())
   }) catch Unanswerable(reason) {
     match reason {
@@ -359,7 +366,7 @@ fn Session.cheer(edit self, text: Message) -> Text {
   tally = shared_state.change(Webcast, (room, tx) => {
     version = room.version()
     counted = room.cheer(@seat.name, text, Clock.monotonic())
-    if room.version() != version { tx.wake_all(anyone_spoke) }
+    if room.version() != version { tx.wake_all(any_news) }
     counted
   })
 
