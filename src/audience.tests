@@ -83,7 +83,7 @@ fn Show.post(edit self, author: Str, parent: Int? = none) {
 fn Show.cheer(edit self, person: Str, words: Str) {
   if person == "hal" { return @post(person) }
   if not @may_speak(person, words, none) { return }
-  tally = @room.cheer(Name(person), Message(words), @now)
+  counted = @room.cheer(Name(person), Message(words), @now)
   is_running = @past.counts.find_where(count => {
     count.words.equals_no_case_ascii(words) and @now - count.grew_at < 15s
   })
@@ -99,7 +99,7 @@ fn Show.cheer(edit self, person: Str, words: Str) {
   }
 
   if edit @viewers.first_where(each => each.name == person) is some(own) {
-    own.feed.add_own_cheer(tally)
+    own.feed.add_own_cheer(counted)
     own.wake(@room, @past, @now)
   }
 }

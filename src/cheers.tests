@@ -26,7 +26,7 @@ test "a count is the number of different people since the last lull" (
       }
     }
 
-    expect cheers.add(Name(person.name), text, now).count == people.size
+    expect cheers.add(Name(person.name), text, now).total == people.size
   }
 }
 
@@ -35,20 +35,20 @@ test "a big cheer keeps its place among many small ones, until it has ended" {
   for person in Person.all { _ = cheers.add(Name(person.name), "goal", now) }
   for i in 0..100 { _ = cheers.add("dee", Message("noise {i}"), now) }
   expect cheers.board.value.size == board_size
-  expect cheers.board.value.any(tally => tally.text == "goal" and tally.count == 3)
+  expect cheers.board.value.any(count => count.text == "goal" and count.total == 3)
 
   for i in 0..board_size { _ = cheers.add("dee", Message("noise {i}"), now + lull) }
-  expect not cheers.board.value.any(tally => tally.text == "goal")
-  expect cheers.folds.size() == board_size
+  expect not cheers.board.value.any(count => count.text == "goal")
+  expect cheers.counts.size() == board_size
 }
 
 test "a count that has ended starts again, even while it waits to be forgotten" {
   var cheers = Cheers(), now = Clock.monotonic()
-  for i in 0..3 * max_forgotten_folds { _ = cheers.add("dee", Message("noise {i}"), now) }
+  for i in 0..3 * max_forgotten_counts { _ = cheers.add("dee", Message("noise {i}"), now) }
   ended = cheers.add("ann", "goal", now)
   started = cheers.add("bob", "goal", now + lull)
-  expect started.id == ended.id + 1 and started.count == 1
+  expect started.id == ended.id + 1 and started.total == 1
 
   while cheers.forget_some_ended(now + lull) {}
-  expect cheers.folds.size() == 1 and cheers.add("ann", "goal", now + lull).count == 2
+  expect cheers.counts.size() == 1 and cheers.add("ann", "goal", now + lull).total == 2
 }

@@ -2,7 +2,7 @@
 // comment costs the same however large the audience is.
 part feed/queue, feed/showing, feed/terms
 
-import ./cheers { Tally }
+import ./cheers { Count }
 import ./comment { Comment }
 import ./name { Name }
 import ./owed { Owed, max_owed, max_own_waiting }
@@ -22,7 +22,7 @@ pub type Feed {
   // What the viewer has posted since the feed last advanced.
   own_comments: List<Frozen<Comment>> = [],
   pub readonly owed: Owed,
-  own_cheers: List<Tally> = [],
+  own_cheers: List<Count> = [],
   // How far the feed has read in the room.
   room_version: Int,
   removal_count: Size,
@@ -108,9 +108,9 @@ pub fn Feed.add_own(edit self, comment: Frozen<Comment>) {
   @due = proof_only(@due + [comment])
 }
 
-pub fn Feed.add_own_cheer(edit self, tally: Tally) {
-  @own_cheers.push(tally)
-  @selector.note_cheer(tally)
+pub fn Feed.add_own_cheer(edit self, count: Count) {
+  @own_cheers.push(count)
+  @selector.note_cheer(count)
 }
 
 pub fn Feed.has_read_host(self, room: Room) -> Bool {
@@ -124,7 +124,7 @@ pub fn Feed.has_read_all(self, room: Room) -> Bool { @room_version == room.versi
 pub type News {
   room_version: Int,
   shortage_version: Int,
-  board: Frozen<List<Tally>>,
+  board: Frozen<List<Count>>,
   from_host: List<Frozen<Comment>>,
   removals: Removals,
   selected: Selection?,
@@ -241,7 +241,7 @@ fn Feed.retire_seen_replies(edit self) {
   @selector.retire_begun(@screen)
 }
 
-fn Feed.forget_old(edit self, board: [Tally]) {
+fn Feed.forget_old(edit self, board: [Count]) {
   claim identical(@screen.transcript, old @screen.transcript)
   claim if @owed.first() is some(first) {
     @screen.missing_count(first.value) <= (old @screen).missing_count(first.value)

@@ -22,8 +22,8 @@ fn Scene.say(edit self, author: Str, re: Int? = none) -> ignorable Int {
 }
 
 fn Scene.cheer(edit self, person: Str, text: Str) {
-  tally = @room.cheer(Name(person), Message(text), @now)
-  if person == "me" { @feed.add_own_cheer(tally) }
+  count = @room.cheer(Name(person), Message(text), @now)
+  if person == "me" { @feed.add_own_cheer(count) }
 }
 
 fn Scene.order(edit self, order: Order) { @room.moderate("hal", order, @now) }

@@ -69,22 +69,22 @@ pub fn line_text(line: Line) -> Text {
     }
   }
 
-  // A cheer's count is its number of different people.
-  claim if line.content is :cheer(tally) | :own_cheer(tally) {
-    spec label = if tally.by == line.viewer { "cheered " } else { "cheer " }
+  // A count's total is its number of different people.
+  claim if line.content is :cheer(count) | :own_cheer(count) {
+    spec label = if count.by == line.viewer { "cheered " } else { "cheer " }
     result.bytes
       == label.bytes
-        + signed_decimal(tally.id)
+        + signed_decimal(count.id)
         + " x".bytes
-        + signed_decimal(tally.cheerers.size)
+        + signed_decimal(count.cheerers.size)
         + ": ".bytes
-        + tally.text.bytes
+        + count.text.bytes
         + "\n".bytes
   }
 
   proof has_no_line_break(match line.content {
     :comment(comment, _) => comment.text
-    :cheer(tally) | :own_cheer(tally) => tally.text
+    :cheer(count) | :own_cheer(count) => count.text
     :removed(_) => "none"
   })
 
@@ -94,8 +94,8 @@ pub fn line_text(line: Line) -> Text {
       if reason is :gone { return "gone #{comment.id}{answers}\n" }
       "{reason.name} #{comment.id} {comment.author}{answers}: {comment.text}\n"
     }
-    :cheer(tally) => "cheer {tally.id} x{tally.count}: {tally.text}\n"
-    :own_cheer(tally) => "cheered {tally.id} x{tally.count}: {tally.text}\n"
+    :cheer(count) => "cheer {count.id} x{count.total}: {count.text}\n"
+    :own_cheer(count) => "cheered {count.id} x{count.total}: {count.text}\n"
     :removed(ids) => "removed{id_list(ids)}\n"
   }
 }

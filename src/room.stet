@@ -1,7 +1,7 @@
 // What all connections share.
 import shared_state { Queue, SharedState, Table, Visitor }
 import ./blocks { Blocks }
-import ./cheers { Cheers, Tally, counts_once, is_kept_unless_quiet }
+import ./cheers { Cheers, Count, counts_once, is_kept_unless_quiet }
 import ./comment { Comment, Message, add_thread }
 import ./index { Index }
 import ./name { Name }
@@ -238,7 +238,7 @@ pub fn Room.post(
   comment
 }
 
-pub fn Room.cheer(edit self, person: Name, text: Message, now: MonotonicTime) -> Tally {
+pub fn Room.cheer(edit self, person: Name, text: Message, now: MonotonicTime) -> Count {
   claim result.by == person
   claim counts_once(old @cheers, @cheers, text, now, result)
 
@@ -314,8 +314,8 @@ pub fn Room.moderate(edit self, sender: Name, order: Order, now: MonotonicTime) 
   }
 
   if order is :block(_) | :unblock(_) {
-    blocked = @cheers.board.value.filter(tally => @blocks.matches(tally.text))
-    @blocked_counts = blocked.map(tally => tally.id)
+    blocked = @cheers.board.value.filter(count => @blocks.matches(count.text))
+    @blocked_counts = blocked.map(count => count.id)
   }
 }
 

@@ -1,6 +1,6 @@
 // What one viewer has been shown. Only this module can make a Line, so whatever the rest of the
 // program selects, it can't go faster than the viewer's pace, or show a reply without its parent.
-import ./cheers { Tally }
+import ./cheers { Count }
 import ./comment { Comment }
 import ./name { Name }
 import ./pace { Pace }
@@ -14,8 +14,8 @@ pub type Reason = you | host | friend | answer | crowd | earlier | gone
 
 pub type Content =
   | comment(Frozen<Comment>, Reason)
-  | cheer(Tally)
-  | own_cheer(Tally)
+  | cheer(Count)
+  | own_cheer(Count)
   | removed(ids: List<Int>)
 
 pub type Line {
@@ -32,8 +32,8 @@ spec fn is_labeled_truly(content: Content, viewer: Name) -> Bool {
   match content {
     :comment(comment, reason) => (reason is :host) == comment.is_by_host
       and (reason is :you) == (comment.author == viewer and not comment.is_by_host)
-    :cheer(tally) => tally.by != viewer
-    :own_cheer(tally) => tally.by == viewer
+    :cheer(count) => count.by != viewer
+    :own_cheer(count) => count.by == viewer
     :removed(_) => true
   }
 }
@@ -323,14 +323,14 @@ pub fn Screen.show_removed(edit self, now: MonotonicTime) -> Line? {
   line
 }
 
-// Returns none if the tally has to wait for the viewer's pace.
-pub fn Screen.show_cheer(edit self, tally: Tally, now: MonotonicTime) -> Line? {
-  claim (result is not none) == (tally.by == @viewer or (old self).has_turn(now))
+// Returns none if the count has to wait for the viewer's pace.
+pub fn Screen.show_cheer(edit self, count: Count, now: MonotonicTime) -> Line? {
+  claim (result is not none) == (count.by == @viewer or (old self).has_turn(now))
   claim is_recorded(old self, self, result, now)
 
-  is_own = tally.by == @viewer
+  is_own = count.by == @viewer
   if not is_own and not @take_turn(now) { return none }
-  line = @line(if is_own { :own_cheer(tally) } else { :cheer(tally) }, now)
+  line = @line(if is_own { :own_cheer(count) } else { :cheer(count) }, now)
   @transcript = proof_only(@transcript + [line])
   line
 }

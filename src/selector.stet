@@ -1,5 +1,5 @@
 // Chooses what a viewer's turn goes to, from their friends, replies to them, the crowd and cheers.
-import ./cheers { Tally, board_size }
+import ./cheers { Count, board_size }
 import ./comment { Comment }
 import ./name { Name }
 import ./room { Room }
@@ -26,7 +26,7 @@ const rota: [[Lane; 4]; 4] = [
   [:cheers, :crowd, :friends, :answers],
 ]
 
-pub type Pick = comment(Frozen<Comment>) | cheer(Tally) | more_of(reply: Frozen<Comment>)
+pub type Pick = comment(Frozen<Comment>) | cheer(Count) | more_of(reply: Frozen<Comment>)
 pub data Selection { lane: Lane, pick: Pick }
 
 // A selected reply whose thread has begun. It shares the turns of its lane, until it can reserve
@@ -39,12 +39,12 @@ pub type Selector {
   // Newest first. No turn is left to select for while one reserves them, and no long thread is
   // selected while another has begun, so there are two at most.
   begun: List<Begun> = [],
-  // The last count that the viewer was shown of each fold, or its count when they came.
-  cheer_counts: Map<Int, Int>,
+  // The last total that the viewer was shown of each count, or its total when they came.
+  totals_seen: Map<Int, Int>,
 }
 
-pub fn Selector.new(board: [Tally]) -> Selector {
-  Selector { cheer_counts: Map.of(board, tally => (tally.id, Int(tally.count))) }
+pub fn Selector.new(board: [Count]) -> Selector {
+  Selector { totals_seen: Map.of(board, count => (count.id, Int(count.total))) }
 }
 
 // Returns false if the viewer has too many friends.
@@ -101,12 +101,12 @@ pub fn Selector.retire_begun(edit self, screen: Screen) {
   @begun.retain(thread => not screen.has_seen(thread.reply.id))
 }
 
-pub fn Selector.note_cheer(edit self, tally: Tally) { @cheer_counts[tally.id] = tally.count }
+pub fn Selector.note_cheer(edit self, count: Count) { @totals_seen[count.id] = count.total }
 
-// A fold only returns to the board with a higher count, so no count is selected twice.
-pub fn Selector.forget_old_cheers(edit self, board: [Tally]) {
-  if @cheer_counts.size > 2 * board_size {
-    @cheer_counts.retain((id, _) => board.any(tally => tally.id == id))
+// A count only returns to the board with a higher total, so no total is selected twice.
+pub fn Selector.forget_old_cheers(edit self, board: [Count]) {
+  if @totals_seen.size > 2 * board_size {
+    @totals_seen.retain((id, _) => board.any(count => count.id == id))
   }
 }
 
@@ -130,14 +130,14 @@ fn Turn.best_in(self, lane: Lane) -> Pick? {
   }
 }
 
-// Returns the fresh tally that has grown most since the viewer saw it.
-fn Turn.best_cheer(self) -> Tally? {
-  var best: Tally? = none, most_growth = 0
-  for tally in @room.cheers.board.value {
-    if @room.blocked_counts.has(tally.id) { continue }
-    growth = tally.count - (@selector.cheer_counts.get(tally.id) else 0)
-    if tally.at >= @fresh_since and growth > most_growth {
-      (best, most_growth) = (some(tally), growth)
+// Returns the fresh count that has grown most since the viewer saw it.
+fn Turn.best_cheer(self) -> Count? {
+  var best: Count? = none, most_growth = 0
+  for count in @room.cheers.board.value {
+    if @room.blocked_counts.has(count.id) { continue }
+    growth = count.total - (@selector.totals_seen.get(count.id) else 0)
+    if count.at >= @fresh_since and growth > most_growth {
+      (best, most_growth) = (some(count), growth)
     }
   }
 

@@ -363,14 +363,14 @@ fn Session.cheer(edit self, text: Message) -> Text {
   @check_speech(text, none)
   @spend_quota()
   @make_room()
-  tally = shared_state.change(Webcast, (room, tx) => {
+  count = shared_state.change(Webcast, (room, tx) => {
     version = room.version()
     counted = room.cheer(@seat.name, text, Clock.monotonic())
     if room.version() != version { tx.wake_all(any_news) }
     counted
   })
 
-  @feed.add_own_cheer(tally)
+  @feed.add_own_cheer(count)
   "ok\n"
 }
 

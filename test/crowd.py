@@ -42,7 +42,7 @@ class Viewer:
         self.hidden = set()  # What came as gone, or was listed as removed.
         self.last_seen = None
         self.unseen_cheers = self.paced = 0
-        self.cheered_in, self.fold_counts = set(), {}
+        self.cheered_in, self.totals = set(), {}
 
     def send(self, line):
         self.socket.sendall(line.encode() + b"\n")
@@ -84,7 +84,7 @@ class Viewer:
             self.hidden.add(int(match[1]))
             self.check_pace()
         elif match := CHEER.fullmatch(line):
-            self.fold_counts[match[2]] = int(match[3])
+            self.totals[match[2]] = int(match[3])
             if match[1] == "cheer":
                 self.check_pace()
             else:
@@ -184,12 +184,12 @@ def run(viewer_count, seconds, posts_per_second, removals):
     read_until(is_settled, "everyone's own comments")
     late = time.monotonic() - start - seconds
 
-    # A long run has several folds, since one ends when nobody new has joined it for a while.
-    folds = Counter(fold for viewer in viewers for fold in viewer.cheered_in)
-    for fold, people in folds.items():
-        assert max(viewer.fold_counts.get(fold, 0) for viewer in viewers) == people
-    assert len(folds) == 1 or seconds >= 15
-    print(f"{len(cheerers)} people cheered, in folds of {list(folds.values())}")
+    # A long run has several counts, since one ends when nobody new has joined it for a while.
+    counts = Counter(count for viewer in viewers for count in viewer.cheered_in)
+    for count, people in counts.items():
+        assert max(viewer.totals.get(count, 0) for viewer in viewers) == people
+    assert len(counts) == 1 or seconds >= 15
+    print(f"{len(cheerers)} people cheered, in counts of {list(counts.values())}")
 
     read_until(lambda: all(host.posted <= viewer.seen for viewer in viewers), "the host's comments")
     read_until(lambda: all(viewer.paced > 0 for viewer in viewers), "a line for everyone")

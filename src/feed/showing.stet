@@ -37,7 +37,7 @@ fn Feed.show_others(
   claim (old @screen).has_turn(now) or not @screen.has_turn(now)
 
   var lines = List<Line>()
-  for tally in replace(edit @own_cheers, []) { @show_cheer(tally, now, edit lines) }
+  for count in replace(edit @own_cheers, []) { @show_cheer(count, now, edit lines) }
   for reply in @selector.begun_replies() {
     if @screen.misses_at_most(reply.value, max_context) {
       _ = @show_thread(reply, removals, now, edit lines)
@@ -60,7 +60,7 @@ fn Feed.show_selected(
 ) {
   @selector.note_turn(selection)
   match selection.pick {
-    :cheer(tally) => @show_cheer(tally, now, edit lines)
+    :cheer(count) => @show_cheer(count, now, edit lines)
     :more_of(reply) => _ = @show_thread(reply, removals, now, edit lines)
     :comment(comment) => if not @show_thread(comment, removals, now, edit lines) {
       @selector.note_begun(comment, selection.lane)
@@ -68,9 +68,9 @@ fn Feed.show_selected(
   }
 }
 
-fn Feed.show_cheer(edit self, tally: Tally, now: MonotonicTime, edit lines: List<Line>) {
-  lines.push(@screen.show_cheer(tally, now) else return)
-  @selector.note_cheer(tally)
+fn Feed.show_cheer(edit self, count: Count, now: MonotonicTime, edit lines: List<Line>) {
+  lines.push(@screen.show_cheer(count, now) else return)
+  @selector.note_cheer(count)
 }
 
 fn Feed.show_removed(edit self, now: MonotonicTime, edit lines: List<Line>) {
