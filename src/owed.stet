@@ -48,7 +48,10 @@ pub fn Owed.first(self) -> Frozen<Comment>? { @queue.first() }
 pub fn Owed.at(self, place: Size) -> Frozen<Comment> { @queue.at(place) }
 
 pub fn Owed.append(edit self, comments: [Frozen<Comment>], viewer: Name) {
-  @own.append(comments.filter(comment => comment.author == viewer))
+  for comment in comments {
+    if comment.author == viewer { @own.push(comment) }
+  }
+
   @enqueue(comments)
 }
 

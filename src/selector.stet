@@ -56,8 +56,8 @@ pub fn Selector.add_friend(edit self, name: Name) -> Bool {
 
 pub fn Selector.remove_friend(edit self, name: Name) { @friends.swap_remove(name) }
 
-// The label of a comment that was selected.
-pub fn Selector.reason(self, comment: Comment, viewer: Name) -> Reason {
+// The label of a comment that was selected. It's inline for the sake of the loop in `best_of`.
+pub inline fn Selector.reason(self, comment: Comment, viewer: Name) -> Reason {
   if @friends.has(comment.author) { return :friend }
   if comment.parent is some(parent) and parent.author == viewer { :answer } else { :crowd }
 }
@@ -153,6 +153,7 @@ fn Turn.best_by_friends(self) -> Frozen<Comment>? {
 // Returns the fresh comment whose author this viewer has been shown least, or the first in a tie.
 // A reply with a long thread behind it comes after all the others, and not while one has begun.
 fn Turn.best_of(self, comments: [Frozen<Comment>]) -> Frozen<Comment>? {
+  if comments.is_empty() { return none }  // Most friends have said nothing lately.
   var best: Frozen<Comment>? = none, best_rank = (true, Int.max_value())
   for comment in comments {
     if comment.at < @favored_since or @screen.is_unpaced(comment.value) { continue }
