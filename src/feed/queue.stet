@@ -5,6 +5,18 @@ part of feed
 fn Feed.queue_arrivals(edit self, from_host: [Frozen<Comment>]) {
   claim identical(@due, old @due + from_host)
   claim @host_comment_count == old @host_comment_count + from_host.size
+  claim identical(@screen, old @screen)
+
+  // They join the back of the queue, and nothing else does.
+  claim old @owed.size()
+    <= @owed.size()
+    <= old @owed.size() + old @own_comments.size + from_host.size
+  claim identical(@owed.comments()[..old @owed.size()], old @owed.comments())
+  claim if from_host.size < batch_size {
+    every comment in old @own_comments + from_host {
+      any queued in @owed.comments() { identical(queued, comment) }
+    }
+  }
 
   @host_comment_count += from_host.size
   @due = proof_only(@due + from_host)
