@@ -2,31 +2,13 @@
 import json
 import net
 import tasks
-import server/scenarios { checkpoint, close, send_sigterm, wait, write_bytes, write_bytes_until }
+import server/scenarios { checkpoint, close, send_sigterm, wait, write_bytes }
+import ./scenarios/helpers {
+  arrive, ask, expect_at, hana_token, join, join_as_host, listen, receive, refusal_to_start, send,
+  send_and_wait, send_quickly, token, with_hosts_and, with_server, with_tokens, with_two_hosts,
+}
 
 with scenarios
-
-const token = "0123456789abcdef0123"
-
-fn with_server(scenario: fn()) {
-  scenarios.run(main, settings: ["HOST_TOKENS=hal:{token}", "--listen", "127.0.0.1:8090"], scenario)
-}
-
-// Sends text on the named connection, which stays open, and returns what arrives straight away.
-fn send(connection: Str, text: Str) -> Text {
-  write_bytes(connection, text, 100ms).bytes().utf8_lossy()
-}
-
-fn receive(connection: Str) -> Text { send(connection, "") }
-
-// Joins on a connection that has the viewer's name.
-fn join(name: Str, pace: Str = "100 1") {
-  expect send(name, "join {name} {pace}\n") == "ok joined as {name}\n"
-}
-
-fn join_as_host() {
-  expect send("hal", "host {token} 100 1\n") == "ok joined as hal\n"
-}
 
 test "a name belongs to one connection, until that ends" {
   with_server(() => {
@@ -75,20 +57,18 @@ test "a bad first line closes the connection" {
 }
 
 test "each host's token gives that host's name, on one connection at a time" {
-  other_token = "fedcba9876543210fedc"
-  settings = ["HOST_TOKENS=hal:{token},ida:{other_token}", "--listen", "127.0.0.1:8090"]
-  scenarios.run(main, settings: settings, () => {
-    expect send("fake", "join ida 1 1\n").starts_with("error name_taken:")
-    expect send("ida", "host {other_token} 1 1\n") == "ok joined as ida\n"
+  with_two_hosts(() => {
+    expect send("fake", "join hana 1 1\n").starts_with("error name_taken:")
+    expect send("hana", "host {hana_token} 1 1\n") == "ok joined as hana\n"
     join_as_host()
     join("host")
-    expect send("ida", "say hi\n") == "ok #1\nhost #1 ida: hi\n"
-    expect send("host", "say hi\n") == "host #1 ida: hi\nok #2\nyou #2 host: hi\n"
-    expect receive("hal") == "host #1 ida: hi\ncrowd #2 host: hi\n"
+    expect send("hana", "say hi\n") == "ok #1\nhost #1 hana: hi\n"
+    expect send("host", "say hi\n") == "host #1 hana: hi\nok #2\nyou #2 host: hi\n"
+    expect receive("hal") == "host #1 hana: hi\ncrowd #2 host: hi\n"
 
     // A token only replaces its own host.
-    expect send("twin", "host {other_token} 1 1\n") == "ok joined as ida\n"
-    expect receive("ida") == "crowd #2 host: hi\nbye replaced\n"
+    expect send("twin", "host {hana_token} 1 1\n") == "ok joined as hana\n"
+    expect receive("hana") == "crowd #2 host: hi\nbye replaced\n"
     expect send("hal", "say hi\n") == "ok #3\nhost #3 hal: hi\n"
   })
 }
@@ -99,7 +79,7 @@ test "a host's token takes the name from an older connection" {
     join("ann")
     for i, (older, newer) in [("hal", "second"), ("second", "third")] {
       expect send(newer, "host {token} 1 1\n") == "ok joined as hal\n"
-      goodbye = write_bytes_until(older, [], 5s, _ => false)
+      goodbye = send_and_wait(older, "", 5s)
       expect goodbye.bytes() == "bye replaced\n".bytes and goodbye.is_closed()
       expect send(newer, "say back\n") == "ok #{i + 1}\nhost #{i + 1} hal: back\n"
       expect receive("ann") == "host #{i + 1} hal: back\n"
@@ -139,11 +119,6 @@ test "a viewer may stay silent for hours, and is told of a shutdown" {
     expect checkpoint().at - since.at < 1000
     expect receive("ann") == "bye shutdown\n"
   })
-}
-
-// Returns all that arrives in the given time.
-fn listen(connection: Str, time: Duration) -> Text {
-  write_bytes_until(connection, [], time, _ => false).bytes().utf8_lossy()
 }
 
 test "a viewer sees their own comments at once, and other people's at their pace" {
@@ -228,9 +203,7 @@ test "a viewer who stops reading holds up nobody, and catches up with the host l
 }
 
 test "the server doesn't start with a host's name that a line couldn't carry" {
-  scenarios.run(main, autostart: false, settings: ["HOST_TOKENS=Hal Jr:{token}"], () => {
-    expect scenarios.run_command("--listen 127.0.0.1:8090").exit_code == 2
-  })
+  expect refusal_to_start(["HOST_TOKENS=Hal Jr:{token}"]).contains("a name in HOST_TOKENS")
 }
 
 test "a reply brings its parent to someone who came later" {
@@ -390,6 +363,7 @@ test "someone who keeps guessing tokens is told to try later, and the host still
 
 // What a host's connection is doing when the next one comes.
 type Doing = listening | awaiting_turn | typing | not_reading | gone
+
 type Takeovers = List<Doing> where it.size <= 4
 
 test "the newest connection with a token is the host, and no other is heard" (older: Takeovers) {
@@ -411,7 +385,7 @@ test "the newest connection with a token is the host, and no other is heard" (ol
       _ = listen("ann", 1s)
       expect send("host-{i + 1}", "host {token} 1 600\n") == "ok joined as hal\n"
       if doing is not :gone {
-        rest = write_bytes_until(name, "\nsay stale\n", 5s, _ => false)
+        rest = send_and_wait(name, "\nsay stale\n", 5s)
         expect rest.bytes().ends_with("bye replaced\n") and rest.is_closed()
       }
 
@@ -431,35 +405,6 @@ test "of several who send a host's token at once, just one keeps the name" {
     expect heard.count(text => text == "ok joined as hal\n") == 1
     expect heard.count(text => text == "ok joined as hal\nbye replaced\n") == 2
   })
-}
-
-// Runs a server whose hosts are hal and hana.
-fn with_two_hosts(scenario: fn()) {
-  settings = ["HOST_TOKENS=hal:{token},hana:{token}4", "--listen", "127.0.0.1:8090"]
-  scenarios.run(main, settings: settings, scenario)
-}
-
-// Runs one where both have joined, as have these viewers.
-fn with_hosts_and(viewers: [Str], scenario: fn()) {
-  with_two_hosts(() => {
-    join_as_host()
-    expect send("hana", "host {token}4 100 1\n") == "ok joined as hana\n"
-    for name in viewers { join(name) }
-    scenario()
-  })
-}
-
-// Returns the responses to the commands, without their advice or any chat.
-fn ask(connection: Str, commands: Str) -> Text {
-  heard = send(connection, "{commands}\n")
-  responses = heard.lines().filter(line => line.starts_with("ok") or line.starts_with("error"))
-  responses.map(line => line.cut(':').0).join(", ")
-}
-
-// The viewer's next lines come in their own turn, which is this long after `start`.
-fn expect_at(connection: Str, start: MonotonicTime, time: Duration, lines: Str) {
-  expect listen(connection, start + time - Clock.monotonic() - 20ms) == ""
-  expect listen(connection, 40ms) == lines
 }
 
 test "a host can remove a viewer's comment, and those who had it are told once" {
@@ -683,12 +628,6 @@ test "a post is refused as muted, blocked or removed, in that order and before t
   })
 }
 
-// Joins on a connection that has the viewer's name, and returns what comes after the welcome.
-fn arrive(name: Str, pace: Str = "100 1") -> Text {
-  heard = send(name, "join {name} {pace}\n")
-  heard.strip_prefix("ok joined as {name}\n") else panic("{name} got {heard}")
-}
-
 test "everyone who joins gets the pinned comment, and those who are here get nothing" {
   with_two_hosts(() => {
     join_as_host()
@@ -721,7 +660,7 @@ test "the hosts share one pin, which outlasts their connections" {
   with_two_hosts(() => {
     join_as_host()
     expect ask("hal", "say be kind\nsay back at nine\npin 1") == "ok #1, ok #2, ok"
-    expect send("hana", "host {token}4 100 1\n") == "ok joined as hana\nhost #1 hal: be kind\n"
+    expect send("hana", "host {hana_token} 100 1\n") == "ok joined as hana\nhost #1 hal: be kind\n"
     expect send("hana", "pin #2\n") == "ok\n"
     for name in ["hal", "hana"] { expect send(name, "quit\n") == "bye quit\n" }
     expect arrive("ann") == "host #2 hal: back at nine\n"
@@ -778,11 +717,6 @@ test "whoever joins as the hosts change the pin gets one pinned comment, and not
       expect ids.join(" ") is "#1" | "#2" | "#3" | "#1 #3" | "#2 #3"
     }
   })
-}
-
-// Like `send`, for a test in which much has to happen between a viewer's turns.
-fn send_quickly(connection: Str, text: Str) -> Text {
-  write_bytes_until(connection, text, 10ms, _ => false).bytes().utf8_lossy()
 }
 
 // Each question is a thread of `depth` of hal's comments. Someone new guesses at it, and hal
@@ -892,17 +826,14 @@ test "a friend's comment outlasts four of the host's answers and five seconds, a
 
 // The server stops before it listens, and says whose token is at fault, without showing it.
 fn expect_no_start(tokens: Str, secret: Str) {
-  scenarios.run(main, autostart: false, settings: ["HOST_TOKENS={tokens}"], () => {
-    ended = scenarios.run_command("--listen 127.0.0.1:8090")
-    expect ended.exit_code == 2 and ended.stdout == ""
-    expect ended.stderr.contains("hal") and not ended.stderr.contains("hana")
-    expect ended.stderr.contains("1,000 bytes") and not ended.stderr.contains(secret)
-  })
+  message = refusal_to_start(["HOST_TOKENS={tokens}"])
+  expect message.contains("hal") and not message.contains("hana")
+  expect message.contains("1,000 bytes") and not message.contains(secret)
 }
 
 // The longest pace makes the longest greeting.
 fn expect_host_gets_in(tokens: Str, secret: Str) {
-  scenarios.run(main, settings: ["HOST_TOKENS={tokens}", "--listen", "127.0.0.1:8090"], () => {
+  with_tokens(tokens, () => {
     expect send("hal", "host {secret} 60000 600\r\n") == "ok joined as hal\n"
   })
 }
@@ -955,10 +886,7 @@ test "every token that the server starts with gets its host in" (
 
 // No line of UTF-8 could carry it.
 test "the server doesn't start with half a character in a token" {
-  scenarios.run(main, autostart: false, settings: [`HOST_TOKENS={"secret\ud800":"hal"}`], () => {
-    ended = scenarios.run_command("--listen 127.0.0.1:8090")
-    expect ended.exit_code == 2 and not ended.stderr.contains("secret")
-  })
+  expect not refusal_to_start([`HOST_TOKENS={"secret\ud800":"hal"}`]).contains("secret")
 }
 
 test "while a reply waits behind another, not even the host's comment in its thread comes" {
@@ -1033,7 +961,7 @@ test "a line can be 1,024 bytes before its ending, and no more" {
   with_server(() => {
     join("ann")
     expect send("ann", "say hi".pad_end(1024) + ending) == "ok #1\nyou #1 ann: hi\n"
-    goodbye = write_bytes_until("ann", "say hi".pad_end(1025) + ending, 5s, _ => false)
+    goodbye = send_and_wait("ann", "say hi".pad_end(1025) + ending, 5s)
     expect goodbye.bytes() == "bye line_too_long\n".bytes and goodbye.is_closed()
   })
 }
@@ -1052,22 +980,16 @@ test "a client that closes its sending side has its whole lines carried out, and
 }
 
 test "the server doesn't start without HOST_TOKENS, or with one token for two hosts" {
-  settings: List<Text> = if each(true, false) {
-    []
-  } else {
-    ["HOST_TOKENS=hal:{token},hana:{token}"]
+  for message in [
+    refusal_to_start([]),
+    refusal_to_start(["HOST_TOKENS=hal:{token},hana:{token}"]),
+  ] {
+    expect message.contains("HOST_TOKENS") and not message.contains(token)
   }
-
-  scenarios.run(main, autostart: false, settings: settings.map(setting => setting[..]), () => {
-    ended = scenarios.run_command("--listen 127.0.0.1:8090")
-    expect ended.exit_code == 2 and ended.stdout == ""
-    expect ended.stderr.contains("HOST_TOKENS") and not ended.stderr.contains(token)
-  })
 }
 
 test "a host can have two tokens, and either replaces the other's connection" {
-  settings = ["HOST_TOKENS=hal:{token},hal:{token}4", "--listen", "127.0.0.1:8090"]
-  scenarios.run(main, settings: settings, () => {
+  with_tokens("hal:{token},hal:{token}4", () => {
     join_as_host()
     expect send("second", "host {token}4 100 1\n") == "ok joined as hal\n"
     expect receive("hal") == "bye replaced\n"
@@ -1075,7 +997,7 @@ test "a host can have two tokens, and either replaces the other's connection" {
 }
 
 test "with no tokens there's no host" {
-  scenarios.run(main, settings: ["HOST_TOKENS=\{}", "--listen", "127.0.0.1:8090"], () => {
+  with_tokens("\{}", () => {
     join("hal", "1 1")
     expect send("hal", "say hi\n") == "ok #1\nyou #1 hal: hi\n"
     expect ask("hal", "unpin") == "error not_host"
