@@ -1,61 +1,9 @@
-import ./comment { Message }
-import ./protocol
 import ./removals { recent_removals }
 import ./room { Order, kept_host_comments }
+import ./scene { Scene }
 import ./selector { max_friends }
 import ./shortage { host_comments_when_short }
 import ./shortlist
-
-// A room whose host is hal, with one viewer in it, called me.
-type Scene { room: Room, feed: Feed, now: MonotonicTime }
-
-fn Scene.new(lines: Int, seconds: Int) -> Scene {
-  room = Room(["hal"])
-  feed = Feed("me", Pace.new(lines, seconds) else panic("a bad pace"), room)
-  Scene { room, feed, now: Clock.monotonic() }
-}
-
-fn Scene.say(edit self, author: Str, re: Int? = none) -> ignorable Int {
-  comment = @room.post(Name(author), "hi", re, @now)
-  if author == "me" { @feed.add_own(comment) }
-  comment.id
-}
-
-fn Scene.cheer(edit self, person: Str, text: Str) {
-  count = @room.cheer(Name(person), Message(text), @now)
-  if person == "me" { @feed.add_own_cheer(count) }
-}
-
-fn Scene.order(edit self, order: Order) { @room.moderate("hal", order, @now) }
-
-// Lets time pass, and returns the lines that the viewer gets then.
-fn Scene.after(edit self, time: Duration) -> List<Text> {
-  @now += time
-  var lines = List<Text>()
-  loop {
-    news = @feed.read_news(@room, @now)
-    lines.append(@feed.advance(news, @now).map(line => copy protocol.line_text(line).trim()))
-    if not @feed.is_catching_up { return lines }
-  }
-}
-
-// Returns each line without its text, for a number of turns that are a second apart.
-fn Scene.turns(edit self, count: Int) -> List<Text> {
-  var lines = List<Text>()
-  for _ in 0..count {
-    lines.extend(@after(1s).map(line => copy line.trim_suffix(": hi")))
-  }
-
-  lines
-}
-
-// Posts a thread, long enough ago that none of it can be selected. Returns the last comment's id.
-fn Scene.miss_thread(edit self, size: Int) -> Int {
-  var id = @say("old")
-  for _ in 1..size { id = @say("old", re: id) }
-  @now += 1h
-  id
-}
 
 test "a viewer gets all of the host's comments, or is told that some are gone" {
   var scene = Scene(1, 600)
@@ -74,7 +22,7 @@ test "when memory is short, a viewer can still be 2,000 of the host's comments b
     scene.say("hal", re: parent)
   }
 
-  while shortage.forget_some(edit scene.room, keep: 0, scene.now) {}
+  scene.forget(keep: 0)
   if count > 2000 {
     expect scene.after(0s) fails TooFarBehind {}
   } else {
@@ -137,7 +85,7 @@ test "replies that wait for the same comment all follow it, and no others do" {
   var scene = Scene(1, 1)
   (first, shared) = (scene.miss_thread(1), scene.miss_thread(1))
   for _ in 1..65_535 { scene.say("hal") }
-  scene.feed = Feed("me", scene.feed.screen.pace, scene.room)
+  scene.rejoin()
   other = scene.miss_thread(1)  // It has the same tag as `shared`.
   for parent in [first, shared, other, shared] { scene.say("hal", re: parent) }
   expect scene.turns(1) == ["earlier #1 old", "host #65538 hal re #1"]
@@ -548,7 +496,7 @@ test "a mute reaches a comment that only a waiting thread still holds" {
   var scene = Scene(1, 1)
   scene.say("hal", re: scene.miss_thread(2))
   expect scene.turns(1) == ["earlier #1 old"]
-  while shortage.forget_some(edit scene.room, keep: 0, scene.now) {}
+  scene.forget(keep: 0)
   scene.order(:mute("old", 1s))
   scene.order(:unmute("old"))
   expect scene.turns(3) == ["removed #1", "gone #2 re #1", "host #3 hal re #2"]
@@ -576,17 +524,11 @@ test "a viewer is told if their place in a thread is removed, however long ago i
   expect scene.turns(1) == ["removed #1"]
 }
 
-// The host pins a reply to a thread of this size, and the viewer joins afresh.
-fn Scene.join_with_pin(edit self, thread_size: Int) {
-  @order(:pin(@say("hal", re: @miss_thread(thread_size))))
-  @feed = Feed("me", @feed.screen.pace, @room)
-}
-
 test "a pinned reply that the room has forgotten arrives, and so do 2,000 more of the host's" {
   var scene = Scene(1, 1)
   scene.join_with_pin(99)
   for _ in 0..2000 { scene.say("hal", re: scene.say("ann")) }
-  while shortage.forget_some(edit scene.room, keep: 0, scene.now) {}
+  scene.forget(keep: 0)
   expect scene.room.last_shed_id == 100
   expect scene.turns(99).last() == "host #100 hal re #99"
   expect scene.turns(2000).count(line => line.starts_with("host")) == 2000
@@ -606,7 +548,7 @@ test "a pinned reply doesn't make a queue of waiting replies too long" {
 test "a host's own pinned reply isn't one of their 20" {
   var scene = Scene(1, 600)
   scene.join_with_pin(2)
-  scene.feed = Feed("hal", scene.feed.screen.pace, scene.room)
+  scene.rejoin("hal")
   for _ in 0..20 {
     expect scene.feed.may_answer(2, scene.room)
     scene.say("hal", re: 2)
@@ -632,7 +574,7 @@ test "a pinned reply's thread counts toward a viewer's 210 comments, until it ha
 // Others post, and then the room forgets all but this many comments, for lack of memory.
 fn Scene.run_short(edit self, keep: Size) {
   for _ in 0..=keep { @say("crowd") }
-  while shortage.forget_some(edit @room, keep, @now) {}
+  @forget(keep)
 }
 
 // The viewer waits with three replies of their own, which come to this many with their threads.
@@ -676,7 +618,7 @@ test "a selected thread only has to give way if memory is short again once it ha
 
 test "a host doesn't give way for a selected thread" {
   var scene = Scene(1, 1)
-  scene.feed = Feed("hal", scene.feed.screen.pace, scene.room)
+  scene.rejoin("hal")
   reply = scene.say("ann", re: scene.miss_thread(50))
   expect scene.turns(1).size == 1
   scene.run_short(keep: 0)

@@ -4,9 +4,7 @@ import tasks
 import ./comment { Message }
 import ./feed { Feed }
 import ./name { Name }
-import ./pace { Pace }
-import ./room { Room }
-import ./shortage
+import ./scene { Scene }
 import ./talk
 
 const buffers = 96 << 10  // The connection itself, and output that's on its way.
@@ -19,21 +17,19 @@ data Run { author: Person, size: u8, is_thread: Bool }
 fn memory_left() -> Int { runtime.read(:memory_left) else panic("there is a limit") }
 
 fn feed_after(runs: [Run], text: Message) -> Feed {
-  var room = Room(["hal"]), now = Clock.monotonic()
-  var feed = Feed("me", Pace.new(1, 1) else panic("a bad pace"), room)
+  var scene = Scene(1, 1, text)
   for run in runs {
     for i in 0..run.size {
-      parent = if run.is_thread and i % 100 > 0 { some(room.latest_id) } else { none }
-      comment = room.post(Name(run.author.name), text, parent, now)
-      if run.author is :me { feed.add_own(comment) }
-      now += 1s
-      expect feed.advance(feed.read_news(room, now), now).size == 1
+      parent = if run.is_thread and i % 100 > 0 { some(scene.room.latest_id) } else { none }
+      scene.say(run.author.name, re: parent)
+      expect scene.advance(1s).size == 1
     }
   }
 
-  feed
+  scene.feed
 }
 
+// Returns the bytes that the feed holds once its room is gone.
 fn size_of(make_feed: concurrent fn() -> Feed) -> Int {
   tasks.isolated(limits: tasks.Limits { memory: 64 << 20 }, () => {
     before = memory_left()
@@ -62,28 +58,21 @@ test "what a viewer keeps doesn't depend on the text that they were shown" (runs
 // The viewer asks for this many friends, and is shown a comment and a count from each speaker.
 // The host may then mute them all.
 fn feed_among(friends: Int, speakers: Int, are_muted: Bool) -> Feed {
-  var room = Room(["hal"]), now = Clock.monotonic()
-  var feed = Feed("me", Pace.new(1, 1) else panic("a bad pace"), room)
-  for i in 0..friends { _ = feed.add_friend(Name(i.zero_pad(32))) }
+  var scene = Scene(1, 1)
+  for i in 0..friends { _ = scene.feed.add_friend(Name(i.zero_pad(32))) }
   for i in 0..speakers {
-    speaker = Name((friends + i).zero_pad(32))
-    _ = room.post(speaker, "hi", none, now)
-    _ = room.cheer(speaker, Message(speaker), now)
-    for _ in 0..2 {
-      now += 1s
-      expect feed.advance(feed.read_news(room, now), now).size == 1
-    }
+    speaker = (friends + i).zero_pad(32)
+    scene.say(speaker)
+    scene.cheer(speaker, speaker)
+    for _ in 0..2 { expect scene.advance(1s).size == 1 }
   }
 
   if are_muted {
-    for i in 0..speakers {
-      room.moderate("hal", :mute(Name((friends + i).zero_pad(32)), 1s), now)
-    }
-
-    expect feed.advance(feed.read_news(room, now), now).is_empty()
+    for i in 0..speakers { scene.order(:mute(Name((friends + i).zero_pad(32)), 1s)) }
+    expect scene.advance().is_empty()
   }
 
-  feed
+  scene.feed
 }
 
 test "a viewer fits in the memory that the listener sets aside for them" {
@@ -99,52 +88,36 @@ data Missed { shown: u8, rest: u8, answered_by: Answerer }
 type Answerer = me | ann
 type Misses = List<Missed> where it.size <= 12
 
-// Returns the id of the last comment, or `parent` if there are none.
-fn Room.post_thread(edit self, parent: Int?, size: Int, text: Message, now: MonotonicTime) -> Int? {
-  var last = parent
-  for _ in 0..size { last = @post("old", text, last, now).id }
-  last
-}
-
 // The viewer has one turn for each thread, so the replies pile up. They may have joined when the
 // longest thread was pinned, and each viewer can have been given a different one.
 fn feed_waiting_for(threads: [Missed], has_pin: Bool, text: Message) -> Feed {
-  var room = Room(["hal"]), now = Clock.monotonic(), ends = List<Int>()
-  var feed = Feed("me", Pace.new(1, 1) else panic("a bad pace"), room)
+  var scene = Scene(1, 1, text), ends = List<Int>()
   for thread in threads {
     shown = Int(thread.shown) % 98
     var end: Int? = none
     for _ in 0..shown {
-      end = room.post_thread(end, 1, text, now)
-      now += 1s
-      expect feed.advance(feed.read_news(room, now), now).size == 1
+      end = scene.say("old", re: end)
+      expect scene.advance(1s).size == 1
     }
 
-    end = room.post_thread(end, 99 - shown - Int(thread.rest) % (99 - shown), text, now)
-    ends.push(end else panic("a comment was missed"))
-    now += 1h
+    ends.push(scene.miss_thread(99 - shown - Int(thread.rest) % (99 - shown), re: end))
   }
 
-  if has_pin {
-    pinned = room.post("hal", text, room.post_thread(none, 99, text, now), now)
-    room.moderate("hal", :pin(pinned.id), now)
-    feed = Feed("me", feed.screen.pace, room)
-  }
-
+  if has_pin { scene.join_with_pin(99) }
   for i, thread in threads {
-    if thread.answered_by is :me and not feed.may_answer(ends[i], room) { continue }
-    reply = room.post(Name(thread.answered_by.name), text, ends[i], now)
-    if thread.answered_by is :me { feed.add_own(reply) }
-    _ = feed.advance(feed.read_news(room, now), now)
-    now += 1s
+    if thread.answered_by is :me and not scene.feed.may_answer(ends[i], scene.room) { continue }
+    scene.say(thread.answered_by.name, re: ends[i])
+    scene.advance()
+    scene.now += 1s
   }
 
-  feed
+  scene.feed
 }
 
-// The room may take 40% of the memory limit, and the audience 50%. Comments count as the room's,
-// even once it has forgotten them, and a large one is two thirds text. So if each viewer keeps half
-// of their own share in text, a full audience fills the room.
+// The audience may take 50% of the memory limit, and the room 40% until it has forgotten nearly
+// everything (see shortage.stet). Comments count as the room's, even once it has forgotten them,
+// and a large one is two thirds text. So if each viewer keeps half of their own share in text, a
+// full audience takes all of that 40%.
 test "a full audience can't fill the room with what they're waiting for" (threads: Misses) {
   set_time_limit(120s)
   has_pin = each(false, true)
@@ -158,28 +131,28 @@ data Backlog { tens: u8, is_answer: Bool }
 type Backlogs = List<Backlog> where it.size <= 3
 
 fn feed_caught_up_with(backlogs: [Backlog]) -> Feed {
-  var room = Room(["hal"]), now = Clock.monotonic(), shown = 0
-  missed = backlogs.map(_ => room.post("ann", "hi", none, now).id)
-  var feed = Feed("me", Pace.new(1, 1) else panic("a bad pace"), room)
+  var scene = Scene(1, 1), shown = 0
+  missed = backlogs.map(_ => scene.say("ann"))
+  scene.rejoin()
   for i, backlog in backlogs {
     parent = if backlog.is_answer { some(missed[i]) } else { none }
-    for _ in 0..10 * Int(backlog.tens) { _ = room.post("hal", "hi", parent, now) }
+    for _ in 0..10 * Int(backlog.tens) { scene.say("hal", re: parent) }
   }
 
   // Replies wait for a turn, and then many can be shown together.
   for _ in 0..=backlogs.size {
     loop {
-      lines = feed.advance(feed.read_news(room, now), now)
+      lines = scene.advance()
       expect lines.size * 600 <= buffers
       shown += lines.count(line => line.content is :comment(_, :host))
-      if lines.is_empty() and feed.has_read_host(room) { break }
+      if lines.is_empty() and scene.feed.has_read_host(scene.room) { break }
     }
 
-    now += 1s
+    scene.now += 1s
   }
 
-  expect shown == room.host_comment_count
-  feed
+  expect shown == scene.room.host_comment_count
+  scene.feed
 }
 
 test "a viewer who is catching up fits in what's set aside for them" (backlogs: Backlogs) {
@@ -195,19 +168,17 @@ data Threads { count: Int, depth: Int, is_answered_by_host: Bool }
 fn kept_after_forgetting(threads: Threads, text: Message) -> Int {
   tasks.isolated(limits: tasks.Limits { memory: 256 << 20 }, () => {
     before = memory_left()
-    var room = Room(["hal"]), now = Clock.monotonic()
-    var feed = Feed("me", Pace.new(1, 600) else panic("a bad pace"), room)
+    var scene = Scene(1, 600, text)
     for i in 0..threads.count {
-      end = room.post_thread(none, threads.depth, text, now)
       author = if threads.is_answered_by_host { "hal" } else { "p{i}" }
-      _ = room.post(Name(author), text, end, now)
-      _ = feed.advance(feed.read_news(room, now), now)
+      scene.say(author, re: scene.post_thread(threads.depth))
+      scene.advance()
     }
 
-    while shortage.forget_some(edit room, keep: 0, now) {}
-    _ = feed.read_news(room, now) catch _ { feed = Feed("me", feed.screen.pace, room) }
+    scene.forget(keep: 0)
+    _ = scene.feed.read_news(scene.room, scene.now) catch _ { scene.rejoin() }
     kept = before - memory_left()
-    expect feed.has_read_host(room)  // This keeps both alive while they're measured.
+    expect scene.feed.has_read_host(scene.room)  // This keeps both alive while they're measured.
     kept
   })
 }
