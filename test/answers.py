@@ -2,7 +2,8 @@
 """The host answers 2,000 questions that the audience has missed. The last must cost no more."""
 import time
 
-from clients import BURST, TOKEN, cpu_seconds, joined, run, visit
+from clients import BURST, joined, visit
+from server import TOKEN, cpu_seconds, run
 
 
 def answer(host, questions):

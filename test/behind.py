@@ -1,6 +1,7 @@
 #!/usr/bin/env python3
 """Most of a small server's viewers fall behind the host at once, and then catch up."""
-from clients import BURST, TEXT, TOKEN, joined, run, visit
+from clients import BURST, TEXT, joined, visit
+from server import TOKEN, run
 
 
 def viewers_catch_up(count, may_give_up):

@@ -1,9 +1,6 @@
-"""What the scripts that run a server with a memory limit share."""
-import os
-import socket
-import subprocess
+"""One client of the server, for the scripts to speak through."""
+from server import connect
 
-TOKEN = "0123456789abcdef"
 TEXT = "x" * 500
 BURST = 50  # What one name may post in a row.
 
@@ -12,15 +9,19 @@ class Client:
     goodbye = None  # Why the server ended the connection, if a script has noted that.
 
     def __init__(self, greeting):
-        address = ("127.0.0.1", int(os.environ["PORT"]))
-        self.socket = socket.create_connection(address, timeout=60)
+        self.socket = connect()
         self.file = self.socket.makefile("rw")
-        [self.welcome] = self.ask(greeting)
+        self.send(greeting)
+        self.welcome = self.file.readline()
+        assert self.welcome, "the connection ended with no response"
+
+    def send(self, line, times=1):
+        self.file.write(f"{line}\n" * times)
+        self.file.flush()
 
     def ask(self, line, times=1):
         """Returns the responses, and skips the chat."""
-        self.file.write(f"{line}\n" * times)
-        self.file.flush()
+        self.send(line, times)
         responses = []
         while len(responses) < times:
             response = self.file.readline()
@@ -46,26 +47,3 @@ def visit(name, line, times=1):
     responses = viewer.ask(line, times)
     assert viewer.ask("quit") == ["bye quit\n"]
     return responses
-
-
-def cpu_seconds():
-    """Returns the CPU time that the server has used."""
-    with open(f"/proc/{server.pid}/stat") as stat:
-        user, system = stat.read().rpartition(")")[2].split()[11:13]
-    return (int(user) + int(system)) / os.sysconf("SC_CLK_TCK")
-
-
-def run(check, memory):
-    """Runs the check on a fresh server."""
-    global server
-    server = subprocess.Popen(
-        [os.environ["PROGRAM"], "--listen", f"127.0.0.1:{os.environ['PORT']}"],
-        env={**os.environ, "HOST_TOKENS": f"hal:{TOKEN}", "STET_MEMORY": memory},
-        stdout=subprocess.PIPE,
-    )
-    try:
-        assert server.stdout.readline().startswith(b"listening")
-        check()
-    finally:
-        server.kill()
-        server.wait()

@@ -5,18 +5,16 @@ crowd.py [VIEWERS [SECONDS [POSTS_PER_SECOND [REMOVALS]]]], with the server's pa
 port in PORT. If there are any removals, the host also blocks 200 words.
 """
 import math
-import os
 import random
 import re
 import resource
 import selectors
-import socket
-import subprocess
 import sys
 import time
 from collections import Counter, deque
 
-TOKEN = "0123456789abcdef"
+from server import TOKEN, connect, run, shut_down
+
 COMMENT = re.compile(r"(\w+) #(\d+) (\w+)(?: re #(\d+))?: .+")
 GONE = re.compile(r"gone #(\d+)(?: re #(\d+))?")
 CHEER = re.compile(r"(cheer|cheered) (\d+) x(\d+): goal")
@@ -34,7 +32,7 @@ class Viewer:
         self.made_after = self.joined_at
         self.recent = []  # Those times, for the last paced line of the old pace and all since.
         self.unanswered = deque()
-        self.socket = socket.create_connection(("127.0.0.1", int(os.environ["PORT"])), timeout=60)
+        self.socket = connect()
         self.send(f"{greeting} {lines} {seconds}")
         assert self.socket.recv(100) == f"ok joined as {name}\n".encode()
         self.unfinished = b""
@@ -115,7 +113,7 @@ class Viewer:
         assert self.paced <= allowed, f"{self.name} got too many lines"
 
 
-def run(viewer_count, seconds, posts_per_second, removals):
+def hold_webcast(viewer_count, seconds, posts_per_second, removals):
     rng = random.Random(1)
     by_viewers.clear()
     removed.clear()
@@ -199,26 +197,13 @@ def run(viewer_count, seconds, posts_per_second, removals):
         read_until(lambda: all(removed.keys() & v.seen == v.hidden for v in short), "removed lines")
         print(f"{len(removed)} removals hid {sum(len(v.hidden) for v in viewers)} lines")
     print(f"{len(viewers)} viewers got {sum(v.paced for v in viewers)} paced lines; {late:.2f}s late")
+    shut_down()
 
 
 def main(arguments):
     viewer_count, seconds, posts_per_second, removals = arguments + [3000, 8, 1000, 0][len(arguments):]
-    _, max_files = resource.getrlimit(resource.RLIMIT_NOFILE)
-    resource.setrlimit(resource.RLIMIT_NOFILE, (max_files, max_files))
     before = resource.getrusage(resource.RUSAGE_CHILDREN)
-    server = subprocess.Popen(
-        [os.environ["PROGRAM"], "--listen", f"127.0.0.1:{os.environ['PORT']}"],
-        env={**os.environ, "HOST_TOKENS": f"hal:{TOKEN}"},
-        stdout=subprocess.PIPE,
-    )
-    try:
-        assert server.stdout.readline().startswith(b"listening")
-        run(viewer_count, seconds, posts_per_second, removals)
-        server.terminate()
-        assert server.wait(20) == 0
-    finally:
-        server.kill()
-
+    run(lambda: hold_webcast(viewer_count, seconds, posts_per_second, removals))
     usage = resource.getrusage(resource.RUSAGE_CHILDREN)
     user, system = usage.ru_utime - before.ru_utime, usage.ru_stime - before.ru_stime
     print(f"server: {user:.1f}s user, {system:.1f}s system, {usage.ru_maxrss >> 10} MB")

@@ -1,6 +1,7 @@
 #!/usr/bin/env python3
 """Viewers fill a server that has little memory. The host must still get in, and get back in."""
-from clients import TOKEN, Client, joined, run
+from clients import Client, joined
+from server import TOKEN, run
 
 
 def fill_with_viewers():

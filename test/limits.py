@@ -5,8 +5,9 @@ limits.py [MEGABYTES ...], with the server's path in PROGRAM and a port in PORT.
 """
 import sys
 
-from clients import BURST, TEXT, TOKEN, joined, run, visit
+from clients import BURST, TEXT, joined, visit
 from seats import answer_new_comments, ask, count_gone, fill_seats, names, reply_to_threads
+from server import TOKEN, run
 
 
 def posting_goes_on(megabytes, threads):

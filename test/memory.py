@@ -3,7 +3,8 @@
 import itertools
 import time
 
-from clients import BURST, TEXT, TOKEN, Client, joined, run, visit
+from clients import BURST, Client, TEXT, joined, visit
+from server import TOKEN, run
 
 MORE_THAN_FITS = 80_000
 

@@ -7,8 +7,9 @@ mixes.py [MEGABYTES], with the server's path in PROGRAM and a port in PORT.
 import sys
 import time
 
-from clients import TEXT, TOKEN, joined, run
+from clients import TEXT, joined
 from seats import count_gone, fill_seats, names, post, post_thread, reply_to_threads
+from server import TOKEN, run
 
 
 def new_host():

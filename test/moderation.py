@@ -1,10 +1,10 @@
 #!/usr/bin/env python3
 """Removals, mutes and blocks on a server that has little memory, and at their largest."""
 import itertools
-import resource
 import time
 
-from clients import BURST, TEXT, TOKEN, joined, run, visit
+from clients import BURST, TEXT, joined, visit
+from server import TOKEN, run
 
 
 def post_until_forgotten():
@@ -82,8 +82,6 @@ def a_thousand_removals_dont_hold_up_a_quiet_audience():
     assert removing < saying
 
 
-_, max_files = resource.getrlimit(resource.RLIMIT_NOFILE)
-resource.setrlimit(resource.RLIMIT_NOFILE, (max_files, max_files))
 run(a_thousand_removals_dont_hold_up_a_quiet_audience, "2G")
 run(a_waiting_thread_is_hidden_after_the_room_forgets_it, "32M")
 run(a_full_audience_is_told_of_all_that_they_remember, "32M")

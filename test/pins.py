@@ -1,6 +1,7 @@
 #!/usr/bin/env python3
 """Pins on a server that has little memory, and at their largest."""
-from clients import BURST, TEXT, TOKEN, joined, run, visit
+from clients import BURST, TEXT, joined, visit
+from server import TOKEN, run
 
 
 def post_as_viewers(count):

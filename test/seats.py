@@ -1,12 +1,10 @@
 """What the scripts that fill a small server with waiting viewers share."""
 import itertools
-import resource
 import time
 
-from clients import TEXT, TOKEN, joined, visit
+from clients import TEXT, joined, visit
+from server import TOKEN
 
-_, max_files = resource.getrlimit(resource.RLIMIT_NOFILE)
-resource.setrlimit(resource.RLIMIT_NOFILE, (max_files, max_files))
 names = (f"{number:032}" for number in itertools.count())
 
 

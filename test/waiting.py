@@ -2,7 +2,8 @@
 """Viewers wait for long threads on a server that has little memory. Others must still get to post."""
 import itertools
 
-from clients import TEXT, TOKEN, joined, run, visit
+from clients import TEXT, joined, visit
+from server import TOKEN, run
 
 names = (f"{number:032}" for number in itertools.count())
 
