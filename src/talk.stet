@@ -180,19 +180,16 @@ fn Session.wait_for_line(self, edit connection: Connection, now: MonotonicTime) 
   _ = tasks.yield_now()  // A client that keeps sending mustn't hold up the others.
   if listener.is_draining() { fail listener.EndReason.draining }
   if @feed.is_catching_up { return none }
+
+  // These closures hold only self. Holding its fields too cost each waiting connection 7 KB.
   event = if @feed.time_to_turn(now) > 0s {
-    connection.wait_for_more_input_or(urgent_news, @feed.time_to_turn(now), () => {
-      shared_state.read(
-        Webcast,
-        room => not @feed.has_read_host(room) or shortage.holds_too_much(@feed, room),
-      )
-        or shortage.queues_too_much(@feed)
-        or @seat.is_replaced()
-    })
+    connection.wait_for_more_input_or(
+      urgent_news,
+      @feed.time_to_turn(now),
+      () => @has_urgent_news(),
+    )
   } else {
-    connection.wait_for_more_input_or(any_news, forever, () => {
-      shared_state.read(Webcast, room => not @feed.has_read_all(room)) or @seat.is_replaced()
-    })
+    connection.wait_for_more_input_or(any_news, forever, () => @has_any_news())
   }
 
   if event is not :input { return none }
@@ -201,6 +198,18 @@ fn Session.wait_for_line(self, edit connection: Connection, now: MonotonicTime) 
   }
 
   connection.read_line(max_line_size)
+}
+
+fn Session.has_urgent_news(self) -> Bool {
+  shared_state.read(Webcast, room => {
+    not @feed.has_read_host(room) or shortage.holds_too_much(@feed, room)
+  })
+    or shortage.queues_too_much(@feed)
+    or @seat.is_replaced()
+}
+
+fn Session.has_any_news(self) -> Bool {
+  shared_state.read(Webcast, room => not @feed.has_read_all(room)) or @seat.is_replaced()
 }
 
 fn Session.next_lines(edit self, now: MonotonicTime) -> List<Line> {
