@@ -1,23 +1,19 @@
 #!/usr/bin/env python3
 """The host answers 2,000 questions that the audience has missed. The last must cost no more."""
-import time
-
-from clients import BURST, joined, visit
-from server import TOKEN, cpu_seconds, run
+from clients import BURST, join_as_host, joined, reply_when_allowed, visit
+from server import cpu_seconds, run
 
 
 def answer(host, questions):
     """Returns the server's CPU time for each reply."""
     start = cpu_seconds()
     for id in questions:
-        while (response := host.ask(f"reply {id} yes")[0]).startswith("error replies_waiting:"):
-            time.sleep(0.02)
-        assert response.startswith("ok #"), response
+        reply_when_allowed(host, id, "yes")
     return (cpu_seconds() - start) / len(questions)
 
 
 def a_reply_costs_the_same_however_many_are_waiting():
-    host = joined(f"host {TOKEN} 100 1")
+    host = join_as_host("100 1")
     for number in range(2000 // BURST):
         visit(f"asker{number}", "say why?", BURST)
     viewers = [joined(f"join v{number} 10 20") for number in range(200)]

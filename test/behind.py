@@ -1,14 +1,13 @@
 #!/usr/bin/env python3
 """Most of a small server's viewers fall behind the host at once, and then catch up."""
-from clients import BURST, TEXT, joined, visit
-from server import TOKEN, run
+from clients import TEXT, join_as_host, joined, post_many, visit
+from server import run
 
 
 def viewers_catch_up(count, may_give_up):
-    host = joined(f"host {TOKEN} 1 600")
+    host = join_as_host()
     viewers = [joined(f"join v{number} 1 600") for number in range(60)]
-    for _ in range(count // BURST):
-        assert all(response.startswith("ok #") for response in host.ask(f"say {TEXT}", BURST))
+    post_many(host, f"say {TEXT}", count)
 
     # They take turns to read, so that all are catching up at the same time.
     for first in range(1, count + 1, 100):
@@ -28,10 +27,8 @@ def viewers_wait_for_the_hosts_replies(count, may_give_up):
         viewer.ask("reply 1 hi")  # This takes their turn.
     for _ in range(count // 250):
         # A new connection has a turn for the parent, which one that stayed would forget.
-        host = joined(f"host {TOKEN} 1 600")
-        for _ in range(250 // BURST):
-            for response in host.ask(f"reply 2 {TEXT}", BURST):
-                assert response.startswith("ok #"), response
+        host = join_as_host()
+        post_many(host, f"reply 2 {TEXT}", 250)
     assert visit("bob", "say hi")[0].startswith("ok #")
 
     for viewer in viewers:

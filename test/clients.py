@@ -1,5 +1,8 @@
 """One client of the server, for the scripts to speak through."""
-from server import connect
+import contextlib
+import time
+
+from server import TOKEN, connect
 
 TEXT = "x" * 500
 BURST = 50  # What one name may post in a row.
@@ -41,9 +44,37 @@ def joined(greeting):
     return client
 
 
+def join_as_host(pace="1 600"):
+    return joined(f"host {TOKEN} {pace}")
+
+
+@contextlib.contextmanager
+def visiting(name):
+    """Joins for the length of a `with` block."""
+    viewer = joined(f"join {name} 1 600")
+    yield viewer
+    assert viewer.ask("quit") == ["bye quit\n"]
+
+
 def visit(name, line, times=1):
     """Joins, sends the line and leaves. Returns the responses to the line."""
-    viewer = joined(f"join {name} 1 600")
-    responses = viewer.ask(line, times)
-    assert viewer.ask("quit") == ["bye quit\n"]
-    return responses
+    with visiting(name) as viewer:
+        return viewer.ask(line, times)
+
+
+def id_in(response):
+    assert response.startswith("ok #"), response
+    return int(response.removeprefix("ok #"))
+
+
+def post_many(host, line, count):
+    for _ in range(count // BURST):
+        for response in host.ask(line, BURST):
+            assert response.startswith("ok #"), response
+
+
+def reply_when_allowed(host, id, text):
+    """Only 20 of the host's replies can wait for their parents, so this may take a few turns."""
+    while (response := host.ask(f"reply {id} {text}")[0]).startswith("error replies_waiting:"):
+        time.sleep(0.02)
+    assert response.startswith("ok #"), response

@@ -1,7 +1,7 @@
 #!/usr/bin/env python3
 """The host sends the largest comments, more than the room keeps, while viewers stop reading."""
-from clients import BURST, TEXT, joined
-from server import TOKEN, run
+from clients import BURST, TEXT, join_as_host, joined
+from server import run
 
 
 def flood(host, count):
@@ -20,7 +20,7 @@ def read_host_comments(viewer, limit):
 
 
 def a_viewer_can_fall_ten_thousand_behind():
-    host = joined(f"host {TOKEN} 1 1")
+    host = join_as_host("1 1")
     slow, stalled = joined("join slow 1 600"), joined("join stalled 1 600")
 
     flood(host, 10_000)

@@ -1,22 +1,20 @@
 #!/usr/bin/env python3
 """Viewers fill a server that has little memory. The host must still get in, and get back in."""
-from clients import Client, joined
-from server import TOKEN, run
+from audience import newcomers
+from clients import Client, join_as_host
+from server import run
 
 
 def fill_with_viewers():
-    viewers = []
-    while (viewer := Client(f"join v{len(viewers)} 1 600")).welcome != "bye full\n":
-        assert viewer.welcome.startswith("ok joined"), viewer.welcome
-        viewers.append(viewer)
+    viewers = list(newcomers())
     assert 60 <= len(viewers) <= 64
     return viewers
 
 
 def the_host_gets_into_a_full_server():
     viewers = fill_with_viewers()
-    first = joined(f"host {TOKEN} 1 600")
-    second = joined(f"host {TOKEN} 1 600")
+    first = join_as_host()
+    second = join_as_host()
     assert first.file.read() == "bye replaced\n"
     assert second.ask("say back") == ["ok #1\n"]
     for viewer in viewers:
@@ -37,9 +35,9 @@ def connections_that_have_stopped_reading_dont_keep_the_host_out():
     viewers = fill_with_viewers()
     hosts = []
     for _ in range(6):
-        hosts.append(joined(f"host {TOKEN} 1 600"))
+        hosts.append(join_as_host())
         stall(hosts[-1])
-    assert joined(f"host {TOKEN} 1 600").ask("say back") == ["ok #1\n"]
+    assert join_as_host().ask("say back") == ["ok #1\n"]
     for viewer in viewers:
         assert viewer.file.readline() == "host #1 hal: back\n"
 
@@ -49,7 +47,7 @@ def viewers_who_were_turned_away_dont_keep_the_host_out():
     for _ in range(20):
         viewers += [Client("join late 1 600") for _ in range(10)]
         assert all(viewer.welcome == "bye full\n" for viewer in viewers[-10:])
-        viewers.append(joined(f"host {TOKEN} 1 600"))
+        viewers.append(join_as_host())
 
 
 run(the_host_gets_into_a_full_server, "32M")

@@ -5,28 +5,30 @@ limits.py [MEGABYTES ...], with the server's path in PROGRAM and a port in PORT.
 """
 import sys
 
-from clients import BURST, TEXT, joined, visit
-from seats import answer_new_comments, ask, count_gone, fill_seats, names, reply_to_threads
-from server import TOKEN, run
+from audience import ask_or_give_way, count_gone, full_audience, names, post, reply_to_threads
+from clients import BURST, TEXT, join_as_host, joined, reply_when_allowed, visit
+from server import run
 
 
 def posting_goes_on(megabytes, threads):
-    host, [ann, *others] = fill_seats(megabytes)
+    host = join_as_host("100 1")
+    ann, *others = full_audience(megabytes)
     for viewer in others:
         reply_to_threads([viewer], threads)
-        assert ask(host, "unfriend ann") == "ok\n"  # The host has to keep reading.
-    answer_new_comments(host, 2000)
+        assert ask_or_give_way(host, "unfriend ann") == "ok\n"  # The host has to keep reading.
+    for _ in range(2000):
+        reply_when_allowed(host, post(f"say {TEXT}"), TEXT)
 
     # ann holds nothing of her own, so it's the others who give way.
-    assert ask(ann, "say hi").startswith("ok #")
-    assert ask(ann, "cheer hi") == "ok\n"
+    assert ask_or_give_way(ann, "say hi").startswith("ok #")
+    assert ask_or_give_way(ann, "cheer hi") == "ok\n"
     gone = count_gone(others)
     print(f"at {megabytes}M with threads of {threads}, {gone} of {len(others)} gave way")
     assert threads or gone == 0
 
 
 def a_viewers_own_reply_outlasts_what_the_room_forgets():
-    host = joined(f"host {TOKEN} 1 600")
+    host = join_as_host()
     assert visit("bob", "say hi") == ["ok #1\n"]
     ann = joined("join ann 1 600")
     assert visit("cy", "say hi") == ["ok #2\n"]

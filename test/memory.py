@@ -3,8 +3,9 @@
 import itertools
 import time
 
-from clients import BURST, Client, TEXT, joined, visit
-from server import TOKEN, run
+from audience import make_most_friends, newcomers, post_thread
+from clients import BURST, TEXT, join_as_host, joined, visit
+from server import run
 
 MORE_THAN_FITS = 80_000
 
@@ -27,13 +28,13 @@ def viewers_are_told_to_try_later(last_id=0):
         if refusals >= 3 and response.startswith("ok"):
             break
 
-    host = joined(f"host {TOKEN} 1 600")
+    host = join_as_host()
     assert host.ask("reply 1 gone")[0].startswith("error unknown_comment:")
     assert host.ask(f"reply {last_id} kept") == [f"ok #{last_id + 1}\n"]
 
 
 def the_host_is_never_refused():
-    host = joined(f"host {TOKEN} 1 600")
+    host = join_as_host()
     for first in range(1, MORE_THAN_FITS, BURST):
         assert host.ask(f"say {TEXT}", BURST) == [f"ok #{first + i}\n" for i in range(BURST)]
     assert host.ask("reply 1 gone")[0].startswith("error unknown_comment:")
@@ -57,36 +58,17 @@ def cheers_go_on_after_many_counts_end_at_once():
     assert visit("ann", "cheer goal") == ["ok\n"]
 
 
-def fill_every_seat():
-    """Returns as many viewers as the server lets in, who each have the most friends."""
-    viewers = []
-    while (viewer := Client(f"join {len(viewers):032} 100 1")).welcome != "bye full\n":
-        assert viewer.welcome.startswith("ok joined"), viewer.welcome
-        for i in range(500):
-            assert viewer.ask(f"friend friend_{i:025}") == ["ok\n"]
-        viewers.append(viewer)
-    return viewers
-
-
-def post_thread(prefix):
-    """Posts the longest thread that can be answered, by people with the longest names."""
-    line = "say hi"
-    for i in range(99):
-        while (response := visit(f"{prefix}_{i:030}", line)[0]).startswith("error try_later:"):
-            pass
-        id = int(response.removeprefix("ok #"))
-        line = f"reply {id} hi"
-    return id
-
-
 def a_full_room_leaves_memory_for_a_full_audience():
-    host = joined(f"host {TOKEN} 1 600")
+    host = join_as_host()
     for number in range(MORE_THAN_FITS // BURST):
         visit(f"v{number}", f"say {TEXT}", BURST)
-    threads = [post_thread(prefix) for prefix in "abcdef"]
+    threads = [post_thread(99, "hi") for _ in range(6)]
 
     # The host's replies bring every viewer more people than their screen remembers.
-    viewers = fill_every_seat()
+    viewers = []
+    for viewer in newcomers("100 1"):
+        make_most_friends(viewer)
+        viewers.append(viewer)
     for id in threads:
         assert host.ask(f"reply {id} hi")[0].startswith("ok #")
     for viewer in viewers:

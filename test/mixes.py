@@ -7,24 +7,22 @@ mixes.py [MEGABYTES], with the server's path in PROGRAM and a port in PORT.
 import sys
 import time
 
-from clients import TEXT, joined
-from seats import count_gone, fill_seats, names, post, post_thread, reply_to_threads
-from server import TOKEN, run
-
-
-def new_host():
-    return joined(f"host {TOKEN} 1 600")
+from audience import (
+    count_gone, full_audience, make_most_friends, names, post, post_thread, reply_to_threads,
+)
+from clients import TEXT, id_in, join_as_host, joined
+from server import run
 
 
 def post_as_host(host, line):
-    return int(host.ask(line)[0].removeprefix("ok #"))
+    return id_in(host.ask(line)[0])
 
 
 def answer(count, thread_size=1):
     """The host replies to new threads, and starts afresh whenever 20 of those may be waiting."""
     for number in range(count):
         if number % 20 == 0:
-            host = new_host()
+            host = join_as_host()
         post_as_host(host, f"reply {post_thread(thread_size)} {TEXT}")
 
 
@@ -57,7 +55,7 @@ def threads_of_their_own(sizes):
 def different_pins(viewers):
     for place, viewer in enumerate(viewers):
         assert viewer.ask("quit") == ["bye quit\n"]
-        host = new_host()
+        host = join_as_host()
         assert host.ask(f"pin {post_as_host(host, f'reply {post_thread(99)} {TEXT}')}") == ["ok\n"]
         viewers[place] = joined(f"join {next(names)} 1 600")
     answer(1900)
@@ -67,7 +65,7 @@ def different_pins(viewers):
 def replies_that_the_room_has_shed(viewers):
     """The room keeps 4,000 other comments, as the host ends 20 long threads of their own."""
     answer(2000)
-    host, ends = new_host(), [None] * 20
+    host, ends = join_as_host(), [None] * 20
     for depth in range(199):
         for place, end in enumerate(ends):
             command = f"reply {end}" if 0 < depth < 100 else "say"
@@ -97,12 +95,11 @@ def one_who_stops_reading_with_the_room_full(viewers):
 
 def every_limit_at_once(viewers):
     for viewer in viewers:
-        for number in range(500):
-            assert viewer.ask(f"friend friend_{number:025}") == ["ok\n"]
+        make_most_friends(viewer)
         assert viewer.ask("pace 100 1") == ["ok\n"]
     for _ in range(6):
         last = post_thread(99)
-        post_as_host(new_host(), f"reply {last} hi")
+        post_as_host(join_as_host(), f"reply {last} hi")
         for viewer in viewers:
             viewer.read_until(f" hal re #{last}: hi\n")
     for viewer in viewers:
@@ -111,7 +108,8 @@ def every_limit_at_once(viewers):
 
 
 def posting_goes_on(mix):
-    _, viewers = fill_seats(megabytes)
+    _host = join_as_host("100 1")  # It stays until a mix replaces it.
+    viewers = full_audience(megabytes)
     must_stay = mix(viewers)
     for _ in range(500):
         post(f"reply {post(f'say {TEXT}')} {TEXT}")

@@ -1,25 +1,14 @@
 #!/usr/bin/env python3
 """Removals, mutes and blocks on a server that has little memory, and at their largest."""
-import itertools
 import time
 
-from clients import BURST, TEXT, joined, visit
-from server import TOKEN, run
-
-
-def post_until_forgotten():
-    posted = 0
-    for number in itertools.count():
-        assert number < 2000, "viewers can no longer post"
-        for response in visit(f"v{number}", f"say {TEXT}", BURST):
-            assert response.startswith(("ok #", "error try_later:")), response
-            posted += response.startswith("ok #")
-        if posted >= 30_000:
-            return
+from audience import post_until_forgotten
+from clients import BURST, TEXT, join_as_host, joined, visit
+from server import run
 
 
 def a_waiting_thread_is_hidden_after_the_room_forgets_it():
-    host = joined(f"host {TOKEN} 1 600")
+    host = join_as_host()
     for id, (name, line) in enumerate([("bob", "say"), ("cy", "reply 1"), ("dee", "reply 2")], 1):
         assert visit(name, f"{line} hi") == [f"ok #{id}\n"]
     ann = joined("join ann 1 600")
@@ -36,7 +25,7 @@ def a_waiting_thread_is_hidden_after_the_room_forgets_it():
 
 
 def a_full_audience_is_told_of_all_that_they_remember():
-    host = joined(f"host {TOKEN} 1 600")
+    host = join_as_host()
     for number in range(200):
         assert host.ask(f"block {TEXT[:497]}{number:03}") == ["ok\n"]
     viewers = [joined(f"join watcher{number} 100 1") for number in range(55)]
@@ -59,7 +48,7 @@ def a_full_audience_is_told_of_all_that_they_remember():
 
 
 def a_thousand_removals_dont_hold_up_a_quiet_audience():
-    host = joined(f"host {TOKEN} 1 600")
+    host = join_as_host()
     for number in range(1000 // BURST):
         visit(f"spammer{number}", "say hi", BURST)
     viewers = [joined(f"join v{number} 100 1") for number in range(3000)]

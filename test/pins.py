@@ -1,31 +1,19 @@
 #!/usr/bin/env python3
 """Pins on a server that has little memory, and at their largest."""
-from clients import BURST, TEXT, joined, visit
-from server import TOKEN, run
-
-
-def post_as_viewers(count):
-    """Posts at least this many of the largest comments, under changing names."""
-    posted = 0
-    for number in range(2000):
-        for response in visit(f"v{number}", f"say {TEXT}", BURST):
-            assert response.startswith(("ok #", "error try_later:")), response
-            posted += response.startswith("ok #")
-        if posted >= count:
-            return
-    raise AssertionError("viewers can no longer post")
+from audience import post_until_forgotten
+from clients import TEXT, join_as_host, joined, post_many, visit
+from server import run
 
 
 def make_the_room_forget(host, id):
     """The room keeps the host's last 2,000 comments for longer, so this pushes it out of those too."""
-    for _ in range(3000 // BURST):
-        assert all(response.startswith("ok #") for response in host.ask("say more", BURST))
-    post_as_viewers(30_000)
+    post_many(host, "say more", 3000)
+    post_until_forgotten()
     assert host.ask(f"pin {id}")[0].startswith("error unknown_comment:")
 
 
 def the_pin_stays_after_the_room_forgets_it():
-    host = joined(f"host {TOKEN} 100 1")
+    host = join_as_host("100 1")
     assert host.ask("say be kind") + host.ask("pin 1") == ["ok #1\n", "ok\n"]
     make_the_room_forget(host, 1)
 
@@ -37,7 +25,7 @@ def the_pin_stays_after_the_room_forgets_it():
 
 
 def a_full_audience_gets_the_longest_thread(author, label):
-    host = joined(f"host {TOKEN} 100 1")
+    host = join_as_host("100 1")
     lines = []
     for id in range(1, 101):
         name = author(id) if id < 100 else "hal"
