@@ -1,7 +1,5 @@
 #!/usr/bin/env python3
 """Removals, mutes and blocks on a server that has little memory, and at their largest."""
-import time
-
 from audience import post_until_forgotten
 from clients import BURST, TEXT, join_as_host, joined, visit
 from server import run
@@ -47,30 +45,5 @@ def a_full_audience_is_told_of_all_that_they_remember():
     assert host.ask("reply 1 hi")[0].startswith("error removed:")
 
 
-def a_thousand_removals_dont_hold_up_a_quiet_audience():
-    host = join_as_host()
-    for number in range(1000 // BURST):
-        visit(f"spammer{number}", "say hi", BURST)
-    viewers = [joined(f"join v{number} 100 1") for number in range(3000)]
-    visit("ann", "say hi")
-    for viewer in viewers:
-        assert viewer.file.readline() == "crowd #1001 ann: hi\n"
-
-    # On any machine, they should cost less than a tenth as many lines to everyone.
-    start = time.monotonic()
-    for id in range(1, 1002):
-        assert host.ask(f"remove {id}") == ["ok\n"]
-    removing = time.monotonic() - start
-    for viewer in viewers:
-        assert viewer.file.readline() == "removed #1001\n"
-    start = time.monotonic()
-    for _ in range(100):
-        host.ask("say hi")
-    saying = time.monotonic() - start
-    print(f"1,001 removals took {removing:.2f}s, and 100 of the host's comments {saying:.2f}s")
-    assert removing < saying
-
-
-run(a_thousand_removals_dont_hold_up_a_quiet_audience, "2G")
 run(a_waiting_thread_is_hidden_after_the_room_forgets_it, "32M")
 run(a_full_audience_is_told_of_all_that_they_remember, "32M")

@@ -1,5 +1,5 @@
 #!/usr/bin/env python3
-"""Viewers wait for long threads on a server that has little memory. Others must still get to post."""
+"""Viewers wait for long threads on a small server. Others must still get to post."""
 from audience import ask_until_accepted, names, post_thread
 from clients import TEXT, join_as_host, joined, visit
 from server import run

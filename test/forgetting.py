@@ -1,9 +1,9 @@
 #!/usr/bin/env python3
-"""Fills a server that has little memory. It must refuse politely, forget, and carry on."""
+"""Comments and cheers fill a small server. It must refuse politely, forget, and carry on."""
 import itertools
 import time
 
-from audience import make_most_friends, newcomers, post_thread
+from audience import make_most_friends, names, newcomers, post_thread
 from clients import BURST, TEXT, join_as_host, joined, visit
 from server import run
 
@@ -58,6 +58,26 @@ def cheers_go_on_after_many_counts_end_at_once():
     assert visit("ann", "cheer goal") == ["ok\n"]
 
 
+def a_viewers_own_reply_outlasts_what_the_room_forgets():
+    host = join_as_host()
+    assert visit("bob", "say hi") == ["ok #1\n"]
+    ann = joined("join ann 1 600")
+    assert visit("cy", "say hi") == ["ok #2\n"]
+    assert ann.file.readline() == "crowd #2 cy: hi\n"
+    assert ann.ask("reply 1 mine") == ["ok #3\n"]
+    for first in range(4, 3004, BURST):
+        assert host.ask(f"say {TEXT}", BURST) == [f"ok #{first + i}\n" for i in range(BURST)]
+        for id in range(first, first + BURST):
+            assert ann.file.readline() == f"host #{id} hal: {TEXT}\n"
+    for _ in range(30_000 // BURST):
+        visit(next(names), f"say {TEXT}", BURST)
+    assert host.ask("pin 4")[0].startswith("error unknown_comment:")
+
+    assert ann.ask("pace 100 1") == ["ok\n"]
+    assert ann.file.readline() == "earlier #1 bob: hi\n"
+    assert ann.file.readline() == "you #3 ann re #1: mine\n"
+
+
 def a_full_room_leaves_memory_for_a_full_audience():
     host = join_as_host()
     for number in range(MORE_THAN_FITS // BURST):
@@ -81,4 +101,5 @@ run(viewers_are_told_to_try_later, "32M")
 run(the_host_is_never_refused, "32M")
 run(forgetting_many_peoples_comments_fits_in_what_is_left, "32M")
 run(cheers_go_on_after_many_counts_end_at_once, "256M")
+run(a_viewers_own_reply_outlasts_what_the_room_forgets, "32M")
 run(a_full_room_leaves_memory_for_a_full_audience, "32M")

@@ -1,8 +1,8 @@
 #!/usr/bin/env python3
-"""Each way that a full audience can keep comments in memory, on the smallest server. In all of them,
-every post must be accepted within 50 tries. Each returns the viewers who mustn't have to give way.
+"""Each mix is one way for a full audience to keep comments in memory, and returns the viewers who
+mustn't have to give way. In all of them, every post must be accepted within 50 tries.
 
-mixes.py [MEGABYTES], with the server's path in PROGRAM and a port in PORT.
+posting_on_the_smallest_server.py [MEGABYTES], with the server's path in PROGRAM and a port in PORT.
 """
 import sys
 import time
