@@ -6,7 +6,7 @@ from server import run
 
 
 def make_the_room_forget(host, id):
-    """The room keeps the host's last 2,000 comments for longer, so this pushes it out of those too."""
+    """The room keeps the host's last 2,000 comments for longer, so this pushes it out of those."""
     post_many(host, "say more", 3000)
     post_until_forgotten()
     assert host.ask(f"pin {id}")[0].startswith("error unknown_comment:")
@@ -19,8 +19,12 @@ def the_pin_stays_after_the_room_forgets_it():
 
     ann = joined("join ann 100 1")
     assert ann.file.readline() == "host #1 hal: be kind\n"
-    ann.socket.sendall(b"reply 1 hi\nquit\n")
-    assert ann.file.readline().startswith("error unknown_comment:")
+    ann.send("reply 1 hi")
+    if (response := ann.file.readline()).startswith("error try_later:"):
+        ann.send("reply 1 hi")  # The room happened to be full just then, and has now forgotten.
+        response = ann.file.readline()
+    assert response.startswith("error unknown_comment:"), response
+    ann.send("quit")
     assert ann.file.read() == "bye quit\n"
 
 
