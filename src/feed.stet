@@ -43,7 +43,7 @@ pub type Feed {
   claim every method except [set_pace] { @screen.pace == old @screen.pace }
   claim every method except [
     advance,
-    show_removals,
+    announce_removals,
     show_owed,
     show_front_of_queue,
     show_ready,
@@ -208,7 +208,7 @@ pub fn Feed.advance(edit self, take news: News, now: MonotonicTime) -> List<Line
   @note_read(news)
   @queue_arrivals(news.from_host)
 
-  removed_lines = @show_removals(news.removals, now)
+  removed_lines = @announce_removals(news.removals, now)
   owed_lines = @show_owed(news.removals, now)
   if @owed.size() > max_owed { fail TooFarBehind {} }
 

@@ -22,9 +22,11 @@ const usual_share = 4
 const small_room_share = 5
 const tiny_room_share = 7
 
-// The most comments that such a room remembers, and the most open counts that either has.
+// A small or a tiny room remembers at most this many comments.
 const small_room = 1_000
 const tiny_room = 100
+
+// One with more open counts than this has its usual share, however few comments it has.
 const few_open_counts = 1_000
 
 // The host's comments outlast the others. When the room forgets, it keeps this many of them, or
@@ -41,12 +43,18 @@ const min_held_by_viewer = 40
 // A squeezed room lets a viewer hold one comment for this many that it remembers.
 const remembered_per_held = 4
 
-// How far a lack of memory has shrunk the room. It comes back through them as it grows again.
+// How far a lack of memory has shrunk the room. Each stage keeps the limits of the one before. As
+// the room grows again, it comes back as far as trimmed.
 type Stage =
-  | whole      // It has never had to forget.
-  | trimmed    // It still remembers 840 comments or more.
-  | squeezed   // It remembers fewer, so `viewer_limit` has fallen.
-  | exhausted  // It's tiny, even though that limit fell as far as it can.
+  // It has never had to forget.
+  | whole
+  // It still remembers 840 comments or more. A viewer who waits for a reply that it has shed gives
+  // way, if they hold more than `max_held_for_host`.
+  | trimmed
+  // It remembers fewer, so `viewer_limit` has fallen, and a viewer who is over that gives way.
+  | squeezed
+  // It's tiny even so, and anyone who waits for a reply that it has shed gives way.
+  | exhausted
 
 fn stage(room: Room) -> Stage {
   if room.forgotten_count == 0 { return :whole }
@@ -61,8 +69,7 @@ fn viewer_limit(room: Room) -> Int {
   (room.comment_count() / remembered_per_held).clamp(min_held_by_viewer, max_held_by_viewer)
 }
 
-// Who gives way at each stage. Counting is slow, so it's only done when the room has forgotten
-// more.
+// Counting is slow, so a viewer is only asked to give way when the room has forgotten more.
 pub fn holds_too_much(feed: Feed, room: Room) -> Bool {
   claim if result {
     (is_squeezed(room) and has_own_threads(feed, room))

@@ -167,7 +167,7 @@ fn Viewer.judge_pace(edit self, now: MonotonicTime) {
 // A comment that could have the viewer's next turn. The lowest rank is the most favored.
 data Rival { id: Int, rank: (Int, Int), has_place: Bool, is_from_friend: Bool }
 
-// Replies are left out, since the examples in feed.tests cover how a thread competes.
+// Replies are left out, since the examples in selector.tests cover how a thread competes.
 fn Viewer.rivals(self, past: Past, now: MonotonicTime) -> List<Rival> {
   remembered = @shown.last_items(500)
   forgotten = @shown[..@shown.size - remembered.size]

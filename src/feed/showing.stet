@@ -1,8 +1,8 @@
 // Makes the lines for a removal, a cheer, a selection and a thread.
 part of feed
 
-// Returns the `removed` line, if the viewer needs one and has a turn.
-fn Feed.show_removals(edit self, removals: Removals, now: MonotonicTime) -> List<Line> {
+// Notes the new removals. Returns the `removed` line, if the viewer needs one and has a turn.
+fn Feed.announce_removals(edit self, removals: Removals, now: MonotonicTime) -> List<Line> {
   claim records(old @screen, [], @screen, result, removals, now)
   claim every id: Int { @screen.has_seen(id) == (old @screen).has_seen(id) }
   claim if result.is_empty() {
@@ -25,8 +25,8 @@ fn Feed.show_removals(edit self, removals: Removals, now: MonotonicTime) -> List
   lines
 }
 
-// Shows the viewer's own cheers. Their turn goes to a thread that has reserved it, or else to what
-// was selected.
+// Shows the viewer's own cheers, and gives any turn to a thread that has reserved it, or else to
+// what was selected.
 fn Feed.show_others(
   edit self,
   selected: Selection?,
